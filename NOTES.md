@@ -1,0 +1,21 @@
+# Notes
+
+## Open questions
+- **Should a consent survive a later emergency cut, or a lower cap?** The spec only limits approvals,
+  so it does, and carrying it out can then take the tree over the cap. The tree shows as over its
+  cap meanwhile, and an officer can revoke the consent.
+- **Should officers be able to enter or correct work?** Today only the arborist who did the work
+  reports it, and a report is final. So a mistyped percentage stays, and pruning that nobody
+  reports isn't counted.
+
+## Rules that must always hold
+1. No approval pushes a tree over the cap in any rolling window, counting emergency cuts and
+   consents that haven't been carried out, on whichever day those end up being used.
+2. Emergency work without timely evidence always shows up as a violation. Late evidence doesn't
+   clear it.
+3. No officer ever approves their own application.
+4. Reported work always counts against its tree, once, even if it broke the rules. Work that went
+   beyond its consent shows up as a violation.
+5. Only officers decide, only the administrator sets the cap, and an arborist can't see or act on
+   another's applications, reports or evidence.
+6. Decisions, reported work and evidence are never changed or erased.
