@@ -53,6 +53,17 @@ fn account_with_role(edit tx: Tx, by: SignedIn<Text>, allowed: [Role]) -> Accoun
   account
 }
 
+// Anyone who has a role. Someone whose roles have all been taken away is refused everywhere.
+pub check Member { pub readonly id: Int, roles: List<Role> }
+
+pub Member is verbs.Caller<Text> {
+  checks = ["any role"]
+  fn admit(take by: SignedIn<Text>, _given: (), edit tx: Tx) -> Member {
+    Account { id, roles } = account_with_role(edit tx, by, Role.all)
+    Member { id, roles }
+  }
+}
+
 pub check Administrator { pub readonly id: Int }
 
 pub Administrator is verbs.Caller<Text> {
@@ -71,3 +82,8 @@ Accounts is tables.Shared { name = "account" }
 pub fn managed_accounts(administrator: Administrator) -> sql.Writable<Accounts, sql.Everyone> {
   Accounts.rows().where("id <> {administrator.id}")
 }
+
+// Everyone's, without the hashes of their tokens.
+pub data Person is Json, Row { id: Int, name: Text, roles: List<Role> }
+
+pub fn people() -> sql.Rows<Person> { "select id, name, roles from {Accounts.rows()}" }

@@ -1,7 +1,7 @@
 import keys
 import server/scenarios { anonymous }
 import server/test_db
-import ./helpers { admin, created_id, with_server, with_token }
+import ./helpers { add_arborist, add_officer, admin, created_id, with_server, with_token }
 
 with scenarios
 with Keys, keys.KeyChecks = helpers.fake_keys()
@@ -16,5 +16,35 @@ test "the administrator adds accounts, but never another administrator" {
 
     expect admin().post("/accounts", `{"name":"Bo","roles":["administrator"]}`).status() == 400
     expect admin().post("/accounts", `{"name":" ","roles":[]}`).status() == 400
+  })
+}
+
+test "only the administrator hands out tokens, and a new token ends the last one" {
+  with_server(() => {
+    olga = add_officer("olga")
+    expect olga.get("/me").body == `{"id":2,"name":"olga","roles":["officer"]}`
+    expect olga.post("/accounts/2/token", "").status() == 403
+    expect olga.get("/accounts").status() == 403
+    expect admin().get("/accounts").int_at("items.size") == 2
+
+    expect admin().post("/accounts/2/token", "").status() == 201
+    expect olga.get("/me").status() == 401
+  })
+}
+
+test "someone who has lost all their roles is refused" {
+  with_server(() => {
+    ann = add_arborist("ann")
+    expect ann.put("/accounts/2/roles", `{"roles":["officer"]}`).status() == 403
+    expect admin().put("/accounts/2/roles", `{"roles":[]}`).status() == 204
+    expect ann.get("/me").status() == 403
+  })
+}
+
+test "the administrator's own account can't be changed" {
+  with_server(() => {
+    expect admin().put("/accounts/1/roles", `{"roles":["officer"]}`).status() == 404
+    expect admin().post("/accounts/1/token", "").status() == 404
+    expect admin().get("/me").json_at("roles") == `["administrator"]`
   })
 }

@@ -1,5 +1,6 @@
 // Steps that the scenes share. A scene runs the real server beside an empty database, on a
 // simulated network and clock that starts on 2027-03-01.
+import json
 import keys { FakeKeys }
 import server/db { Schema }
 import server/scenarios { Reply, TestClient, as_user }
@@ -26,3 +27,12 @@ pub fn created_id(reply: Reply) -> Int {
   expect reply.status() == 201
   reply.int_at("id")
 }
+
+pub fn add_person(name: Str, roles: List<Text>) -> TestClient {
+  body = json.object().put("name", name).put("roles", roles).finish()
+  id = created_id(admin().post("/accounts", body))
+  with_token(name, admin().post("/accounts/{id}/token", "").text_at("token"))
+}
+
+pub fn add_arborist(name: Str) -> TestClient { add_person(name, ["arborist"]) }
+pub fn add_officer(name: Str) -> TestClient { add_person(name, ["officer"]) }
