@@ -64,6 +64,15 @@ pub Member is verbs.Caller<Text> {
   }
 }
 
+pub check Officer { pub readonly id: Int }
+
+pub Officer is verbs.Caller<Text> {
+  checks = ["officer"]
+  fn admit(take by: SignedIn<Text>, _given: (), edit tx: Tx) -> Officer {
+    Officer { id: account_with_role(edit tx, by, [:officer]).id }
+  }
+}
+
 pub check Administrator { pub readonly id: Int }
 
 pub Administrator is verbs.Caller<Text> {
@@ -73,7 +82,7 @@ pub Administrator is verbs.Caller<Text> {
   }
 }
 
-// ## Tables
+// ## Accounts
 
 pub type Accounts {}
 Accounts is tables.Shared { name = "account" }
@@ -87,3 +96,17 @@ pub fn managed_accounts(administrator: Administrator) -> sql.Writable<Accounts, 
 pub data Person is Json, Row { id: Int, name: Text, roles: List<Role> }
 
 pub fn people() -> sql.Rows<Person> { "select id, name, roles from {Accounts.rows()}" }
+
+// ## Sites and trees
+// Everyone may read these, and officers add them.
+
+pub type Sites {}
+Sites is tables.Shared { name = "site" }
+
+pub type Trees {}
+Trees is tables.Shared { name = "tree" }
+
+pub fn sites() -> sql.Rows<Sites> { Sites.rows().read_only() }
+pub fn sites_to_add(_: Officer) -> sql.Writable<Sites, sql.Everyone> { Sites.rows() }
+pub fn trees() -> sql.Rows<Trees> { Trees.rows().read_only() }
+pub fn trees_to_add(_: Officer) -> sql.Writable<Trees, sql.Everyone> { Trees.rows() }

@@ -23,5 +23,20 @@ pub Migrations is db.Schema {
         insert into account (name, roles) values ('Administrator', array['administrator'])
         """,
     ),
+    db.step(
+      "create_site_and_tree",
+      """
+        create table site (
+          id bigserial primary key,
+          name text not null,
+          address text not null);
+        create table tree (
+          id bigserial primary key,
+          site_id bigint not null references site,
+          tag text not null unique,
+          species text not null);
+        create index tree_by_site on tree (site_id, id)
+        """,
+    ),
   ]
 }

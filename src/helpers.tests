@@ -36,3 +36,10 @@ pub fn add_person(name: Str, roles: List<Text>) -> TestClient {
 
 pub fn add_arborist(name: Str) -> TestClient { add_person(name, ["arborist"]) }
 pub fn add_officer(name: Str) -> TestClient { add_person(name, ["officer"]) }
+
+// Registers a tree on a site of its own, and returns the tree's id.
+pub fn register_tree(officer: TestClient, tag: Str = "T1") -> Int {
+  site_id = created_id(officer.post("/sites", `{"name":"The green","address":"High Street"}`))
+  body = json.object().put("site_id", site_id).put("tag", tag).put("species", "Oak").finish()
+  created_id(officer.post("/trees", body))
+}

@@ -12,9 +12,13 @@ import server/http
 import ./access
 import ./accounts
 import ./database
+import ./trees
+import ./sites
 
 fn add_routes(edit router: http.Router<Text>) {
   accounts.add_routes(edit router)
+  sites.add_routes(edit router)
+  trees.add_routes(edit router)
   router.health("/healthz", () => true)
 }
 
