@@ -19,3 +19,8 @@
 5. Only officers decide, only the administrator sets the cap, and an arborist can't see or act on
    another's applications, reports or evidence.
 6. Decisions, reported work and evidence are never changed or erased.
+
+## Other rules
+- Until the administrator sets one, the cap is 30% in 5 years. A cap of 0 stops all approvals.
+- A tree's tag is unique across the town, whatever its case.
+- There's one administrator, who has no other role. Someone with no roles is refused everywhere.

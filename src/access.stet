@@ -110,3 +110,12 @@ pub fn sites() -> sql.Rows<Sites> { Sites.rows().read_only() }
 pub fn sites_to_add(_: Officer) -> sql.Writable<Sites, sql.Everyone> { Sites.rows() }
 pub fn trees() -> sql.Rows<Trees> { Trees.rows().read_only() }
 pub fn trees_to_add(_: Officer) -> sql.Writable<Trees, sql.Everyone> { Trees.rows() }
+
+// ## The cap
+// Everyone may read it, and the administrator sets it.
+
+pub type Policies {}
+Policies is tables.Shared { name = "policy" }
+
+pub fn policies() -> sql.Rows<Policies> { Policies.rows().read_only() }
+pub fn policies_to_add(_: Administrator) -> sql.Writable<Policies, sql.Everyone> { Policies.rows() }

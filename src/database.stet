@@ -38,5 +38,17 @@ pub Migrations is db.Schema {
         create index tree_by_site on tree (site_id, id)
         """,
     ),
+    // The latest row is in force. The earlier ones stay, since consents refer to them.
+    db.step(
+      "create_policy",
+      """
+        create table policy (
+          id bigserial primary key,
+          cap_percent integer not null check (cap_percent between 0 and 100),
+          window_years integer not null check (window_years between 1 and 100),
+          set_at timestamptz not null default now());
+        insert into policy (cap_percent, window_years) values (30, 5)
+        """,
+    ),
   ]
 }

@@ -43,3 +43,8 @@ pub fn register_tree(officer: TestClient, tag: Str = "T1") -> Int {
   body = json.object().put("site_id", site_id).put("tag", tag).put("species", "Oak").finish()
   created_id(officer.post("/trees", body))
 }
+
+pub fn set_cap(percent: Int, years: Int) {
+  body = json.object().put("cap_percent", percent).put("window_years", years).finish()
+  expect admin().put("/policy", body).status() == 200
+}
