@@ -24,3 +24,4 @@
 - Until the administrator sets one, the cap is 30% in 5 years. A cap of 0 stops all approvals.
 - A tree's tag is unique across the town, whatever its case.
 - There's one administrator, who has no other role. Someone with no roles is refused everywhere.
+- A cut made on 29 February stops counting on 1 March, in a year that has no such day.
