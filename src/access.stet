@@ -64,6 +64,18 @@ pub Member is verbs.Caller<Text> {
   }
 }
 
+// Officers and the administrator see everyone's records, and arborists only their own.
+fn Member.sees_all(self) -> Bool { @roles.has(:officer) or @roles.has(:administrator) }
+
+pub check Arborist { pub readonly id: Int }
+
+pub Arborist is verbs.Caller<Text> {
+  checks = ["arborist"]
+  fn admit(take by: SignedIn<Text>, _given: (), edit tx: Tx) -> Arborist {
+    Arborist { id: account_with_role(edit tx, by, [:arborist]).id }
+  }
+}
+
 pub check Officer { pub readonly id: Int }
 
 pub Officer is verbs.Caller<Text> {
@@ -119,3 +131,21 @@ Policies is tables.Shared { name = "policy" }
 
 pub fn policies() -> sql.Rows<Policies> { Policies.rows().read_only() }
 pub fn policies_to_add(_: Administrator) -> sql.Writable<Policies, sql.Everyone> { Policies.rows() }
+
+// ## Applications
+
+pub type Applications {}
+
+Applications is tables.Shared {
+  name = "application"
+  fixed = ["tree_id", "applicant_id", "percent", "description", "applied_on"]
+}
+
+pub fn own_applications(arborist: Arborist) -> sql.Writable<Applications, sql.Everyone> {
+  Applications.rows().restrict_to("applicant_id = {arborist.id}")
+}
+
+pub fn visible_applications(member: Member) -> sql.Rows<Applications> {
+  rows = Applications.rows().read_only()
+  if member.sees_all() { rows } else { rows.where("applicant_id = {member.id}") }
+}

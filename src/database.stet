@@ -38,7 +38,7 @@ pub Migrations is db.Schema {
         create index tree_by_site on tree (site_id, id)
         """,
     ),
-    // The latest row is in force. The earlier ones stay, since consents refer to them.
+    // The latest row is in force. The earlier ones stay, to show what applied to past decisions.
     db.step(
       "create_policy",
       """
@@ -48,6 +48,20 @@ pub Migrations is db.Schema {
           window_years integer not null check (window_years between 1 and 100),
           set_at timestamptz not null default now());
         insert into policy (cap_percent, window_years) values (30, 5)
+        """,
+    ),
+    db.step(
+      "create_application",
+      """
+        create table application (
+          id bigserial primary key,
+          tree_id bigint not null references tree,
+          applicant_id bigint not null references account,
+          percent integer not null check (percent between 1 and 100),
+          description text not null,
+          applied_on date not null);
+        create index application_by_tree on application (tree_id, id);
+        create index application_by_applicant on application (applicant_id, id)
         """,
     ),
   ]

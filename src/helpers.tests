@@ -48,3 +48,9 @@ pub fn set_cap(percent: Int, years: Int) {
   body = json.object().put("cap_percent", percent).put("window_years", years).finish()
   expect admin().put("/policy", body).status() == 200
 }
+
+// Returns the new application's id.
+pub fn applied(arborist: TestClient, tree_id: Int, percent: Int) -> Int {
+  body = json.object().put("tree_id", tree_id).put("percent", percent).put("description", "Thin it")
+  created_id(arborist.post("/applications", body.finish()))
+}

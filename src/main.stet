@@ -11,7 +11,9 @@ import server/db { Db }
 import server/http
 import ./access
 import ./accounts
+import ./calendar
 import ./database
+import ./applications
 import ./policy
 import ./trees
 import ./sites
@@ -21,6 +23,7 @@ fn add_routes(edit router: http.Router<Text>) {
   sites.add_routes(edit router)
   trees.add_routes(edit router)
   policy.add_routes(edit router)
+  applications.add_routes(edit router)
   router.health("/healthz", () => true)
 }
 
@@ -34,6 +37,7 @@ fn main() {
     fail config.invalid("ADMIN_TOKEN", "it's under 16 bytes, so it could be guessed")
   }
 
+  town_zone = calendar.zone_from_settings()
   http_config = http.Config { max_body: 65_536 }
 
   // Check the settings first, since a migration can't be undone.
@@ -47,7 +51,7 @@ fn main() {
   // Up to four cores serve requests. They share what's created above, and the database's
   // connections. Each has its own copy of anything that's created inside this call.
   cores.each(config.core_count(port), _ => {
-    with Db = opened {
+    with Db = opened, settings.Given = settings.give(town_zone) {
       http.serve(
         host,
         port,

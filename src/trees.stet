@@ -49,3 +49,10 @@ fn list_trees(_: Member, edit tx: Tx, filter: Filter, paging: Paging) -> Page<Tr
 fn show_tree(_: Member, edit tx: Tx, id: Int) -> Tree {
   error.found(tx.find<Tree>(access.trees(), id))
 }
+
+// Fails with 404 unless there's such a tree.
+pub fn check_exists(edit tx: Tx, id: Int) {
+  if tx.one<Int>("select id from {access.trees()} where id = {id}") is none {
+    fail error.not_found("There's no such tree.")
+  }
+}
