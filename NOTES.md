@@ -25,3 +25,6 @@
 - A tree's tag is unique across the town, whatever its case.
 - There's one administrator, who has no other role. Someone with no roles is refused everywhere.
 - A cut made on 29 February stops counting on 1 March, in a year that has no such day.
+- An application over the cap is accepted, and stays pending if its approval fails. Pending
+  applications reserve nothing.
+- An officer may refuse their own application.

@@ -7,4 +7,7 @@ limits src/main.stet
 
   // One file says which rows a statement can reach. Plain SQL can reach any.
   only src/access may use server/tables
+
+  // These give everyone's rows, whoever is calling.
+  only src/applications, src/history may use src/access.decisions, src/access.consents
   nobody may use db.unchecked

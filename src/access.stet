@@ -149,3 +149,21 @@ pub fn visible_applications(member: Member) -> sql.Rows<Applications> {
   rows = Applications.rows().read_only()
   if member.sees_all() { rows } else { rows.where("applicant_id = {member.id}") }
 }
+
+pub fn applications_to_decide(_: Officer) -> sql.Rows<Applications> {
+  Applications.rows().read_only()
+}
+
+// ## Decisions and consents
+// Officers add these. They're shown with their application, to whoever may see that.
+
+pub type Decisions {}
+Decisions is tables.Shared { name = "decision" }
+
+pub type Consents {}
+Consents is tables.Shared { name = "consent" }
+
+pub fn decisions() -> sql.Rows<Decisions> { Decisions.rows().read_only() }
+pub fn decisions_to_add(_: Officer) -> sql.Writable<Decisions, sql.Everyone> { Decisions.rows() }
+pub fn consents() -> sql.Rows<Consents> { Consents.rows().read_only() }
+pub fn consents_to_change(_: Officer) -> sql.Writable<Consents, sql.Everyone> { Consents.rows() }

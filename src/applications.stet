@@ -1,5 +1,6 @@
 // Arborists apply for consent to prune a tree.
 import error
+import format
 import json { Json }
 import sql { Row }
 import time { Date }
@@ -7,7 +8,7 @@ import server/db { Page, Tx }
 import server/http { Created }
 import server/row
 import server/verbs { Verbs }
-import ./access { Arborist, Member }
+import ./access { Applications, Arborist, Member }
 import ./calendar
 import ./cap { Percent }
 import ./fields { Added, Paging, Prose }
@@ -32,16 +33,45 @@ fn apply(arborist: Arborist, edit tx: Tx, new: NewApplication) -> Created<Added>
     """)))
 }
 
-data Application is Json, Row {
+pub type Status = pending | approved | refused | lapsed
+pub Status is Json
+pub Status is Row
+
+pub data Application {
   id: Int,
   tree_id: Int,
   applicant_id: Int,
   percent: Percent,
   description: Text,
   applied_on: Date,
+  status: Status,
 }
 
-data Filter is http.Query { tree_id: Int? = none }
+pub Application is Json
+pub Application is Row
+
+// A status isn't stored, so a consent lapses on time with no job to run.
+fn with_status(rows: sql.Rows<Applications>, today: Date) -> sql.Rows<Application> {
+  """
+    select application.*,
+      case
+        when decision.outcome is null then 'pending'
+        when decision.outcome = 'refused' then 'refused'
+        when consent.report_by < {today} then 'lapsed'
+        else 'approved'
+      end as status
+    from {rows}
+      left join {access.decisions()} on decision.application_id = application.id
+      left join {access.consents()} on consent.application_id = application.id
+    """
+}
+
+// Fails with 404 if it isn't among `rows`.
+pub fn find(edit tx: Tx, rows: sql.Rows<Applications>, id: Int, today: Date) -> Application {
+  error.found(tx.find<Application>(with_status(rows, today), id))
+}
+
+data Filter is http.Query { tree_id: Int? = none, status: Status? = none }
 
 fn list_applications(
   member: Member,
@@ -49,11 +79,25 @@ fn list_applications(
   filter: Filter,
   paging: Paging,
 ) -> Page<Application> {
-  var rows = access.visible_applications(member)
+  var rows = with_status(access.visible_applications(member), calendar.today())
   if filter.tree_id is some(tree_id) { rows = rows.where("tree_id = {tree_id}") }
+  if filter.status is some(status) { rows = rows.where("status = {status}") }
   tx.page<Application>(rows, "id", paging.page())
 }
 
-fn show_application(member: Member, edit tx: Tx, id: Int) -> Application {
-  error.found(tx.find<Application>(access.visible_applications(member), id))
+pub type Outcome = approved | refused
+pub Outcome is Json
+pub Outcome is Row
+
+data Decision is Json, Row { officer_id: Int, outcome: Outcome, reason: Text, decided_on: Date }
+data Terms is Json, Row { first_day: Date, last_day: Date, report_by: Date }
+data Details is Json { application: format.Flat<Application>, decision: Decision?, consent: Terms? }
+
+fn show_application(member: Member, edit tx: Tx, id: Int) -> Details {
+  application = find(edit tx, access.visible_applications(member), id, calendar.today())
+  Details {
+    application: format.Flat(application),
+    decision: tx.one<Decision>("select * from {access.decisions()} where application_id = {id}"),
+    consent: tx.one<Terms>("select * from {access.consents()} where application_id = {id}"),
+  }
 }

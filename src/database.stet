@@ -1,6 +1,7 @@
 // The tables, and the rules that the database itself keeps.
 // Every statement in the program is checked against them.
 import server/db
+import server/db_rules
 import server/idempotency_sql
 
 pub type Migrations {}
@@ -64,5 +65,45 @@ pub Migrations is db.Schema {
         create index application_by_applicant on application (applicant_id, id)
         """,
     ),
+    db.step(
+      "create_decision_and_consent",
+      """
+        create table decision (
+          application_id bigint primary key references application,
+          officer_id bigint not null references account,
+          outcome text not null check (outcome in ('approved', 'refused')),
+          reason text not null,
+          decided_on date not null);
+        alter table application add unique (id, tree_id, percent);
+        create table consent (
+          application_id bigint primary key constraint consent_has_decision references decision,
+          tree_id bigint not null,
+          percent integer not null,
+          first_day date not null,
+          last_day date not null,
+          report_by date not null check (report_by >= last_day),
+          foreign key (application_id, tree_id, percent)
+            references application (id, tree_id, percent));
+        create index consent_by_tree on consent (tree_id)
+        """,
+    ),
+    db_rules.always(
+      "consent_means_approval",
+      "decision",
+      """
+        (outcome = 'approved')
+          = exists (select 1 from consent where consent.application_id = decision.application_id)
+        """,
+    ),
+    db_rules.always(
+      "no_self_approval",
+      "decision",
+      """
+        outcome = 'refused' or officer_id <>
+          (select applicant_id from application where application.id = decision.application_id)
+        """,
+    ),
+    db_rules.on_update("decision_is_final", "decision", "false"),
+    db_rules.on_delete("decision_is_kept", "decision", "false"),
   ]
 }

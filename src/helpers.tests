@@ -54,3 +54,13 @@ pub fn applied(arborist: TestClient, tree_id: Int, percent: Int) -> Int {
   body = json.object().put("tree_id", tree_id).put("percent", percent).put("description", "Thin it")
   created_id(arborist.post("/applications", body.finish()))
 }
+
+pub fn approve(officer: TestClient, id: Int) -> Reply {
+  officer.post("/applications/{id}/decision", `{"outcome":"approved","reason":"Good practice"}`)
+}
+
+pub fn refuse(officer: TestClient, id: Int) -> Reply {
+  officer.post("/applications/{id}/decision", `{"outcome":"refused","reason":"Not needed"}`)
+}
+
+pub fn status_of(id: Int) -> Text { admin().get("/applications/{id}").text_at("status") }

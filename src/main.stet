@@ -13,6 +13,7 @@ import ./access
 import ./accounts
 import ./calendar
 import ./database
+import ./decisions
 import ./applications
 import ./policy
 import ./trees
@@ -24,6 +25,7 @@ fn add_routes(edit router: http.Router<Text>) {
   trees.add_routes(edit router)
   policy.add_routes(edit router)
   applications.add_routes(edit router)
+  decisions.add_routes(edit router)
   router.health("/healthz", () => true)
 }
 

@@ -1,0 +1,57 @@
+// The database refuses these writes by itself, whichever route or program sends them.
+import keys
+import sql
+import server/scenarios
+import server/test_db
+import ./helpers { add_officer, add_person, applied, approve, register_tree, with_server }
+
+with scenarios
+with Keys, keys.KeyChecks = helpers.fake_keys()
+
+// Sends the statements as one transaction. Returns "saved", or else why they were refused.
+fn outcome_of(statements: [sql.Statement]) -> Text {
+  with db.Pool = db.new_pool(), db.Db = test_db.of_scene() {
+    db.transaction(tx => {
+      for statement in statements { tx.execute(statement) }
+    }) catch e {
+      return e.operator_message()
+    }
+
+    "saved"
+  }
+}
+
+fn decision(officer_id: Int, outcome: Str) -> sql.Statement {
+  "insert into decision values (2, {officer_id}, {outcome}, 'Why', '2027-03-01')"
+}
+
+fn consent() -> sql.Statement {
+  "insert into consent values (2, 1, 10, '2027-03-01', '2027-04-01', '2027-04-15')"
+}
+
+// Dee is account 2 and Olga is 3. Dee's application 1 has a consent for 20%, and 2 is pending.
+fn with_register(scene: fn()) {
+  with_server(() => {
+    (dee, olga) = (add_person("dee", ["arborist", "officer"]), add_officer("olga"))
+    tree = register_tree(olga)
+    expect approve(olga, applied(dee, tree, 20)).status() == 204
+    _ = applied(dee, tree, 10)
+    scene()
+  })
+}
+
+test "the database refuses a consent that no other officer approved" {
+  with_register(() => {
+    expect outcome_of([consent()]).contains("consent_has_decision")
+    expect outcome_of([decision(3, "refused"), consent()]).contains("consent_means_approval")
+    expect outcome_of([decision(2, "approved"), consent()]).contains("no_self_approval")
+    expect outcome_of([decision(3, "approved"), consent()]) == "saved"
+  })
+}
+
+test "the database refuses to change or erase a decision" {
+  with_register(() => {
+    expect outcome_of(["update decision set reason = 'Other'"]).contains("decision_is_final")
+    expect outcome_of(["delete from consent", "delete from decision"]).contains("decision_is_kept")
+  })
+}

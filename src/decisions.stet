@@ -1,0 +1,60 @@
+// Officers approve or refuse applications.
+import error
+import json { Json }
+import time { Date }
+import server/db { Tx }
+import server/http { Created }
+import server/verbs { Verbs }
+import ./access { Officer }
+import ./applications { Application, Outcome }
+import ./calendar
+import ./consents { Request }
+import ./fields { Prose }
+import ./history
+import ./policy
+
+pub fn add_routes(edit router: http.Router<Text>) {
+  router.change("POST /applications/:id/decision", decide)
+}
+
+data NewDecision is Json { outcome: Outcome, reason: Prose }
+
+// Transactions are serializable, so the history that's read here is still whole at the commit.
+fn decide(officer: Officer, edit tx: Tx, id: Int, new: NewDecision) {
+  today = calendar.today()
+  application = applications.find(edit tx, access.applications_to_decide(officer), id, today)
+  if application.status != :pending {
+    fail error.conflict("That application is {application.status}.", code: "not_pending")
+  }
+
+  tx.execute("""
+    insert into {access.decisions_to_add(officer)}
+      (application_id, officer_id, outcome, reason, decided_on)
+    values ({id}, {officer.id}, {new.outcome}, {new.reason}, {today})
+    """)
+
+  if new.outcome == :approved { add_consent(officer, edit tx, application, today) }
+}
+
+fn add_consent(officer: Officer, edit tx: Tx, application: Application, today: Date) {
+  request = Request { applicant_id: application.applicant_id, percent: application.percent }
+  so_far = history.of_tree(edit tx, application.tree_id)
+  in_force = policy.in_force(edit tx)
+  consent = consents.grant(officer.id, request, so_far, in_force, today) catch objection {
+    fail match objection {
+      :own_application =>
+        error.forbidden("You can't approve your own application.", code: "own_application")
+      :over_cap(room) => error.conflict(
+        "That would take the tree over its cap, which has room for {max(room, 0)}% more.",
+        code: "over_cap",
+      )
+    }
+  }
+
+  tx.execute("""
+    insert into {access.consents_to_change(officer)}
+      (application_id, tree_id, percent, first_day, last_day, report_by)
+    values ({application.id}, {application.tree_id}, {consent.percent}, {consent.first_day},
+      {consent.last_day}, {consent.report_by})
+    """)
+}

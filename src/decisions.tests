@@ -1,0 +1,75 @@
+import keys
+import tasks
+import server/scenarios { day, move_clock }
+import ./helpers {
+  add_arborist, add_officer, add_person, admin, applied, approve, refuse, register_tree, set_cap,
+  status_of, with_server,
+}
+
+with scenarios
+with Keys, keys.KeyChecks = helpers.fake_keys()
+
+test "an officer decides an application once" {
+  with_server(() => {
+    (olga, ann) = (add_officer("olga"), add_arborist("ann"))
+    tree = register_tree(olga)
+    (first, second) = (applied(ann, tree, 20), applied(ann, tree, 5))
+    expect approve(ann, first).status() == 403 and approve(admin(), first).status() == 403
+    expect approve(olga, 99).status() == 404
+
+    expect approve(olga, first).status() == 204
+    shown = ann.get("/applications/{first}")
+    expect shown.text_at("status") == "approved" and shown.int_at("decision.officer_id") == 2
+    expect shown.text_at("consent.last_day") == "2028-02-29"
+    expect shown.text_at("consent.report_by") == "2028-03-14"
+    expect olga.get("/applications?status=pending").int_at("items.0.id") == second
+
+    expect refuse(olga, second).status() == 204 and status_of(second) == "refused"
+    expect approve(olga, second).text_at("code") == "not_pending"
+    expect refuse(olga, first).text_at("code") == "not_pending"
+  })
+}
+
+test "an officer who is also an arborist can't approve their own application" {
+  with_server(() => {
+    (dee, olga) = (add_person("dee", ["arborist", "officer"]), add_officer("olga"))
+    id = applied(dee, register_tree(olga), 10)
+    expect approve(dee, id).status() == 403
+
+    // Nor does it help to give up being an arborist.
+    expect admin().put("/accounts/2/roles", `{"roles":["officer"]}`).status() == 204
+    expect approve(dee, id).text_at("code") == "own_application"
+    expect status_of(id) == "pending"
+    expect approve(olga, id).status() == 204
+  })
+}
+
+test "unused consents count against the cap that's in force, until they lapse" {
+  with_server(() => {
+    (olga, ann, bo) = (add_officer("olga"), add_arborist("ann"), add_arborist("bo"))
+    tree = register_tree(olga)
+    (first, second, third) = (applied(ann, tree, 20), applied(bo, tree, 11), applied(bo, tree, 20))
+    expect approve(olga, first).status() == 204
+    expect approve(olga, second).text_at("code") == "over_cap"
+    expect approve(olga, applied(bo, register_tree(olga, "T2"), 30)).status() == 204
+
+    set_cap(31, 5)
+    expect approve(olga, second).status() == 204
+
+    move_clock(day * 379)
+    expect status_of(first) == "approved" and approve(olga, third).status() == 409
+    move_clock(day)
+    expect status_of(first) == "lapsed" and approve(olga, third).status() == 204
+  })
+}
+
+test "officers who approve at the same time can't share out more than the cap" {
+  with_server(() => {
+    (officers, ann) = ([add_officer("olga"), add_officer("otto")], add_arborist("ann"))
+    tree = register_tree(officers[0])
+    ids = List.filled_by(4, _ => applied(ann, tree, 12))
+    statuses =
+      simulate(only: [], () => tasks.map_index(4, i => approve(officers[i % 2], ids[i]).status()))
+    expect statuses.sorted() == [204, 204, 409, 409]
+  })
+}
