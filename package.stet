@@ -9,5 +9,5 @@ limits src/main.stet
   only src/access may use server/tables
 
   // These give everyone's rows, whoever is calling.
-  only src/applications, src/history may use src/access.decisions, src/access.consents
+  only src/applications, src/history may use src/access.decisions, src/access.consents, src/access.all_work
   nobody may use db.unchecked

@@ -167,3 +167,18 @@ pub fn decisions() -> sql.Rows<Decisions> { Decisions.rows().read_only() }
 pub fn decisions_to_add(_: Officer) -> sql.Writable<Decisions, sql.Everyone> { Decisions.rows() }
 pub fn consents() -> sql.Rows<Consents> { Consents.rows().read_only() }
 pub fn consents_to_change(_: Officer) -> sql.Writable<Consents, sql.Everyone> { Consents.rows() }
+
+// ## Work
+
+pub type Work {}
+Work is tables.Shared { name = "work" }
+
+pub fn own_work(arborist: Arborist) -> sql.Writable<Work, sql.Everyone> {
+  Work.rows().restrict_to("arborist_id = {arborist.id}")
+}
+
+pub fn visible_work(member: Member) -> sql.Rows<Work> {
+  if member.sees_all() { all_work() } else { all_work().where("arborist_id = {member.id}") }
+}
+
+pub fn all_work() -> sql.Rows<Work> { Work.rows().read_only() }

@@ -33,7 +33,7 @@ fn apply(arborist: Arborist, edit tx: Tx, new: NewApplication) -> Created<Added>
     """)))
 }
 
-pub type Status = pending | approved | refused | lapsed
+pub type Status = pending | approved | refused | lapsed | completed
 pub Status is Json
 pub Status is Row
 
@@ -45,6 +45,7 @@ pub data Application {
   description: Text,
   applied_on: Date,
   status: Status,
+  work_id: Int?,
 }
 
 pub Application is Json
@@ -53,8 +54,9 @@ pub Application is Row
 // A status isn't stored, so a consent lapses on time with no job to run.
 fn with_status(rows: sql.Rows<Applications>, today: Date) -> sql.Rows<Application> {
   """
-    select application.*,
+    select application.*, work.id as work_id,
       case
+        when work.id is not null then 'completed'
         when decision.outcome is null then 'pending'
         when decision.outcome = 'refused' then 'refused'
         when consent.report_by < {today} then 'lapsed'
@@ -63,6 +65,7 @@ fn with_status(rows: sql.Rows<Applications>, today: Date) -> sql.Rows<Applicatio
     from {rows}
       left join {access.decisions()} on decision.application_id = application.id
       left join {access.consents()} on consent.application_id = application.id
+      left join {access.all_work()} on work.application_id = application.id
     """
 }
 

@@ -68,22 +68,21 @@ spec fn touches_window(first: Date, last: Date, years: Int, end: Date) -> Bool {
   place(first) <= place(end) and place(last) > place(end) - years * 10_000
 }
 
-// The most that a window can come to hold. That's its cuts, and each consent that's still open
-// today and could be used on one of its days.
+pub spec fn cut_in_window(cut: Cut, years: Int, end: Date) -> Int {
+  if touches_window(cut.done_on, cut.done_on, years, end) { cut.percent } else { 0 }
+}
+
+// A consent that's still open today counts in each window that has a day on which it could be used.
+pub spec fn consent_in_window(consent: Consent, years: Int, end: Date, today: Date) -> Int {
+  is_open = place(today) <= place(consent.report_by)
+  could_be_used = touches_window(consent.first_day, consent.last_day, years, end)
+  if is_open and could_be_used { consent.percent } else { 0 }
+}
+
+// The most that a window can come to hold, if nothing more is approved and no rule is broken.
 pub spec fn most_in_window(history: History, years: Int, end: Date, today: Date) -> Int {
-  history.cuts.sum(cut => if touches_window(cut.done_on, cut.done_on, years, end) {
-    cut.percent
-  } else {
-    0
-  })
-    + history.unused.sum(consent => {
-      is_open = place(today) <= place(consent.report_by)
-      if is_open and touches_window(consent.first_day, consent.last_day, years, end) {
-        consent.percent
-      } else {
-        0
-      }
-    })
+  history.cuts.sum(cut => cut_in_window(cut, years, end))
+    + history.unused.sum(consent => consent_in_window(consent, years, end, today))
 }
 
 // This is only false if the clock has been set back.

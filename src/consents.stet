@@ -1,7 +1,12 @@
-// When a consent may be granted.
+// When a consent may be granted, and whether work kept to it.
+import json { Json }
+import sql { Row }
 import time { Date }
 import ./calendar
-import ./cap { Consent, History, Percent, Policy, has_nothing_after, most_in_window, place }
+import ./cap {
+  Consent, Cut, History, Percent, Policy, consent_in_window, cut_in_window, has_nothing_after,
+  most_in_window, place,
+}
 
 const days_to_use = 365
 const days_to_report = 14
@@ -45,4 +50,32 @@ pub fn grant(
   last_day = calendar.days_after(today, days_to_use)
   report_by = calendar.days_after(last_day, days_to_report)
   Consent { percent: request.percent, first_day: today, last_day, report_by }
+}
+
+pub type Breach = no_consent | over_consent | reported_late
+pub Breach is Json
+pub Breach is Row
+
+// Returns none if the work kept to its consent. If it broke several terms, this is the worst.
+pub fn breach(consent: Consent?, cut: Cut, today: Date) -> Breach? {
+  claim (result is none)
+    == (consent is some(terms)
+      and cut.percent <= terms.percent
+      and place(terms.first_day) <= place(cut.done_on) <= place(terms.last_day)
+      and place(today) <= place(terms.report_by))
+
+  // Work that isn't flagged never puts more in any window than its consent was still reserving.
+  claim every years: Int {
+    every end: Date {
+      if result is none and consent is some(terms) {
+        cut_in_window(cut, years, end) <= consent_in_window(terms, years, end, today)
+      }
+    }
+  }
+
+  terms = consent else return :no_consent
+  if cut.done_on < terms.first_day or cut.done_on > terms.last_day { return :no_consent }
+  if cut.percent > terms.percent { return :over_consent }
+  if terms.has_lapsed(today) { return :reported_late }
+  none
 }

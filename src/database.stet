@@ -105,5 +105,23 @@ pub Migrations is db.Schema {
     ),
     db_rules.on_update("decision_is_final", "decision", "false"),
     db_rules.on_delete("decision_is_kept", "decision", "false"),
+    db.step(
+      "create_work",
+      """
+        create table work (
+          id bigserial primary key,
+          tree_id bigint not null references tree,
+          arborist_id bigint not null references account,
+          application_id bigint not null unique references application,
+          percent integer not null check (percent between 1 and 100),
+          done_on date not null,
+          reported_on date not null check (reported_on >= done_on),
+          breach text check (breach in ('no_consent', 'over_consent', 'reported_late')));
+        create index work_by_tree on work (tree_id, done_on);
+        create index work_by_arborist on work (arborist_id, id)
+        """,
+    ),
+    db_rules.on_update("work_is_final", "work", "false"),
+    db_rules.on_delete("work_is_kept", "work", "false"),
   ]
 }

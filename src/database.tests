@@ -55,3 +55,12 @@ test "the database refuses to change or erase a decision" {
     expect outcome_of(["delete from consent", "delete from decision"]).contains("decision_is_kept")
   })
 }
+
+test "the database refuses to change or erase work" {
+  with_register(() => {
+    expect outcome_of(["insert into work values (1, 1, 2, 1, 20, '2027-03-01', '2027-03-01')"])
+      == "saved"
+    expect outcome_of(["update work set percent = 1"]).contains("work_is_final")
+    expect outcome_of(["delete from work"]).contains("work_is_kept")
+  })
+}

@@ -64,3 +64,15 @@ pub fn refuse(officer: TestClient, id: Int) -> Reply {
 }
 
 pub fn status_of(id: Int) -> Text { admin().get("/applications/{id}").text_at("status") }
+
+// Returns the id of a new application, which has been approved.
+pub fn consented(arborist: TestClient, officer: TestClient, tree_id: Int, percent: Int) -> Int {
+  id = applied(arborist, tree_id, percent)
+  expect approve(officer, id).status() == 204
+  id
+}
+
+pub fn report(arborist: TestClient, id: Int, percent: Int, done_on: Str) -> Reply {
+  body = json.object().put("percent", percent).put("done_on", done_on).finish()
+  arborist.post("/applications/{id}/work", body)
+}

@@ -1,9 +1,31 @@
 // Reads what counts against a tree's cap, whichever arborists it belongs to.
+import sql
+import time { Date }
 import server/db { Tx }
-import ./access
-import ./cap { Consent, History }
+import ./access { Consents }
+import ./cap { Consent, Cut, History }
+
+// Once its work is reported, that counts in a consent's place. These include the lapsed ones.
+fn unused_consents() -> sql.Rows<Consents> {
+  access.consents().where("""
+    not exists (select 1 from {access.all_work()} where work.application_id = consent.application_id)
+    """)
+}
 
 pub fn of_tree(edit tx: Tx, tree_id: Int) -> History {
-  unused = tx.all<Consent>("select * from {access.consents()} where tree_id = {tree_id}")
-  History { cuts: [], unused }
+  History {
+    cuts: tx.all<Cut>("select percent, done_on from {access.all_work()} where tree_id = {tree_id}"),
+    unused: tx.all<Consent>("select * from {unused_consents()} where tree_id = {tree_id}"),
+  }
+}
+
+pub fn unused_consent(edit tx: Tx, application_id: Int) -> Consent? {
+  tx.one<Consent>("select * from {unused_consents()} where application_id = {application_id}")
+}
+
+pub fn last_approval_day(edit tx: Tx, tree_id: Int) -> Date? {
+  tx.one<Date>("""
+    select first_day from {access.consents()} where tree_id = {tree_id}
+    order by first_day desc limit 1
+    """)
 }

@@ -13,6 +13,7 @@ import ./access
 import ./accounts
 import ./calendar
 import ./database
+import ./work
 import ./decisions
 import ./applications
 import ./policy
@@ -26,6 +27,7 @@ fn add_routes(edit router: http.Router<Text>) {
   policy.add_routes(edit router)
   applications.add_routes(edit router)
   decisions.add_routes(edit router)
+  work.add_routes(edit router)
   router.health("/healthz", () => true)
 }
 
