@@ -18,7 +18,8 @@
    beyond its consent shows up as a violation.
 5. Only officers decide, only the administrator sets the cap, and an arborist can't see or act on
    another's applications, reports or evidence.
-6. Decisions, reported work and evidence are never changed or erased.
+6. Decisions, reported work and evidence are never changed or erased. A revocation only shortens
+   a consent.
 
 ## Other rules
 - Until the administrator sets one, the cap is 30% in 5 years. A cap of 0 stops all approvals.
@@ -30,4 +31,5 @@
 - An officer may refuse their own application.
 - A consent is used once, however little was cut. Work that takes several days is reported under
   its last day, which can't be in the future or before 1900.
-- Work can be reported on an application that's pending, refused or lapsed. It then can't be approved.
+- Work can be reported on an application that's pending, refused, withdrawn or lapsed. It then can't
+  be approved.

@@ -150,6 +150,10 @@ pub fn visible_applications(member: Member) -> sql.Rows<Applications> {
   if member.sees_all() { rows } else { rows.where("applicant_id = {member.id}") }
 }
 
+pub fn withdrawn_applications() -> sql.Rows<Applications> {
+  Applications.rows().read_only().where("withdrawn_on is not null")
+}
+
 pub fn applications_to_decide(_: Officer) -> sql.Rows<Applications> {
   Applications.rows().read_only()
 }

@@ -18,6 +18,7 @@ pub fn add_routes(edit router: http.Router<Text>) {
   router.change("POST /applications", apply)
   router.query("GET /applications", list_applications)
   router.query("GET /applications/:id", show_application)
+  router.change("POST /applications/:id/withdrawal", withdraw)
 }
 
 data NewApplication is Json { tree_id: Int, percent: Percent, description: Prose }
@@ -33,7 +34,7 @@ fn apply(arborist: Arborist, edit tx: Tx, new: NewApplication) -> Created<Added>
     """)))
 }
 
-pub type Status = pending | approved | refused | lapsed | completed
+pub type Status = pending | approved | refused | withdrawn | revoked | lapsed | completed
 pub Status is Json
 pub Status is Row
 
@@ -57,8 +58,10 @@ fn with_status(rows: sql.Rows<Applications>, today: Date) -> sql.Rows<Applicatio
     select application.*, work.id as work_id,
       case
         when work.id is not null then 'completed'
+        when application.withdrawn_on is not null then 'withdrawn'
         when decision.outcome is null then 'pending'
         when decision.outcome = 'refused' then 'refused'
+        when consent.revoked_on is not null then 'revoked'
         when consent.report_by < {today} then 'lapsed'
         else 'approved'
       end as status
@@ -93,7 +96,16 @@ pub Outcome is Json
 pub Outcome is Row
 
 data Decision is Json, Row { officer_id: Int, outcome: Outcome, reason: Text, decided_on: Date }
-data Terms is Json, Row { first_day: Date, last_day: Date, report_by: Date }
+
+data Terms is Json, Row {
+  first_day: Date,
+  last_day: Date,
+  report_by: Date,
+  revoked_by: Int?,
+  revoked_on: Date?,
+  revocation_reason: Text?,
+}
+
 data Details is Json { application: format.Flat<Application>, decision: Decision?, consent: Terms? }
 
 fn show_application(member: Member, edit tx: Tx, id: Int) -> Details {
@@ -103,4 +115,15 @@ fn show_application(member: Member, edit tx: Tx, id: Int) -> Details {
     decision: tx.one<Decision>("select * from {access.decisions()} where application_id = {id}"),
     consent: tx.one<Terms>("select * from {access.consents()} where application_id = {id}"),
   }
+}
+
+// The applicant says that no work was done, so a consent's room is free at once.
+fn withdraw(arborist: Arborist, edit tx: Tx, id: Int) {
+  (own, today) = (access.own_applications(arborist), calendar.today())
+  status = find(edit tx, own.read_only(), id, today).status
+  if status is not :pending | :approved | :revoked {
+    fail error.conflict("That application is {status}.", code: "already_closed")
+  }
+
+  tx.must_change("update {own} set withdrawn_on = {today} where id = {id}")
 }

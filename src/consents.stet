@@ -52,6 +52,21 @@ pub fn grant(
   Consent { percent: request.percent, first_day: today, last_day, report_by }
 }
 
+// The consent ends today. Work may have been done and not yet reported, so it keeps its room for
+// the usual time to report.
+pub fn revoke(consent: Consent, today: Date) -> Consent {
+  claim result.percent == consent.percent and result.first_day == consent.first_day
+  claim result.last_day <= today and result.last_day <= consent.last_day
+  claim result.report_by <= consent.report_by
+
+  report_by = calendar.days_after(today, days_to_report)
+  Consent {
+    ..consent,
+    last_day: min(consent.last_day, today),
+    report_by: min(consent.report_by, report_by),
+  }
+}
+
 pub type Breach = no_consent | over_consent | reported_late
 pub Breach is Json
 pub Breach is Row

@@ -123,5 +123,26 @@ pub Migrations is db.Schema {
     ),
     db_rules.on_update("work_is_final", "work", "false"),
     db_rules.on_delete("work_is_kept", "work", "false"),
+    db.step(
+      "add_withdrawal_and_revocation",
+      """
+        alter table application add withdrawn_on date;
+        alter table consent
+          add revoked_by bigint references account,
+          add revoked_on date,
+          add revocation_reason text
+        """,
+    ),
+    // Undoing a withdrawal, or lengthening a consent, would take back room that may have been given
+    // to another.
+    db_rules.on_update("withdrawal_is_final", "application", "old.withdrawn_on is null"),
+    db_rules.on_update(
+      "consent_only_shrinks",
+      "consent",
+      """
+        new.application_id = old.application_id and new.first_day = old.first_day
+          and new.last_day <= old.last_day and new.report_by <= old.report_by
+        """,
+    ),
   ]
 }

@@ -64,3 +64,13 @@ test "the database refuses to change or erase work" {
     expect outcome_of(["delete from work"]).contains("work_is_kept")
   })
 }
+
+test "the database refuses to lengthen a consent or bring one back" {
+  with_register(() => {
+    expect outcome_of(["update consent set report_by = '2030-01-01'"])
+      .contains("consent_only_shrinks")
+    expect outcome_of(["update application set withdrawn_on = '2027-03-01'"]) == "saved"
+    expect outcome_of(["update application set withdrawn_on = null"])
+      .contains("withdrawal_is_final")
+  })
+}

@@ -1,4 +1,4 @@
-// Officers approve or refuse applications.
+// Officers approve or refuse applications, and may revoke a consent that hasn't been used.
 import error
 import json { Json }
 import time { Date }
@@ -15,6 +15,7 @@ import ./policy
 
 pub fn add_routes(edit router: http.Router<Text>) {
   router.change("POST /applications/:id/decision", decide)
+  router.change("POST /applications/:id/revocation", revoke)
 }
 
 data NewDecision is Json { outcome: Outcome, reason: Prose }
@@ -56,5 +57,24 @@ fn add_consent(officer: Officer, edit tx: Tx, application: Application, today: D
       (application_id, tree_id, percent, first_day, last_day, report_by)
     values ({application.id}, {application.tree_id}, {consent.percent}, {consent.first_day},
       {consent.last_day}, {consent.report_by})
+    """)
+}
+
+data Revocation is Json { reason: Prose }
+
+fn revoke(officer: Officer, edit tx: Tx, id: Int, revocation: Revocation) {
+  today = calendar.today()
+  status = applications.find(edit tx, access.applications_to_decide(officer), id, today).status
+  if status != :approved {
+    fail error.conflict("That application is {status}.", code: "not_approved")
+  }
+
+  consent = history.unused_consent(edit tx, id) else panic("an approved application has a consent")
+  shortened = consents.revoke(consent, today)
+  tx.must_change("""
+    update {access.consents_to_change(officer)}
+    set last_day = {shortened.last_day}, report_by = {shortened.report_by},
+      revoked_by = {officer.id}, revoked_on = {today}, revocation_reason = {revocation.reason}
+    where application_id = {id}
     """)
 }

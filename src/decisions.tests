@@ -2,8 +2,8 @@ import keys
 import tasks
 import server/scenarios { day, move_clock }
 import ./helpers {
-  add_arborist, add_officer, add_person, admin, applied, approve, refuse, register_tree, set_cap,
-  status_of, with_server,
+  add_arborist, add_officer, add_person, admin, applied, approve, consented, refuse, report,
+  revoke_as, withdraw_as, register_tree, set_cap, status_of, with_server,
 }
 
 with scenarios
@@ -71,5 +71,43 @@ test "officers who approve at the same time can't share out more than the cap" {
     statuses =
       simulate(only: [], () => tasks.map_index(4, i => approve(officers[i % 2], ids[i]).status()))
     expect statuses.sorted() == [204, 204, 409, 409]
+  })
+}
+
+test "withdrawing an application frees its room at once, and ends its consent" {
+  with_server(() => {
+    (olga, ann, bo) = (add_officer("olga"), add_arborist("ann"), add_arborist("bo"))
+    tree = register_tree(olga)
+    (first, second) = (consented(ann, olga, tree, 30), applied(ann, tree, 5))
+    expect withdraw_as(bo, first).status() == 404
+    expect withdraw_as(ann, first).status() == 204 and status_of(first) == "withdrawn"
+    expect withdraw_as(ann, first).text_at("code") == "already_closed"
+    expect withdraw_as(ann, second).status() == 204
+    expect approve(olga, second).text_at("code") == "not_pending"
+
+    _ = consented(bo, olga, tree, 30)
+    expect report(ann, first, 30, "2027-03-01").text_at("breach") == "no_consent"
+  })
+}
+
+test "a revoked consent keeps its room until earlier work could have been reported" {
+  with_server(() => {
+    (olga, ann) = (add_officer("olga"), add_arborist("ann"))
+    tree = register_tree(olga)
+    ids = List.filled_by(3, _ => consented(ann, olga, tree, 10))
+    expect revoke_as(ann, ids[0]).status() == 403
+    for id in ids {
+      expect revoke_as(olga, id).status() == 204 and status_of(id) == "revoked"
+    }
+
+    expect revoke_as(olga, ids[0]).text_at("code") == "not_approved"
+
+    move_clock(day * 14)
+    expect report(ann, ids[0], 10, "2027-03-01").body == `{"id":1}`
+    expect report(ann, ids[1], 10, "2027-03-02").text_at("breach") == "no_consent"
+    next = applied(ann, tree, 10)
+    expect approve(olga, next).text_at("code") == "over_cap"
+    move_clock(day)
+    expect approve(olga, next).status() == 204
   })
 }

@@ -76,3 +76,11 @@ pub fn report(arborist: TestClient, id: Int, percent: Int, done_on: Str) -> Repl
   body = json.object().put("percent", percent).put("done_on", done_on).finish()
   arborist.post("/applications/{id}/work", body)
 }
+
+pub fn withdraw_as(arborist: TestClient, id: Int) -> Reply {
+  arborist.post("/applications/{id}/withdrawal", "")
+}
+
+pub fn revoke_as(officer: TestClient, id: Int) -> Reply {
+  officer.post("/applications/{id}/revocation", `{"reason":"Storm damage since"}`)
+}

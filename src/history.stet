@@ -5,10 +5,12 @@ import server/db { Tx }
 import ./access { Consents }
 import ./cap { Consent, Cut, History }
 
-// Once its work is reported, that counts in a consent's place. These include the lapsed ones.
+// Those that haven't been withdrawn or carried out, including any that have lapsed.
 fn unused_consents() -> sql.Rows<Consents> {
   access.consents().where("""
     not exists (select 1 from {access.all_work()} where work.application_id = consent.application_id)
+      and not exists (
+        select 1 from {access.withdrawn_applications()} where application.id = consent.application_id)
     """)
 }
 
