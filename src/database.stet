@@ -144,5 +144,25 @@ pub Migrations is db.Schema {
           and new.last_day <= old.last_day and new.report_by <= old.report_by
         """,
     ),
+    // This repeats cap.stet on purpose. The proof there only covers the history that it's given,
+    // and this reads the rows themselves. It isn't an `always` rule, since an emergency or a lower
+    // cap may take a tree over.
+    db_rules.on_insert(
+      "consent_fits_cap",
+      "consent",
+      """
+        (select coalesce(sum(percent), 0) from work
+          where work.tree_id = new.tree_id
+            and work.done_on > new.first_day - make_interval(years =>
+              (select window_years from policy order by id desc limit 1)))
+        + (select coalesce(sum(other.percent), 0) from consent other
+            join application on application.id = other.application_id
+          where other.tree_id = new.tree_id
+            and other.report_by >= new.first_day
+            and application.withdrawn_on is null
+            and not exists (select 1 from work where work.application_id = other.application_id))
+        <= (select cap_percent from policy order by id desc limit 1)
+        """,
+    ),
   ]
 }

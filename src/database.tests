@@ -74,3 +74,18 @@ test "the database refuses to lengthen a consent or bring one back" {
       .contains("withdrawal_is_final")
   })
 }
+
+test "the database refuses a consent that's over the cap" {
+  with_register(() => {
+    helpers.set_cap(29, 5)
+    expect outcome_of([decision(3, "approved"), consent()]).contains("consent_fits_cap")
+
+    // The same goes once the first consent has been carried out.
+    expect outcome_of(["insert into work values (1, 1, 2, 1, 20, '2022-03-02', '2027-03-01')"])
+      == "saved"
+    expect outcome_of([decision(3, "approved"), consent()]).contains("consent_fits_cap")
+
+    helpers.set_cap(29, 4)
+    expect outcome_of([decision(3, "approved"), consent()]) == "saved"
+  })
+}
