@@ -1,5 +1,4 @@
 // When a consent may be granted, and whether work kept to it.
-import json { Json }
 import sql { Row }
 import time { Date }
 import ./calendar
@@ -68,7 +67,6 @@ pub fn revoke(consent: Consent, today: Date) -> Consent {
 }
 
 pub type Breach = no_consent | over_consent | reported_late
-pub Breach is Json
 pub Breach is Row
 
 // Returns none if the work kept to its consent. If it broke several terms, this is the worst.

@@ -164,5 +164,17 @@ pub Migrations is db.Schema {
         <= (select cap_percent from policy order by id desc limit 1)
         """,
     ),
+    db.step(
+      "add_emergency_work",
+      """
+        alter table work
+          alter application_id drop not null,
+          add danger text,
+          add evidence_due_on date,
+          add constraint emergency_has_deadline check (
+            (application_id is null) = (evidence_due_on is not null)
+              and (application_id is null) = (danger is not null))
+        """,
+    ),
   ]
 }

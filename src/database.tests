@@ -89,3 +89,11 @@ test "the database refuses a consent that's over the cap" {
     expect outcome_of([decision(3, "approved"), consent()]) == "saved"
   })
 }
+
+test "the database refuses emergency work that has no deadline" {
+  with_register(() => {
+    expect outcome_of([
+      "insert into work values (1, 1, 2, null, 20, '2027-03-01', '2027-03-01', null, 'A split')",
+    ]).contains("emergency_has_deadline")
+  })
+}

@@ -86,7 +86,7 @@ test "withdrawing an application frees its room at once, and ends its consent" {
     expect approve(olga, second).text_at("code") == "not_pending"
 
     _ = consented(bo, olga, tree, 30)
-    expect report(ann, first, 30, "2027-03-01").text_at("breach") == "no_consent"
+    expect report(ann, first, 30, "2027-03-01").text_at("violation") == "no_consent"
   })
 }
 
@@ -104,7 +104,7 @@ test "a revoked consent keeps its room until earlier work could have been report
 
     move_clock(day * 14)
     expect report(ann, ids[0], 10, "2027-03-01").body == `{"id":1}`
-    expect report(ann, ids[1], 10, "2027-03-02").text_at("breach") == "no_consent"
+    expect report(ann, ids[1], 10, "2027-03-02").text_at("violation") == "no_consent"
     next = applied(ann, tree, 10)
     expect approve(olga, next).text_at("code") == "over_cap"
     move_clock(day)

@@ -84,3 +84,15 @@ pub fn withdraw_as(arborist: TestClient, id: Int) -> Reply {
 pub fn revoke_as(officer: TestClient, id: Int) -> Reply {
   officer.post("/applications/{id}/revocation", `{"reason":"Storm damage since"}`)
 }
+
+pub fn emergency(arborist: TestClient, tree_id: Int, percent: Int, done_on: Str) -> Reply {
+  body = json.object().put("tree_id", tree_id).put("percent", percent).put("done_on", done_on)
+  arborist.post("/emergencies", body.put("danger", "A split limb over the road").finish())
+}
+
+// Returns the ids on the first page of a list.
+pub fn listed_ids(reply: Reply) -> List<Int> {
+  List.filled_by(Size(reply.int_at("items.size")), i => reply.int_at("items.{i}.id"))
+}
+
+pub fn violating_work(client: TestClient) -> List<Int> { listed_ids(client.get("/violations")) }

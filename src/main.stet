@@ -13,6 +13,7 @@ import ./access
 import ./accounts
 import ./calendar
 import ./database
+import ./violations
 import ./work
 import ./decisions
 import ./applications
@@ -28,6 +29,7 @@ fn add_routes(edit router: http.Router<Text>) {
   applications.add_routes(edit router)
   decisions.add_routes(edit router)
   work.add_routes(edit router)
+  violations.add_routes(edit router)
   router.health("/healthz", () => true)
 }
 

@@ -1,8 +1,9 @@
 import keys
+import tasks
 import server/scenarios { day, move_clock }
 import ./helpers {
-  add_arborist, add_officer, applied, approve, consented, created_id, refuse, register_tree, report,
-  status_of, with_server,
+  add_arborist, add_officer, applied, approve, consented, created_id, emergency, violating_work,
+  refuse, register_tree, report, status_of, with_server,
 }
 
 with scenarios
@@ -48,10 +49,10 @@ test "work that breaks the rules is recorded, and counts" {
     tree = register_tree(olga)
     (pending, refused) = (applied(ann, tree, 5), applied(ann, tree, 5))
     expect refuse(olga, refused).status() == 204
-    expect report(ann, consented(ann, olga, tree, 10), 11, "2027-03-01").text_at("breach")
+    expect report(ann, consented(ann, olga, tree, 10), 11, "2027-03-01").text_at("violation")
       == "over_consent"
-    expect report(ann, refused, 5, "2027-03-01").text_at("breach") == "no_consent"
-    expect report(ann, pending, 5, "2027-03-01").text_at("breach") == "no_consent"
+    expect report(ann, refused, 5, "2027-03-01").text_at("violation") == "no_consent"
+    expect report(ann, pending, 5, "2027-03-01").text_at("violation") == "no_consent"
 
     expect approve(olga, pending).text_at("code") == "not_pending"
     expect approve(olga, applied(ann, tree, 10)).body.contains("room for 9% more")
@@ -66,6 +67,47 @@ test "a consent whose room was given away stays lapsed if the clock goes back" {
     move_clock(day * 380)
     _ = consented(ann, olga, tree, 30)
     move_clock(-day)
-    expect report(ann, first, 30, "2028-02-29").text_at("breach") == "reported_late"
+    expect report(ann, first, 30, "2028-02-29").text_at("violation") == "reported_late"
+  })
+}
+
+test "emergency work is never refused for the cap, and counts against it" {
+  with_server(() => {
+    (olga, ann) = (add_officer("olga"), add_arborist("ann"))
+    tree = register_tree(olga)
+    _ = created_id(emergency(ann, tree, 25, "2027-02-28"))
+    expect approve(olga, applied(ann, tree, 6)).text_at("code") == "over_cap"
+    _ = consented(ann, olga, tree, 5)
+    _ = created_id(emergency(ann, tree, 100, "2027-03-01"))
+
+    expect emergency(olga, tree, 5, "2027-03-01").status() == 403
+    expect emergency(ann, 99, 5, "2027-03-01").status() == 404
+  })
+}
+
+// This runs many times, and loses a different reply inside `simulate` each time.
+test "a retry doesn't count an emergency twice, even if a reply is lost" {
+  with_server(() => {
+    tree = register_tree(add_officer("olga"))
+    ann = add_arborist("ann").with_header("idempotency-key", "storm")
+    _ = simulate(only: [:lost_reply], () => emergency(ann, tree, 10, "2027-03-01"))
+    expect emergency(ann, tree, 10, "2027-03-01").status() == 201
+    expect ann.get("/work").int_at("items.size") == 1
+  })
+}
+
+test "work that's reported while its application is approved is counted once" {
+  with_server(() => {
+    (olga, ann) = (add_officer("olga"), add_arborist("ann"))
+    tree = register_tree(olga)
+    id = applied(ann, tree, 20)
+    (approval, reported) = simulate(
+      only: [],
+      () => tasks.all(() => approve(olga, id), () => report(ann, id, 20, "2027-03-01")),
+    )
+
+    expect reported.status() == 201
+    expect (approval.status(), violating_work(olga).size) is (204, 0) | (409, 1)
+    expect approve(olga, applied(ann, tree, 11)).body.contains("room for 10% more")
   })
 }
