@@ -33,3 +33,5 @@
   its last day, which can't be in the future or before 1900.
 - Work can be reported on an application that's pending, refused, withdrawn or lapsed. It then can't
   be approved.
+- An officer can reject evidence at any time, and that's final. If the deadline has passed, it can't
+  be replaced in time.

@@ -11,4 +11,5 @@ limits src/main.stet
   // These give everyone's rows, whoever is calling.
   only src/applications, src/history may use src/access.decisions, src/access.consents, src/access.all_work
   only src/history may use src/access.withdrawn_applications
+  only src/evidence, src/violations may use src/access.all_evidence, src/access.rejections
   nobody may use db.unchecked

@@ -186,3 +186,26 @@ pub fn visible_work(member: Member) -> sql.Rows<Work> {
 }
 
 pub fn all_work() -> sql.Rows<Work> { Work.rows().read_only() }
+
+// ## Evidence
+// It's seen by whoever may see its work.
+
+pub type Evidence {}
+Evidence is tables.Shared { name = "evidence" }
+
+pub type Rejections {}
+Rejections is tables.Shared { name = "rejection" }
+
+pub fn own_evidence(arborist: Arborist) -> sql.Writable<Evidence, sql.Everyone> {
+  Evidence.rows()
+    .restrict_to("exists (select 1 from {own_work(arborist)} where work.id = evidence.work_id)")
+}
+
+pub fn visible_evidence(member: Member) -> sql.Rows<Evidence> {
+  all_evidence()
+    .where("exists (select 1 from {visible_work(member)} where work.id = evidence.work_id)")
+}
+
+pub fn all_evidence() -> sql.Rows<Evidence> { Evidence.rows().read_only() }
+pub fn rejections() -> sql.Rows<Rejections> { Rejections.rows().read_only() }
+pub fn rejections_to_add(_: Officer) -> sql.Writable<Rejections, sql.Everyone> { Rejections.rows() }

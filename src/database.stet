@@ -176,5 +176,26 @@ pub Migrations is db.Schema {
               and (application_id is null) = (danger is not null))
         """,
     ),
+    db.step(
+      "create_evidence",
+      """
+        create table evidence (
+          id bigserial primary key,
+          work_id bigint not null references work,
+          kind text not null check (kind in ('jpeg', 'png', 'pdf')),
+          content bytea not null,
+          submitted_on date not null);
+        create index evidence_by_work on evidence (work_id, id);
+        create table rejection (
+          evidence_id bigint primary key references evidence,
+          officer_id bigint not null references account,
+          reason text not null,
+          rejected_on date not null)
+        """,
+    ),
+    db_rules.on_update("evidence_is_final", "evidence", "false"),
+    db_rules.on_delete("evidence_is_kept", "evidence", "false"),
+    db_rules.on_update("rejection_is_final", "rejection", "false"),
+    db_rules.on_delete("rejection_is_kept", "rejection", "false"),
   ]
 }

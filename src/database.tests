@@ -97,3 +97,18 @@ test "the database refuses emergency work that has no deadline" {
     ]).contains("emergency_has_deadline")
   })
 }
+
+test "the database refuses to backdate evidence, or to undo its rejection" {
+  with_register(() => {
+    expect outcome_of([
+      "insert into work values (1, 1, 2, null, 5, '2027-03-01', '2027-03-01', null, 'A split', '2027-03-08')",
+      "insert into evidence values (1, 1, 'pdf', '%PDF-', '2027-03-09')",
+      "insert into rejection values (1, 3, 'Blank', '2027-03-09')",
+    ]) == "saved"
+    expect outcome_of(["update evidence set submitted_on = '2027-03-08'"])
+      .contains("evidence_is_final")
+    expect outcome_of(["update rejection set reason = 'Fine'"]).contains("rejection_is_final")
+    expect outcome_of(["delete from rejection"]).contains("rejection_is_kept")
+    expect outcome_of(["delete from rejection", "delete from evidence"]).contains("_is_kept")
+  })
+}

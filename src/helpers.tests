@@ -96,3 +96,11 @@ pub fn listed_ids(reply: Reply) -> List<Int> {
 }
 
 pub fn violating_work(client: TestClient) -> List<Int> { listed_ids(client.get("/violations")) }
+
+pub fn submit_as(arborist: TestClient, work_id: Int) -> Reply {
+  arborist.call_with_bytes("POST", "/work/{work_id}/evidence", "%PDF-1.7 A survey of the split")
+}
+
+pub fn reject_as(officer: TestClient, evidence_id: Int) -> Reply {
+  officer.post("/evidence/{evidence_id}/rejection", `{"reason":"That's another tree"}`)
+}

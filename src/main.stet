@@ -13,6 +13,7 @@ import ./access
 import ./accounts
 import ./calendar
 import ./database
+import ./evidence
 import ./violations
 import ./work
 import ./decisions
@@ -30,6 +31,7 @@ fn add_routes(edit router: http.Router<Text>) {
   decisions.add_routes(edit router)
   work.add_routes(edit router)
   violations.add_routes(edit router)
+  evidence.add_routes(edit router)
   router.health("/healthz", () => true)
 }
 

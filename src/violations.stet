@@ -41,7 +41,13 @@ pub fn reports(rows: sql.Rows<Work>, today: Date) -> sql.Rows<Report> {
   """
     select work.*,
       case
-        when work.evidence_due_on < {today} then 'no_timely_evidence'
+        when work.evidence_due_on < {today} and not exists (
+          select 1 from {access.all_evidence()}
+          where evidence.work_id = work.id
+            and evidence.submitted_on <= work.evidence_due_on
+            and not exists (
+              select 1 from {access.rejections()} where rejection.evidence_id = evidence.id))
+          then 'no_timely_evidence'
         else work.breach
       end as violation
     from {rows}

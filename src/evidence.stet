@@ -1,0 +1,117 @@
+// Evidence of the danger that emergency work dealt with. It's a photograph or a document, and
+// counts unless an officer rejects it.
+import error
+import json { Json }
+import sql { Row }
+import time { Date }
+import server/db { Page, Tx }
+import server/http { Created }
+import server/row
+import server/verbs { Verbs }
+import ./access { Arborist, Member, Officer }
+import ./calendar
+import ./fields { Added, Paging, Prose }
+
+const max_file_bytes = 10_000_000
+const max_files_for_each_emergency = 20
+
+pub fn add_routes(edit router: http.Router<Text>) {
+  router.with(http.Options { max_body: max_file_bytes }, group => {
+    group.change("POST /work/:id/evidence", submit)
+  })
+
+  router.query("GET /evidence", list_evidence)
+  router.query("GET /evidence/:id/file", download)
+  router.change("POST /evidence/:id/rejection", reject)
+}
+
+table Kind | media_type: Str {
+  jpeg     | "image/jpeg"
+  png      | "image/png"
+  pdf      | "application/pdf"
+}
+
+Kind is Json
+Kind is Row
+
+// This goes by the first bytes, since a client can claim any content type.
+fn kind_of(file: [u8]) -> Kind? {
+  match file {
+    [0xff, 0xd8, 0xff, ..] => :jpeg
+    [0x89, 'P', 'N', 'G', '\r', '\n', 0x1a, '\n', ..] => :png
+    ['%', 'P', 'D', 'F', '-', ..] => :pdf
+    else => none
+  }
+}
+
+data Deadline is Row { id: Int, evidence_due_on: Date? }
+data Submitted is Json { id: Int, is_timely: Bool }
+
+// Late evidence is kept too, for whoever follows up the violation.
+fn submit(arborist: Arborist, edit tx: Tx, id: Int, body: http.Body) -> Created<Submitted> {
+  today = calendar.today()
+  due_on = error.found(tx.find<Deadline>(access.own_work(arborist), id)).evidence_due_on
+    else fail error.conflict("Only emergency work takes evidence.", code: "not_an_emergency")
+  kind = kind_of(body.bytes)
+    else fail error.new(415, "Evidence has to be a JPEG, PNG or PDF file.", code: "not_evidence")
+
+  own = access.own_evidence(arborist)
+  count = row.required(tx.one<Int>("select count(*) from {own} where work_id = {id}"))
+  if count >= max_files_for_each_emergency {
+    fail error.conflict("That work already has {count} files.", code: "too_many_files")
+  }
+
+  added = row.required(tx.execute_one<Added>("""
+    insert into {own} (work_id, kind, content, submitted_on)
+    values ({id}, {kind}, {body.bytes}, {today}) returning id
+    """))
+
+  Created(Submitted { id: added.id, is_timely: today <= due_on })
+}
+
+data Entry is Json, Row {
+  id: Int,
+  work_id: Int,
+  kind: Kind,
+  submitted_on: Date,
+  rejected_by: Int?,
+  rejected_on: Date?,
+  rejection_reason: Text?,
+}
+
+data Filter is http.Query { work_id: Int? = none }
+
+fn list_evidence(member: Member, edit tx: Tx, filter: Filter, paging: Paging) -> Page<Entry> {
+  var rows: sql.Rows<Entry> = """
+    select evidence.id, evidence.work_id, evidence.kind, evidence.submitted_on,
+      rejection.officer_id as rejected_by, rejection.rejected_on, rejection.reason as rejection_reason
+    from {access.visible_evidence(member)}
+      left join {access.rejections()} on rejection.evidence_id = evidence.id
+    """
+
+  if filter.work_id is some(work_id) { rows = rows.where("work_id = {work_id}") }
+  tx.page<Entry>(rows, "id", paging.page())
+}
+
+data File is Row { id: Int, kind: Kind, content: List<u8> }
+
+fn download(member: Member, edit tx: Tx, id: Int) -> http.Response {
+  file = error.found(tx.find<File>(access.visible_evidence(member), id))
+  http.user_file_download(file.kind.media_type, "evidence-{id}.{file.kind.name}", file.content)
+}
+
+data Rejection is Json { reason: Prose }
+
+// A rejection can only add a violation, so an officer gains nothing by judging their own work.
+fn reject(officer: Officer, edit tx: Tx, id: Int, rejection: Rejection) {
+  _ = error.found(tx.one<Int>("select id from {access.all_evidence()} where id = {id}"))
+  added = tx.execute_and_count("""
+    insert into {access.rejections_to_add(officer)} (evidence_id, officer_id, reason, rejected_on)
+    values ({id}, {officer.id}, {rejection.reason}, {calendar.today()})
+    on conflict (evidence_id) do nothing
+    """)
+
+  if added == 0 {
+    fail error.conflict("That evidence has been rejected.", code: "already_rejected")
+  }
+}

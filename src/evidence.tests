@@ -1,0 +1,67 @@
+import keys
+import server/scenarios { day, move_clock }
+import ./helpers {
+  add_arborist, add_officer, consented, created_id, emergency, register_tree, reject_as, report,
+  submit_as, violating_work, with_server,
+}
+
+with scenarios
+with Keys, keys.KeyChecks = helpers.fake_keys()
+
+expect kind_of([0xff, 0xd8, 0xff, 0xe0]) == :jpeg
+expect kind_of([0xff, 0xd8]) is none
+
+test "evidence on the last day counts, and later evidence doesn't clear the violation" {
+  with_server(() => {
+    (olga, ann) = (add_officer("olga"), add_arborist("ann"))
+    tree = register_tree(olga)
+    ids = List.filled_by(2, _ => created_id(emergency(ann, tree, 10, "2027-03-01")))
+
+    move_clock(day * 7 + 14h + 59m)
+    expect submit_as(ann, ids[0]).body == `{"id":1,"is_timely":true}`
+    move_clock(1m)
+    expect submit_as(ann, ids[1]).body == `{"id":2,"is_timely":false}`
+    expect violating_work(olga) == [ids[1]]
+  })
+}
+
+test "rejected evidence doesn't count, even if it's rejected after the deadline" {
+  with_server(() => {
+    (olga, ann) = (add_officer("olga"), add_arborist("ann"))
+    id = created_id(emergency(ann, register_tree(olga), 10, "2027-03-01"))
+    (first, second) = (created_id(submit_as(ann, id)), created_id(submit_as(ann, id)))
+    expect reject_as(ann, first).status() == 403 and reject_as(olga, 99).status() == 404
+    expect reject_as(olga, first).status() == 204
+    expect reject_as(olga, first).text_at("code") == "already_rejected"
+
+    move_clock(day * 30)
+    expect violating_work(olga).is_empty()
+    expect reject_as(olga, second).status() == 204
+    expect violating_work(olga) == [id]
+    expect ann.get("/evidence?work_id={id}").text_at("items.1.rejected_on") == "2027-03-31"
+  })
+}
+
+test "evidence is a picture or a PDF, from the arborist who did the emergency work" {
+  with_server(() => {
+    (olga, ann, bo) = (add_officer("olga"), add_arborist("ann"), add_arborist("bo"))
+    tree = register_tree(olga)
+    id = created_id(emergency(ann, tree, 10, "2027-03-01"))
+    planned = created_id(report(ann, consented(ann, olga, tree, 5), 5, "2027-03-01"))
+    expect submit_as(bo, id).status() == 404
+    expect submit_as(ann, planned).text_at("code") == "not_an_emergency"
+    for text in ["", "It looked dangerous"] {
+      expect ann.post("/work/{id}/evidence", text, :text).status() == 415
+    }
+
+    picture: List<u8> = [0x89, 'P', 'N', 'G', '\r', '\n', 0x1a, '\n', 0, 0xff]
+    file = created_id(ann.call_with_bytes("POST", "/work/{id}/evidence", picture))
+    shown = olga.get("/evidence/{file}/file")
+    expect shown.bytes() == picture and shown.header("content-type") == "image/png"
+    expect bo.get("/evidence/{file}/file").status() == 404
+    expect bo.get("/evidence").int_at("items.size") == 0
+
+    for _ in 0..19 { _ = created_id(submit_as(ann, id)) }
+    expect submit_as(ann, id).text_at("code") == "too_many_files"
+  })
+}
