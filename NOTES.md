@@ -35,3 +35,4 @@
   be approved.
 - An officer can reject evidence at any time, and that's final. If the deadline has passed, it can't
   be replaced in time.
+- A tree with nothing cut or reserved is never listed as near its cap, however low the cap is.

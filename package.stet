@@ -9,7 +9,8 @@ limits src/main.stet
   only src/access may use server/tables
 
   // These give everyone's rows, whoever is calling.
-  only src/applications, src/history may use src/access.decisions, src/access.consents, src/access.all_work
+  only src/applications, src/history may use src/access.decisions, src/access.consents
+  only src/applications, src/history, src/standings may use src/access.all_work
   only src/history may use src/access.withdrawn_applications
   only src/evidence, src/violations may use src/access.all_evidence, src/access.rejections
   nobody may use db.unchecked

@@ -6,7 +6,7 @@ import ./access { Consents }
 import ./cap { Consent, Cut, History }
 
 // Those that haven't been withdrawn or carried out, including any that have lapsed.
-fn unused_consents() -> sql.Rows<Consents> {
+pub fn unused_consents() -> sql.Rows<Consents> {
   access.consents().where("""
     not exists (select 1 from {access.all_work()} where work.application_id = consent.application_id)
       and not exists (

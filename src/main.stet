@@ -13,6 +13,7 @@ import ./access
 import ./accounts
 import ./calendar
 import ./database
+import ./standings
 import ./evidence
 import ./violations
 import ./work
@@ -32,6 +33,7 @@ fn add_routes(edit router: http.Router<Text>) {
   work.add_routes(edit router)
   violations.add_routes(edit router)
   evidence.add_routes(edit router)
+  standings.add_routes(edit router)
   router.health("/healthz", () => true)
 }
 
