@@ -1,0 +1,54 @@
+// These find each route by themselves, including any that's added later.
+import keys
+import server/access_test { Customer }
+import server/request_search
+import server/scenarios
+import ./helpers {
+  add_arborist, add_officer, admin, applied, consented, created_id, emergency, register_tree,
+  reject_as, report, submit_as, with_server,
+}
+
+with scenarios
+with Keys, keys.KeyChecks = helpers.fake_keys()
+
+fn set_up_arborist(name: Str) -> Customer {
+  (arborist, officer) = (add_arborist(name), add_officer("officer"))
+  tree = register_tree(officer, name)
+  _ = created_id(report(arborist, consented(arborist, officer, tree, 10), 11, "2027-03-01"))
+  _ = (consented(arborist, officer, tree, 10), applied(arborist, tree, 5))
+  work = created_id(emergency(arborist, tree, 4, "2027-02-01"))
+  _ = reject_as(officer, created_id(submit_as(arborist, work)))
+  _ = created_id(submit_as(arborist, work))
+
+  Customer {
+    people: [arborist],
+    staff: [officer, admin()],
+    staff_only: [
+      "/accounts/*",
+      "PUT /policy",
+      "POST /sites",
+      "POST /trees",
+      "POST /applications/:id/decision",
+      "POST /applications/:id/revocation",
+      "POST /evidence/:id/rejection",
+    ],
+  }
+}
+
+test "each route keeps arborists apart" {
+  set_time_limit(5m)
+  access_test.run(with_server, set_up_arborist, [
+    :shared("GET /sites/*"),
+    :shared("GET /trees/*"),
+    :shared("GET /policy"),
+    :shared_input("POST /applications", "tree_id"),
+    :shared_input("POST /emergencies", "tree_id"),
+  ])
+}
+
+test "no sequence of requests breaks one of the database's rules or gets a 500" (
+  seed: request_search.Seed,
+) {
+  set_time_limit(5m)
+  request_search.run(with_server, seed, set_up_arborist)
+}
