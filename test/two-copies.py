@@ -1,0 +1,92 @@
+#!/usr/bin/env python3
+"""Runs two copies of the built server on one database, races them, and sends the largest inputs."""
+import http.client
+import json
+import os
+import secrets
+import subprocess
+import time
+from concurrent.futures import ThreadPoolExecutor
+
+ADMIN = secrets.token_hex(16)
+PORTS = [int(os.environ["PORT"]), int(os.environ["PORT"]) + 1]
+
+
+def call(token, method, path, body=None, copy=0):
+    if isinstance(body, dict):
+        body = json.dumps(body)
+    connection = http.client.HTTPConnection("127.0.0.1", PORTS[copy], timeout=60)
+    try:
+        connection.request(method, path, body, {"authorization": f"Bearer {token}"})
+        response = connection.getresponse()
+        return response.status, response.read()
+    finally:
+        connection.close()
+
+
+def ok(*request):
+    status, body = call(*request)
+    assert status in (200, 201), (request[1:3], status, body)
+    return json.loads(body)
+
+
+def wait_until_up(copy):
+    for _ in range(600):
+        try:
+            if call(ADMIN, "GET", "/healthz", copy=copy)[0] == 200:
+                return
+        except ConnectionError:
+            pass
+        time.sleep(0.1)
+    raise SystemExit("the server didn't start")
+
+
+def add_person(name, role):
+    account = ok(ADMIN, "POST", "/accounts", {"name": name, "roles": [role]})["id"]
+    return ok(ADMIN, "POST", f"/accounts/{account}/token")["token"]
+
+
+def race_approvals(ann, olga, tree):
+    application = {"tree_id": tree, "percent": 7, "description": "Thin the crown"}
+    ids = [ok(ann, "POST", "/applications", application)["id"] for _ in range(12)]
+
+    def approve(id):
+        decision = {"outcome": "approved", "reason": "Good practice"}
+        return call(olga, "POST", f"/applications/{id}/decision", decision, copy=id % 2)[0]
+
+    with ThreadPoolExecutor(len(ids)) as pool:
+        statuses = sorted(pool.map(approve, ids))
+    assert statuses == [204] * 4 + [409] * 8, statuses
+    assert ok(olga, "GET", f"/trees/{tree}/standing")["reserved_percent"] == 28
+
+
+def send_largest_inputs(ann, olga, tree):
+    danger = "\N{DECIDUOUS TREE}" * 4000
+    report = {"tree_id": tree, "percent": 100, "done_on": "1900-01-01", "danger": danger}
+    work = ok(ann, "POST", "/emergencies", report)["id"]
+    assert call(ann, "POST", "/emergencies", {**report, "danger": danger + "!"})[0] == 400
+
+    photo = b"\xff\xd8\xff" + os.urandom(10_000_000 - 3)
+    evidence = ok(ann, "POST", f"/work/{work}/evidence", photo)["id"]
+    assert call(olga, "GET", f"/evidence/{evidence}/file", copy=1) == (200, photo)
+    assert [item["danger"] for item in ok(olga, "GET", "/violations")["items"]] == [danger]
+
+
+servers = [
+    subprocess.Popen([os.environ["PROGRAM"]], env={**os.environ, "PORT": str(port), "ADMIN_TOKEN": ADMIN})
+    for port in PORTS
+]
+try:
+    for copy in range(len(PORTS)):
+        wait_until_up(copy)
+    ann, olga = add_person("Ann", "arborist"), add_person("Olga", "officer")
+    site = ok(olga, "POST", "/sites", {"name": "The green", "address": "High Street"})["id"]
+    for number in range(5):
+        tree = ok(olga, "POST", "/trees", {"site_id": site, "tag": f"T{number}", "species": "Oak"})["id"]
+        race_approvals(ann, olga, tree)
+    send_largest_inputs(ann, olga, tree)
+finally:
+    for server in servers:
+        server.terminate()
+    for server in servers:
+        server.wait()
