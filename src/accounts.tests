@@ -16,6 +16,7 @@ test "the administrator adds accounts, but never another administrator" {
 
     expect admin().post("/accounts", `{"name":"Bo","roles":["administrator"]}`).status() == 400
     expect admin().post("/accounts", `{"name":" ","roles":[]}`).status() == 400
+    expect admin().post("/accounts", `{"name":"a\u0000","roles":[]}`).text_at("field") == "name"
   })
 }
 

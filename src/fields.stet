@@ -3,11 +3,14 @@ import json { Json }
 import sql { Row }
 import server/owned
 
+// Postgres can't keep a NUL in a text.
+fn is_storable(text: Str) -> Bool { not text.is_blank() and not text.has(0) }
+
 pub type Name = Text
-  where not it.is_blank() and it.char_count() <= 200, "must have 1 to 200 characters"
+  where is_storable(it) and it.char_count() <= 200, "must have 1 to 200 characters, and no NUL"
 
 pub type Prose = Text
-  where not it.is_blank() and it.char_count() <= 4000, "must have 1 to 4,000 characters"
+  where is_storable(it) and it.char_count() <= 4000, "must have 1 to 4,000 characters, and no NUL"
 
 // The reply to a request that adds a record.
 pub data Added is Json, Row { id: Int }
