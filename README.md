@@ -81,8 +81,8 @@ A list has up to 100 `items`, and a `next` to send as `?after=` if there are mor
 `Idempotency-Key` header. Without one, an emergency that's sent twice counts twice.
 
 ## What's proved, checked and tested
-**Proved,** of the functions in src/cap.stet and src/consents.stet, for any history and dates that
-they're given:
+**Proved,** of the functions in src/cap.stet and src/consents.stet, for every call that
+returns, whatever history and dates it's given:
 - A consent is only granted if no window that ends today or later can then go over the cap, counting
   all cuts, and each open consent on any day that it could be used.
 - A consent is never granted to the officer who is deciding. Anyone else's is granted if it fits,
@@ -102,5 +102,5 @@ it; the near-cap list; the lengths of the periods above; who may see and do what
 retries. Totals, decisions and violations are also compared with a plain model, over years of random
 requests.
 
-**Trusted:** the server's clock, what arborists report, and that the administrator gives each person
-one account and registered trees have one tag each.
+**Trusted:** the server's clock, what arborists report, that each person has one account, and that
+no tree is registered under two tags.
