@@ -95,6 +95,9 @@ pub fn listed_ids(reply: Reply) -> List<Int> {
   List.filled_by(Size(reply.int_at("items.size")), i => reply.int_at("items.{i}.id"))
 }
 
+// Returns what to send as `after`, or none on a list's last page.
+pub fn next_page(reply: Reply) -> Text? { json.parse(reply.body).at("next").opt_text() }
+
 pub fn violating_work(client: TestClient) -> List<Int> { listed_ids(client.get("/violations")) }
 
 pub fn submit_as(arborist: TestClient, work_id: Int) -> Reply {
