@@ -1,4 +1,5 @@
 import keys
+import tasks
 import server/scenarios { day, move_clock }
 import ./helpers {
   add_arborist, add_officer, consented, created_id, emergency, register_tree, reject_as, report,
@@ -63,5 +64,51 @@ test "evidence is a picture or a PDF, from the arborist who did the emergency wo
 
     for _ in 0..19 { _ = created_id(submit_as(ann, id)) }
     expect submit_as(ann, id).text_at("code") == "too_many_files"
+  })
+}
+
+test "each emergency has its own limit of 20 files" {
+  with_server(() => {
+    (olga, ann) = (add_officer("olga"), add_arborist("ann"))
+    tree = register_tree(olga)
+    ids = List.filled_by(3, _ => created_id(emergency(ann, tree, 5, "2027-03-01")))
+
+    // The middle one fills up first, so that it could crowd out an earlier or a later one.
+    for id in [ids[1], ids[0], ids[2]] {
+      for _ in 0..20 { _ = created_id(submit_as(ann, id)) }
+      expect submit_as(ann, id).text_at("code") == "too_many_files"
+    }
+  })
+}
+
+test "files that are sent at the same time can't go over the limit" {
+  with_server(() => {
+    (olga, ann) = (add_officer("olga"), add_arborist("ann"))
+    id = created_id(emergency(ann, register_tree(olga), 5, "2027-03-01"))
+    for _ in 0..18 { _ = created_id(submit_as(ann, id)) }
+    statuses = simulate(only: [], () => tasks.map_index(3, _ => submit_as(ann, id).status()))
+    expect statuses.sorted() == [201, 201, 409]
+    expect ann.get("/evidence").int_at("items.size") == 20
+  })
+}
+
+test "evidence for one emergency doesn't clear another, whoever's it is" {
+  with_server(() => {
+    (olga, ann, bo) = (add_officer("olga"), add_arborist("ann"), add_arborist("bo"))
+    tree = register_tree(olga)
+    ids = [bo, ann, ann, ann].map(by => created_id(emergency(by, tree, 5, "2027-03-01")))
+    _ = created_id(submit_as(ann, ids[2]))
+    move_clock(day * 8)
+    expect violating_work(olga) == [ids[0], ids[1], ids[3]]
+  })
+}
+
+test "an upload that starts before the deadline and ends after it is late" {
+  with_server(() => {
+    (olga, ann) = (add_officer("olga"), add_arborist("ann"))
+    id = created_id(emergency(ann, register_tree(olga), 10, "2027-03-01"))
+    move_clock(day * 7 + 14h + 59m + 50s)
+    expect submit_as(ann.with_slow_body(20s), id).body == `{"id":1,"is_timely":false}`
+    expect violating_work(olga) == [id]
   })
 }
