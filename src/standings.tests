@@ -1,8 +1,9 @@
 import keys
+import time { Date }
 import server/scenarios { day, move_clock }
 import ./helpers {
-  add_arborist, add_officer, consented, created_id, emergency, listed_ids, register_tree, report,
-  set_cap, with_server,
+  add_arborist, add_officer, applied, approve, consented, created_id, emergency, listed_ids,
+  register_tree, report, set_cap, with_server,
 }
 
 with scenarios
@@ -49,5 +50,83 @@ test "trees that are near or over their cap are listed, fullest first" {
 
     set_cap(45, 5)
     expect listed_ids(olga.get("/trees/near-cap")) == [3]
+  })
+}
+
+test "whoever broke the rules is among those who pruned the tree" {
+  with_server(() => {
+    olga = add_officer("olga")
+    people = ["ann", "bo", "cy", "di"].map(name => add_arborist(name))
+    tree = register_tree(olga)
+    (small, lapsing) = (consented(people[0], olga, tree, 1), consented(people[1], olga, tree, 8))
+    move_clock(day * 380)
+
+    violations = [
+      report(people[2], applied(people[2], tree, 7), 7, "2028-03-01"),
+      emergency(people[3], tree, 6, "2028-03-02"),
+      report(people[0], small, 9, "2027-06-01"),
+      report(people[1], lapsing, 8, "2027-07-01"),
+    ].map(reply => reply.text_at("violation"))
+    expect violations == ["no_consent", "no_timely_evidence", "over_consent", "reported_late"]
+
+    shown = olga.get("/trees/{tree}/standing")
+    expect shown.int_at("cut_percent") == 30 and shown.int_at("pruned_by.size") == 4
+    for at, (name, percent) in [("ann", 9), ("bo", 8), ("cy", 7), ("di", 6)] {
+      expect shown.text_at("pruned_by.{at}.name") == name
+      expect shown.int_at("pruned_by.{at}.percent") == percent
+    }
+
+    expect olga.get("/trees/near-cap").json_at("items.0") == shown.body
+  })
+}
+
+fn day_number(text: Str) -> Int {
+  (Date.parse(text) else panic("that's not a date")).day_number()
+}
+
+// The window is worked out three times: for standings, for approvals, and in the database's rule.
+test "standings and approvals stop counting a cut on the same day, around 29 February" {
+  (done_on, years, last_day_counted) = each(
+    ("2028-02-29", 1, "2029-02-28"),
+    ("2028-02-29", 4, "2032-02-28"),
+    ("2028-02-28", 1, "2029-02-27"),
+    ("2028-03-01", 1, "2029-02-28"),
+    ("2027-02-28", 1, "2028-02-27"),
+    ("2027-03-01", 1, "2028-02-29"),
+    ("2000-02-29", 100, "2100-02-28"),
+  )
+
+  with_server(() => {
+    (olga, ann) = (add_officer("olga"), add_arborist("ann"))
+    tree = register_tree(olga)
+    set_cap(30, years)
+    move_clock(day * (day_number(last_day_counted) - day_number("2027-03-01")))
+    _ = created_id(emergency(ann, tree, 30, done_on))
+    id = applied(ann, tree, 30)
+
+    shown = olga.get("/trees/{tree}/standing")
+    expect shown.int_at("remaining_percent") == 0 and shown.int_at("pruned_by.0.percent") == 30
+    expect listed_ids(olga.get("/trees/near-cap")) == [tree]
+    expect approve(olga, id).text_at("code") == "over_cap"
+
+    move_clock(day)
+    shown_after = olga.get("/trees/{tree}/standing")
+    expect shown_after.int_at("remaining_percent") == 30
+      and shown_after.json_at("pruned_by") == "[]"
+    expect listed_ids(olga.get("/trees/near-cap")).is_empty()
+    expect approve(olga, id).status() == 204
+  })
+}
+
+test "a consent keeps a tree near its cap until the day that it lapses" {
+  with_server(() => {
+    (olga, ann) = (add_officer("olga"), add_arborist("ann"))
+    tree = register_tree(olga)
+    _ = consented(ann, olga, tree, 25)
+    move_clock(day * 379)
+    expect olga.get("/trees/near-cap").int_at("items.0.reserved_percent") == 25
+    expect olga.get("/trees/near-cap").json_at("items.0.pruned_by") == "[]"
+    move_clock(day)
+    expect listed_ids(olga.get("/trees/near-cap")).is_empty()
   })
 }
