@@ -197,5 +197,17 @@ pub Migrations is db.Schema {
     db_rules.on_delete("evidence_is_kept", "evidence", "false"),
     db_rules.on_update("rejection_is_final", "rejection", "false"),
     db_rules.on_delete("rejection_is_kept", "rejection", "false"),
+    // A deadline that's put off would keep its work off the list of violations.
+    db.step(
+      "add_deadline_check",
+      """
+        alter table work add constraint evidence_due_in_7_days
+          check (evidence_due_on = done_on + 7) not valid
+        """,
+    ).ignorable(),
+    db.step(
+      "validate_deadline_check",
+      "alter table work validate constraint evidence_due_in_7_days",
+    ).ignorable(),
   ]
 }

@@ -98,6 +98,24 @@ test "the database refuses emergency work that has no deadline" {
   })
 }
 
+// The work was done on 26 February, and reported three days later.
+fn emergency_due_on(due_on: Str) -> sql.Statement {
+  """
+    insert into work (tree_id, arborist_id, percent, done_on, reported_on, danger, evidence_due_on)
+    values (1, 2, 5, '2027-02-26', '2027-03-01', 'A split', {due_on}::text::date)
+    """
+}
+
+test "the database refuses any deadline but the 7th day after the work" {
+  with_register(() => {
+    for due_on in ["2027-03-04", "2027-03-06", "2027-03-08", "infinity"] {
+      expect outcome_of([emergency_due_on(due_on)]).contains("evidence_due_in_7_days")
+    }
+
+    expect outcome_of([emergency_due_on("2027-03-05")]) == "saved"
+  })
+}
+
 test "the database refuses to backdate evidence, or to undo its rejection" {
   with_register(() => {
     expect outcome_of([
