@@ -209,5 +209,51 @@ pub Migrations is db.Schema {
       "validate_deadline_check",
       "alter table work validate constraint evidence_due_in_7_days",
     ).ignorable(),
+    // Work on an application counts against that application's tree, and under its applicant's
+    // name.
+    db.step(
+      "index_application_parties",
+      """
+        create unique index concurrently if not exists application_parties
+          on application (id, tree_id, applicant_id)
+        """,
+    ),
+    db.step(
+      "add_work_matches_application",
+      """
+        alter table work add constraint work_matches_application
+          foreign key (application_id, tree_id, arborist_id)
+          references application (id, tree_id, applicant_id) not valid
+        """,
+    ).ignorable(),
+    db.step(
+      "validate_work_matches_application",
+      "alter table work validate constraint work_matches_application",
+    ).ignorable(),
+    // Any work may be recorded. This only refuses to leave a breach unmarked.
+    db_rules.on_insert(
+      "breach_is_marked",
+      "work",
+      """
+        new.application_id is null or new.breach is not null or exists (
+          select 1 from consent join application on application.id = consent.application_id
+          where consent.application_id = new.application_id
+            and application.withdrawn_on is null
+            and new.percent <= consent.percent
+            and new.done_on between consent.first_day and consent.last_day
+            and new.reported_on <= consent.report_by)
+        """,
+    ).ignorable(),
+    // Without these two, a consent could grow by being replaced, or along with its application.
+    db_rules.on_delete("consent_is_kept", "consent", "false").ignorable(),
+    db_rules.on_update(
+      "application_is_fixed",
+      "application",
+      """
+        new.tree_id = old.tree_id and new.applicant_id = old.applicant_id
+          and new.percent = old.percent
+        """,
+    ).ignorable(),
+    db_rules.on_update("revocation_is_final", "consent", "old.revoked_on is null").ignorable(),
   ]
 }

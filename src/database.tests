@@ -29,6 +29,23 @@ fn consent() -> sql.Statement {
   "insert into consent values (2, 1, 10, '2027-03-01', '2027-04-01', '2027-04-15')"
 }
 
+// By default, this keeps to Dee's consent, and is reported on the last day that it can be.
+fn work(
+  tree_id: Int = 1,
+  arborist_id: Int = 2,
+  application_id: Int = 1,
+  percent: Int = 20,
+  done_on: Str = "2027-03-01",
+  reported_on: Str = "2028-03-14",
+  breach: Str? = none,
+) -> sql.Statement {
+  """
+    insert into work (tree_id, arborist_id, application_id, percent, done_on, reported_on, breach)
+    values ({tree_id}, {arborist_id}, {application_id}, {percent}, {done_on}::text::date,
+      {reported_on}::text::date, {breach})
+    """
+}
+
 // Dee is account 2 and Olga is 3. Dee's application 1 has a consent for 20%, and 2 is pending.
 fn with_register(scene: fn()) {
   with_server(() => {
@@ -81,8 +98,7 @@ test "the database refuses a consent that's over the cap" {
     expect outcome_of([decision(3, "approved"), consent()]).contains("consent_fits_cap")
 
     // The same goes once the first consent has been carried out.
-    expect outcome_of(["insert into work values (1, 1, 2, 1, 20, '2022-03-02', '2027-03-01')"])
-      == "saved"
+    expect outcome_of([work(done_on: "2022-03-02", breach: "no_consent")]) == "saved"
     expect outcome_of([decision(3, "approved"), consent()]).contains("consent_fits_cap")
 
     helpers.set_cap(29, 4)
@@ -128,5 +144,62 @@ test "the database refuses to backdate evidence, or to undo its rejection" {
     expect outcome_of(["update rejection set reason = 'Fine'"]).contains("rejection_is_final")
     expect outcome_of(["delete from rejection"]).contains("rejection_is_kept")
     expect outcome_of(["delete from rejection", "delete from evidence"]).contains("_is_kept")
+  })
+}
+
+test "the database refuses work that's put down to another tree or person" {
+  with_register(() => {
+    other_tree = register_tree(add_officer("otto"), "T2")
+    expect outcome_of([work(tree_id: other_tree)]).contains("work_matches_application")
+    expect outcome_of([work(arborist_id: 3)]).contains("work_matches_application")
+    expect outcome_of([work()]) == "saved"
+    expect outcome_of([work()]).contains("work_application_id_key")
+  })
+}
+
+test "the database refuses to leave a breach unmarked" {
+  with_register(() => {
+    for statement in [
+      work(percent: 21),
+      work(done_on: "2027-02-28"),
+      work(done_on: "2028-03-01"),
+      work(reported_on: "2028-03-15"),
+      work(application_id: 2, percent: 10),
+    ] {
+      expect outcome_of([statement]).contains("breach_is_marked")
+    }
+
+    expect outcome_of(["update application set withdrawn_on = '2027-03-01'", work()])
+      .contains("breach_is_marked")
+    expect outcome_of([work(done_on: "2028-02-29")]) == "saved"
+    expect outcome_of([work(application_id: 2, percent: 100, breach: "no_consent")]) == "saved"
+  })
+}
+
+test "the database refuses to replace a consent, or to change what it's for" {
+  with_register(() => {
+    expect outcome_of([
+      "delete from consent",
+      "insert into consent values (1, 1, 20, '2027-03-01', '2037-03-01', '2037-03-15')",
+    ]).contains("consent_is_kept")
+    expect outcome_of([
+      """
+        with grown as (update application set percent = 90 where id = 1)
+        update consent set percent = 90
+        """,
+    ]).contains("application_is_fixed")
+
+    _ = register_tree(add_officer("otto"), "T2")
+    expect outcome_of(["update application set tree_id = 2 where id = 2"])
+      .contains("application_is_fixed")
+    expect outcome_of(["update application set applicant_id = 3 where id = 2"])
+      .contains("application_is_fixed")
+  })
+}
+
+test "the database refuses to undo a revocation" {
+  with_register(() => {
+    expect helpers.revoke_as(add_officer("otto"), 1).status() == 204
+    expect outcome_of(["update consent set revoked_on = null"]).contains("revocation_is_final")
   })
 }
