@@ -2,7 +2,7 @@ import keys
 import server/scenarios { day, move_clock }
 import ./helpers {
   add_arborist, add_officer, applied, approve, consented, created_id, emergency, register_tree,
-  report, violating_work, with_server,
+  reject_as, report, submit_as, violating_work, with_server,
 }
 
 with scenarios
@@ -40,5 +40,62 @@ test "work that went beyond its consent is a violation" {
     _ = created_id(report(ann, consented(ann, olga, tree, 10), 10, "2027-03-01"))
     over = created_id(report(ann, consented(ann, olga, tree, 10), 11, "2027-03-01"))
     expect violating_work(olga) == [over]
+  })
+}
+
+data Upload { day: Int, is_rejected: Bool }
+
+// The list picks its rows in SQL, and a single report is judged by `Case.report`. This tries both
+// on every pair of files from around the deadline, with a day of 99 for a file that's never sent.
+test "the list has exactly the work whose own report shows a violation" {
+  var uploads: List<Upload> = [Upload { day: 99, is_rejected: false }]
+  for sent in [0, 7, 8] {
+    for is_rejected in [false, true] { uploads.push(Upload { day: sent, is_rejected }) }
+  }
+
+  pairs = uploads.flat_map(first => uploads.map(second => [first, second]))
+  with_server(() => {
+    (olga, ann) = (add_officer("olga"), add_arborist("ann"))
+    tree = register_tree(olga)
+    ids = pairs.map(_ => created_id(emergency(ann, tree, 1, "2027-03-01")))
+
+    var elapsed = 0
+    for today in [0, 7, 8, 9, 40_000] {
+      move_clock(day * (today - elapsed))
+      elapsed = today
+
+      var expected = List<Int>()
+      for at, pair in pairs {
+        for upload in pair.filter(upload => upload.day == today) {
+          file = created_id(submit_as(ann, ids[at]))
+          if upload.is_rejected { expect reject_as(olga, file).status() == 204 }
+        }
+
+        if today > 7 and pair.all(upload => upload.day > 7 or upload.is_rejected) {
+          expected.push(ids[at])
+        }
+      }
+
+      all = json.decode<Page<Report>>(olga.get("/work").body).items
+      marked = all.filter(report => report.violation is not none)
+      expect marked.map(report => report.job.value.id) == expected
+      expect olga.get("/violations").json_at("items") == json.encode(marked)
+    }
+  })
+}
+
+test "a report has all that was sent, and its violation" {
+  with_server(() => {
+    (olga, ann) = (add_officer("olga"), add_arborist("ann"))
+    tree = register_tree(olga)
+    _ = created_id(emergency(ann, tree, 10, "2027-02-21"))
+    _ = created_id(report(ann, consented(ann, olga, tree, 5), 4, "2027-03-01"))
+    expect ann.get("/work/1").body
+      == `{"id":1,"tree_id":1,"arborist_id":3,"percent":10,"done_on":"2027-02-21",`
+        + `"reported_on":"2027-03-01","danger":"A split limb over the road",`
+        + `"evidence_due_on":"2027-02-28","violation":"no_timely_evidence"}`
+    expect ann.get("/work/2").body
+      == `{"id":2,"tree_id":1,"arborist_id":3,"percent":4,"done_on":"2027-03-01",`
+        + `"reported_on":"2027-03-01","application_id":1}`
   })
 }

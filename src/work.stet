@@ -2,7 +2,6 @@
 // rules, since the crown is gone either way and has to count against the cap.
 import error
 import json { Json }
-import sql { Row }
 import time { Date }
 import server/db { Page, Tx }
 import server/http { Created }
@@ -13,10 +12,11 @@ import ./applications
 import ./calendar
 import ./cap { Cut, Percent }
 import ./consents
+import ./emergencies
 import ./fields { Paging, Prose }
 import ./history
 import ./trees
-import ./violations { Report, Violation }
+import ./violations { Report, Violation, is_true_page, is_true_report }
 
 pub fn add_routes(edit router: http.Router<Text>) {
   router.change("POST /applications/:id/work", report_work)
@@ -63,17 +63,14 @@ fn report_work(arborist: Arborist, edit tx: Tx, id: Int, new: NewWork) -> Create
   receipt(arborist, edit tx, work_id, today)
 }
 
-const days_for_evidence = 7
-
 data NewEmergency is Json { tree_id: Int, percent: Percent, done_on: WorkDay, danger: Prose }
 
-// The deadline runs from the work, so that a late report can't put it off.
 fn report_emergency(arborist: Arborist, edit tx: Tx, new: NewEmergency) -> Created<Reported> {
   today = calendar.today()
   trees.check_exists(edit tx, new.tree_id)
   check_not_future(new.done_on, today)
 
-  due_on = calendar.days_after(new.done_on, days_for_evidence)
+  due_on = emergencies.deadline(new.done_on)
   work_id = row.required(tx.execute_one<Int>("""
     insert into {access.own_work(arborist)}
       (tree_id, arborist_id, percent, done_on, reported_on, danger, evidence_due_on)
@@ -85,22 +82,35 @@ fn report_emergency(arborist: Arborist, edit tx: Tx, new: NewEmergency) -> Creat
   receipt(arborist, edit tx, work_id, today)
 }
 
-data Reported is Json, Row { id: Int, evidence_due_on: Date?, violation: Violation? }
+data Reported is Json { id: Int, evidence_due_on: Date?, violation: Violation? }
 
 fn receipt(arborist: Arborist, edit tx: Tx, work_id: Int, today: Date) -> Created<Reported> {
-  own = violations.reports(access.own_work(arborist).read_only(), today)
-  Created(row.required(tx.find<Reported>(own, work_id)))
+  case = violations.read_one(edit tx, access.own_work(arborist).read_only(), work_id)
+  violation = case.report(today).violation
+  Created(Reported { id: work_id, evidence_due_on: case.job.evidence_due_on, violation })
 }
 
 data Filter is http.Query { tree_id: Int? = none }
 
 fn list_work(member: Member, edit tx: Tx, filter: Filter, paging: Paging) -> Page<Report> {
-  var rows = violations.reports(access.visible_work(member), calendar.today())
+  claim if succeeds {
+    last calendar.today returned today
+      and last violations.read_page returned found
+      and is_true_page(result, found, today)
+  }
+
+  var rows = access.visible_work(member)
   if filter.tree_id is some(tree_id) { rows = rows.where("tree_id = {tree_id}") }
-  tx.page<Report>(rows, "id", paging.page())
+  violations.reports(violations.read_page(edit tx, rows, paging), calendar.today())
 }
 
 fn show_work(member: Member, edit tx: Tx, id: Int) -> Report {
-  rows = violations.reports(access.visible_work(member), calendar.today())
-  error.found(tx.find<Report>(rows, id))
+  claim if succeeds {
+    last calendar.today returned today
+      and last violations.read_one(_, _, asked) returned case
+      and asked == id
+      and is_true_report(result, case, today)
+  }
+
+  violations.read_one(edit tx, access.visible_work(member), id).report(calendar.today())
 }
