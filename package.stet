@@ -14,3 +14,7 @@ limits src/main.stet
   only src/history may use src/access.withdrawn_applications
   only src/evidence, src/violations may use src/access.all_evidence, src/access.rejections
   nobody may use db.unchecked
+
+  // One module writes consents, work and evidence.
+  only src/ledger may use src/access.consents_to_change, src/access.work_to_add
+  only src/ledger may use src/access.evidence_to_add

@@ -177,8 +177,12 @@ pub fn consents_to_change(_: Officer) -> sql.Writable<Consents, sql.Everyone> { 
 pub type Work {}
 Work is tables.Shared { name = "work" }
 
-pub fn own_work(arborist: Arborist) -> sql.Writable<Work, sql.Everyone> {
+pub fn work_to_add(arborist: Arborist) -> sql.Writable<Work, sql.Everyone> {
   Work.rows().restrict_to("arborist_id = {arborist.id}")
+}
+
+pub fn own_work(arborist: Arborist) -> sql.Rows<Work> {
+  all_work().where("arborist_id = {arborist.id}")
 }
 
 pub fn visible_work(member: Member) -> sql.Rows<Work> {
@@ -196,7 +200,7 @@ Evidence is tables.Shared { name = "evidence" }
 pub type Rejections {}
 Rejections is tables.Shared { name = "rejection" }
 
-pub fn own_evidence(arborist: Arborist) -> sql.Writable<Evidence, sql.Everyone> {
+pub fn evidence_to_add(arborist: Arborist) -> sql.Writable<Evidence, sql.Everyone> {
   Evidence.rows()
     .restrict_to("exists (select 1 from {own_work(arborist)} where work.id = evidence.work_id)")
 }

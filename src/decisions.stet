@@ -11,6 +11,7 @@ import ./calendar
 import ./consents { Request }
 import ./fields { Prose }
 import ./history
+import ./ledger
 import ./policy
 
 pub fn add_routes(edit router: http.Router<Text>) {
@@ -34,10 +35,10 @@ fn decide(officer: Officer, edit tx: Tx, id: Int, new: NewDecision) {
     values ({id}, {officer.id}, {new.outcome}, {new.reason}, {today})
     """)
 
-  if new.outcome == :approved { add_consent(officer, edit tx, application, today) }
+  if new.outcome == :approved { grant_consent(officer, edit tx, application, today) }
 }
 
-fn add_consent(officer: Officer, edit tx: Tx, application: Application, today: Date) {
+fn grant_consent(officer: Officer, edit tx: Tx, application: Application, today: Date) {
   request = Request { applicant_id: application.applicant_id, percent: application.percent }
   so_far = history.of_tree(edit tx, application.tree_id)
   in_force = policy.in_force(edit tx)
@@ -52,12 +53,7 @@ fn add_consent(officer: Officer, edit tx: Tx, application: Application, today: D
     }
   }
 
-  tx.execute("""
-    insert into {access.consents_to_change(officer)}
-      (application_id, tree_id, percent, first_day, last_day, report_by)
-    values ({application.id}, {application.tree_id}, {consent.percent}, {consent.first_day},
-      {consent.last_day}, {consent.report_by})
-    """)
+  ledger.add_consent(officer, edit tx, application, consent)
 }
 
 data Revocation is Json { reason: Prose }
@@ -71,10 +67,5 @@ fn revoke(officer: Officer, edit tx: Tx, id: Int, revocation: Revocation) {
 
   consent = history.unused_consent(edit tx, id) else panic("an approved application has a consent")
   shortened = consents.revoke(consent, today)
-  tx.must_change("""
-    update {access.consents_to_change(officer)}
-    set last_day = {shortened.last_day}, report_by = {shortened.report_by},
-      revoked_by = {officer.id}, revoked_on = {today}, revocation_reason = {revocation.reason}
-    where application_id = {id}
-    """)
+  ledger.revoke_consent(officer, edit tx, id, shortened, today, revocation.reason)
 }

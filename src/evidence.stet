@@ -10,7 +10,8 @@ import server/row
 import server/verbs { Verbs }
 import ./access { Arborist, Member, Officer }
 import ./calendar
-import ./fields { Added, Paging, Prose }
+import ./fields { Paging, Prose }
+import ./ledger
 
 const max_file_bytes = 10_000_000
 const max_files_for_each_emergency = 20
@@ -25,14 +26,14 @@ pub fn add_routes(edit router: http.Router<Text>) {
   router.change("POST /evidence/:id/rejection", reject)
 }
 
-table Kind | media_type: Str {
-  jpeg     | "image/jpeg"
-  png      | "image/png"
-  pdf      | "application/pdf"
+pub table Kind | media_type: Str {
+  jpeg         | "image/jpeg"
+  png          | "image/png"
+  pdf          | "application/pdf"
 }
 
 Kind is Json
-Kind is Row
+pub Kind is Row
 
 // This goes by the first bytes, since a client can claim any content type.
 fn kind_of(file: [u8]) -> Kind? {
@@ -55,18 +56,14 @@ fn submit(arborist: Arborist, edit tx: Tx, id: Int, body: http.Body) -> Created<
   kind = kind_of(body.bytes)
     else fail error.new(415, "Evidence has to be a JPEG, PNG or PDF file.", code: "not_evidence")
 
-  own = access.own_evidence(arborist)
-  count = row.required(tx.one<Int>("select count(*) from {own} where work_id = {id}"))
+  count =
+    row.required(tx.one<Int>("select count(*) from {access.all_evidence()} where work_id = {id}"))
   if count >= max_files_for_each_emergency {
     fail error.conflict("That work already has {count} files.", code: "too_many_files")
   }
 
-  added = row.required(tx.execute_one<Added>("""
-    insert into {own} (work_id, kind, content, submitted_on)
-    values ({id}, {kind}, {body.bytes}, {today}) returning id
-    """))
-
-  Created(Submitted { id: added.id, is_timely: today <= due_on })
+  evidence_id = ledger.add_evidence(arborist, edit tx, id, today, kind, body.bytes)
+  Created(Submitted { id: evidence_id, is_timely: today <= due_on })
 }
 
 data Entry is Json, Row {

@@ -5,7 +5,6 @@ import json { Json }
 import time { Date }
 import server/db { Page, Tx }
 import server/http { Created }
-import server/row
 import server/verbs { Verbs }
 import ./access { Arborist, Member }
 import ./applications
@@ -15,6 +14,7 @@ import ./consents
 import ./emergencies
 import ./fields { Paging, Prose }
 import ./history
+import ./ledger
 import ./trees
 import ./violations { Report, Violation, is_true_page, is_true_report }
 
@@ -52,14 +52,7 @@ fn report_work(arborist: Arborist, edit tx: Tx, id: Int, new: NewWork) -> Create
 
   cut = Cut { percent: new.percent, done_on: new.done_on }
   breach = consents.breach(history.unused_consent(edit tx, id), cut, as_of)
-  work_id = row.required(tx.execute_one<Int>("""
-    insert into {access.own_work(arborist)}
-      (tree_id, arborist_id, application_id, percent, done_on, reported_on, breach)
-    values ({application.tree_id}, {arborist.id}, {id}, {cut.percent}, {cut.done_on}, {today},
-      {breach})
-    returning id
-    """))
-
+  work_id = ledger.add_work(arborist, edit tx, application, cut, today, breach)
   receipt(arborist, edit tx, work_id, today)
 }
 
@@ -70,22 +63,16 @@ fn report_emergency(arborist: Arborist, edit tx: Tx, new: NewEmergency) -> Creat
   trees.check_exists(edit tx, new.tree_id)
   check_not_future(new.done_on, today)
 
-  due_on = emergencies.deadline(new.done_on)
-  work_id = row.required(tx.execute_one<Int>("""
-    insert into {access.own_work(arborist)}
-      (tree_id, arborist_id, percent, done_on, reported_on, danger, evidence_due_on)
-    values ({new.tree_id}, {arborist.id}, {new.percent}, {new.done_on}, {today}, {new.danger},
-      {due_on})
-    returning id
-    """))
-
+  cut = Cut { percent: new.percent, done_on: new.done_on }
+  due_on = emergencies.deadline(cut.done_on)
+  work_id = ledger.add_emergency(arborist, edit tx, new.tree_id, cut, today, due_on, new.danger)
   receipt(arborist, edit tx, work_id, today)
 }
 
 data Reported is Json { id: Int, evidence_due_on: Date?, violation: Violation? }
 
 fn receipt(arborist: Arborist, edit tx: Tx, work_id: Int, today: Date) -> Created<Reported> {
-  case = violations.read_one(edit tx, access.own_work(arborist).read_only(), work_id)
+  case = violations.read_one(edit tx, access.own_work(arborist), work_id)
   violation = case.report(today).violation
   Created(Reported { id: work_id, evidence_due_on: case.job.evidence_due_on, violation })
 }

@@ -1,0 +1,83 @@
+// The only statements that write consents, work and evidence. They save what they are given.
+import time { Date }
+import server/db { Tx }
+import server/row
+import ./access { Arborist, Officer }
+import ./applications { Application }
+import ./cap { Consent, Cut }
+import ./consents { Breach }
+import ./evidence { Kind }
+
+pub fn add_consent(officer: Officer, edit tx: Tx, application: Application, consent: Consent) {
+  tx.execute("""
+    insert into {access.consents_to_change(officer)}
+      (application_id, tree_id, percent, first_day, last_day, report_by)
+    values ({application.id}, {application.tree_id}, {consent.percent}, {consent.first_day},
+      {consent.last_day}, {consent.report_by})
+    """)
+}
+
+pub fn revoke_consent(
+  officer: Officer,
+  edit tx: Tx,
+  application_id: Int,
+  shortened: Consent,
+  revoked_on: Date,
+  reason: Str,
+) {
+  tx.must_change("""
+    update {access.consents_to_change(officer)}
+    set last_day = {shortened.last_day}, report_by = {shortened.report_by},
+      revoked_by = {officer.id}, revoked_on = {revoked_on}, revocation_reason = {reason}
+    where application_id = {application_id}
+    """)
+}
+
+// This and the two below return the new row's id.
+pub fn add_work(
+  arborist: Arborist,
+  edit tx: Tx,
+  application: Application,
+  cut: Cut,
+  reported_on: Date,
+  breach: Breach?,
+) -> Int {
+  row.required(tx.execute_one<Int>("""
+    insert into {access.work_to_add(arborist)}
+      (tree_id, arborist_id, application_id, percent, done_on, reported_on, breach)
+    values ({application.tree_id}, {arborist.id}, {application.id}, {cut.percent}, {cut.done_on},
+      {reported_on}, {breach})
+    returning id
+    """))
+}
+
+pub fn add_emergency(
+  arborist: Arborist,
+  edit tx: Tx,
+  tree_id: Int,
+  cut: Cut,
+  reported_on: Date,
+  due_on: Date,
+  danger: Str,
+) -> Int {
+  row.required(tx.execute_one<Int>("""
+    insert into {access.work_to_add(arborist)}
+      (tree_id, arborist_id, percent, done_on, reported_on, danger, evidence_due_on)
+    values ({tree_id}, {arborist.id}, {cut.percent}, {cut.done_on}, {reported_on}, {danger}, {due_on})
+    returning id
+    """))
+}
+
+pub fn add_evidence(
+  arborist: Arborist,
+  edit tx: Tx,
+  work_id: Int,
+  submitted_on: Date,
+  kind: Kind,
+  content: [u8],
+) -> Int {
+  row.required(tx.execute_one<Int>("""
+    insert into {access.evidence_to_add(arborist)} (work_id, kind, content, submitted_on)
+    values ({work_id}, {kind}, {content}, {submitted_on}) returning id
+    """))
+}
