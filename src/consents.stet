@@ -71,11 +71,7 @@ pub Breach is Row
 
 // Returns none if the work kept to its consent. If it broke several terms, this is the worst.
 pub fn breach(consent: Consent?, cut: Cut, today: Date) -> Breach? {
-  claim (result is none)
-    == (consent is some(terms)
-      and cut.percent <= terms.percent
-      and place(terms.first_day) <= place(cut.done_on) <= place(terms.last_day)
-      and place(today) <= place(terms.report_by))
+  claim (result is none) == keeps_to(consent, cut, today)
 
   // Work that isn't flagged never puts more in any window than its consent was still reserving.
   claim every years: Int {
@@ -91,4 +87,11 @@ pub fn breach(consent: Consent?, cut: Cut, today: Date) -> Breach? {
   if cut.percent > terms.percent { return :over_consent }
   if terms.has_lapsed(today) { return :reported_late }
   none
+}
+
+pub spec fn keeps_to(consent: Consent?, cut: Cut, today: Date) -> Bool {
+  consent is some(terms)
+    and cut.percent <= terms.percent
+    and place(terms.first_day) <= place(cut.done_on) <= place(terms.last_day)
+    and place(today) <= place(terms.report_by)
 }

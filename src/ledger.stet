@@ -1,4 +1,5 @@
-// The only statements that write consents, work and evidence. They save what they are given.
+// The only statements that write consents, work and evidence. They save what they're given, and the
+// claims in main.stet say what any route has to have read and checked before it calls one.
 import time { Date }
 import server/db { Tx }
 import server/row

@@ -6,6 +6,7 @@ import cores
 import keys
 import settings
 import system
+import time { Date }
 import server/config
 import server/db { Db }
 import server/http
@@ -22,6 +23,110 @@ import ./applications
 import ./policy
 import ./trees
 import ./sites
+import ./history
+import ./ledger
+import ./cap { most_in_window, place }
+import ./consents { keeps_to }
+
+// ## Rules for every route, including any that's added later
+// Each `inside` rule looks back over one transaction. It says which reads a write has to follow,
+// and what has to be true of their answers.
+
+// Nothing else writes to the database. Of these, only the ledger can write consents, work or
+// evidence (package.stet), so add a new writer here only if it leaves those alone.
+claim never uses Db.write except [
+  accounts.add_account,
+  accounts.set_roles,
+  accounts.replace_token,
+  sites.add_site,
+  trees.add_tree,
+  policy.set_policy,
+  applications.apply,
+  applications.withdraw,
+  decisions.decide,
+  evidence.reject,
+  ledger.add_consent,
+  ledger.revoke_consent,
+  ledger.add_work,
+  ledger.add_emergency,
+  ledger.add_evidence,
+]
+
+// A consent is for what a pending application asked, and that wasn't the officer's own.
+claim before ledger.add_consent(officer, _, application, consent) inside db.change {
+  last applications.find returned found
+    and found == application
+    and found.status == :pending
+    and found.applicant_id != officer.id
+    and consent.percent == found.percent
+}
+
+// It starts today, and no window from then on can go over the cap, given that tree's history and
+// the policy in force.
+claim before ledger.add_consent(_, _, application, consent) inside db.change {
+  last history.of_tree(_, tree_id) returned so_far
+    and tree_id == application.tree_id
+    and last policy.in_force returned in_force
+    and last calendar.today returned today
+    and consent.first_day == today
+    and every end: Date {
+      if place(end) >= place(today) {
+        most_in_window(so_far, in_force.window_years, end, today) + consent.percent
+          <= in_force.cap_percent
+      }
+    }
+}
+
+// Nothing has been added to that history since it was read, so a route that approves several
+// applications at once can't give the same room to two of them.
+claim before ledger.add_consent(_, _, _, _) inside decisions.grant_consent {
+  history.of_tree called
+    and not ledger.add_consent called
+    and not ledger.add_work called
+    and not ledger.add_emergency called
+}
+
+// A revocation only shortens the consent that's stored, and leaves it no day after today.
+claim before ledger.revoke_consent(_, _, id, shortened, _, _) inside db.change {
+  last history.unused_consent(_, asked) returned some(stored)
+    and asked == id
+    and last calendar.today returned today
+    and shortened.last_day <= stored.last_day
+    and shortened.last_day <= today
+    and shortened.report_by <= stored.report_by
+}
+
+// Work on an application is saved without a breach exactly when it kept to the stored consent, both
+// as of today and as of the tree's latest approval, which may have given a lapsed consent's room
+// away.
+claim before ledger.add_work(_, _, application, cut, reported_on, breach) inside db.change {
+  last applications.find returned found
+    and found == application
+    and last history.unused_consent(_, id) returned consent
+    and id == application.id
+    and last history.last_approval_day(_, tree_id) returned approved_on
+    and tree_id == application.tree_id
+    and last calendar.today returned today
+    and reported_on == today
+    and cut.done_on <= today
+    and (breach is none)
+      == (keeps_to(consent, cut, today) and keeps_to(consent, cut, approved_on else today))
+}
+
+// An emergency's evidence is due 7 days after the work, which can't be dated in the future.
+claim before ledger.add_emergency(_, _, _, cut, reported_on, due_on, _) inside db.change {
+  last calendar.today returned today
+    and reported_on == today
+    and cut.done_on <= today
+    and due_on.day_number() == cut.done_on.day_number() + 7
+}
+
+// Evidence is never backdated.
+claim before ledger.add_evidence(_, _, _, submitted_on, _, _) inside db.change {
+  last calendar.today returned today and submitted_on == today
+}
+
+// ## The server
 
 fn add_routes(edit router: http.Router<Text>) {
   accounts.add_routes(edit router)

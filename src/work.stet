@@ -51,7 +51,7 @@ fn report_work(arborist: Arborist, edit tx: Tx, id: Int, new: NewWork) -> Create
   }
 
   cut = Cut { percent: new.percent, done_on: new.done_on }
-  breach = consents.breach(history.unused_consent(edit tx, id), cut, as_of)
+  breach = consents.breach(history.unused_consent(edit tx, application.id), cut, as_of)
   work_id = ledger.add_work(arborist, edit tx, application, cut, today, breach)
   receipt(arborist, edit tx, work_id, today)
 }
