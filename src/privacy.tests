@@ -1,0 +1,65 @@
+// Each of these runs twice, with a difference that's private to Ann, and fails if another arborist
+// or a stranger can tell the two apart by any route, even from a count or a refusal. Ids are handed
+// out in order and a tree's standing is open to all, so they can tell that something happened.
+import keys
+import server/scenarios { TestClient, anonymous }
+import server/two_worlds
+import ./helpers {
+  add_arborist, add_officer, applied, consented, created_id, emergency, refuse, register_tree,
+  reject_as, report, submit_as, with_server, withdraw_as,
+}
+
+with scenarios
+with Keys, keys.KeyChecks = helpers.fake_keys()
+
+// Returns Olga, Ann and Bo. Bo has an application, an emergency and a file of his own, on tree 1.
+fn set_up() -> (TestClient, TestClient, TestClient) {
+  (olga, ann, bo) = (add_officer("olga"), add_arborist("ann"), add_arborist("bo"))
+  tree = register_tree(olga)
+  _ = applied(bo, tree, 5)
+  _ = created_id(submit_as(bo, created_id(emergency(bo, tree, 5, "2027-02-01"))))
+  (olga, ann, bo)
+}
+
+test "nobody else can tell what Ann applied for, or that it was refused" {
+  set_time_limit(5m)
+  two_worlds.run(with_server, worlds => {
+    (olga, ann, bo) = set_up()
+    _ = worlds.secretly_either(
+      owner: ann,
+      outsiders: [bo, anonymous()],
+      () => ann.post("/applications", `{"tree_id":1,"percent":7,"description":"Lift the crown"}`),
+      () => refuse(olga, applied(ann, 1, 60)),
+    )
+    worlds.also_get(["/applications?status=refused", "/applications?limit=1"])
+  })
+}
+
+test "nobody else can tell whether Ann's work kept to its consent" {
+  set_time_limit(5m)
+  two_worlds.run(with_server, worlds => {
+    (olga, ann, bo) = set_up()
+    _ = worlds.secretly_either(
+      owner: ann,
+      outsiders: [bo, anonymous()],
+      () => report(ann, consented(ann, olga, 1, 10), 10, "2027-03-01"),
+      () => report(ann, consented(ann, olga, 1, 5), 10, "2027-03-01"),
+    )
+    worlds.also_get(["/violations?limit=1", "/work?limit=1"])
+  })
+}
+
+test "nobody else can tell what Ann's evidence is, or that it was rejected" {
+  set_time_limit(5m)
+  two_worlds.run(with_server, worlds => {
+    (olga, ann, bo) = set_up()
+    id = created_id(emergency(ann, 1, 10, "2027-03-01"))
+    _ = worlds.secretly_either(
+      owner: ann,
+      outsiders: [bo, anonymous()],
+      () => ann.call_with_bytes("POST", "/work/{id}/evidence", "%PDF-1.7 A rotten trunk"),
+      () => reject_as(olga, created_id(submit_as(ann, id))),
+    )
+    worlds.also_get(["/evidence?limit=1", "/evidence?work_id={id}"])
+  })
+}
