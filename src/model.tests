@@ -1,21 +1,23 @@
 // Runs random requests over years against both the server and a plain model, which is written from
 // the rules as a user would read them and calls none of the server's code.
+import json
 import keys
 import random { Rng }
 import time { Date }
 import server/scenarios { TestClient, day, move_clock }
 import ./helpers {
   add_arborist, add_officer, add_person, applied, approve, created_id, emergency, register_tree,
-  reject_as, report, revoke_as, set_cap, submit_as, violating_work, with_server, withdraw_as,
+  listed_ids, refuse, reject_as, report, revoke_as, set_cap, submit_as, violating_work, with_server,
+  withdraw_as,
 }
 
 with scenarios
 with Keys, keys.KeyChecks = helpers.fake_keys()
 
 // Days are counted from 1970. A record's id is one more than its position, as the server's are.
-type State = pending | approved | revoked | withdrawn | completed
+type State = pending | approved | refused | revoked | withdrawn | completed
 data Application { tree: Int, by: Int, percent: Int, state: State, first: Int = 0, last: Int = 0 }
-data Job { tree: Int, by: Int, percent: Int, day: Int, is_emergency: Bool, is_breach: Bool }
+data Job { tree: Int, by: Int, percent: Int, day: Int, is_emergency: Bool, breach: Text? = none }
 data File { job: Int, day: Int, is_rejected: Bool }
 
 type Model {
@@ -34,22 +36,48 @@ fn Model.is_open(self, application: Application) -> Bool {
   application.state is :approved | :revoked and @today <= application.last + 14
 }
 
-fn Model.total(self, tree: Int) -> Int {
+fn Model.status(self, application: Application) -> Text {
+  has_lapsed = application.state == :approved and not @is_open(application)
+  if has_lapsed { "lapsed" } else { application.state.name }
+}
+
+fn Model.jobs_in_window(self, tree: Int) -> List<Job> {
   years_ago = date(@today).plus_months(-12 * @years) else panic("that's in range")
-  @jobs.filter(job => job.tree == tree and date(job.day) > years_ago).sum(job => job.percent)
+  @jobs.filter(job => job.tree == tree and date(job.day) > years_ago)
+}
+
+fn Model.total(self, tree: Int) -> Int {
+  @jobs_in_window(tree).sum(job => job.percent)
     + @applications.filter(one => one.tree == tree and @is_open(one)).sum(one => one.percent)
 }
 
-fn Model.violations(self) -> List<Int> {
-  var ids = List<Int>()
+// Returns each arborist's name and share, largest first.
+fn Model.pruners(self, tree: Int) -> List<(Text, Int)> {
+  jobs = @jobs_in_window(tree)
+  [0, 1]
+    .map(by => (copy @people[by].name, jobs.filter(job => job.by == by).sum(job => job.percent)))
+    .filter(((_, percent)) => percent > 0)
+    .sorted_by(((_, percent)) => -percent)
+}
+
+fn Model.near_cap(self) -> List<Int> {
+  [1, 2].filter(tree => @total(tree) >= @cap - 5).sorted_by(tree => -@total(tree))
+}
+
+// Returns the id and the violation of each job that has one.
+fn Model.violations(self) -> List<(Int, Text)> {
+  var found = List<(Int, Text)>()
   for at, job in @jobs {
     has_evidence =
       @files.any(file => file.job == at and file.day <= job.day + 7 and not file.is_rejected)
-    is_overdue = job.is_emergency and @today > job.day + 7 and not has_evidence
-    if job.is_breach or is_overdue { ids.push(at + 1) }
+    if job.is_emergency and @today > job.day + 7 and not has_evidence {
+      found.push((at + 1, "no_timely_evidence"))
+    }
+
+    if job.breach is some(breach) { found.push((at + 1, breach)) }
   }
 
-  ids
+  found
 }
 
 // Returns the position of one of the last few records, since older ones are mostly closed.
@@ -78,6 +106,13 @@ fn Model.decide(edit self, edit rng: Rng) {
   }
 }
 
+fn Model.turn_down(edit self, edit rng: Rng) {
+  (at, officer) = (recent(edit rng, @applications.size), 1 + rng.below(2))
+  is_pending = @applications[at].state == :pending
+  expect refuse(@people[officer], at + 1).status() == if is_pending { 204 } else { 409 }
+  if is_pending { @applications[at].state = :refused }
+}
+
 // Mostly returns the latest application that's in this state, so that requests often succeed.
 fn Model.likely(self, edit rng: Rng, state: State) -> Int {
   latest = @applications.find_last_where(one => one.state == state)
@@ -93,8 +128,12 @@ fn Model.carry_out(edit self, edit rng: Rng) {
   expect reply.status() == if one.state == :completed { 409 } else { 201 }
   if one.state == :completed { return }
 
-  is_breach = not (@is_open(one) and one.first <= done <= one.last and percent <= one.percent)
-  @jobs.push(Job { tree: one.tree, by: one.by, percent, day: done, is_emergency: false, is_breach })
+  has_consent = one.state is :approved | :revoked and one.first <= done <= one.last
+  var breach: Text? = none
+  if not @is_open(one) { breach = "reported_late" }
+  if percent > one.percent { breach = "over_consent" }
+  if not has_consent { breach = "no_consent" }
+  @jobs.push(Job { tree: one.tree, by: one.by, percent, day: done, is_emergency: false, breach })
   @applications[at].state = :completed
 }
 
@@ -118,7 +157,7 @@ fn Model.cut_in_emergency(edit self, edit rng: Rng) {
   (tree, by, percent) = (1 + rng.below(2), rng.below(2), pick(edit rng, [1, 5, 10]))
   done = @today - pick(edit rng, [0, 0, 6, 7, 8, 364])
   expect created_id(emergency(@people[by], tree, percent, "{date(done)}")) == @jobs.size + 1
-  @jobs.push(Job { tree, by, percent, day: done, is_emergency: true, is_breach: false })
+  @jobs.push(Job { tree, by, percent, day: done, is_emergency: true })
 }
 
 fn Model.send_evidence(edit self, edit rng: Rng) {
@@ -137,7 +176,7 @@ fn Model.reject_evidence(edit self, edit rng: Rng) {
 }
 
 fn Model.step(edit self, edit rng: Rng) {
-  match rng.below(20) {
+  match rng.below(21) {
     0..=4 if not @applications.is_empty() => @decide(edit rng)
     5..=6 if not @applications.is_empty() => @carry_out(edit rng)
     7 if not @applications.is_empty() => @cancel(edit rng)
@@ -154,7 +193,34 @@ fn Model.step(edit self, edit rng: Rng) {
       @today += days
       move_clock(day * days)
     }
+    16 if not @applications.is_empty() => @turn_down(edit rng)
     else => @apply(edit rng)
+  }
+}
+
+fn items(client: TestClient, path: Str) -> List<json.Tree> {
+  json.parse(client.get(path).body).at("items").decode<List<json.Tree>>()
+}
+
+fn Model.compare(self) {
+  olga = @people[2]
+  expect items(olga, "/applications").map(item => item.at("status").text())
+    == @applications.map(one => @status(one))
+
+  listed =
+    items(olga, "/violations").map(item => (item.at("id").int(), item.at("violation").text()))
+  expect listed == @violations()
+  expect violating_work(@people[0])
+    == @violations().map(((id, _)) => id).filter(id => @jobs[id - 1].by == 0)
+
+  expect listed_ids(olga.get("/trees/near-cap")) == @near_cap()
+  for tree in 1..=2 {
+    standing = json.parse(olga.get("/trees/{tree}/standing").body)
+    expect standing.at("remaining_percent").int() == @cap - @total(tree)
+    expect standing.at("pruned_by")
+        .items()
+        .map(one => (one.at("name").text(), one.at("percent").int()))
+      == @pruners(tree)
   }
 }
 
@@ -171,16 +237,12 @@ test "the server agrees with a plain model" {
 
     for _ in 0..200 {
       model.step(edit rng)
-      expect violating_work(olga) == model.violations()
-      for tree in 1..=2 {
-        remaining = olga.get("/trees/{tree}/standing").int_at("remaining_percent")
-        expect remaining == model.cap - model.total(tree)
-      }
+      model.compare()
     }
 
     // The run has to have reached both sides of the rules.
     expect model.applications.count(one => one.first > 0) >= 5
     expect 0 < model.violations().size < model.jobs.size
-    expect model.jobs.any(job => not job.is_emergency and not job.is_breach)
+    expect model.jobs.any(job => not job.is_emergency and job.breach is none)
   })
 }
