@@ -74,6 +74,18 @@ test "officers who approve at the same time can't share out more than the cap" {
   })
 }
 
+test "an application that's approved and refused at the same time gets one decision" {
+  with_server(() => {
+    (olga, otto, ann) = (add_officer("olga"), add_officer("otto"), add_arborist("ann"))
+    tree = register_tree(olga)
+    id = applied(ann, tree, 20)
+    (approval, refusal) =
+      simulate(only: [], () => tasks.all(() => approve(olga, id), () => refuse(otto, id)))
+    reserved = olga.get("/trees/{tree}/standing").int_at("reserved_percent")
+    expect (approval.status(), refusal.status(), reserved) is (204, 409, 20) | (409, 204, 0)
+  })
+}
+
 test "withdrawing an application frees its room at once, and ends its consent" {
   with_server(() => {
     (olga, ann, bo) = (add_officer("olga"), add_arborist("ann"), add_arborist("bo"))
