@@ -123,3 +123,36 @@ test "a revoked consent keeps its room until earlier work could have been report
     expect approve(olga, next).status() == 204
   })
 }
+
+test "an application shows its own decision and revocation, with who made each, when and why" {
+  with_server(() => {
+    (olga, otto, ann) = (add_officer("olga"), add_officer("otto"), add_arborist("ann"))
+    tree = register_tree(olga)
+    (before, id) = (consented(ann, otto, tree, 5), applied(ann, tree, 10))
+    after = consented(ann, otto, tree, 5)
+    move_clock(day)
+    expect approve(olga, id).status() == 204
+    move_clock(day)
+    expect revoke_as(otto, id).status() == 204
+
+    shown = ann.get("/applications/{id}")
+    expect shown.json_at("decision")
+      == `{"officer_id":2,"outcome":"approved","reason":"Good practice","decided_on":"2027-03-02"}`
+    expect shown.json_at("consent")
+      == `{"first_day":"2027-03-02","last_day":"2027-03-03","report_by":"2027-03-17",`
+        + `"revoked_by":3,"revoked_on":"2027-03-03","revocation_reason":"Storm damage since"}`
+    expect status_of(before) == "approved" and status_of(after) == "approved"
+  })
+}
+
+test "a revoked consent can be withdrawn, and a lapsed one can't" {
+  with_server(() => {
+    (olga, ann) = (add_officer("olga"), add_arborist("ann"))
+    tree = register_tree(olga)
+    (revoked, lapsing) = (consented(ann, olga, tree, 20), consented(ann, olga, tree, 10))
+    expect revoke_as(olga, revoked).status() == 204 and withdraw_as(ann, revoked).status() == 204
+    expect olga.get("/trees/{tree}/standing").int_at("reserved_percent") == 10
+    move_clock(day * 380)
+    expect withdraw_as(ann, lapsing).text_at("code") == "already_closed"
+  })
+}

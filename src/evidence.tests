@@ -11,6 +11,8 @@ with Keys, keys.KeyChecks = helpers.fake_keys()
 
 expect kind_of([0xff, 0xd8, 0xff, 0xe0]) == :jpeg
 expect kind_of([0xff, 0xd8]) is none
+expect kind_of("%PDF-") == :pdf and kind_of("%PDF 1.7") is none
+expect kind_of([0x89, 'P', 'N', 'G', '\r', '\n', 0x1a, 0]) is none
 
 test "evidence on the last day counts, and later evidence doesn't clear the violation" {
   with_server(() => {
@@ -40,6 +42,9 @@ test "rejected evidence doesn't count, even if it's rejected after the deadline"
     expect reject_as(olga, second).status() == 204
     expect violating_work(olga) == [id]
     expect ann.get("/evidence?work_id={id}").text_at("items.1.rejected_on") == "2027-03-31"
+    expect ann.get("/evidence").json_at("items.0")
+      == `{"id":1,"work_id":1,"kind":"pdf","submitted_on":"2027-03-01","rejected_by":2,`
+        + `"rejected_on":"2027-03-01","rejection_reason":"That's another tree"}`
   })
 }
 

@@ -130,3 +130,22 @@ test "a consent keeps a tree near its cap until the day that it lapses" {
     expect listed_ids(olga.get("/trees/near-cap")).is_empty()
   })
 }
+
+test "each tree on a page has all of its own pruners, with the day that they last worked" {
+  with_server(() => {
+    olga = add_officer("olga")
+    trees = List.filled_by(2, i => register_tree(olga, "T{i}"))
+    for i in 0..12 {
+      arborist = add_arborist("a{i}")
+      _ = created_id(emergency(arborist, trees[i % 2], 3, "2026-06-01"))
+      _ = created_id(emergency(arborist, trees[i % 2], 2, "2025-06-01"))
+    }
+
+    listed = olga.get("/trees/near-cap")
+    for i in 0..12 {
+      pruner = "items.{i % 2}.pruned_by.{i / 2}"
+      expect listed.text_at("{pruner}.name") == "a{i}" and listed.int_at("{pruner}.percent") == 5
+      expect listed.text_at("{pruner}.last_done_on") == "2026-06-01"
+    }
+  })
+}

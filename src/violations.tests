@@ -99,3 +99,23 @@ test "a report has all that was sent, and its violation" {
         + `"reported_on":"2027-03-01","application_id":1}`
   })
 }
+
+test "each kind of breach is listed, and stays so" {
+  with_server(() => {
+    (olga, ann) = (add_officer("olga"), add_arborist("ann"))
+    tree = register_tree(olga)
+    (small, lapsing) = (consented(ann, olga, tree, 5), consented(ann, olga, tree, 5))
+    _ = created_id(report(ann, applied(ann, tree, 5), 5, "2027-03-01"))
+    _ = created_id(report(ann, small, 6, "2027-03-01"))
+    move_clock(day * 380)
+    _ = created_id(report(ann, lapsing, 5, "2027-03-01"))
+
+    move_clock(day * 40_000)
+    listed = olga.get("/violations")
+    for at, kind in ["no_consent", "over_consent", "reported_late"] {
+      expect listed.text_at("items.{at}.violation") == kind
+    }
+
+    expect listed.text_at("items.2.reported_on") == "2028-03-15"
+  })
+}

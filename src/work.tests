@@ -71,6 +71,18 @@ test "a consent whose room was given away stays lapsed if the clock goes back" {
   })
 }
 
+test "an approval on another tree doesn't make a consent lapse if the clock goes back" {
+  with_server(() => {
+    (olga, ann) = (add_officer("olga"), add_arborist("ann"))
+    trees = List.filled_by(3, i => register_tree(olga, "T{i}"))
+    id = consented(ann, olga, trees[1], 30)
+    move_clock(day * 380)
+    _ = (consented(ann, olga, trees[0], 30), consented(ann, olga, trees[2], 30))
+    move_clock(-day)
+    expect report(ann, id, 30, "2028-02-29").body == `{"id":1}`
+  })
+}
+
 test "emergency work is never refused for the cap, and counts against it" {
   with_server(() => {
     (olga, ann) = (add_officer("olga"), add_arborist("ann"))
@@ -82,6 +94,7 @@ test "emergency work is never refused for the cap, and counts against it" {
 
     expect emergency(olga, tree, 5, "2027-03-01").status() == 403
     expect emergency(ann, 99, 5, "2027-03-01").status() == 404
+    expect emergency(ann, tree, 5, "0027-03-01").status() == 400
   })
 }
 

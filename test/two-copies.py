@@ -60,6 +60,16 @@ def race_approvals(ann, olga, tree):
     assert ok(olga, "GET", f"/trees/{tree}/standing")["reserved_percent"] == 28
 
 
+def status_for_body_of(size, token, path):
+    """Sends only the headers, since the server refuses a body that's too large without reading it."""
+    connection = http.client.HTTPConnection("127.0.0.1", PORTS[0], timeout=30)
+    try:
+        connection.request("POST", path, None, {"authorization": f"Bearer {token}", "content-length": size})
+        return connection.getresponse().status
+    finally:
+        connection.close()
+
+
 def send_largest_inputs(ann, olga, tree):
     danger = "\N{DECIDUOUS TREE}" * 4000
     report = {"tree_id": tree, "percent": 100, "done_on": "1900-01-01", "danger": danger}
@@ -69,6 +79,7 @@ def send_largest_inputs(ann, olga, tree):
     photo = b"\xff\xd8\xff" + os.urandom(10_000_000 - 3)
     evidence = ok(ann, "POST", f"/work/{work}/evidence", photo)["id"]
     assert call(olga, "GET", f"/evidence/{evidence}/file", copy=1) == (200, photo)
+    assert status_for_body_of(10_000_001, ann, f"/work/{work}/evidence") == 413
     assert [item["danger"] for item in ok(olga, "GET", "/violations")["items"]] == [danger]
 
 
