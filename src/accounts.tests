@@ -49,3 +49,13 @@ test "the administrator's own account can't be changed" {
     expect admin().get("/me").json_at("roles") == `["administrator"]`
   })
 }
+
+test "a change of roles reaches one account, and never makes another administrator" {
+  with_server(() => {
+    people = ["ann", "bo", "cy"].map(name => add_arborist(name))
+    expect admin().put("/accounts/3/roles", `{"roles":["administrator"]}`).status() == 400
+    expect admin().put("/accounts/3/roles", `{"roles":["officer"]}`).status() == 204
+    expect people.map(person => person.get("/me").json_at("roles"))
+      == [`["arborist"]`, `["officer"]`, `["arborist"]`]
+  })
+}

@@ -1,0 +1,75 @@
+// Who may do what, for each kind of person.
+import keys
+import server/scenarios { TestClient }
+import ./helpers {
+  add_arborist, add_officer, add_person, admin, applied, created_id, emergency, listed_ids,
+  register_tree, report, submit_as, with_server, withdraw_as,
+}
+
+with scenarios
+with Keys, keys.KeyChecks = helpers.fake_keys()
+
+// Each route that writes, with the one role that may use it.
+const writes: List<(Text, Text, Text)> = [
+  ("POST", "/accounts", "administrator"),
+  ("PUT", "/accounts/99/roles", "administrator"),
+  ("POST", "/accounts/99/token", "administrator"),
+  ("PUT", "/policy", "administrator"),
+  ("POST", "/sites", "officer"),
+  ("POST", "/trees", "officer"),
+  ("POST", "/applications/99/decision", "officer"),
+  ("POST", "/applications/99/revocation", "officer"),
+  ("POST", "/evidence/99/rejection", "officer"),
+  ("POST", "/applications", "arborist"),
+  ("POST", "/applications/99/withdrawal", "arborist"),
+  ("POST", "/applications/99/work", "arborist"),
+  ("POST", "/emergencies", "arborist"),
+  ("POST", "/work/99/evidence", "arborist"),
+]
+
+test "each route that writes refuses all but one role" {
+  with_server(() => {
+    held: List<List<Text>> = [[], ["arborist"], ["officer"], ["arborist", "officer"]]
+    var people = held.map(roles => (add_person("person {roles.join(" ")}", roles), copy roles))
+    people.push((admin(), ["administrator"]))
+    for (person, roles) in people {
+      for (method, path, role) in writes {
+        // Whoever is let in is then told that the body is wrong, or that there's no such record.
+        status = person.call(method, path, "\{}").status()
+        expect if roles.has(role) { status is 400 | 404 } else { status == 403 }
+      }
+    }
+  })
+}
+
+// Adds an application, an overdue emergency and a file, and returns the id that they share.
+fn add_records(arborist: TestClient, tree: Int) -> Int {
+  id = applied(arborist, tree, 5)
+  expect created_id(emergency(arborist, tree, 5, "2027-01-01")) == id
+  expect created_id(submit_as(arborist, id)) == id
+  id
+}
+
+test "an arborist reaches no earlier or later account's records, and an officer only reads them" {
+  with_server(() => {
+    tree = register_tree(add_officer("olga"))
+    people = [add_arborist("ann"), add_arborist("bo"), add_person("dee", ["arborist", "officer"])]
+    ids = people.map(person => add_records(person, tree))
+    for at, person in people {
+      seen = if person.name == "dee" { copy ids } else { [ids[at]] }
+      for list in ["/applications", "/work", "/violations", "/evidence"] {
+        expect listed_ids(person.get(list)) == seen
+      }
+
+      for id in ids {
+        for path in ["/applications/{id}", "/work/{id}", "/evidence/{id}/file"] {
+          expect person.get(path).status() == if seen.has(id) { 200 } else { 404 }
+        }
+
+        if id == ids[at] { continue }
+        expect withdraw_as(person, id).status() == 404 and submit_as(person, id).status() == 404
+        expect report(person, id, 5, "2027-03-01").status() == 404
+      }
+    }
+  })
+}
