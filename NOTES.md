@@ -7,6 +7,9 @@
 - **Should officers be able to enter or correct work?** Today only the arborist who did the work
   reports it, and a report is final. So a mistyped percentage stays, and pruning that nobody
   reports isn't counted.
+- **Should arborists see who else pruned a tree?** The spec doesn't say who may ask, so any role can
+  read a tree's standing. It has the total that's reserved, and each arborist's name, total and last
+  day of work, so for someone with one job there it gives part of the report that rule 5 keeps private.
 
 ## Rules that must always hold
 1. No approval pushes a tree over the cap in any rolling window, counting emergency cuts and

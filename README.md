@@ -81,26 +81,52 @@ A list has up to 100 `items`, and a `next` to send as `?after=` if there are mor
 `Idempotency-Key` header. Without one, an emergency that's sent twice counts twice.
 
 ## What's proved, checked and tested
-**Proved,** of the functions in src/cap.stet and src/consents.stet, for every call that
-returns, whatever history and dates it's given:
-- A consent is only granted if no window that ends today or later can then go over the cap, counting
-  all cuts, and each open consent on any day that it could be used.
-- A consent is never granted to the officer who is deciding. Anyone else's is granted if it fits,
-  unless the clock has been set back.
-- Work on an application is flagged exactly when it's outside its consent's percentage or days, is
-  reported after that lapsed, or has none. Unflagged work never puts more in a window than was reserved.
-- Revoking a consent never lengthens it, and leaves it no day after today.
+**Proved of every route,** including any that's added later (the claims in src/main.stet):
+- A consent is only saved for a pending application that isn't the officer's own, for what it asked,
+  starting today. No window that ends today or later can then go over the cap, counting all cuts, and
+  each open consent on any day that it could be used. That's by the tree's history and the policy as
+  the same transaction read them, with no consent or work added since.
+- Work on an application is saved as a breach exactly when it's outside its consent's percentage or
+  days, is reported after that lapsed, or has none.
+- A revocation never lengthens a consent, and leaves it no day after today.
+- Work is never dated in the future. An emergency's deadline is the 7th day after the work, and
+  evidence is dated the day that it's saved.
 
-Reading those histories from the database, and saving the answers, are only tested.
+These are about what's passed to src/ledger.stet. The compiler refuses a write from any function
+that isn't listed in src/main.stet, and lets no other module use the writable consents, work or
+evidence that src/access.stet gives out.
 
-**Checked by the database** at each commit (src/database.stet): a new consent fits the cap, and was
-approved by an account other than the applicant's. Emergency work has a deadline. Decisions, work,
-evidence and rejections are never changed or deleted, and a consent never grows.
+**Proved of the rules and the replies,** for every call that returns:
+- `GET /work`, `/work/:id` and `/violations` mark emergency work as `no_timely_evidence` exactly when
+  its deadline has passed and each of its files is late or rejected. Other work shows the breach that
+  was saved. The two lists drop no row that their query found, nor its `next`.
+- Once work is overdue, neither waiting, later files nor rejections clear it, unless the clock is
+  set back.
+- `consents.grant` refuses someone else's application only if it doesn't fit, unless the clock has
+  been set back.
+- Work that's no breach never puts more in a window than its consent was reserving.
 
-**Only tested:** the list of violations, including that emergency work without timely evidence is on
-it; the near-cap list; the lengths of the periods above; who may see and do what; and races and
-retries. Totals, decisions and violations are also compared with a plain model, over years of random
-requests.
+**Where the proofs stop:** none can see into SQL. So it's only tested that a query finds the right
+rows, such as a tree's whole history or an emergency's files, and that a statement saves what it's
+given. That includes the query that picks the work for `GET /violations`, which is compared with
+the proved marks for every pair of files around a deadline.
 
-**Trusted:** the server's clock, what arborists report, that each person has one account, and that
-no tree is registered under two tags.
+**Checked by the database** on each write or commit, whoever sends it (src/database.stet):
+- A new consent fits the cap as of its first day, and was approved by an account other than the
+  applicant's. It never grows and is never deleted.
+- Work on an application is saved once, on that application's tree and in its applicant's name, and
+  is marked if it broke its consent. Emergency work's deadline is the 7th day after it.
+- Decisions, work, evidence, rejections, withdrawals and revocations are never changed or deleted.
+
+**Only tested:**
+- Standings, the near-cap list and who pruned a tree; an application's status; which kind of breach
+  is named; filters and paging; the 365 and 14 days; the kinds and limits of files; and which day it
+  is in the town.
+- Who may see and do what. That includes that no reply tells an arborist what another applied for,
+  whether their work broke its consent, or what became of their evidence.
+- That a valid request is accepted, and races and retries.
+- Decisions, statuses, totals, pruners and violations are also compared with a plain model, over
+  years of random requests.
+
+**Trusted:** the server's clock, what arborists report, that each person has one account, that the
+administrator doesn't use the tokens that they hand out, and that no tree is registered under two tags.

@@ -4,6 +4,7 @@ import time { Date }
 import ./calendar
 import ./cap { place }
 
+// The database checks this too, so changing it takes a migration.
 const days_for_evidence = 7
 
 // The deadline runs from the work, so that a late report can't put it off.
