@@ -87,7 +87,8 @@ A list has up to 100 `items`, and a `next` to send as `?after=` if there are mor
   each open consent on any day that it could be used. That's by the tree's history and the policy as
   the same transaction read them, with no consent or work added since.
 - Work on an application is saved as a breach exactly when it's outside its consent's percentage or
-  days, is reported after that lapsed, or has none.
+  days, is reported after that lapsed, or has none. It has lapsed if it had by today, or by the day
+  of the tree's latest approval.
 - A revocation never lengthens a consent, and leaves it no day after today.
 - Work is never dated in the future. An emergency's deadline is the 7th day after the work, and
   evidence is dated the day that it's saved.
@@ -116,7 +117,8 @@ the proved marks for every pair of files around a deadline.
   applicant's. It never grows and is never deleted.
 - Work on an application is saved once, on that application's tree and in its applicant's name, and
   is marked if it broke its consent. Emergency work's deadline is the 7th day after it.
-- Decisions, work, evidence, rejections, withdrawals and revocations are never changed or deleted.
+- Decisions, work, evidence and rejections are never changed or deleted. A withdrawal or a
+  revocation can't be undone.
 
 **Only tested:**
 - Standings, the near-cap list and who pruned a tree; an application's status; which kind of breach
@@ -129,4 +131,5 @@ the proved marks for every pair of files around a deadline.
   years of random requests.
 
 **Trusted:** the server's clock, what arborists report, that each person has one account, that the
-administrator doesn't use the tokens that they hand out, and that no tree is registered under two tags.
+administrator doesn't use the tokens that they hand out, and that no tree is registered under two
+tags.
