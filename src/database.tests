@@ -203,3 +203,30 @@ test "the database refuses to undo a revocation" {
     expect outcome_of(["update consent set revoked_on = null"]).contains("revocation_is_final")
   })
 }
+
+test "the database refuses to undo a withdrawal by replacing the application" {
+  with_register(() => {
+    expect outcome_of(["update application set withdrawn_on = '2027-03-01' where id = 1"])
+      == "saved"
+    expect outcome_of([
+      """
+        with gone as (delete from application where id = 1 returning *)
+        insert into application
+        select id, tree_id, applicant_id, percent, description, applied_on from gone
+        """,
+    ]).contains("application_is_kept")
+  })
+}
+
+test "the database refuses to grow a consent by giving its id to a larger application" {
+  with_register(() => {
+    expect outcome_of([
+      "insert into application values (3, 1, 2, 90, 'Top it', '2027-03-01')",
+      """
+        with moved as (update application set id = 99 where id = 1 returning id),
+          swapped as (update application set id = 1 where id = 3 and exists (select from moved))
+        update consent set percent = 90
+        """,
+    ]).contains("application_is_as_sent")
+  })
+}
