@@ -3,7 +3,10 @@ import keys
 import sql
 import server/scenarios
 import server/test_db
-import ./helpers { add_officer, add_person, applied, approve, register_tree, with_server }
+import ./helpers {
+  add_arborist, add_officer, add_person, applied, approve, consented, created_id, emergency,
+  register_tree, reject_as, report, revoke_as, submit_as, with_server, withdraw_as,
+}
 
 with scenarios
 with Keys, keys.KeyChecks = helpers.fake_keys()
@@ -199,7 +202,7 @@ test "the database refuses to replace a consent, or to change what it's for" {
 
 test "the database refuses to undo a revocation" {
   with_register(() => {
-    expect helpers.revoke_as(add_officer("otto"), 1).status() == 204
+    expect revoke_as(add_officer("otto"), 1).status() == 204
     expect outcome_of(["update consent set revoked_on = null"]).contains("revocation_is_final")
   })
 }
@@ -228,5 +231,94 @@ test "the database refuses to grow a consent by giving its id to a larger applic
         update consent set percent = 90
         """,
     ]).contains("application_is_as_sent")
+  })
+}
+
+// ## Nothing on record can be rewritten
+
+// The other tables hold the register's history, including any that's added later. The last of these
+// is the server library's, for idempotency keys.
+const changeable_tables: List<Text> = ["account", "site", "tree", "policy", "acted_once"]
+
+data Column { table: Text, name: Text, kind: Text }
+
+// The library's other tables start with st_.
+fn history_columns() -> List<Column> {
+  test_db.rows("""
+    select table_name, column_name, data_type from information_schema.columns
+    where table_schema = 'public' and not starts_with(table_name, 'st_')
+    order by table_name, ordinal_position
+    """)
+    .map(cells => cells.map(cell => cell else panic("none of those is null")))
+    .map(cells => Column { table: cells[0], name: cells[1], kind: cells[2] })
+    .filter(column => not changeable_tables.has(column.table))
+}
+
+// Returns every row of the table, as XML.
+fn contents(table: Str) -> Text {
+  query = "select * from {table} order by 1"
+  test_db.rows("select query_to_xml({query}, true, false, '')::text")[0][0]
+    else panic("that isn't null")
+}
+
+// Returns statements that erase a table's `nth` row, or that raise or clear one of its values,
+// either in place or by replacing the row. None fills in a null, as a withdrawal or revocation
+// does.
+fn rewrites(column: Column, nth: Int) -> List<Text> {
+  Column { table, name, kind } = column
+  is_nth =
+    "ctid = (select ctid from (select *, ctid from {table} order by 1) t offset {nth} limit 1)"
+  erase = "delete from {table} where {is_nth}"
+  raised = if kind is "text" | "bytea" { "{name} || 'x'" } else { "{name} + 1" }
+  [copy erase] + [raised, "null"].flat_map(value => [
+    "update {table} set {name} = {value} where {is_nth}",
+    """
+      with gone as ({erase} returning *)
+      insert into {table} select (jsonb_populate_record(null::{table},
+        to_jsonb(gone) || jsonb_build_object('{name}', {value}))).*
+      from gone
+      """,
+  ])
+}
+
+// Its names come from the database's catalog, so it's sent as a value for the database to run.
+fn outcome_of_text(statement: Str) -> Text {
+  outcome_of([
+    "select set_config('test.statement', {statement}, true)",
+    "do $$ begin execute current_setting('test.statement'); end $$",
+  ])
+}
+
+// Dee has applications that are approved, pending, withdrawn, revoked and carried out, and an
+// emergency whose file was rejected. No row refers to her last application, nor has the next id.
+fn with_full_register(scene: fn()) {
+  with_server(() => {
+    (dee, olga) = (add_arborist("dee"), add_officer("olga"))
+    tree = register_tree(olga)
+    ids = List.filled_by(4, _ => consented(dee, olga, tree, 5))
+    expect withdraw_as(dee, ids[1]).status() == 204 and revoke_as(olga, ids[2]).status() == 204
+    _ = created_id(report(dee, ids[3], 6, "2027-03-01"))
+    file = created_id(submit_as(dee, created_id(emergency(dee, tree, 5, "2027-03-01"))))
+    expect reject_as(olga, file).status() == 204
+    _ = applied(dee, tree, 5)
+    scene()
+  })
+}
+
+test "no statement erases a row of the history, or raises or clears one of its values" {
+  set_time_limit(120s)
+  with_full_register(() => {
+    for column in history_columns() {
+      before = contents(column.table)
+      expect before.contains("<row>")
+      for nth in 0..before.count("<row>") {
+        for statement in rewrites(column, nth) {
+          // A refusal has to come from a rule, and not from a mistake in the statement.
+          outcome = outcome_of_text(statement)
+          expect outcome == "saved" or outcome.contains("violates")
+          expect (statement, contents(column.table)) == (statement, before)
+        }
+      }
+    }
   })
 }
