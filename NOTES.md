@@ -21,8 +21,8 @@
    beyond its consent shows up as a violation.
 5. Only officers decide, only the administrator sets the cap, and an arborist can't see or act on
    another's applications, reports or evidence.
-6. Decisions, reported work and evidence are never changed or erased. A revocation only shortens
-   a consent.
+6. What was applied for, decisions, reported work and evidence are never changed or erased. A
+   withdrawal is final, and a revocation only shortens a consent.
 
 ## Other rules
 - Until the administrator sets one, the cap is 30% in 5 years. A cap of 0 stops all approvals.

@@ -117,8 +117,8 @@ the proved marks for every pair of files around a deadline.
   applicant's. It never grows and is never deleted.
 - Work on an application is saved once, on that application's tree and in its applicant's name, and
   is marked if it broke its consent. Emergency work's deadline is the 7th day after it.
-- Decisions, work, evidence and rejections are never changed or deleted. A withdrawal or a
-  revocation can't be undone.
+- Applications, decisions, work, evidence and rejections are never changed or deleted, except that
+  an application can be withdrawn. A withdrawal or a revocation can't be undone.
 
 **Only tested:**
 - Standings, the near-cap list and who pruned a tree; an application's status; which kind of breach

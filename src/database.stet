@@ -255,5 +255,15 @@ pub Migrations is db.Schema {
         """,
     ).ignorable(),
     db_rules.on_update("revocation_is_final", "consent", "old.revoked_on is null").ignorable(),
+    // A consent's percentage and its withdrawal are both held by its application's row. A foreign
+    // key doesn't mind if one statement puts another row under that id, so these two refuse it.
+    db_rules.on_delete("application_is_kept", "application", "false").ignorable(),
+    db_rules.on_update(
+      "application_is_as_sent",
+      "application",
+      """
+        new.id = old.id and new.description = old.description and new.applied_on = old.applied_on
+        """,
+    ).ignorable(),
   ]
 }

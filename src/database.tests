@@ -313,9 +313,12 @@ test "no statement erases a row of the history, or raises or clears one of its v
       expect before.contains("<row>")
       for nth in 0..before.count("<row>") {
         for statement in rewrites(column, nth) {
-          // A refusal has to come from a rule, and not from a mistake in the statement.
+          // A refusal has to come from a constraint or a rule, and not from a mistake in the
+          // statement.
           outcome = outcome_of_text(statement)
-          expect outcome == "saved" or outcome.contains("violates")
+          expect outcome == "saved"
+            or outcome.contains("violates")
+            or outcome.contains("broke the rule")
           expect (statement, contents(column.table)) == (statement, before)
         }
       }
