@@ -1,7 +1,11 @@
 import keys
-import server/scenarios { anonymous }
+import tasks
+import server/scenarios { anonymous, wait }
 import server/test_db
-import ./helpers { add_arborist, add_officer, admin, created_id, with_server, with_token }
+import ./helpers {
+  add_arborist, add_officer, admin, applied, approve, created_id, register_tree, status_of,
+  with_server, with_token,
+}
 
 with scenarios
 with Keys, keys.KeyChecks = helpers.fake_keys()
@@ -30,6 +34,23 @@ test "only the administrator hands out tokens, and a new token ends the last one
 
     expect admin().post("/accounts/2/token", "").status() == 201
     expect olga.get("/me").status() == 401
+  })
+}
+
+test "a token that has been replaced can't finish an approval that it began" {
+  with_server(() => {
+    (olga, ann) = (add_officer("olga"), add_arborist("ann"))
+    id = applied(ann, register_tree(olga), 20)
+    (approval, replacement) = tasks.all(
+      () => approve(olga.with_slow_body(1s), id),
+      () => {
+        wait(200ms)
+        admin().post("/accounts/2/token", "")
+      },
+    )
+
+    expect replacement.status() == 201
+    expect (approval.status(), status_of(id)) == (401, "pending")
   })
 }
 
