@@ -1,6 +1,7 @@
 // Who may do what, for each kind of person.
 import keys
-import server/scenarios { TestClient }
+import tasks
+import server/scenarios { TestClient, wait }
 import ./helpers {
   add_arborist, add_officer, add_person, admin, applied, created_id, emergency, listed_ids,
   register_tree, report, submit_as, with_server, withdraw_as,
@@ -38,6 +39,29 @@ test "each route that writes refuses all but one role" {
         status = person.call(method, path, "\{}").status()
         expect if roles.has(role) { status is 400 | 404 } else { status == 403 }
       }
+    }
+  })
+}
+
+test "no route writes for someone who lost their token or their roles while sending the request" {
+  (how, what, body, refusal) =
+    each(("POST", "token", "", 401), ("PUT", "roles", `{"roles":[]}`, 403))
+
+  with_server(() => {
+    // No route can take away the administrator's access.
+    for (method, path, role) in writes.filter(((_, _, role)) => role != "administrator") {
+      person = add_person("{method} {path}", [role])
+      id = person.get("/me").int_at("id")
+      (late, removal) = tasks.all(
+        () => person.with_slow_body(1s).call(method, path, "\{}"),
+        () => {
+          wait(200ms)
+          admin().call(how, "/accounts/{id}/{what}", body)
+        },
+      )
+
+      expect removal.status() is 201 | 204
+      expect (path, late.status()) == (path, refusal)
     }
   })
 }
