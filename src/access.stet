@@ -19,33 +19,45 @@ pub Role is Json
 pub Role is Row
 
 // The first migration adds this account, which is the only administrator.
-const administrator_id: Str = "1"
+const administrator_id = 1
 
-data Account is Row { id: Int, roles: List<Role> }
+// Who signed in, and with which token. The administrator's is a setting, so it has no stored hash.
+pub type Bearer { account_id: Int, token_hash: List<u8>? }
 
-// The administrator's token is a setting. Every other is stored, as its hash. Roles aren't ranks,
-// so the library is given none, and each request reads them in its own transaction.
-pub fn sign_in(request: http.SignInRequest, admin_token: keys.Key) -> auth.SignIn<Text> {
+// Idempotency keys go by this, so they outlast a change of token.
+fn name_of(bearer: Bearer) -> Text { "{bearer.account_id}" }
+
+data Account is Row { id: Int, roles: List<Role>, token_hash: List<u8>? }
+
+// Roles aren't ranks, so the library is given none, and each request reads them in its own
+// transaction.
+pub fn sign_in(request: http.SignInRequest, admin_token: keys.Key) -> auth.SignIn<Bearer> {
   proof = auth.verify_key("ADMIN_TOKEN", request.bearer(), admin_token) catch e {
     return auth.key_unavailable(e)
   }
 
   if proof is not none {
-    return auth.by_proof_lookup(proof, _ => :found(copy administrator_id, 0))
+    administrator = Bearer { account_id: administrator_id, token_hash: none }
+    return auth.by_proof_lookup_with_id(proof, _ => :found(copy administrator, 0), name_of)
   }
 
-  auth.by_hash(request.bearer(), hash => {
+  auth.by_hash_with_id(request.bearer(), hash => {
     owner = Accounts.whole().find_by_token<Account>("token_hash", hash) else return :unknown
-    :found("{owner.id}", 0)
-  })
+    :found(Bearer { account_id: owner.id, token_hash: owner.token_hash }, 0)
+  }, name_of)
 }
 
 // ## Callers
 // A handler's first parameter is one of these, and it only runs once `admit` has returned.
 
-fn account_with_role(edit tx: Tx, by: SignedIn<Text>, allowed: [Role]) -> Account {
-  id = by.id.to_int() else panic("sign_in only returns the ids of accounts")
-  account = tx.find<Account>(Accounts.rows(), id) else panic("accounts are never deleted")
+// Signing in comes before the request's body and its transaction, so the token is checked again.
+fn account_with_role(edit tx: Tx, by: SignedIn<Bearer>, allowed: [Role]) -> Account {
+  account =
+    tx.find<Account>(Accounts.rows(), by.id.account_id) else panic("accounts are never deleted")
+  if account.token_hash != by.id.token_hash {
+    fail error.new(401, "That token has been replaced.", code: "token_replaced")
+  }
+
   if not account.roles.any(role => allowed.has(role)) {
     fail error.forbidden("Your roles don't allow that.", code: "wrong_role")
   }
@@ -56,10 +68,10 @@ fn account_with_role(edit tx: Tx, by: SignedIn<Text>, allowed: [Role]) -> Accoun
 // Anyone who has a role. Someone whose roles have all been taken away is refused everywhere.
 pub check Member { pub readonly id: Int, roles: List<Role> }
 
-pub Member is verbs.Caller<Text> {
+pub Member is verbs.Caller<Bearer> {
   checks = ["any role"]
-  fn admit(take by: SignedIn<Text>, _given: (), edit tx: Tx) -> Member {
-    Account { id, roles } = account_with_role(edit tx, by, Role.all)
+  fn admit(take by: SignedIn<Bearer>, _given: (), edit tx: Tx) -> Member {
+    Account { id, roles, token_hash: _ } = account_with_role(edit tx, by, Role.all)
     Member { id, roles }
   }
 }
@@ -69,27 +81,27 @@ fn Member.sees_all(self) -> Bool { @roles.has(:officer) or @roles.has(:administr
 
 pub check Arborist { pub readonly id: Int }
 
-pub Arborist is verbs.Caller<Text> {
+pub Arborist is verbs.Caller<Bearer> {
   checks = ["arborist"]
-  fn admit(take by: SignedIn<Text>, _given: (), edit tx: Tx) -> Arborist {
+  fn admit(take by: SignedIn<Bearer>, _given: (), edit tx: Tx) -> Arborist {
     Arborist { id: account_with_role(edit tx, by, [:arborist]).id }
   }
 }
 
 pub check Officer { pub readonly id: Int }
 
-pub Officer is verbs.Caller<Text> {
+pub Officer is verbs.Caller<Bearer> {
   checks = ["officer"]
-  fn admit(take by: SignedIn<Text>, _given: (), edit tx: Tx) -> Officer {
+  fn admit(take by: SignedIn<Bearer>, _given: (), edit tx: Tx) -> Officer {
     Officer { id: account_with_role(edit tx, by, [:officer]).id }
   }
 }
 
 pub check Administrator { pub readonly id: Int }
 
-pub Administrator is verbs.Caller<Text> {
+pub Administrator is verbs.Caller<Bearer> {
   checks = ["administrator"]
-  fn admit(take by: SignedIn<Text>, _given: (), edit tx: Tx) -> Administrator {
+  fn admit(take by: SignedIn<Bearer>, _given: (), edit tx: Tx) -> Administrator {
     Administrator { id: account_with_role(edit tx, by, [:administrator]).id }
   }
 }

@@ -8,7 +8,7 @@ import server/verbs { Verbs }
 import ./access { Administrator, Member, Person, Role }
 import ./fields { Added, Name, Paging }
 
-pub fn add_routes(edit router: http.Router<Text>) {
+pub fn add_routes(edit router: http.Router<access.Bearer>) {
   router.change("POST /accounts", add_account)
   router.query("GET /accounts", list_accounts)
   router.change("PUT /accounts/:id/roles", set_roles)

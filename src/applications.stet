@@ -14,7 +14,7 @@ import ./cap { Percent }
 import ./fields { Added, Paging, Prose }
 import ./trees
 
-pub fn add_routes(edit router: http.Router<Text>) {
+pub fn add_routes(edit router: http.Router<access.Bearer>) {
   router.change("POST /applications", apply)
   router.query("GET /applications", list_applications)
   router.query("GET /applications/:id", show_application)

@@ -14,7 +14,7 @@ import ./history
 import ./ledger
 import ./policy
 
-pub fn add_routes(edit router: http.Router<Text>) {
+pub fn add_routes(edit router: http.Router<access.Bearer>) {
   router.change("POST /applications/:id/decision", decide)
   router.change("POST /applications/:id/revocation", revoke)
 }

@@ -16,7 +16,7 @@ import ./ledger
 const max_file_bytes = 10_000_000
 const max_files_for_each_emergency = 20
 
-pub fn add_routes(edit router: http.Router<Text>) {
+pub fn add_routes(edit router: http.Router<access.Bearer>) {
   router.with(http.Options { max_body: max_file_bytes }, group => {
     group.change("POST /work/:id/evidence", submit)
   })

@@ -128,7 +128,7 @@ claim before ledger.add_evidence(_, _, _, submitted_on, _, _) inside db.change {
 
 // ## The server
 
-fn add_routes(edit router: http.Router<Text>) {
+fn add_routes(edit router: http.Router<access.Bearer>) {
   accounts.add_routes(edit router)
   sites.add_routes(edit router)
   trees.add_routes(edit router)

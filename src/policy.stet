@@ -6,7 +6,7 @@ import server/verbs { Verbs }
 import ./access { Administrator, Member }
 import ./cap { Policy }
 
-pub fn add_routes(edit router: http.Router<Text>) {
+pub fn add_routes(edit router: http.Router<access.Bearer>) {
   router.query("GET /policy", show_policy)
   router.change("PUT /policy", set_policy)
 }

@@ -9,7 +9,7 @@ import server/verbs { Verbs }
 import ./access { Member, Officer }
 import ./fields { Added, Name, Paging }
 
-pub fn add_routes(edit router: http.Router<Text>) {
+pub fn add_routes(edit router: http.Router<access.Bearer>) {
   router.change("POST /sites", add_site)
   router.query("GET /sites", list_sites)
   router.query("GET /sites/:id", show_site)

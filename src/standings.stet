@@ -15,7 +15,7 @@ import ./fields { Paging }
 import ./history
 import ./policy
 
-pub fn add_routes(edit router: http.Router<Text>) {
+pub fn add_routes(edit router: http.Router<access.Bearer>) {
   router.query("GET /trees/near-cap", list_near_cap)
   router.query("GET /trees/:id/standing", show_standing)
 }

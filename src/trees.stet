@@ -9,7 +9,7 @@ import ./access { Member, Officer }
 import ./fields { Added, Name, Paging }
 import ./sites
 
-pub fn add_routes(edit router: http.Router<Text>) {
+pub fn add_routes(edit router: http.Router<access.Bearer>) {
   router.change("POST /trees", add_tree)
   router.query("GET /trees", list_trees)
   router.query("GET /trees/:id", show_tree)

@@ -15,7 +15,7 @@ import ./consents { Breach }
 import ./emergencies { File, lacks_timely_evidence }
 import ./fields { Paging }
 
-pub fn add_routes(edit router: http.Router<Text>) {
+pub fn add_routes(edit router: http.Router<access.Bearer>) {
   router.query("GET /violations", list_violations)
 }
 

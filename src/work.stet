@@ -18,7 +18,7 @@ import ./ledger
 import ./trees
 import ./violations { Report, Violation, is_true_page, is_true_report }
 
-pub fn add_routes(edit router: http.Router<Text>) {
+pub fn add_routes(edit router: http.Router<access.Bearer>) {
   router.change("POST /applications/:id/work", report_work)
   router.change("POST /emergencies", report_emergency)
   router.query("GET /work", list_work)

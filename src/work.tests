@@ -2,8 +2,9 @@ import keys
 import tasks
 import server/scenarios { day, move_clock }
 import ./helpers {
-  add_arborist, add_officer, applied, approve, consented, created_id, emergency, violating_work,
-  refuse, register_tree, report, revoke_as, status_of, with_server, withdraw_as,
+  add_arborist, add_officer, admin, applied, approve, consented, created_id, emergency,
+  violating_work, refuse, register_tree, report, revoke_as, status_of, with_server, with_token,
+  withdraw_as,
 }
 
 with scenarios
@@ -106,6 +107,18 @@ test "a retry doesn't count an emergency twice, even if a reply is lost" {
     _ = simulate(only: [:lost_reply], () => emergency(ann, tree, 10, "2027-03-01"))
     expect emergency(ann, tree, 10, "2027-03-01").status() == 201
     expect ann.get("/work").int_at("items.size") == 1
+  })
+}
+
+test "a retry doesn't count an emergency twice after its arborist gets a new token" {
+  with_server(() => {
+    tree = register_tree(add_officer("olga"))
+    ann = add_arborist("ann").with_header("idempotency-key", "storm")
+    id = created_id(emergency(ann, tree, 10, "2027-03-01"))
+
+    token = admin().post("/accounts/3/token", "").text_at("token")
+    again = with_token("ann", token).with_header("idempotency-key", "storm")
+    expect created_id(emergency(again, tree, 10, "2027-03-01")) == id
   })
 }
 
