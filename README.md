@@ -93,9 +93,8 @@ A list has up to 100 `items`, and a `next` to send as `?after=` if there are mor
 - Work is never dated in the future. An emergency's deadline is the 7th day after the work, and
   evidence is dated the day that it's saved.
 
-These are about what's passed to src/ledger.stet. The compiler refuses a write from any function
-that isn't listed in src/main.stet, and lets no other module use the writable consents, work or
-evidence that src/access.stet gives out.
+These are about what's passed to the five functions in src/ledger.stet. The compiler lets no other
+function use the writable consents, work or evidence that src/access.stet gives out.
 
 **Proved of the rules and the replies,** for every call that returns:
 - `GET /work`, `/work/:id` and `/violations` mark emergency work as `no_timely_evidence` exactly when

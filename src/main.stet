@@ -52,6 +52,12 @@ claim never uses Db.write except [
   ledger.add_evidence,
 ]
 
+// That lets off all that those functions call, so a new writer in the ledger could hide behind one.
+// These keep each table to the writers that the claims below are about.
+claim never uses access.consents_to_change except [ledger.add_consent, ledger.revoke_consent]
+claim never uses access.work_to_add except [ledger.add_work, ledger.add_emergency]
+claim never uses access.evidence_to_add except [ledger.add_evidence]
+
 // A consent is for what a pending application asked, and that wasn't the officer's own.
 claim before ledger.add_consent(officer, _, application, consent) inside db.change {
   last applications.find returned found
