@@ -6,10 +6,24 @@
   cap meanwhile, and an officer can revoke the consent.
 - **Should officers be able to enter or correct work?** Today only the arborist who did the work
   reports it, and a report is final. So a mistyped percentage stays, and pruning that nobody
-  reports isn't counted.
+  reports isn't counted. Any arborist can also stop all approvals on any tree for the whole span of
+  years, by reporting an emergency cut of 100%, and nobody can undo that.
 - **Should arborists see who else pruned a tree?** The spec doesn't say who may ask, so any role can
   read a tree's standing. It has the total that's reserved, and each arborist's name, total and last
-  day of work, so for someone with one job there it gives part of the report that rule 5 keeps private.
+  day of work. So someone who sees 5% reserved, and then 10% cut by Ann, knows that she broke her
+  consent. The alternative is to keep the names, or the whole standing, to officers.
+- **Should evidence need an officer's acceptance?** It counts until it's rejected, so a file of just
+  a JPEG's first three bytes keeps an emergency off the violations for good if nobody opens it.
+  Nothing shows which files an officer has looked at.
+- **Should rejected files count toward an emergency's 20?** They do, so an arborist whose 20 files
+  are all rejected can't send a better one, even before the deadline. If they didn't, each rejection
+  would make room for another 10 MB.
+- **Should an arborist's uploads have a limit?** Emergencies have none, and each can hold 200 MB that
+  can never be deleted, so one account can fill the disk. A quota could turn away real evidence
+  after a storm.
+- **Should a consent show as `approved` in the 14 days after its last day?** It does, since earlier
+  work can still be reported. But work that's done in those days is a `no_consent` violation, and
+  the list of applications doesn't show the last day. The alternative is a status of its own.
 
 ## Rules that must always hold
 1. No approval pushes a tree over the cap in any rolling window, counting emergency cuts and
@@ -20,7 +34,7 @@
 4. Reported work always counts against its tree, once, even if it broke the rules. Work that went
    beyond its consent shows up as a violation.
 5. Only officers decide, only the administrator sets the cap, and an arborist can't see or act on
-   another's applications, reports or evidence.
+   another's applications, reports or evidence, beyond what a tree's standing shows.
 6. What was applied for, decisions, reported work and evidence are never changed or erased. A
    withdrawal is final, and a revocation only shortens a consent.
 
@@ -28,6 +42,8 @@
 - Until the administrator sets one, the cap is 30% in 5 years. A cap of 0 stops all approvals.
 - A tree's tag is unique across the town, whatever its case.
 - There's one administrator, who has no other role. Someone with no roles is refused everywhere.
+- A new token or a change of roles applies to any request whose transaction hasn't begun, even one
+  that's partly sent.
 - A cut made on 29 February stops counting on 1 March, in a year that has no such day.
 - An application over the cap is accepted, and stays pending if its approval fails. Pending
   applications reserve nothing.

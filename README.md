@@ -51,7 +51,8 @@ call $OLGA /trees/near-cap
 
 ## Routes
 Each takes `Authorization: Bearer TOKEN`, apart from `GET /healthz`. Arborists see only their own
-applications, work, evidence and violations, and officers and the administrator see everyone's.
+applications, work, evidence and violations, and officers and the administrator see everyone's. A
+tree's standing is open to all of them, and it counts everyone's consents and work.
 
 | Route | Who | Body or query |
 |-|-|-|
@@ -78,7 +79,8 @@ applications, work, evidence and violations, and officers and the administrator 
 
 A list has up to 100 `items`, and a `next` to send as `?after=` if there are more. An error has an
 `error` message, and often a `code` such as `over_cap`. To retry a write safely, send it with an
-`Idempotency-Key` header. Without one, an emergency that's sent twice counts twice.
+`Idempotency-Key` header, which is remembered for 24 hours. Without one, or after that, an emergency
+that's sent twice counts twice.
 
 ## What's proved, checked and tested
 **Proved of every route,** including any that's added later (the claims in src/main.stet):
@@ -123,8 +125,12 @@ the proved marks for every pair of files around a deadline.
 - Standings, the near-cap list and who pruned a tree; an application's status; which kind of breach
   is named; filters and paging; the 365 and 14 days; the kinds and limits of files; and which day it
   is in the town.
-- Who may see and do what. That includes that no reply tells an arborist what another applied for,
-  whether their work broke its consent, or what became of their evidence.
+- That work is saved with the percentage and the day that were sent, and that a revoked consent
+  keeps its room for 14 days.
+- Who may see and do what, even if their token or roles are taken away while they send a request.
+  No reply tells an arborist of another's pending or refused applications, or what became of their
+  evidence. But by watching a tree's standing they can work out what another was granted, and
+  whether they cut more.
 - That a valid request is accepted, and races and retries.
 - Decisions, statuses, totals, pruners and violations are also compared with a plain model, over
   years of random requests.
