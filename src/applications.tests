@@ -1,6 +1,9 @@
 import keys
-import server/scenarios { move_clock, start, kill }
-import ./helpers { add_arborist, add_officer, admin, applied, register_tree, with_server }
+import server/scenarios { day, move_clock, start, kill }
+import ./helpers {
+  add_arborist, add_officer, admin, applied, approve, consented, listed_ids, register_tree, report,
+  revoke_as, status_of, with_server, withdraw_as,
+}
 
 with scenarios
 with Keys, keys.KeyChecks = helpers.fake_keys()
@@ -43,5 +46,58 @@ test "the day is the town's" {
     kill()
     start(["TIME_ZONE=Pacific/Auckland"])
     expect ann.get("/applications/{applied(ann, tree, 5)}").text_at("applied_on") == "2027-03-02"
+  })
+}
+
+test "a consent is expired from the day after its last day until it lapses" {
+  with_server(() => {
+    (olga, ann) = (add_officer("olga"), add_arborist("ann"))
+    tree = register_tree(olga)
+    id = consented(ann, olga, tree, 20)
+
+    // These are 2028-02-29, 2028-03-01, 2028-03-14 and 2028-03-15.
+    for (days, status, reserved) in [
+      (365, "approved", 20),
+      (1, "expired", 20),
+      (13, "expired", 20),
+      (1, "lapsed", 0),
+    ] {
+      move_clock(day * days)
+      expect status_of(id) == status
+      expect ann.get("/trees/{tree}/standing").int_at("reserved_percent") == reserved
+      for asked in ["approved", "expired", "lapsed"] {
+        expect listed_ids(ann.get("/applications?status={asked}")).has(id) == (asked == status)
+      }
+    }
+  })
+}
+
+test "an application gives its last day once it has a consent" {
+  with_server(() => {
+    (olga, ann) = (add_officer("olga"), add_arborist("ann"))
+    id = applied(ann, register_tree(olga), 20)
+    expect not ann.get("/applications").contains("last_day")
+    expect approve(olga, id).status() == 204
+    move_clock(day * 365)
+    expect ann.get("/applications").text_at("items.0.last_day") == "2028-02-29"
+    expect ann.get("/applications/{id}").text_at("last_day") == "2028-02-29"
+  })
+}
+
+test "an expired consent takes earlier work and can be withdrawn, but can't be revoked" {
+  with_server(() => {
+    (olga, ann, bo) = (add_officer("olga"), add_arborist("ann"), add_arborist("bo"))
+    tree = register_tree(olga)
+    (hers, his) = (consented(ann, olga, tree, 10), consented(bo, olga, tree, 15))
+    move_clock(day * 370)  // It's now 2028-03-05.
+
+    refusal = revoke_as(olga, hers)
+    expect refusal.status() == 409 and refusal.text_at("code") == "not_approved"
+    expect report(ann, hers, 10, "2028-02-29").body == `{"id":1}`
+    expect withdraw_as(bo, his).status() == 204
+
+    shown = olga.get("/trees/{tree}/standing")
+    expect shown.int_at("cut_percent") == 10 and shown.int_at("reserved_percent") == 0
+    expect shown.int_at("remaining_percent") == 20
   })
 }
