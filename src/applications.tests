@@ -1,8 +1,9 @@
 import keys
+import time { Date }
 import server/scenarios { day, move_clock, start, kill }
 import ./helpers {
   add_arborist, add_officer, admin, applied, approve, consented, listed_ids, register_tree, report,
-  revoke_as, status_of, with_server, withdraw_as,
+  revoke_as, set_cap, status_of, with_server, withdraw_as,
 }
 
 with scenarios
@@ -99,5 +100,42 @@ test "an expired consent takes earlier work and can be withdrawn, but can't be r
     shown = olga.get("/trees/{tree}/standing")
     expect shown.int_at("cut_percent") == 10 and shown.int_at("reserved_percent") == 0
     expect shown.int_at("remaining_percent") == 20
+  })
+}
+
+// Each day has a consent that's left alone, and one that's revoked on day 362 unless it's been
+// used.
+test "what an application shows agrees with whether pruning that day is a violation" {
+  days = [0, 1, 180] + List.filled_by(24, i => 360 + i) + [4000]
+  with_server(() => {
+    (olga, ann) = (add_officer("olga"), add_arborist("ann"))
+    tree = register_tree(olga)
+    set_cap(100, 5)
+    pairs = days.map(_ => [consented(ann, olga, tree, 1), consented(ann, olga, tree, 1)])
+
+    var today = Date { year: 2027, month: 3, day: 1 }, elapsed = 0
+    for at, age in days {
+      move_clock(day * (age - elapsed))
+      today = today.plus_days(age - elapsed) else panic("that's in range")
+      elapsed = age
+      if age == 362 {
+        for pair in pairs[at..] { expect revoke_as(olga, pair[1]).status() == 204 }
+      }
+
+      for id in pairs[at] {
+        (alone, listed) = (ann.get("/applications/{id}"), ann.get("/applications"))
+        status = alone.text_at("status")
+        expect listed.text_at("items.{id - 1}.status") == status
+
+        is_allowed = not report(ann, id, 1, "{today}").contains("violation")
+        was_revoked = id == pairs[at][1] and age >= 362
+        expect (age, status == "approved") == (age, is_allowed and not was_revoked)
+        expect (status == "revoked") == was_revoked
+
+        last_day = alone.text_at("last_day")
+        expect listed.text_at("items.{id - 1}.last_day") == last_day
+        expect is_allowed == ("{today}" <= last_day)
+      }
+    }
   })
 }

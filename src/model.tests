@@ -37,8 +37,8 @@ fn Model.is_open(self, application: Application) -> Bool {
 }
 
 fn Model.status(self, application: Application) -> Text {
-  has_lapsed = application.state == :approved and not @is_open(application)
-  if has_lapsed { "lapsed" } else { application.state.name }
+  if application.state != :approved or @today <= application.last { return application.state.name }
+  if @is_open(application) { "expired" } else { "lapsed" }
 }
 
 fn Model.jobs_in_window(self, tree: Int) -> List<Job> {
@@ -142,8 +142,9 @@ fn Model.cancel(edit self, edit rng: Rng) {
   one = @applications[at]
   is_live = one.state == :approved and @is_open(one)
   if rng.below(2) == 0 {
-    expect revoke_as(@people[2], at + 1).status() == if is_live { 204 } else { 409 }
-    if is_live {
+    may_revoke = @status(one) == "approved"
+    expect revoke_as(@people[2], at + 1).status() == if may_revoke { 204 } else { 409 }
+    if may_revoke {
       @applications[at] = Application { ..one, state: :revoked, last: min(one.last, @today) }
     }
   } else {
@@ -204,8 +205,10 @@ fn items(client: TestClient, path: Str) -> List<json.Tree> {
 
 fn Model.compare(self) {
   olga = @people[2]
-  expect items(olga, "/applications").map(item => item.at("status").text())
-    == @applications.map(one => @status(one))
+  shown = items(olga, "/applications")
+  expect shown.map(item => item.at("status").text()) == @applications.map(one => @status(one))
+  expect shown.map(item => item.at("last_day").opt_text())
+    == @applications.map(one => if one.first > 0 { some("{date(one.last)}") } else { none })
 
   listed =
     items(olga, "/violations").map(item => (item.at("id").int(), item.at("violation").text()))
