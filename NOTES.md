@@ -21,9 +21,6 @@
 - **Should an arborist's uploads have a limit?** Emergencies have none, and each can hold 200 MB that
   can never be deleted, so one account can fill the disk. A quota could turn away real evidence
   after a storm.
-- **Should a consent show as `approved` in the 14 days after its last day?** It does, since earlier
-  work can still be reported. But work that's done in those days is a `no_consent` violation, and
-  the list of applications doesn't show the last day. The alternative is a status of its own.
 
 ## Rules that must always hold
 1. No approval pushes a tree over the cap in any rolling window, counting emergency cuts and

@@ -9,7 +9,10 @@ for emergency work, and says which trees are near their cap and who pruned them.
   of the span.
 - **A consent** can be used on the day it's granted and for 365 days after. It reserves its whole
   percentage until the work is reported, or until it lapses 14 days after its last day. Withdrawing
-  it frees that at once. Revoking it makes today its last day.
+  it frees that at once. Revoking it makes today its last day. An application that has a consent
+  gives its `last_day`.
+- **After its last day,** a consent is `expired` until it lapses, unless it was `revoked`. It still
+  takes a report of earlier work and can be withdrawn, but it can't be revoked.
 - **Evidence** is a JPEG, PNG or PDF, from the arborist, by the end of the 7th day after the emergency
   work. Only the file's first bytes are checked, so it counts unless an officer rejects it. An
   emergency can have 20 files of up to 10 MB each.
@@ -71,7 +74,7 @@ tree's standing is open to all of them, and it counts everyone's consents and wo
 | `POST /evidence/:id/rejection` | officer | `reason` |
 | `GET /trees/near-cap` | any role | `?within=5` lists those with at most 5% left, fullest first, and who pruned them |
 | `GET /trees/:id/standing` | any role | The same, for one tree |
-| `GET /applications`, `/applications/:id` | any role | `?tree_id=`, `?status=` (`pending`, `approved`, `refused`, `withdrawn`, `revoked`, `lapsed` or `completed`) |
+| `GET /applications`, `/applications/:id` | any role | `?tree_id=`, `?status=` (`pending`, `approved`, `refused`, `withdrawn`, `revoked`, `expired`, `lapsed` or `completed`) |
 | `GET /work`, `/work/:id` | any role | `?tree_id=` |
 | `GET /evidence`, `/evidence/:id/file` | any role | `?work_id=` |
 | `GET /trees`, `/trees/:id` | any role | `?site_id=` |
@@ -122,9 +125,9 @@ the proved marks for every pair of files around a deadline.
   an application can be withdrawn. A withdrawal or a revocation can't be undone.
 
 **Only tested:**
-- Standings, the near-cap list and who pruned a tree; an application's status; which kind of breach
-  is named; filters and paging; the 365 and 14 days; the kinds and limits of files; and which day it
-  is in the town.
+- Standings, the near-cap list and who pruned a tree; an application's status and last day; which
+  kind of breach is named; filters and paging; the 365 and 14 days; the kinds and limits of files;
+  and which day it is in the town.
 - That work is saved with the percentage and the day that were sent, and that a revoked consent
   keeps its room for 14 days.
 - Who may see and do what, even if their token or roles are taken away while they send a request.

@@ -34,7 +34,7 @@ fn apply(arborist: Arborist, edit tx: Tx, new: NewApplication) -> Created<Added>
     """)))
 }
 
-pub type Status = pending | approved | refused | withdrawn | revoked | lapsed | completed
+pub type Status = pending | approved | refused | withdrawn | revoked | expired | lapsed | completed
 pub Status is Json
 pub Status is Row
 
@@ -46,16 +46,17 @@ pub data Application {
   description: Text,
   applied_on: Date,
   status: Status,
+  last_day: Date?,
   work_id: Int?,
 }
 
 pub Application is Json
 pub Application is Row
 
-// A status isn't stored, so a consent lapses on time with no job to run.
+// A status isn't stored, so a consent expires and lapses on time with no job to run.
 fn with_status(rows: sql.Rows<Applications>, today: Date) -> sql.Rows<Application> {
   """
-    select application.*, work.id as work_id,
+    select application.*, consent.last_day, work.id as work_id,
       case
         when work.id is not null then 'completed'
         when application.withdrawn_on is not null then 'withdrawn'
@@ -63,6 +64,7 @@ fn with_status(rows: sql.Rows<Applications>, today: Date) -> sql.Rows<Applicatio
         when decision.outcome = 'refused' then 'refused'
         when consent.revoked_on is not null then 'revoked'
         when consent.report_by < {today} then 'lapsed'
+        when consent.last_day < {today} then 'expired'
         else 'approved'
       end as status
     from {rows}
@@ -121,7 +123,7 @@ fn show_application(member: Member, edit tx: Tx, id: Int) -> Details {
 fn withdraw(arborist: Arborist, edit tx: Tx, id: Int) {
   (own, today) = (access.own_applications(arborist), calendar.today())
   status = find(edit tx, own.read_only(), id, today).status
-  if status is not :pending | :approved | :revoked {
+  if status is not :pending | :approved | :revoked | :expired {
     fail error.conflict("That application is {status}.", code: "already_closed")
   }
 

@@ -57,7 +57,7 @@ test "unused consents count against the cap that's in force, until they lapse" {
     expect approve(olga, second).status() == 204
 
     move_clock(day * 379)
-    expect status_of(first) == "approved" and approve(olga, third).status() == 409
+    expect status_of(first) == "expired" and approve(olga, third).status() == 409
     move_clock(day)
     expect status_of(first) == "lapsed" and approve(olga, third).status() == 204
   })
