@@ -117,3 +117,24 @@ test "an upload that starts before the deadline and ends after it is late" {
     expect violating_work(olga) == [id]
   })
 }
+
+test "rejected files leave room for a sound one before the deadline" {
+  with_server(() => {
+    (olga, ann) = (add_officer("olga"), add_arborist("ann"))
+    id = created_id(emergency(ann, register_tree(olga), 10, "2027-03-01"))
+    var files = List.filled_by(20, _ => created_id(submit_as(ann, id)))
+    expect submit_as(ann, id).text_at("code") == "too_many_files"
+
+    expect reject_as(olga, files[0]).status() == 204
+    files.push(created_id(submit_as(ann, id)))
+    expect submit_as(ann, id).status() == 409
+
+    for file in files[1..] { expect reject_as(olga, file).status() == 204 }
+    move_clock(day * 7)
+    sound = submit_as(ann, id)
+    expect sound.status() == 201 and sound.text_at("is_timely") == "true"
+    move_clock(day)
+    expect violating_work(olga).is_empty()
+    expect ann.get("/evidence?work_id={id}").int_at("items.size") == 22
+  })
+}
