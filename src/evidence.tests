@@ -1,4 +1,5 @@
 import keys
+import random
 import tasks
 import server/scenarios { day, move_clock }
 import ./helpers {
@@ -136,5 +137,33 @@ test "rejected files leave room for a sound one before the deadline" {
     move_clock(day)
     expect violating_work(olga).is_empty()
     expect ann.get("/evidence?work_id={id}").int_at("items.size") == 22
+  })
+}
+
+// Two emergencies take uploads and rejections in a random order, on both sides of their deadline.
+test "a file is refused exactly when its emergency has 20 that aren't rejected" {
+  var rng = random.new(each(1, 2, 3))
+  with_server(() => {
+    (olga, ann) = (add_officer("olga"), add_arborist("ann"))
+    tree = register_tree(olga)
+    ids = List.filled_by(2, _ => created_id(emergency(ann, tree, 5, "2027-03-01")))
+
+    var standing = ids.map(_ => List<Int>()), refusals = 0
+    for step in 0..200 {
+      if step % 20 == 19 { move_clock(day) }
+      at = rng.below(2)
+      edit files = standing[at]
+      if not files.is_empty() and rng.below(4) == 0 {
+        expect reject_as(olga, files.remove(rng.below(files.size))).status() == 204
+      } else if files.size < 20 {
+        files.push(created_id(submit_as(ann, ids[at])))
+      } else {
+        expect submit_as(ann, ids[at]).text_at("code") == "too_many_files"
+        refusals += 1
+      }
+    }
+
+    // The run has to have reached the limit.
+    expect refusals >= 10
   })
 }
