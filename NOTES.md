@@ -15,9 +15,6 @@
 - **Should evidence need an officer's acceptance?** It counts until it's rejected, so a file of just
   a JPEG's first three bytes keeps an emergency off the violations for good if nobody opens it.
   Nothing shows which files an officer has looked at.
-- **Should rejected files count toward an emergency's 20?** They do, so an arborist whose 20 files
-  are all rejected can't send a better one, even before the deadline. If they didn't, each rejection
-  would make room for another 10 MB.
 - **Should an arborist's uploads have a limit?** Emergencies have none, and each can hold 200 MB that
   can never be deleted, so one account can fill the disk. A quota could turn away real evidence
   after a storm.

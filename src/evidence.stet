@@ -56,10 +56,17 @@ fn submit(arborist: Arborist, edit tx: Tx, id: Int, body: http.Body) -> Created<
   kind = kind_of(body.bytes)
     else fail error.new(415, "Evidence has to be a JPEG, PNG or PDF file.", code: "not_evidence")
 
-  count =
-    row.required(tx.one<Int>("select count(*) from {access.all_evidence()} where work_id = {id}"))
+  count = row.required(tx.one<Int>("""
+    select count(*) from {access.all_evidence()}
+    where work_id = {id}
+      and not exists (select 1 from {access.rejections()} where rejection.evidence_id = evidence.id)
+    """))
+
   if count >= max_files_for_each_emergency {
-    fail error.conflict("That work already has {count} files.", code: "too_many_files")
+    fail error.conflict(
+      "That work already has {count} files that aren't rejected.",
+      code: "too_many_files",
+    )
   }
 
   evidence_id = ledger.add_evidence(arborist, edit tx, id, today, kind, body.bytes)

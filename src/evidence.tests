@@ -98,6 +98,20 @@ test "files that are sent at the same time can't go over the limit" {
   })
 }
 
+test "a rejection makes room for one file, even among uploads at the same time" {
+  with_server(() => {
+    (olga, ann) = (add_officer("olga"), add_arborist("ann"))
+    id = created_id(emergency(ann, register_tree(olga), 5, "2027-03-01"))
+    files = List.filled_by(20, _ => created_id(submit_as(ann, id)))
+    statuses = simulate(only: [], () => tasks.map_index(3, i => {
+      if i == 0 { reject_as(olga, files[0]).status() } else { submit_as(ann, id).status() }
+    }))
+
+    // If both uploads came before the rejection, this one gets the room.
+    expect (statuses + [submit_as(ann, id).status()]).sorted() == [201, 204, 409, 409]
+  })
+}
+
 test "evidence for one emergency doesn't clear another, whoever's it is" {
   with_server(() => {
     (olga, ann, bo) = (add_officer("olga"), add_arborist("ann"), add_arborist("bo"))
