@@ -16,6 +16,7 @@ for emergency work, and says which trees are near their cap and who pruned them.
 - **Evidence** is a JPEG, PNG or PDF, from the arborist, by the end of the 7th day after the emergency
   work. Only the file's first bytes are checked, so it counts unless an officer rejects it. An
   emergency can have 20 files that aren't rejected, of up to 10 MB each.
+- **Uploads have no quota.** If someone abuses that, the administrator can take away their role.
 - **Reported work always counts,** even if it broke the rules. It's then listed as a violation:
   `no_timely_evidence`, `no_consent`, `over_consent` or `reported_late`.
 
