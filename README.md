@@ -16,6 +16,9 @@ for emergency work, and says which trees are near their cap and who pruned them.
 - **Evidence** is a JPEG, PNG or PDF, from the arborist, by the end of the 7th day after the emergency
   work. Only the file's first bytes are checked, so it counts unless an officer rejects it. An
   emergency can have 20 files that aren't rejected, of up to 10 MB each.
+- **Officers review evidence.** A file is `unreviewed` until one rejects it or accepts it, which they
+  can't do for their own work. A timely file counts without being accepted, so a slow officer puts
+  nobody in violation. An accepted file can still be rejected, and then shows both records.
 - **Uploads have no quota.** If someone abuses that, the administrator can take away their role.
 - **Reported work always counts,** even if it broke the rules. It's then listed as a violation:
   `no_timely_evidence`, `no_consent`, `over_consent` or `reported_late`.
@@ -72,12 +75,12 @@ tree's standing is open to all of them, and it counts everyone's consents and wo
 | `POST /applications/:id/work` | its applicant | The `percent` that was cut, `done_on` |
 | `POST /emergencies` | arborist | `tree_id`, `percent`, `done_on`, `danger`. The reply's `id` is the work's |
 | `POST /work/:id/evidence` | its arborist | The file's bytes |
-| `POST /evidence/:id/rejection` | officer | `reason` |
+| `POST /evidence/:id/acceptance`, `/evidence/:id/rejection` | officer | `reason` |
 | `GET /trees/near-cap` | any role | `?within=5` lists those with at most 5% left, fullest first, and who pruned them |
 | `GET /trees/:id/standing` | any role | The same, for one tree |
 | `GET /applications`, `/applications/:id` | any role | `?tree_id=`, `?status=` (`pending`, `approved`, `refused`, `withdrawn`, `revoked`, `expired`, `lapsed` or `completed`) |
 | `GET /work`, `/work/:id` | any role | `?tree_id=` |
-| `GET /evidence`, `/evidence/:id/file` | any role | `?work_id=` |
+| `GET /evidence`, `/evidence/:id/file` | any role | `?work_id=`, `?status=` (`unreviewed`, `accepted` or `rejected`) |
 | `GET /trees`, `/trees/:id` | any role | `?site_id=` |
 | `GET /violations`, `/sites`, `/sites/:id`, `/policy`, `/me` | any role | |
 

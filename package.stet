@@ -10,11 +10,14 @@ limits src/main.stet
 
   // These give everyone's rows, whoever is calling.
   only src/applications, src/history may use src/access.decisions, src/access.consents
-  only src/applications, src/history, src/standings may use src/access.all_work
+  only src/applications, src/evidence, src/history, src/standings may use src/access.all_work
   only src/history may use src/access.withdrawn_applications
   only src/evidence, src/violations may use src/access.all_evidence, src/access.rejections
   nobody may use db.unchecked
 
-  // One module writes consents, work and evidence.
+  // Violations are worked out without these.
+  only src/evidence may use src/access.acceptances
+
+  // One module writes consents, work, evidence and acceptances.
   only src/ledger may use src/access.consents_to_change, src/access.work_to_add
-  only src/ledger may use src/access.evidence_to_add
+  only src/ledger may use src/access.evidence_to_add, src/access.acceptances_to_add

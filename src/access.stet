@@ -212,6 +212,9 @@ Evidence is tables.Shared { name = "evidence" }
 pub type Rejections {}
 Rejections is tables.Shared { name = "rejection" }
 
+pub type Acceptances {}
+Acceptances is tables.Shared { name = "acceptance" }
+
 pub fn evidence_to_add(arborist: Arborist) -> sql.Writable<Evidence, sql.Everyone> {
   Evidence.rows()
     .restrict_to("exists (select 1 from {own_work(arborist)} where work.id = evidence.work_id)")
@@ -225,3 +228,8 @@ pub fn visible_evidence(member: Member) -> sql.Rows<Evidence> {
 pub fn all_evidence() -> sql.Rows<Evidence> { Evidence.rows().read_only() }
 pub fn rejections() -> sql.Rows<Rejections> { Rejections.rows().read_only() }
 pub fn rejections_to_add(_: Officer) -> sql.Writable<Rejections, sql.Everyone> { Rejections.rows() }
+pub fn acceptances() -> sql.Rows<Acceptances> { Acceptances.rows().read_only() }
+
+pub fn acceptances_to_add(_: Officer) -> sql.Writable<Acceptances, sql.Everyone> {
+  Acceptances.rows()
+}

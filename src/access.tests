@@ -4,8 +4,8 @@ import server/access_test { Customer }
 import server/request_search
 import server/scenarios
 import ./helpers {
-  add_arborist, add_officer, admin, applied, consented, created_id, emergency, register_tree,
-  reject_as, report, submit_as, with_server,
+  accept_as, add_arborist, add_officer, admin, applied, consented, created_id, emergency,
+  register_tree, reject_as, report, submit_as, with_server,
 }
 
 with scenarios
@@ -18,6 +18,7 @@ fn set_up_arborist(name: Str) -> Customer {
   _ = (consented(arborist, officer, tree, 10), applied(arborist, tree, 5))
   work = created_id(emergency(arborist, tree, 4, "2027-02-01"))
   _ = reject_as(officer, created_id(submit_as(arborist, work)))
+  _ = accept_as(officer, created_id(submit_as(arborist, work)))
   _ = created_id(submit_as(arborist, work))
 
   Customer {
@@ -30,6 +31,7 @@ fn set_up_arborist(name: Str) -> Customer {
       "POST /trees",
       "POST /applications/:id/decision",
       "POST /applications/:id/revocation",
+      "POST /evidence/:id/acceptance",
       "POST /evidence/:id/rejection",
     ],
   }

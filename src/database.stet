@@ -265,5 +265,27 @@ pub Migrations is db.Schema {
         new.id = old.id and new.description = old.description and new.applied_on = old.applied_on
         """,
     ).ignorable(),
+    db.step(
+      "create_acceptance",
+      """
+        create table acceptance (
+          evidence_id bigint primary key references evidence,
+          officer_id bigint not null references account,
+          reason text not null,
+          accepted_on date not null)
+        """,
+    ).ignorable(),
+    // Evidence and work never change, so this only has to be checked once.
+    db_rules.on_insert(
+      "no_self_acceptance",
+      "acceptance",
+      """
+        new.officer_id <> (
+          select work.arborist_id from evidence join work on work.id = evidence.work_id
+          where evidence.id = new.evidence_id)
+        """,
+    ).ignorable(),
+    db_rules.on_update("acceptance_is_final", "acceptance", "false").ignorable(),
+    db_rules.on_delete("acceptance_is_kept", "acceptance", "false").ignorable(),
   ]
 }

@@ -4,8 +4,8 @@ import sql
 import server/scenarios
 import server/test_db
 import ./helpers {
-  add_arborist, add_officer, add_person, applied, approve, consented, created_id, emergency,
-  register_tree, reject_as, report, revoke_as, submit_as, with_server, withdraw_as,
+  accept_as, add_arborist, add_officer, add_person, applied, approve, consented, created_id,
+  emergency, register_tree, reject_as, report, revoke_as, submit_as, with_server, withdraw_as,
 }
 
 with scenarios
@@ -150,6 +150,20 @@ test "the database refuses to backdate evidence, or to undo its rejection" {
   })
 }
 
+test "the database refuses an officer's acceptance of their own evidence, and keeps any other" {
+  with_register(() => {
+    expect outcome_of([
+      emergency_due_on("2027-03-05"),
+      "insert into evidence values (7, 1, 'pdf', '%PDF-', '2027-03-01')",
+    ]) == "saved"
+    expect outcome_of(["insert into acceptance values (7, 2, 'Fine', '2027-03-01')"])
+      .contains("no_self_acceptance")
+    expect outcome_of(["insert into acceptance values (7, 3, 'Fine', '2027-03-01')"]) == "saved"
+    expect outcome_of(["update acceptance set officer_id = 2"]).contains("acceptance_is_final")
+    expect outcome_of(["delete from acceptance"]).contains("acceptance_is_kept")
+  })
+}
+
 test "the database refuses work that's put down to another tree or person" {
   with_register(() => {
     other_tree = register_tree(add_officer("otto"), "T2")
@@ -290,7 +304,8 @@ fn outcome_of_text(statement: Str) -> Text {
 }
 
 // Dee has applications that are approved, pending, withdrawn, revoked and carried out, and an
-// emergency whose file was rejected. No row refers to her last application, nor has the next id.
+// emergency whose file was accepted and then rejected. No row refers to her last application, nor
+// has the next id.
 fn with_full_register(scene: fn()) {
   with_server(() => {
     (dee, olga) = (add_arborist("dee"), add_officer("olga"))
@@ -299,7 +314,7 @@ fn with_full_register(scene: fn()) {
     expect withdraw_as(dee, ids[1]).status() == 204 and revoke_as(olga, ids[2]).status() == 204
     _ = created_id(report(dee, ids[3], 6, "2027-03-01"))
     file = created_id(submit_as(dee, created_id(emergency(dee, tree, 5, "2027-03-01"))))
-    expect reject_as(olga, file).status() == 204
+    expect accept_as(olga, file).status() == 204 and reject_as(olga, file).status() == 204
     _ = applied(dee, tree, 5)
     scene()
   })

@@ -1,14 +1,14 @@
 // Evidence of the danger that emergency work dealt with. It's a photograph or a document, and
-// counts unless an officer rejects it.
+// counts unless an officer rejects it. Accepting it only records that an officer has checked it.
 import error
 import json { Json }
 import sql { Row }
 import time { Date }
-import server/db { Page, Tx }
+import server/db { Db, Page, Tx }
 import server/http { Created }
 import server/row
 import server/verbs { Verbs }
-import ./access { Arborist, Member, Officer }
+import ./access { Arborist, Evidence, Member, Officer }
 import ./calendar
 import ./fields { Paging, Prose }
 import ./ledger
@@ -23,6 +23,7 @@ pub fn add_routes(edit router: http.Router<access.Bearer>) {
 
   router.query("GET /evidence", list_evidence)
   router.query("GET /evidence/:id/file", download)
+  router.change("POST /evidence/:id/acceptance", accept)
   router.change("POST /evidence/:id/rejection", reject)
 }
 
@@ -73,27 +74,48 @@ fn submit(arborist: Arborist, edit tx: Tx, id: Int, body: http.Body) -> Created<
   Created(Submitted { id: evidence_id, is_timely: today <= due_on })
 }
 
+pub type Status = unreviewed | accepted | rejected
+Status is Json
+pub Status is Row
+
+// A file that was accepted and then rejected has both records.
 data Entry is Json, Row {
   id: Int,
   work_id: Int,
   kind: Kind,
   submitted_on: Date,
+  status: Status,
+  accepted_by: Int?,
+  accepted_on: Date?,
+  acceptance_reason: Text?,
   rejected_by: Int?,
   rejected_on: Date?,
   rejection_reason: Text?,
 }
 
-data Filter is http.Query { work_id: Int? = none }
-
-fn list_evidence(member: Member, edit tx: Tx, filter: Filter, paging: Paging) -> Page<Entry> {
-  var rows: sql.Rows<Entry> = """
+fn entries(rows: sql.Rows<Evidence>) -> sql.Rows<Entry> {
+  """
     select evidence.id, evidence.work_id, evidence.kind, evidence.submitted_on,
+      case
+        when rejection.evidence_id is not null then 'rejected'
+        when acceptance.evidence_id is not null then 'accepted'
+        else 'unreviewed'
+      end as status,
+      acceptance.officer_id as accepted_by, acceptance.accepted_on,
+      acceptance.reason as acceptance_reason,
       rejection.officer_id as rejected_by, rejection.rejected_on, rejection.reason as rejection_reason
-    from {access.visible_evidence(member)}
+    from {rows}
+      left join {access.acceptances()} on acceptance.evidence_id = evidence.id
       left join {access.rejections()} on rejection.evidence_id = evidence.id
     """
+}
 
+data Filter is http.Query { work_id: Int? = none, status: Status? = none }
+
+fn list_evidence(member: Member, edit tx: Tx, filter: Filter, paging: Paging) -> Page<Entry> {
+  var rows = entries(access.visible_evidence(member))
   if filter.work_id is some(work_id) { rows = rows.where("work_id = {work_id}") }
+  if filter.status is some(status) { rows = rows.where("status = {status}") }
   tx.page<Entry>(rows, "id", paging.page())
 }
 
@@ -102,6 +124,36 @@ data File is Row { id: Int, kind: Kind, content: List<u8> }
 fn download(member: Member, edit tx: Tx, id: Int) -> http.Response {
   file = error.found(tx.find<File>(access.visible_evidence(member), id))
   http.user_file_download(file.kind.media_type, "evidence-{id}.{file.kind.name}", file.content)
+}
+
+pub data Review { arborist_id: Int, status: Status }
+pub Review is Row
+
+// Returns whose work a file is for, and how far its review has got. Fails with 404 if there's none.
+pub fn find_review(_: Officer, edit tx: Tx, id: Int) -> Review {
+  error.found(tx.one<Review>("""
+    select work.arborist_id, entry.status
+    from {entries(access.all_evidence())} entry join {access.all_work()} on work.id = entry.work_id
+    where entry.id = {id}
+    """))
+}
+
+data Acceptance is Json { reason: Prose }
+
+fn accept(officer: Officer, edit tx: Tx, id: Int, acceptance: Acceptance) {
+  // It saves nothing that a violation depends on.
+  claim never uses Db.write except [ledger.add_acceptance]
+
+  review = find_review(officer, edit tx, id)
+  if review.arborist_id == officer.id {
+    fail error.forbidden("You can't accept evidence of your own work.", code: "own_work")
+  }
+
+  match review.status {
+    :rejected => fail error.conflict("That evidence has been rejected.", code: "already_rejected")
+    :accepted => fail error.conflict("That evidence has been accepted.", code: "already_accepted")
+    :unreviewed => ledger.add_acceptance(officer, edit tx, id, calendar.today(), acceptance.reason)
+  }
 }
 
 data Rejection is Json { reason: Prose }

@@ -1,10 +1,10 @@
 import keys
 import random
 import tasks
-import server/scenarios { day, move_clock }
+import server/scenarios { Reply, day, move_clock }
 import ./helpers {
-  add_arborist, add_officer, consented, created_id, emergency, register_tree, reject_as, report,
-  submit_as, violating_work, with_server,
+  accept_as, add_arborist, add_officer, add_person, admin, listed_ids, consented, created_id,
+  emergency, register_tree, reject_as, report, submit_as, violating_work, with_server,
 }
 
 with scenarios
@@ -44,8 +44,8 @@ test "rejected evidence doesn't count, even if it's rejected after the deadline"
     expect violating_work(olga) == [id]
     expect ann.get("/evidence?work_id={id}").text_at("items.1.rejected_on") == "2027-03-31"
     expect ann.get("/evidence").json_at("items.0")
-      == `{"id":1,"work_id":1,"kind":"pdf","submitted_on":"2027-03-01","rejected_by":2,`
-        + `"rejected_on":"2027-03-01","rejection_reason":"That's another tree"}`
+      == `{"id":1,"work_id":1,"kind":"pdf","submitted_on":"2027-03-01","status":"rejected",`
+        + `"rejected_by":2,"rejected_on":"2027-03-01","rejection_reason":"That's another tree"}`
   })
 }
 
@@ -179,5 +179,91 @@ test "a file is refused exactly when its emergency has 20 that aren't rejected" 
 
     // The run has to have reached the limit.
     expect refusals >= 10
+  })
+}
+
+// ## Acceptance
+
+test "another officer accepts a file once, unless it's been rejected" {
+  with_server(() => {
+    (olga, ann) = (add_officer("olga"), add_arborist("ann"))
+    dee = add_person("dee", ["arborist", "officer"])
+    id = created_id(emergency(dee, register_tree(olga), 10, "2027-03-01"))
+    (first, second) = (created_id(submit_as(dee, id)), created_id(submit_as(dee, id)))
+    expect listed_ids(olga.get("/evidence?status=unreviewed")) == [first, second]
+
+    expect refusal(accept_as(ann, first)) == (403, "wrong_role")
+    expect refusal(accept_as(dee, first)) == (403, "own_work")
+    expect accept_as(olga, 99).status() == 404
+    expect accept_as(olga, first).status() == 204
+    expect refusal(accept_as(olga, first)) == (409, "already_accepted")
+    for (status, file) in [("unreviewed", second), ("accepted", first)] {
+      expect listed_ids(olga.get("/evidence?status={status}")) == [file]
+      expect listed_ids(ann.get("/evidence?status={status}")).is_empty()
+    }
+
+    // Where several refusals apply, it's the officer's own work first, and then the rejection.
+    expect refusal(accept_as(dee, first)) == (403, "own_work")
+    for file in [second, first] {
+      expect reject_as(olga, file).status() == 204
+      expect refusal(accept_as(olga, file)) == (409, "already_rejected")
+      expect refusal(accept_as(dee, file)) == (403, "own_work")
+    }
+  })
+}
+
+fn refusal(reply: Reply) -> (Int, Text) { (reply.status(), reply.text_at("code")) }
+
+test "giving up being an arborist doesn't let an officer accept their own evidence" {
+  with_server(() => {
+    dee = add_person("dee", ["arborist", "officer"])
+    id = created_id(emergency(dee, register_tree(dee), 10, "2027-03-01"))
+    file = created_id(submit_as(dee, id))
+    expect admin().put("/accounts/2/roles", `{"roles":["officer"]}`).status() == 204
+    expect refusal(accept_as(dee, file)) == (403, "own_work")
+  })
+}
+
+test "an accepted file can still be rejected, and a late one that's accepted clears nothing" {
+  with_server(() => {
+    (olga, ann) = (add_officer("olga"), add_arborist("ann"))
+    dee = add_person("dee", ["arborist", "officer"])
+    id = created_id(emergency(ann, register_tree(olga), 10, "2027-03-01"))
+    timely = created_id(submit_as(ann, id))
+    move_clock(day)
+    expect accept_as(olga, timely).status() == 204
+    move_clock(day * 7)
+    expect accept_as(olga, created_id(submit_as(ann, id))).status() == 204
+    expect violating_work(olga).is_empty()
+
+    expect reject_as(dee, timely).status() == 204
+    expect ann.get("/evidence").json_at("items.0")
+      == `{"id":1,"work_id":1,"kind":"pdf","submitted_on":"2027-03-01","status":"rejected",`
+        + `"accepted_by":2,"accepted_on":"2027-03-02","acceptance_reason":"The split is plain",`
+        + `"rejected_by":4,"rejected_on":"2027-03-09","rejection_reason":"That's another tree"}`
+    expect ann.get("/work/{id}").text_at("violation") == "no_timely_evidence"
+    expect violating_work(olga) == [id]
+  })
+}
+
+test "a file that's accepted twice and rejected at the same time has at most one acceptance" {
+  with_server(() => {
+    (officers, ann) = ([add_officer("olga"), add_officer("otto")], add_arborist("ann"))
+    id = created_id(emergency(ann, register_tree(officers[0]), 10, "2027-03-01"))
+    file = created_id(submit_as(ann, id))
+    statuses = simulate(only: [], () => tasks.map_index(3, i => {
+      if i < 2 {
+        accept_as(officers[i], file).status()
+      } else {
+        reject_as(officers[0], file).status()
+      }
+    }))
+
+    entry = json.parse(ann.get("/evidence").body)
+    accepted_by = entry.at("items").item(0).at("accepted_by").opt_int()
+    expect (statuses[0], statuses[1], accepted_by) is (204, 409, some(2))
+      | (409, 204, some(3))
+      | (409, 409, none)
+    expect statuses[2] == 204 and listed_ids(ann.get("/evidence?status=rejected")) == [file]
   })
 }

@@ -104,6 +104,10 @@ pub fn submit_as(arborist: TestClient, work_id: Int) -> Reply {
   arborist.call_with_bytes("POST", "/work/{work_id}/evidence", "%PDF-1.7 A survey of the split")
 }
 
+pub fn accept_as(officer: TestClient, evidence_id: Int) -> Reply {
+  officer.post("/evidence/{evidence_id}/acceptance", `{"reason":"The split is plain"}`)
+}
+
 pub fn reject_as(officer: TestClient, evidence_id: Int) -> Reply {
   officer.post("/evidence/{evidence_id}/rejection", `{"reason":"That's another tree"}`)
 }

@@ -1,5 +1,5 @@
-// The only statements that write consents, work and evidence. They save what they're given, and the
-// claims in main.stet say what any route has to have read and checked before it calls one.
+// The only statements that write consents, work, evidence and acceptances. They save what they're
+// given, and the claims in main.stet say what a route has to read and check before it calls one.
 import time { Date }
 import server/db { Tx }
 import server/row
@@ -81,4 +81,17 @@ pub fn add_evidence(
     insert into {access.evidence_to_add(arborist)} (work_id, kind, content, submitted_on)
     values ({work_id}, {kind}, {content}, {submitted_on}) returning id
     """))
+}
+
+pub fn add_acceptance(
+  officer: Officer,
+  edit tx: Tx,
+  evidence_id: Int,
+  accepted_on: Date,
+  reason: Str,
+) {
+  tx.execute("""
+    insert into {access.acceptances_to_add(officer)} (evidence_id, officer_id, reason, accepted_on)
+    values ({evidence_id}, {officer.id}, {reason}, {accepted_on})
+    """)
 }

@@ -32,8 +32,8 @@ import ./consents { keeps_to }
 // Each `inside` rule looks back over one transaction. It says which reads a write has to follow,
 // and what has to be true of their answers.
 
-// Nothing else writes to the database. Of these, only the ledger can write consents, work or
-// evidence (package.stet), so add a new writer here only if it leaves those alone.
+// Nothing else writes to the database. Of these, only the ledger can write consents, work, evidence
+// or acceptances (package.stet), so add a new writer here only if it leaves those alone.
 claim never uses Db.write except [
   accounts.add_account,
   accounts.set_roles,
@@ -50,6 +50,7 @@ claim never uses Db.write except [
   ledger.add_work,
   ledger.add_emergency,
   ledger.add_evidence,
+  ledger.add_acceptance,
 ]
 
 // That lets off all that those functions call, so a new writer in the ledger could hide behind one.
@@ -57,6 +58,7 @@ claim never uses Db.write except [
 claim never uses access.consents_to_change except [ledger.add_consent, ledger.revoke_consent]
 claim never uses access.work_to_add except [ledger.add_work, ledger.add_emergency]
 claim never uses access.evidence_to_add except [ledger.add_evidence]
+claim never uses access.acceptances_to_add except [ledger.add_acceptance]
 
 // A consent is for what a pending application asked, and that wasn't the officer's own.
 claim before ledger.add_consent(officer, _, application, consent) inside db.change {
@@ -130,6 +132,14 @@ claim before ledger.add_emergency(_, _, _, cut, reported_on, due_on, _) inside d
 // Evidence is never backdated.
 claim before ledger.add_evidence(_, _, _, submitted_on, _, _) inside db.change {
   last calendar.today returned today and submitted_on == today
+}
+
+// An acceptance is of a file that nobody had reviewed, and that isn't for the officer's own work.
+claim before ledger.add_acceptance(officer, _, evidence_id, _, _) inside db.change {
+  last evidence.find_review(_, _, asked) returned review
+    and asked == evidence_id
+    and review.arborist_id != officer.id
+    and review.status == :unreviewed
 }
 
 // ## The server
