@@ -3,6 +3,7 @@ import keys
 import sql
 import server/scenarios
 import server/test_db
+import ./main
 import ./helpers {
   accept_as, add_arborist, add_officer, add_person, applied, approve, consented, created_id,
   emergency, register_tree, reject_as, report, revoke_as, submit_as, with_server, withdraw_as,
@@ -338,5 +339,27 @@ test "no statement erases a row of the history, or raises or clears one of its v
         }
       }
     }
+  })
+}
+
+// ## Upgrading
+
+test "files that were saved before there were acceptances are unreviewed or rejected" {
+  rows: Sql = """
+    insert into account (name, roles) values ('Dee', array['arborist', 'officer']);
+    insert into site (name, address) values ('The green', 'High Street');
+    insert into tree (site_id, tag, species) values (1, 'T1', 'Oak');
+    insert into work values (1, 1, 2, null, 5, '2027-02-01', '2027-02-01', null, 'A split', '2027-02-08');
+    insert into evidence values (1, 1, 'pdf', '%PDF-', '2027-02-01'), (2, 1, 'pdf', '%PDF-', '2027-02-01');
+    insert into rejection values (2, 2, 'Blank', '2027-02-02')
+    """
+
+  // The next step is create_acceptance.
+  test_db.run(main.main, Migrations.steps[..35], inserts: [rows], () => {
+    olga = add_officer("olga")
+    listed = olga.get("/evidence")
+    expect listed.text_at("items.0.status") == "unreviewed"
+    expect listed.text_at("items.1.status") == "rejected"
+    expect helpers.violating_work(olga).is_empty() and accept_as(olga, 1).status() == 204
   })
 }

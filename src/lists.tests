@@ -2,8 +2,8 @@
 import keys
 import server/scenarios { TestClient }
 import ./helpers {
-  add_arborist, add_officer, admin, applied, consented, created_id, emergency, listed_ids,
-  next_page, refuse, register_tree, submit_as, with_server,
+  accept_as, add_arborist, add_officer, admin, applied, consented, created_id, emergency,
+  listed_ids, next_page, refuse, register_tree, reject_as, submit_as, with_server,
 }
 
 with scenarios
@@ -31,6 +31,7 @@ fn with_three_of_each(scene: fn(TestClient)) {
       _ = created_id(submit_as(ann, created_id(emergency(ann, tree, 40 - i, "2027-01-01"))))
     }
 
+    expect accept_as(olga, 2).status() == 204 and reject_as(olga, 3).status() == 204
     scene(ann)
   })
 }
@@ -51,7 +52,8 @@ test "a filter leaves out the rows on both sides of its match" {
   with_three_of_each(ann => {
     for path in [
       "/trees?site_id=2", "/applications?tree_id=2", "/applications?status=approved",
-      "/work?tree_id=2", "/evidence?work_id=2",
+      "/work?tree_id=2", "/evidence?work_id=2", "/evidence?status=accepted",
+      "/evidence?work_id=2&status=accepted",
     ] {
       expect listed_ids(admin().get(path)) == [2] and listed_ids(ann.get(path)) == [2]
     }
@@ -59,6 +61,9 @@ test "a filter leaves out the rows on both sides of its match" {
     expect listed_ids(ann.get("/applications?status=pending")) == [1]
     expect listed_ids(ann.get("/applications?status=refused")) == [3]
     expect listed_ids(ann.get("/applications?tree_id=2&status=pending")).is_empty()
+    expect listed_ids(ann.get("/evidence?status=unreviewed")) == [1]
+    expect listed_ids(ann.get("/evidence?status=rejected")) == [3]
+    expect listed_ids(ann.get("/evidence?work_id=2&status=rejected")).is_empty()
   })
 }
 

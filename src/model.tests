@@ -6,9 +6,9 @@ import random { Rng }
 import time { Date }
 import server/scenarios { TestClient, day, move_clock }
 import ./helpers {
-  add_arborist, add_officer, add_person, applied, approve, created_id, emergency, register_tree,
-  listed_ids, refuse, reject_as, report, revoke_as, set_cap, submit_as, violating_work, with_server,
-  withdraw_as,
+  accept_as, add_arborist, add_officer, add_person, applied, approve, created_id, emergency,
+  register_tree, listed_ids, refuse, reject_as, report, revoke_as, set_cap, submit_as,
+  violating_work, with_server, withdraw_as,
 }
 
 with scenarios
@@ -18,7 +18,7 @@ with Keys, keys.KeyChecks = helpers.fake_keys()
 type State = pending | approved | refused | revoked | withdrawn | completed
 data Application { tree: Int, by: Int, percent: Int, state: State, first: Int = 0, last: Int = 0 }
 data Job { tree: Int, by: Int, percent: Int, day: Int, is_emergency: Bool, breach: Text? = none }
-data File { job: Int, day: Int, is_rejected: Bool }
+data File { job: Int, day: Int, is_rejected: Bool, is_accepted: Bool = false }
 
 type Model {
   people: List<TestClient>,  // an arborist, one who is also an officer, and an officer
@@ -39,6 +39,10 @@ fn Model.is_open(self, application: Application) -> Bool {
 fn Model.status(self, application: Application) -> Text {
   if application.state != :approved or @today <= application.last { return application.state.name }
   if @is_open(application) { "expired" } else { "lapsed" }
+}
+
+fn File.status(self) -> Text {
+  if @is_rejected { "rejected" } else if @is_accepted { "accepted" } else { "unreviewed" }
 }
 
 fn Model.jobs_in_window(self, tree: Int) -> List<Job> {
@@ -176,8 +180,24 @@ fn Model.reject_evidence(edit self, edit rng: Rng) {
   @files[at].is_rejected = true
 }
 
+fn Model.accept_evidence(edit self, edit rng: Rng) {
+  (at, officer) = (recent(edit rng, @files.size), 1 + rng.below(2))
+  file = @files[at]
+  reply = accept_as(@people[officer], at + 1)
+  if @jobs[file.job].by == officer {
+    expect reply.text_at("code") == "own_work"
+  } else if file.is_rejected {
+    expect reply.text_at("code") == "already_rejected"
+  } else if file.is_accepted {
+    expect reply.text_at("code") == "already_accepted"
+  } else {
+    expect reply.status() == 204
+    @files[at].is_accepted = true
+  }
+}
+
 fn Model.step(edit self, edit rng: Rng) {
-  match rng.below(21) {
+  match rng.below(23) {
     0..=4 if not @applications.is_empty() => @decide(edit rng)
     5..=6 if not @applications.is_empty() => @carry_out(edit rng)
     7 if not @applications.is_empty() => @cancel(edit rng)
@@ -195,6 +215,7 @@ fn Model.step(edit self, edit rng: Rng) {
       move_clock(day * days)
     }
     16 if not @applications.is_empty() => @turn_down(edit rng)
+    17..=18 if not @files.is_empty() => @accept_evidence(edit rng)
     else => @apply(edit rng)
   }
 }
@@ -209,6 +230,10 @@ fn Model.compare(self) {
   expect shown.map(item => item.at("status").text()) == @applications.map(one => @status(one))
   expect shown.map(item => item.at("last_day").opt_text())
     == @applications.map(one => if one.first > 0 { some("{date(one.last)}") } else { none })
+
+  expect items(olga, "/evidence")
+      .map(item => (item.at("status").text(), item.at("accepted_by").opt_int() is not none))
+    == @files.map(file => (file.status(), file.is_accepted))
 
   listed =
     items(olga, "/violations").map(item => (item.at("id").int(), item.at("violation").text()))
@@ -247,5 +272,6 @@ test "the server agrees with a plain model" {
     expect model.applications.count(one => one.first > 0) >= 5
     expect 0 < model.violations().size < model.jobs.size
     expect model.jobs.any(job => not job.is_emergency and job.breach is none)
+    expect model.files.any(file => file.is_accepted)
   })
 }

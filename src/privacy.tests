@@ -5,8 +5,8 @@ import keys
 import server/scenarios { TestClient, anonymous }
 import server/two_worlds
 import ./helpers {
-  add_arborist, add_officer, applied, consented, created_id, emergency, refuse, register_tree,
-  reject_as, report, submit_as, with_server, withdraw_as,
+  accept_as, add_arborist, add_officer, applied, consented, created_id, emergency, refuse,
+  register_tree, reject_as, report, submit_as, with_server, withdraw_as,
 }
 
 with scenarios
@@ -61,5 +61,16 @@ test "nobody else can tell what Ann's evidence is, or that it was rejected" {
       () => reject_as(olga, created_id(submit_as(ann, id))),
     )
     worlds.also_get(["/evidence?limit=1", "/evidence?work_id={id}"])
+  })
+}
+
+test "nobody else can tell whether Ann's evidence was accepted" {
+  set_time_limit(5m)
+  two_worlds.run(with_server, worlds => {
+    (olga, ann, bo) = set_up()
+    id = created_id(emergency(ann, 1, 10, "2027-03-01"))
+    file = created_id(submit_as(ann, id))
+    _ = worlds.secretly(owner: ann, outsiders: [bo, anonymous()], () => accept_as(olga, file))
+    worlds.also_get(["/evidence?status=accepted", "/evidence?work_id={id}&status=unreviewed"])
   })
 }

@@ -1,8 +1,8 @@
 import keys
 import server/scenarios { day, move_clock }
 import ./helpers {
-  add_arborist, add_officer, applied, approve, consented, created_id, emergency, register_tree,
-  reject_as, report, submit_as, violating_work, with_server,
+  accept_as, add_arborist, add_officer, applied, approve, consented, created_id, emergency,
+  register_tree, reject_as, report, submit_as, violating_work, with_server,
 }
 
 with scenarios
@@ -81,6 +81,26 @@ test "the list has exactly the work whose own report shows a violation" {
       expect marked.map(report => report.job.value.id) == expected
       expect olga.get("/violations").json_at("items") == json.encode(marked)
     }
+  })
+}
+
+test "accepting a file never adds or clears a violation" {
+  (sent, accepted) = each((0, 0), (0, 8), (7, 7), (7, 8), (8, 8), (8, 4000))
+  with_server(() => {
+    (olga, ann) = (add_officer("olga"), add_arborist("ann"))
+    tree = register_tree(olga)
+    ids = List.filled_by(2, _ => created_id(emergency(ann, tree, 1, "2027-03-01")))
+    move_clock(day * sent)
+    files = ids.map(id => created_id(submit_as(ann, id)))
+    move_clock(day * (accepted - sent))
+
+    before = (olga.get("/work").body, olga.get("/violations").body)
+    expect accept_as(olga, files[0]).status() == 204
+    expect (olga.get("/work").body, olga.get("/violations").body) == before
+
+    // Later too, it's judged like the work whose file nobody opened.
+    move_clock(day * 30)
+    expect violating_work(olga) == if sent > 7 { copy ids } else { [] }
   })
 }
 
