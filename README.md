@@ -27,7 +27,9 @@ NOTES.md has the open questions and the smaller rules.
 
 ## Running it
 Build it with `stet build`, which writes tmp/main, or with `stet release` to ship it. It needs
-Postgres 14 or later, and creates its own tables. Any number of copies can share a database.
+Postgres 14 or later, and creates its own tables. Any number of copies can share a database. Builds
+that show arborists who else pruned a tree won't start on a database that this one has opened, but
+stop any that are still running.
 
 | Setting | What it is |
 |-|-|
@@ -59,7 +61,9 @@ call $OLGA /trees/near-cap
 ## Routes
 Each takes `Authorization: Bearer TOKEN`, apart from `GET /healthz`. Arborists see only their own
 applications, work, evidence and violations, and officers and the administrator see everyone's. A
-tree's standing is open to all of them, and it counts everyone's consents and work.
+tree's three totals (`cut_percent`, `reserved_percent` and `remaining_percent`) are open to all of
+them, and count everyone's consents and work. In `pruned_by`, someone who is only an arborist gets
+just their own entry.
 
 | Route | Who | Body or query |
 |-|-|-|
@@ -135,9 +139,9 @@ the proved marks for every pair of files around a deadline.
 - That work is saved with the percentage and the day that were sent, and that a revoked consent
   keeps its room for 14 days.
 - Who may see and do what, even if their token or roles are taken away while they send a request.
-  No reply tells an arborist of another's pending or refused applications, or what became of their
-  evidence. But by watching a tree's standing they can work out what another was granted, and
-  whether they cut more.
+  No reply tells an arborist of another's pending or refused applications, what became of their
+  evidence, or who pruned a tree. By watching its totals they can still work out that someone was
+  granted or cut a percentage, and ids show how many records others have made.
 - That a valid request is accepted, and races and retries.
 - Decisions, statuses, totals, pruners and violations are also compared with a plain model, over
   years of random requests.

@@ -287,5 +287,7 @@ pub Migrations is db.Schema {
     ).ignorable(),
     db_rules.on_update("acceptance_is_final", "acceptance", "false").ignorable(),
     db_rules.on_delete("acceptance_is_kept", "acceptance", "false").ignorable(),
+    // An older build would show arborists who else pruned a tree, so it must not start.
+    db.step("hide_other_pruners", "select 1 as hide_other_pruners").block_rollback(),
   ]
 }

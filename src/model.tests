@@ -55,9 +55,9 @@ fn Model.total(self, tree: Int) -> Int {
     + @applications.filter(one => one.tree == tree and @is_open(one)).sum(one => one.percent)
 }
 
-// Returns each arborist's name and share, largest first.
-fn Model.pruners(self, tree: Int) -> List<(Text, Int)> {
-  jobs = @jobs_in_window(tree)
+// Returns each arborist's name and share, largest first. The first person sees only their own.
+fn Model.pruners(self, tree: Int, seen_by: Int) -> List<(Text, Int)> {
+  jobs = @jobs_in_window(tree).filter(job => seen_by > 0 or job.by == 0)
   [0, 1]
     .map(by => (copy @people[by].name, jobs.filter(job => job.by == by).sum(job => job.percent)))
     .filter(((_, percent)) => percent > 0)
@@ -242,13 +242,13 @@ fn Model.compare(self) {
     == @violations().map(((id, _)) => id).filter(id => @jobs[id - 1].by == 0)
 
   expect listed_ids(olga.get("/trees/near-cap")) == @near_cap()
-  for tree in 1..=2 {
-    standing = json.parse(olga.get("/trees/{tree}/standing").body)
+  for (tree, viewer) in [(1, 0), (1, 2), (2, 0), (2, 2)] {
+    standing = json.parse(@people[viewer].get("/trees/{tree}/standing").body)
     expect standing.at("remaining_percent").int() == @cap - @total(tree)
     expect standing.at("pruned_by")
         .items()
         .map(one => (one.at("name").text(), one.at("percent").int()))
-      == @pruners(tree)
+      == @pruners(tree, seen_by: viewer)
   }
 }
 

@@ -1,6 +1,6 @@
 // Each of these runs twice, with a difference that's private to Ann, and fails if another arborist
 // or a stranger can tell the two apart by any route, even from a count or a refusal. Ids are handed
-// out in order and a tree's standing is open to all, so they can tell that something happened.
+// out in order and a tree's totals are open to all, so they can tell that something happened.
 import keys
 import server/scenarios { TestClient, anonymous }
 import server/two_worlds
@@ -72,5 +72,20 @@ test "nobody else can tell whether Ann's evidence was accepted" {
     file = created_id(submit_as(ann, id))
     _ = worlds.secretly(owner: ann, outsiders: [bo, anonymous()], () => accept_as(olga, file))
     worlds.also_get(["/evidence?status=accepted", "/evidence?work_id={id}&status=unreviewed"])
+  })
+}
+
+test "nobody else can tell who pruned a tree, or when" {
+  set_time_limit(5m)
+  two_worlds.run(with_server, worlds => {
+    (_, ann, bo) = set_up()
+    cy = add_arborist("cy")
+    _ = worlds.secretly_either(
+      owner: ann,
+      outsiders: [bo, anonymous()],
+      () => emergency(ann, 1, 22, "2027-03-01"),
+      () => emergency(cy, 1, 22, "2026-01-01"),
+    )
+    worlds.also_get(["/trees/near-cap", "/trees/1/standing"])
   })
 }

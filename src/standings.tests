@@ -2,8 +2,8 @@ import keys
 import time { Date }
 import server/scenarios { day, move_clock }
 import ./helpers {
-  add_arborist, add_officer, applied, approve, consented, created_id, emergency, listed_ids,
-  register_tree, report, set_cap, with_server,
+  add_arborist, add_officer, add_person, admin, applied, approve, consented, created_id, emergency,
+  listed_ids, register_tree, report, set_cap, with_server,
 }
 
 with scenarios
@@ -18,7 +18,7 @@ test "a tree's standing has its totals, and who pruned it in the window" {
     _ = created_id(emergency(bo, tree, 12, "2022-03-02"))
     _ = consented(bo, olga, tree, 4)
 
-    shown = bo.get("/trees/{tree}/standing")
+    shown = olga.get("/trees/{tree}/standing")
     expect shown.int_at("cut_percent") == 23 and shown.int_at("reserved_percent") == 4
     expect shown.int_at("remaining_percent") == 3 and shown.text_at("pruned_by.0.name") == "bo"
     expect shown.json_at("pruned_by.1")
@@ -26,9 +26,36 @@ test "a tree's standing has its totals, and who pruned it in the window" {
     expect olga.get("/trees/near-cap").json_at("items.0") == shown.body
 
     move_clock(day)
-    expect bo.get("/trees/{tree}/standing").int_at("pruned_by.size") == 1
+    expect olga.get("/trees/{tree}/standing").int_at("pruned_by.size") == 1
+    expect ann.get("/trees/{tree}/standing").int_at("pruned_by.0.percent") == 11
+    expect bo.get("/trees/{tree}/standing").json_at("pruned_by") == "[]"
     expect olga.get("/trees/near-cap").int_at("items.size") == 0
     expect olga.get("/trees/99/standing").status() == 404
+  })
+}
+
+test "everyone sees a tree's totals, and an arborist sees no pruner but themselves" {
+  with_server(() => {
+    (olga, ann, bo) = (add_officer("olga"), add_arborist("ann"), add_arborist("bo"))
+    (cy, dee) = (add_arborist("cy"), add_person("dee", ["arborist", "officer"]))
+    tree = register_tree(olga)
+    _ = created_id(emergency(ann, tree, 10, "2027-03-01"))
+    _ = created_id(emergency(bo, tree, 16, "2027-03-01"))
+
+    for (person, names) in [
+      (ann, "ann"),
+      (bo, "bo"),
+      (cy, ""),
+      (olga, "bo ann"),
+      (dee, "bo ann"),
+      (admin(), "bo ann"),
+    ] {
+      shown = person.get("/trees/{tree}/standing")
+      expect shown.int_at("cut_percent") == 26 and shown.int_at("remaining_percent") == 4
+      pruners = json.parse(shown.body)
+      expect pruners.at("pruned_by").items().map(one => one.at("name").text()).join(" ") == names
+      expect person.get("/trees/near-cap").json_at("items.0") == shown.body
+    }
   })
 }
 

@@ -1,0 +1,43 @@
+// Each tree's three totals, which count everyone and are open to all. The database adds these up,
+// so that it can sort and page all of a town's trees. Approvals don't rely on them.
+import json { Json }
+import sql { Row }
+import time { Date }
+import ./access { Work }
+import ./cap { Policy }
+import ./history
+
+// `remaining_percent` is negative if an emergency, a breach or a lower cap has taken the tree over.
+pub data Totals {
+  id: Int,
+  site_id: Int,
+  tag: Text,
+  species: Text,
+  cut_percent: Int,
+  reserved_percent: Int,
+  remaining_percent: Int,
+}
+
+pub Totals is Json
+pub Totals is Row
+
+pub fn in_window(work: sql.Rows<Work>, in_force: Policy, today: Date) -> sql.Rows<Work> {
+  work.where("done_on > {today}::date - make_interval(years => {in_force.window_years}::int)")
+}
+
+pub fn of_trees(in_force: Policy, today: Date) -> sql.Rows<Totals> {
+  """
+    select tree.*,
+      coalesce(cut.percent, 0) as cut_percent,
+      coalesce(reserved.percent, 0) as reserved_percent,
+      {in_force.cap_percent} - coalesce(cut.percent, 0) - coalesce(reserved.percent, 0)
+        as remaining_percent
+    from {access.trees()}
+      left join (
+        select tree_id, sum(percent) as percent from {in_window(access.all_work(), in_force, today)}
+        group by tree_id) cut on cut.tree_id = tree.id
+      left join (
+        select tree_id, sum(percent) as percent from {history.unused_consents()}
+        where report_by >= {today} group by tree_id) reserved on reserved.tree_id = tree.id
+    """
+}
