@@ -30,8 +30,6 @@
 - An application over the cap is accepted, and stays pending if its approval fails. Pending
   applications reserve nothing.
 - An officer may refuse their own application.
-- A consent survives a later emergency or a lower cap, and using it is then no violation. Revoking
-  it is an officer's judgement.
 - A consent is used once, however little was cut. Work that takes several days is reported under
   its last day, which can't be in the future or before 1900.
 - Work can be reported on an application that's pending, refused, withdrawn or lapsed. It then can't

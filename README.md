@@ -11,6 +11,9 @@ for emergency work, and says which trees are near their cap and who pruned them.
   percentage until the work is reported, or until it lapses 14 days after its last day. Withdrawing
   it frees that at once. Revoking it makes today its last day. An application that has a consent
   gives its `last_day`.
+- **A consent survives an emergency or a lower cap.** An `approved` application gives
+  `tree_over_cap`, which is true while its tree's `remaining_percent` is below zero. Using the consent
+  is then still no violation, unless an officer revokes it.
 - **After its last day,** a consent is `expired` until it lapses, unless it was `revoked`. It still
   takes a report of earlier work and can be withdrawn, but it can't be revoked.
 - **Evidence** is a JPEG, PNG or PDF, from the arborist, by the end of the 7th day after the emergency

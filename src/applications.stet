@@ -12,6 +12,7 @@ import ./access { Applications, Arborist, Member }
 import ./calendar
 import ./cap { Percent }
 import ./fields { Added, Paging, Prose }
+import ./totals
 import ./trees
 
 pub fn add_routes(edit router: http.Router<access.Bearer>) {
@@ -79,18 +80,27 @@ pub fn find(edit tx: Tx, rows: sql.Rows<Applications>, id: Int, today: Date) -> 
   error.found(tx.find<Application>(with_status(rows, today), id))
 }
 
+// Only an approved application has `tree_over_cap`. It's a warning, and the consent still stands.
+data Entry is Json { application: format.Flat<Application>, tree_over_cap: Bool? }
+
+fn with_warnings(edit tx: Tx, found: [Application], today: Date) -> List<Entry> {
+  tree_ids = found.filter(one => one.status == :approved).map(one => one.tree_id)
+  over_cap = totals.over_cap(edit tx, tree_ids, today)
+  found.map(one => Entry {
+    application: format.Flat(one),
+    tree_over_cap: if one.status == :approved { over_cap.has(one.tree_id) } else { none },
+  })
+}
+
 data Filter is http.Query { tree_id: Int? = none, status: Status? = none }
 
-fn list_applications(
-  member: Member,
-  edit tx: Tx,
-  filter: Filter,
-  paging: Paging,
-) -> Page<Application> {
-  var rows = with_status(access.visible_applications(member), calendar.today())
+fn list_applications(member: Member, edit tx: Tx, filter: Filter, paging: Paging) -> Page<Entry> {
+  today = calendar.today()
+  var rows = with_status(access.visible_applications(member), today)
   if filter.tree_id is some(tree_id) { rows = rows.where("tree_id = {tree_id}") }
   if filter.status is some(status) { rows = rows.where("status = {status}") }
-  tx.page<Application>(rows, "id", paging.page())
+  page = tx.page<Application>(rows, "id", paging.page())
+  Page { items: with_warnings(edit tx, page.items, today), next: page.next }
 }
 
 pub type Outcome = approved | refused
@@ -108,12 +118,13 @@ data Terms is Json, Row {
   revocation_reason: Text?,
 }
 
-data Details is Json { application: format.Flat<Application>, decision: Decision?, consent: Terms? }
+data Details is Json { entry: format.Flat<Entry>, decision: Decision?, consent: Terms? }
 
 fn show_application(member: Member, edit tx: Tx, id: Int) -> Details {
-  application = find(edit tx, access.visible_applications(member), id, calendar.today())
+  today = calendar.today()
+  application = find(edit tx, access.visible_applications(member), id, today)
   Details {
-    application: format.Flat(application),
+    entry: format.Flat(with_warnings(edit tx, [application], today)[0]),
     decision: tx.one<Decision>("select * from {access.decisions()} where application_id = {id}"),
     consent: tx.one<Terms>("select * from {access.consents()} where application_id = {id}"),
   }

@@ -1,9 +1,10 @@
+import json
 import keys
 import time { Date }
-import server/scenarios { day, move_clock, start, kill }
+import server/scenarios { TestClient, day, move_clock, start, kill }
 import ./helpers {
-  add_arborist, add_officer, admin, applied, approve, consented, listed_ids, register_tree, report,
-  revoke_as, set_cap, status_of, with_server, withdraw_as,
+  add_arborist, add_officer, admin, applied, approve, consented, created_id, emergency, listed_ids,
+  refuse, register_tree, report, revoke_as, set_cap, status_of, with_server, withdraw_as,
 }
 
 with scenarios
@@ -136,6 +137,56 @@ test "what an application shows agrees with whether pruning that day is a violat
         expect listed.text_at("items.{id - 1}.last_day") == last_day
         expect is_allowed == ("{today}" <= last_day)
       }
+    }
+  })
+}
+
+// Returns an application's `tree_over_cap`, which has to be the same alone and in the list.
+fn warning(client: TestClient, id: Int) -> Bool? {
+  (alone, listed) = (client.get("/applications/{id}"), client.get("/applications"))
+  at = listed_ids(listed).find(id) else panic("it's in the list")
+  shown = json.parse(alone.body).at("tree_over_cap").opt_bool()
+  expect json.parse(listed.body).at("items").item(at).at("tree_over_cap").opt_bool() == shown
+  expect alone.contains("tree_over_cap") == (shown is not none)
+  shown
+}
+
+test "a consent warns while its tree is over the cap, and using it is no violation" {
+  with_server(() => {
+    (olga, ann, bo) = (add_officer("olga"), add_arborist("ann"), add_arborist("bo"))
+    (tree, other_tree) = (register_tree(olga), register_tree(olga, "T2"))
+    (other, id) = (consented(ann, olga, other_tree, 30), consented(ann, olga, tree, 30))
+    expect warning(ann, id) == false
+
+    _ = created_id(emergency(bo, tree, 25, "2027-03-01"))
+    expect warning(ann, id) == true and warning(olga, id) == true and warning(ann, other) == false
+    set_cap(55, 5)
+    expect warning(ann, id) == false
+    set_cap(54, 5)
+    expect warning(ann, id) == true
+
+    expect report(ann, id, 30, "2027-03-01").body == `{"id":2}`
+    expect status_of(id) == "completed" and warning(ann, id) is none
+  })
+}
+
+test "only an approved application has the warning, which ends when a cut stops counting" {
+  with_server(() => {
+    (olga, ann) = (add_officer("olga"), add_arborist("ann"))
+    tree = register_tree(olga)
+    ids = List.filled_by(3, _ => consented(ann, olga, tree, 5))
+    (pending, refused) = (applied(ann, tree, 5), applied(ann, tree, 5))
+    expect revoke_as(olga, ids[1]).status() == 204 and withdraw_as(ann, ids[2]).status() == 204
+    expect refuse(olga, refused).status() == 204
+    _ = created_id(emergency(ann, tree, 40, "2022-03-02"))
+    expect warning(ann, ids[0]) == true
+    for id in [ids[1], ids[2], pending, refused] { expect warning(ann, id) is none }
+
+    move_clock(day)
+    expect warning(ann, ids[0]) == false
+    for (days, status) in [(365, "expired"), (14, "lapsed")] {
+      move_clock(day * days)
+      expect status_of(ids[0]) == status and warning(ann, ids[0]) is none
     }
   })
 }

@@ -55,6 +55,10 @@ fn Model.total(self, tree: Int) -> Int {
     + @applications.filter(one => one.tree == tree and @is_open(one)).sum(one => one.percent)
 }
 
+fn Model.warning(self, application: Application) -> Bool? {
+  if @status(application) == "approved" { @total(application.tree) > @cap } else { none }
+}
+
 // Returns each arborist's name and share, largest first. The first person sees only their own.
 fn Model.pruners(self, tree: Int, seen_by: Int) -> List<(Text, Int)> {
   jobs = @jobs_in_window(tree).filter(job => seen_by > 0 or job.by == 0)
@@ -230,6 +234,8 @@ fn Model.compare(self) {
   expect shown.map(item => item.at("status").text()) == @applications.map(one => @status(one))
   expect shown.map(item => item.at("last_day").opt_text())
     == @applications.map(one => if one.first > 0 { some("{date(one.last)}") } else { none })
+  expect shown.map(item => item.at("tree_over_cap").opt_bool())
+    == @applications.map(one => @warning(one))
 
   expect items(olga, "/evidence")
       .map(item => (item.at("status").text(), item.at("accepted_by").opt_int() is not none))

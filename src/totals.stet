@@ -3,9 +3,11 @@
 import json { Json }
 import sql { Row }
 import time { Date }
+import server/db { Tx }
 import ./access { Work }
 import ./cap { Policy }
 import ./history
+import ./policy
 
 // `remaining_percent` is negative if an emergency, a breach or a lower cap has taken the tree over.
 pub data Totals {
@@ -40,4 +42,16 @@ pub fn of_trees(in_force: Policy, today: Date) -> sql.Rows<Totals> {
         select tree_id, sum(percent) as percent from {history.unused_consents()}
         where report_by >= {today} group by tree_id) reserved on reserved.tree_id = tree.id
     """
+}
+
+// Returns those of the trees whose `remaining_percent` is below zero. It asks for each by its id,
+// so that the database doesn't add up the whole town's work.
+pub fn over_cap(edit tx: Tx, tree_ids: [Int], today: Date) -> List<Int> {
+  if tree_ids.is_empty() { return [] }
+
+  rows = of_trees(policy.in_force(edit tx), today)
+  tx.all<Int>("""
+    select asked.id from unnest({tree_ids}::bigint[]) asked (id)
+    where (select remaining_percent from {rows} totals where totals.id = asked.id) < 0
+    """)
 }
