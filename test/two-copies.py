@@ -70,6 +70,17 @@ def status_for_body_of(size, token, path):
         connection.close()
 
 
+def race_acceptances(olga, work, evidence, reason):
+    def accept(number):
+        return call(olga, "POST", f"/evidence/{evidence}/acceptance", {"reason": reason}, copy=number % 2)[0]
+
+    with ThreadPoolExecutor(8) as pool:
+        statuses = sorted(pool.map(accept, range(8)))
+    assert statuses == [204] + [409] * 7, statuses
+    listed = ok(olga, "GET", f"/evidence?work_id={work}&status=accepted")["items"]
+    assert [item["acceptance_reason"] for item in listed] == [reason]
+
+
 def send_largest_inputs(ann, olga, tree):
     danger = "\N{DECIDUOUS TREE}" * 4000
     report = {"tree_id": tree, "percent": 100, "done_on": "1900-01-01", "danger": danger}
@@ -80,6 +91,7 @@ def send_largest_inputs(ann, olga, tree):
     evidence = ok(ann, "POST", f"/work/{work}/evidence", photo)["id"]
     assert call(olga, "GET", f"/evidence/{evidence}/file", copy=1) == (200, photo)
     assert status_for_body_of(10_000_001, ann, f"/work/{work}/evidence") == 413
+    race_acceptances(olga, work, evidence, reason=danger)
     assert [item["danger"] for item in ok(olga, "GET", "/violations")["items"]] == [danger]
 
 
