@@ -108,9 +108,13 @@ that's sent twice counts twice.
 - A revocation never lengthens a consent, and leaves it no day after today.
 - Work is never dated in the future. An emergency's deadline is the 7th day after the work, and
   evidence is dated the day that it's saved.
+- An acceptance is only saved for a file that the same transaction found to be unreviewed, and for
+  someone else's work. Finding that out is only tested.
 
-These are about what's passed to the five functions in src/ledger.stet. The compiler lets no other
-function use the writable consents, work or evidence that src/access.stet gives out.
+These are about what's passed to the six functions in src/ledger.stet. The compiler lets no other
+function use the writable consents, work, evidence or acceptances that src/access.stet gives out. It
+also checks that accepting a file calls no other writer, and that only src/evidence.stet takes the
+acceptances to read.
 
 **Proved of the rules and the replies,** for every call that returns:
 - `GET /work`, `/work/:id` and `/violations` mark emergency work as `no_timely_evidence` exactly when
@@ -132,13 +136,15 @@ the proved marks for every pair of files around a deadline.
   applicant's. It never grows and is never deleted.
 - Work on an application is saved once, on that application's tree and in its applicant's name, and
   is marked if it broke its consent. Emergency work's deadline is the 7th day after it.
-- Applications, decisions, work, evidence and rejections are never changed or deleted, except that
-  an application can be withdrawn. A withdrawal or a revocation can't be undone.
+- A file is accepted at most once, by an account other than the one that did the work.
+- Applications, decisions, work, evidence, acceptances and rejections are never changed or deleted,
+  except that an application can be withdrawn. A withdrawal or a revocation can't be undone.
 
 **Only tested:**
-- Standings, the near-cap list and who pruned a tree; an application's status and last day; which
-  kind of breach is named; filters and paging; the 365 and 14 days; the kinds and limits of files;
-  and which day it is in the town.
+- Standings, the near-cap list and who pruned a tree; an application's status, last day and
+  `tree_over_cap`; a file's status; which kind of breach is named; filters and paging; the 365 and
+  14 days; the kinds and limits of files; and which day it is in the town.
+- That accepting a file never adds or clears a violation.
 - That work is saved with the percentage and the day that were sent, and that a revoked consent
   keeps its room for 14 days.
 - Who may see and do what, even if their token or roles are taken away while they send a request.
