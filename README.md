@@ -12,16 +12,16 @@ for emergency work, and says which trees are near their cap and who pruned them.
   it frees that at once. Revoking it makes today its last day. An application that has a consent
   gives its `last_day`.
 - **A consent survives an emergency or a lower cap.** An `approved` application gives
-  `tree_over_cap`, which is true while its tree's `remaining_percent` is below zero. Using the consent
-  is then still no violation, unless an officer revokes it.
+  `tree_over_cap`, which is true while its tree's `remaining_percent` is below zero. Using the
+  consent is then still no violation. It's for an officer to judge whether to revoke it.
 - **After its last day,** a consent is `expired` until it lapses, unless it was `revoked`. It still
   takes a report of earlier work and can be withdrawn, but it can't be revoked.
 - **Evidence** is a JPEG, PNG or PDF, from the arborist, by the end of the 7th day after the emergency
   work. Only the file's first bytes are checked, so it counts unless an officer rejects it. An
   emergency can have 20 files that aren't rejected, of up to 10 MB each.
-- **Officers review evidence.** A file is `unreviewed` until one rejects it or accepts it, which they
-  can't do for their own work. A timely file counts without being accepted, so a slow officer puts
-  nobody in violation. An accepted file can still be rejected, and then shows both records.
+- **Officers review evidence.** A file is `unreviewed` until one accepts or rejects it. No officer
+  can accept a file for their own work. A timely file counts without being accepted, so a slow
+  officer puts nobody in violation. An accepted file can still be rejected, and shows both records.
 - **Uploads have no quota.** If someone abuses that, the administrator can take away their role.
 - **Reported work always counts,** even if it broke the rules. It's then listed as a violation:
   `no_timely_evidence`, `no_consent`, `over_consent` or `reported_late`.
