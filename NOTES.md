@@ -1,24 +1,25 @@
 # Notes
 
 ## Open questions
-- **Should ids be hidden from arborists?** Applications, work and evidence are each numbered in
-  order across the town, so a gap between two of an arborist's own ids says how many others were
-  made meanwhile. It doesn't say whose, on which tree, or what was in them, so it's taken not to
-  break rule 5. The alternative is random ids, which every client would notice.
+None.
 
 ## Rules that must always hold
 1. No approval pushes a tree over the cap in any rolling window, counting emergency cuts and
-   consents that haven't been carried out, on whichever day those end up being used.
-2. Emergency work without timely evidence always shows up as a violation. Late evidence doesn't
-   clear it. Accepting a file never adds or clears a violation.
-3. No officer ever approves their own application, or accepts evidence of their own work.
-4. Reported work always counts against its tree, once, even if it broke the rules. Work that went
-   beyond its consent shows up as a violation.
+   consents that haven't been carried out, on whichever day those end up being used. It goes by
+   each piece of work's latest figures, even if it races an entry or a correction.
+2. Emergency work without timely evidence always shows up as a violation, unless it's cancelled.
+   Evidence is timely by the work's latest deadline, and late evidence doesn't clear it. Accepting a
+   file never adds or clears a violation.
+3. No officer ever approves their own application, accepts evidence of their own work, or enters or
+   corrects their own work.
+4. Each piece of work counts against its tree exactly once, by its latest figures, even if it broke
+   the rules. Work that went beyond its consent by those figures shows up as a violation.
 5. Only officers decide, only the administrator sets the cap, and an arborist can't see or act on
    another's applications, reports or evidence, or learn who made them. The only exception is a
-   tree's three totals, which count everyone.
-6. What was applied for, decisions, reported work, evidence and acceptances are never changed or
-   erased. A withdrawal is final, and a revocation only shortens a consent.
+   tree's three totals, which count everyone. Only officers and the administrator see work by nobody
+   known.
+6. What was applied for, decisions, work's first report, corrections, evidence and acceptances are
+   never changed or erased. A withdrawal is final, and a revocation only shortens a consent.
 
 ## Other rules
 - Until the administrator sets one, the cap is 30% in 5 years. A cap of 0 stops all approvals.
@@ -34,8 +35,19 @@
   its last day, which can't be in the future or before 1900.
 - Work can be reported on an application that's pending, refused, withdrawn or lapsed. It then can't
   be approved.
-- Only the arborist who did the work reports it, and nobody can correct a report. The owner will ask
-  separately for officers to enter and correct work.
+- Ids are numbered in order across the town, though a gap tells an arborist how many records others
+  made.
+- An entry or a correction is refused, in this order, for a bad body (400), an unknown id (404), the
+  officer's own work (403 `own_work`), a completed application (409 `already_reported`, for an entry)
+  and its date (400 `future_date` for an entry, and `after_report` for a correction).
+- Work is an officer's own if it's in their name. They may correct what they entered for another.
+- Work that's entered on a tree uses no consent, even if its arborist has one there. It stays
+  `no_consent` unless it's cancelled.
+- Entered work's `reported_on` is the day that it's entered.
+- If a consent had lapsed when its work was first reported, it has for every correction too. That
+  includes one whose room had just been given away by a server with a faster clock.
+- A cancelled emergency keeps a deadline and still takes files, which count if it's brought back.
+- Work that has a correction is `corrected`, even if its figures are the same as at first.
 - An officer can reject evidence at any time, even if it was accepted or is of their own work, and
   that's final. If the deadline has passed, it can't be replaced in time.
 - An acceptance is refused, in this order, for the officer's own work (403 `own_work`), a rejected
