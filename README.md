@@ -71,7 +71,8 @@ just their own entry.
 | Route | Who | Body or query |
 |-|-|-|
 | `POST /accounts`, `PUT /accounts/:id/roles` | administrator | `name` (when adding), and `roles` from `arborist` and `officer` |
-| `POST /accounts/:id/token`, `GET /accounts` | administrator | A new token ends the last one |
+| `POST /accounts/:id/token` | administrator | A new token ends the last one |
+| `GET /accounts` | officer or administrator | |
 | `PUT /policy` | administrator | `cap_percent`, `window_years` |
 | `POST /sites` | officer | `name`, `address` |
 | `POST /trees` | officer | `site_id`, `tag`, `species` |

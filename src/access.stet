@@ -106,6 +106,16 @@ pub Administrator is verbs.Caller<Bearer> {
   }
 }
 
+// An officer or the administrator.
+pub check Official { pub readonly id: Int }
+
+pub Official is verbs.Caller<Bearer> {
+  checks = ["officer or administrator"]
+  fn admit(take by: SignedIn<Bearer>, _given: (), edit tx: Tx) -> Official {
+    Official { id: account_with_role(edit tx, by, [:officer, :administrator]).id }
+  }
+}
+
 // ## Accounts
 
 pub type Accounts {}

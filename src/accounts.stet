@@ -5,7 +5,7 @@ import server/db { Page, Tx }
 import server/http { Created }
 import server/row
 import server/verbs { Verbs }
-import ./access { Administrator, Member, Person, Role }
+import ./access { Administrator, Member, Official, Person, Role }
 import ./fields { Added, Name, Paging }
 
 pub fn add_routes(edit router: http.Router<access.Bearer>) {
@@ -32,7 +32,8 @@ fn add_account(administrator: Administrator, edit tx: Tx, new: NewAccount) -> Cr
     """)))
 }
 
-fn list_accounts(_: Administrator, edit tx: Tx, paging: Paging) -> Page<Person> {
+// Officers look up an arborist's id here, to enter work in their name.
+fn list_accounts(_: Official, edit tx: Tx, paging: Paging) -> Page<Person> {
   tx.page<Person>(access.people(), "id", paging.page())
 }
 

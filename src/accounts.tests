@@ -29,11 +29,23 @@ test "only the administrator hands out tokens, and a new token ends the last one
     olga = add_officer("olga")
     expect olga.get("/me").body == `{"id":2,"name":"olga","roles":["officer"]}`
     expect olga.post("/accounts/2/token", "").status() == 403
-    expect olga.get("/accounts").status() == 403
     expect admin().get("/accounts").int_at("items.size") == 2
 
     expect admin().post("/accounts/2/token", "").status() == 201
     expect olga.get("/me").status() == 401
+  })
+}
+
+test "officers read the accounts, and arborists don't" {
+  with_server(() => {
+    (olga, ann) = (add_officer("olga"), add_arborist("ann"))
+    expect olga.get("/accounts").json_at("items.2") == `{"id":3,"name":"ann","roles":["arborist"]}`
+    expect olga.get("/accounts").body == admin().get("/accounts").body
+    expect ann.get("/accounts").status() == 403
+    expect ann.get("/accounts").text_at("code") == "wrong_role"
+
+    expect admin().put("/accounts/2/roles", `{"roles":[]}`).status() == 204
+    expect olga.get("/accounts").status() == 403
   })
 }
 
