@@ -25,6 +25,10 @@ for emergency work, and says which trees are near their cap and who pruned them.
 - **Uploads have no quota.** If someone abuses that, the administrator can take away their role.
 - **Reported work always counts,** even if it broke the rules. It's then listed as a violation:
   `no_timely_evidence`, `no_consent`, `over_consent` or `reported_late`.
+- **Officers enter work that nobody reported,** but never their own. On an application, it's judged
+  as the applicant's report would be that day. On a tree, it's `no_consent`, and takes no evidence.
+  It gives `entered_by` and `entry_reason`, and its arborist sees it as their own. Work by nobody
+  known has no `arborist_id`, and adds up to one entry in `pruned_by` with no id or name.
 
 NOTES.md has the open questions and the smaller rules.
 
@@ -82,6 +86,7 @@ just their own entry.
 | `POST /applications/:id/withdrawal` | its applicant | |
 | `POST /applications/:id/work` | its applicant | The `percent` that was cut, `done_on` |
 | `POST /emergencies` | arborist | `tree_id`, `percent`, `done_on`, `danger`. The reply's `id` is the work's |
+| `POST /work` | officer | `percent`, `done_on`, `reason`, and either `application_id`, or `tree_id` with any `arborist_id` |
 | `POST /work/:id/evidence` | its arborist | The file's bytes |
 | `POST /evidence/:id/acceptance`, `/evidence/:id/rejection` | officer | `reason` |
 | `GET /trees/near-cap` | any role | `?within=5` lists those with at most 5% left, fullest first, and who pruned them |

@@ -20,4 +20,5 @@ limits src/main.stet
 
   // One module writes consents, work, evidence and acceptances.
   only src/ledger may use src/access.consents_to_change, src/access.work_to_add
+  only src/ledger may use src/access.work_to_enter
   only src/ledger may use src/access.evidence_to_add, src/access.acceptances_to_add

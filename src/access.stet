@@ -203,6 +203,12 @@ pub fn work_to_add(arborist: Arborist) -> sql.Writable<Work, sql.Everyone> {
   Work.rows().restrict_to("arborist_id = {arborist.id}")
 }
 
+pub fn work_to_enter(officer: Officer) -> sql.Writable<Work, sql.Everyone> {
+  Work.rows().restrict_to("entered_by = {officer.id}")
+}
+
+pub fn work_to_oversee(_: Officer) -> sql.Rows<Work> { all_work() }
+
 pub fn own_work(arborist: Arborist) -> sql.Rows<Work> {
   all_work().where("arborist_id = {arborist.id}")
 }

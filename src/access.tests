@@ -5,7 +5,8 @@ import server/request_search
 import server/scenarios
 import ./helpers {
   accept_as, add_arborist, add_officer, admin, applied, consented, created_id, emergency,
-  register_tree, reject_as, report, submit_as, with_server,
+  enter_on_application, enter_on_tree, id_of, register_tree, reject_as, report, submit_as,
+  with_server,
 }
 
 with scenarios
@@ -20,6 +21,8 @@ fn set_up_arborist(name: Str) -> Customer {
   _ = reject_as(officer, created_id(submit_as(arborist, work)))
   _ = accept_as(officer, created_id(submit_as(arborist, work)))
   _ = created_id(submit_as(arborist, work))
+  _ = created_id(enter_on_application(officer, applied(arborist, tree, 1), 1, "2027-03-01"))
+  _ = created_id(enter_on_tree(officer, tree, 1, "2027-02-01", by: id_of(arborist)))
 
   Customer {
     people: [arborist],
@@ -31,6 +34,7 @@ fn set_up_arborist(name: Str) -> Customer {
       "POST /trees",
       "POST /applications/:id/decision",
       "POST /applications/:id/revocation",
+      "POST /work",
       "POST /evidence/:id/acceptance",
       "POST /evidence/:id/rejection",
     ],

@@ -1,4 +1,5 @@
 // The administrator adds accounts, sets their roles and hands out their tokens.
+import error
 import json { Json }
 import server/auth
 import server/db { Page, Tx }
@@ -57,4 +58,11 @@ fn replace_token(administrator: Administrator, edit tx: Tx, id: Int) -> http.Res
 
 fn show_caller(member: Member, edit tx: Tx) -> Person {
   row.required(tx.find<Person>(access.people(), member.id))
+}
+
+// Fails with 404 unless there's such an account.
+pub fn check_exists(edit tx: Tx, id: Int) {
+  if tx.find<Person>(access.people(), id) is none {
+    fail error.not_found("There's no such account.")
+  }
 }

@@ -289,5 +289,41 @@ pub Migrations is db.Schema {
     db_rules.on_delete("acceptance_is_kept", "acceptance", "false").ignorable(),
     // An older build would show arborists who else pruned a tree, so it must not start.
     db.step("hide_other_pruners", "select 1 as hide_other_pruners").block_rollback(),
+    // An older build can't read work by nobody known, so it must not start.
+    db.step(
+      "add_entered_work",
+      """
+        alter table work
+          alter arborist_id drop not null,
+          add entered_by bigint,
+          add entry_reason text,
+          add constraint work_entered_by_account
+            foreign key (entered_by) references account not valid,
+          drop constraint emergency_has_deadline,
+          add constraint emergency_has_deadline check (
+            (danger is null) = (evidence_due_on is null)
+              and (danger is not null) = (application_id is null and entered_by is null)) not valid,
+          add constraint entry_has_reason check (
+            (entered_by is null) = (entry_reason is null)) not valid,
+          add constraint no_self_entry check (entered_by <> arborist_id) not valid,
+          add constraint only_tree_entry_is_nameless check (
+            arborist_id is not null or (application_id is null and danger is null)) not valid,
+          add constraint tree_entry_is_marked check (
+            application_id is not null or danger is not null
+              or breach is not distinct from 'no_consent') not valid
+        """,
+    ).block_rollback(),
+    db.step(
+      "validate_entered_work",
+      """
+        alter table work
+          validate constraint work_entered_by_account,
+          validate constraint emergency_has_deadline,
+          validate constraint entry_has_reason,
+          validate constraint no_self_entry,
+          validate constraint only_tree_entry_is_nameless,
+          validate constraint tree_entry_is_marked
+        """,
+    ).ignorable(),
   ]
 }

@@ -194,6 +194,39 @@ test "the database refuses to leave a breach unmarked" {
   })
 }
 
+// By default, Olga enters work on the tree by nobody known.
+fn entry(
+  arborist_id: Int? = none,
+  application_id: Int? = none,
+  breach: Str? = "no_consent",
+  entered_by: Int? = 3,
+  reason: Str? = "Seen",
+) -> sql.Statement {
+  """
+    insert into work (tree_id, arborist_id, application_id, percent, done_on, reported_on, breach,
+      entered_by, entry_reason)
+    values (1, {arborist_id}, {application_id}, 5, '2027-03-01', '2027-03-01', {breach},
+      {entered_by}, {reason})
+    """
+}
+
+test "the database refuses an entry that's the officer's own, unmarked or unexplained" {
+  with_register(() => {
+    for (statement, rule) in [
+      (entry(arborist_id: 3), "no_self_entry"),
+      (entry(arborist_id: 2, application_id: 1, entered_by: 2), "no_self_entry"),
+      (entry(application_id: 1), "only_tree_entry_is_nameless"),
+      (entry(breach: none), "tree_entry_is_marked"),
+      (entry(reason: none), "entry_has_reason"),
+      (entry(entered_by: none, reason: none), "emergency_has_deadline"),
+    ] {
+      expect outcome_of([statement]).contains(rule)
+    }
+
+    expect outcome_of([entry(), entry(arborist_id: 2, application_id: 1, breach: none)]) == "saved"
+  })
+}
+
 test "the database refuses to replace a consent, or to change what it's for" {
   with_register(() => {
     expect outcome_of([

@@ -126,7 +126,7 @@ fn download(member: Member, edit tx: Tx, id: Int) -> http.Response {
   http.user_file_download(file.kind.media_type, "evidence-{id}.{file.kind.name}", file.content)
 }
 
-pub data Review { arborist_id: Int, status: Status }
+pub data Review { arborist_id: Int?, status: Status }
 pub Review is Row
 
 // Returns whose work a file is for, and how far its review has got. Fails with 404 if there's none.
@@ -145,7 +145,7 @@ fn accept(officer: Officer, edit tx: Tx, id: Int, acceptance: Acceptance) {
   claim never uses Db.write except [ledger.add_acceptance]
 
   review = find_review(officer, edit tx, id)
-  if review.arborist_id == officer.id {
+  if review.arborist_id == some(officer.id) {
     fail error.forbidden("You can't accept evidence of your own work.", code: "own_work")
   }
 

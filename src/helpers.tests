@@ -90,6 +90,46 @@ pub fn emergency(arborist: TestClient, tree_id: Int, percent: Int, done_on: Str)
   arborist.post("/emergencies", body.put("danger", "A split limb over the road").finish())
 }
 
+fn with_figures(percent: Int, done_on: Str) -> json.Writer {
+  json.object().put("percent", percent).put("done_on", done_on).put("reason", "Seen on a visit")
+}
+
+pub fn enter_on_application(officer: TestClient, id: Int, percent: Int, done_on: Str) -> Reply {
+  officer.post("/work", with_figures(percent, done_on).put("application_id", id).finish())
+}
+
+pub fn enter_on_tree(
+  officer: TestClient,
+  tree_id: Int,
+  percent: Int,
+  done_on: Str,
+  by: Int? = none,
+) -> Reply {
+  var body = with_figures(percent, done_on).put("tree_id", tree_id)
+  if by is some(arborist_id) { body = body.put("arborist_id", arborist_id) }
+  officer.post("/work", body.finish())
+}
+
+pub fn id_of(person: TestClient) -> Int { person.get("/me").int_at("id") }
+
+pub fn refusal(reply: Reply) -> (Int, Text) { (reply.status(), reply.text_at("code")) }
+
+// Returns what's cut, reserved and remaining.
+pub fn totals_of(client: TestClient, tree_id: Int) -> (Int, Int, Int) {
+  shown = client.get("/trees/{tree_id}/standing")
+  (shown.int_at("cut_percent"), shown.int_at("reserved_percent"), shown.int_at("remaining_percent"))
+}
+
+pub fn violation_of(work_id: Int) -> Text? {
+  reply = admin().get("/work/{work_id}")
+  expect reply.status() == 200
+  violation = json.parse(reply.body).at("violation").opt_text()
+
+  // The list is picked in another way, and has to agree.
+  expect violating_work(admin()).has(work_id) == (violation is not none)
+  violation
+}
+
 // Returns the ids on the first page of a list.
 pub fn listed_ids(reply: Reply) -> List<Int> {
   List.filled_by(Size(reply.int_at("items.size")), i => reply.int_at("items.{i}.id"))

@@ -34,7 +34,7 @@ pub fn revoke_consent(
     """)
 }
 
-// This and the two below return the new row's id.
+// This and the four below return the new row's id.
 pub fn add_work(
   arborist: Arborist,
   edit tx: Tx,
@@ -65,6 +65,43 @@ pub fn add_emergency(
     insert into {access.work_to_add(arborist)}
       (tree_id, arborist_id, percent, done_on, reported_on, danger, evidence_due_on)
     values ({tree_id}, {arborist.id}, {cut.percent}, {cut.done_on}, {reported_on}, {danger}, {due_on})
+    returning id
+    """))
+}
+
+pub fn enter_on_application(
+  officer: Officer,
+  edit tx: Tx,
+  application: Application,
+  cut: Cut,
+  reported_on: Date,
+  breach: Breach?,
+  reason: Str,
+) -> Int {
+  row.required(tx.execute_one<Int>("""
+    insert into {access.work_to_enter(officer)}
+      (tree_id, arborist_id, application_id, percent, done_on, reported_on, breach, entered_by,
+        entry_reason)
+    values ({application.tree_id}, {application.applicant_id}, {application.id}, {cut.percent},
+      {cut.done_on}, {reported_on}, {breach}, {officer.id}, {reason})
+    returning id
+    """))
+}
+
+pub fn enter_on_tree(
+  officer: Officer,
+  edit tx: Tx,
+  tree_id: Int,
+  arborist_id: Int?,
+  cut: Cut,
+  reported_on: Date,
+  reason: Str,
+) -> Int {
+  row.required(tx.execute_one<Int>("""
+    insert into {access.work_to_enter(officer)}
+      (tree_id, arborist_id, percent, done_on, reported_on, breach, entered_by, entry_reason)
+    values ({tree_id}, {arborist_id}, {cut.percent}, {cut.done_on}, {reported_on}, 'no_consent',
+      {officer.id}, {reason})
     returning id
     """))
 }

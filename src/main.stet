@@ -19,14 +19,14 @@ import ./evidence
 import ./violations
 import ./work
 import ./decisions
-import ./applications
+import ./applications { Application }
 import ./policy
 import ./trees
 import ./sites
 import ./history
 import ./ledger
-import ./cap { most_in_window, place }
-import ./consents { keeps_to }
+import ./cap { Cut, most_in_window, place }
+import ./consents { Breach, keeps_to }
 
 // ## Rules for every route, including any that's added later
 // Each `inside` rule looks back over one transaction. It says which reads a write has to follow,
@@ -49,6 +49,8 @@ claim never uses Db.write except [
   ledger.revoke_consent,
   ledger.add_work,
   ledger.add_emergency,
+  ledger.enter_on_application,
+  ledger.enter_on_tree,
   ledger.add_evidence,
   ledger.add_acceptance,
 ]
@@ -57,6 +59,7 @@ claim never uses Db.write except [
 // These keep each table to the writers that the claims below are about.
 claim never uses access.consents_to_change except [ledger.add_consent, ledger.revoke_consent]
 claim never uses access.work_to_add except [ledger.add_work, ledger.add_emergency]
+claim never uses access.work_to_enter except [ledger.enter_on_application, ledger.enter_on_tree]
 claim never uses access.evidence_to_add except [ledger.add_evidence]
 claim never uses access.acceptances_to_add except [ledger.add_acceptance]
 
@@ -92,6 +95,8 @@ claim before ledger.add_consent(_, _, _, _) inside decisions.grant_consent {
     and not ledger.add_consent called
     and not ledger.add_work called
     and not ledger.add_emergency called
+    and not ledger.enter_on_application called
+    and not ledger.enter_on_tree called
 }
 
 // A revocation only shortens the consent that's stored, and leaves it no day after today.
@@ -107,7 +112,12 @@ claim before ledger.revoke_consent(_, _, id, shortened, _, _) inside db.change {
 // Work on an application is saved without a breach exactly when it kept to the stored consent, both
 // as of today and as of the tree's latest approval, which may have given a lapsed consent's room
 // away.
-claim before ledger.add_work(_, _, application, cut, reported_on, breach) inside db.change {
+spec fn is_judged_today(
+  application: Application,
+  cut: Cut,
+  reported_on: Date,
+  breach: Breach?,
+) -> Bool {
   last applications.find returned found
     and found == application
     and last history.unused_consent(_, id) returned consent
@@ -119,6 +129,26 @@ claim before ledger.add_work(_, _, application, cut, reported_on, breach) inside
     and cut.done_on <= today
     and (breach is none)
       == (keeps_to(consent, cut, today) and keeps_to(consent, cut, approved_on else today))
+}
+
+claim before ledger.add_work(_, _, application, cut, reported_on, breach) inside db.change {
+  is_judged_today(application, cut, reported_on, breach)
+}
+
+// An officer's entry is judged like a report, and is never of their own work.
+claim before ledger.enter_on_application(
+  officer, _, application, cut, reported_on, breach, _,
+) inside db.change {
+  is_judged_today(application, cut, reported_on, breach) and application.applicant_id != officer.id
+}
+
+claim before ledger.enter_on_tree(
+  officer, _, _, arborist_id, cut, reported_on, _,
+) inside db.change {
+  last calendar.today returned today
+    and reported_on == today
+    and cut.done_on <= today
+    and arborist_id != some(officer.id)
 }
 
 // An emergency's evidence is due 7 days after the work, which can't be dated in the future.
@@ -138,7 +168,7 @@ claim before ledger.add_evidence(_, _, _, submitted_on, _, _) inside db.change {
 claim before ledger.add_acceptance(officer, _, evidence_id, _, _) inside db.change {
   last evidence.find_review(_, _, asked) returned review
     and asked == evidence_id
-    and review.arborist_id != officer.id
+    and review.arborist_id != some(officer.id)
     and review.status == :unreviewed
 }
 

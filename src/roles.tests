@@ -20,6 +20,7 @@ const writes: List<(Text, Text, Text)> = [
   ("POST", "/trees", "officer"),
   ("POST", "/applications/99/decision", "officer"),
   ("POST", "/applications/99/revocation", "officer"),
+  ("POST", "/work", "officer"),
   ("POST", "/evidence/99/acceptance", "officer"),
   ("POST", "/evidence/99/rejection", "officer"),
   ("POST", "/applications", "arborist"),

@@ -19,8 +19,9 @@ pub fn add_routes(edit router: http.Router<access.Bearer>) {
   router.query("GET /trees/:id/standing", show_standing)
 }
 
-// All that one arborist has cut from a tree in the window.
-data Pruner is Json, Row { arborist_id: Int, name: Text, percent: Int, last_done_on: Date }
+// All that one arborist has cut from a tree in the window. Work by nobody known adds up to one
+// more.
+data Pruner is Json, Row { arborist_id: Int?, name: Text?, percent: Int, last_done_on: Date }
 data TreePruner is Row { tree_id: Int, pruner: Pruner }
 data Standing is Json { totals: format.Flat<Totals>, pruned_by: List<Pruner> }
 
@@ -35,10 +36,10 @@ fn with_pruners(
   rows = tx.all<TreePruner>("""
     select work.tree_id, work.arborist_id, person.name,
       sum(work.percent) as percent, max(work.done_on) as last_done_on
-    from {work} join {access.people()} person on person.id = work.arborist_id
+    from {work} left join {access.people()} person on person.id = work.arborist_id
     where work.tree_id = any({trees.map(tree => tree.id)})
     group by work.tree_id, work.arborist_id, person.name
-    order by percent desc, work.arborist_id
+    order by percent desc, work.arborist_id nulls last
     """)
 
   var pruners = Map<Int, List<Pruner>>()

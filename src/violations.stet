@@ -23,17 +23,20 @@ pub fn add_routes(edit router: http.Router<access.Bearer>) {
 pub type Violation = no_consent | over_consent | reported_late | no_timely_evidence
 pub Violation is Json
 
-// Emergency work has a `danger` and an `evidence_due_on`, and other work has an `application_id`.
+// Emergency work has a `danger` and an `evidence_due_on`. Other work has an `application_id`,
+// unless an officer entered it on a tree, and only then may its arborist be unknown.
 pub data Job {
   id: Int,
   tree_id: Int,
-  arborist_id: Int,
+  arborist_id: Int?,
   percent: Percent,
   done_on: Date,
   reported_on: Date,
   application_id: Int?,
   danger: Text?,
   evidence_due_on: Date?,
+  entered_by: Int?,
+  entry_reason: Text?,
 }
 
 pub Job is Json

@@ -1,16 +1,18 @@
-// Arborists report the work that they've done. A report is recorded even if the work broke the
-// rules, since the crown is gone either way and has to count against the cap.
+// Arborists report the work that they've done, and officers enter what nobody reported. It's
+// recorded even if it broke the rules, since the crown is gone and has to count against the cap.
 import error
 import json { Json }
+import sql
 import time { Date }
 import server/db { Page, Tx }
 import server/http { Created }
 import server/verbs { Verbs }
-import ./access { Arborist, Member }
-import ./applications
+import ./access { Arborist, Member, Officer, Work }
+import ./accounts
+import ./applications { Application }
 import ./calendar
 import ./cap { Cut, Percent }
-import ./consents
+import ./consents { Breach }
 import ./emergencies
 import ./fields { Paging, Prose }
 import ./history
@@ -21,6 +23,7 @@ import ./violations { Report, Violation, is_true_page, is_true_report }
 pub fn add_routes(edit router: http.Router<access.Bearer>) {
   router.change("POST /applications/:id/work", report_work)
   router.change("POST /emergencies", report_emergency)
+  router.change("POST /work", enter_work)
   router.query("GET /work", list_work)
   router.query("GET /work/:id", show_work)
 }
@@ -37,11 +40,19 @@ data NewWork is Json { percent: Percent, done_on: WorkDay }
 fn report_work(arborist: Arborist, edit tx: Tx, id: Int, new: NewWork) -> Created<Reported> {
   today = calendar.today()
   application = applications.find(edit tx, access.own_applications(arborist).read_only(), id, today)
+  cut = Cut { percent: new.percent, done_on: new.done_on }
+  breach = judge(edit tx, application, cut, today)
+  work_id = ledger.add_work(arborist, edit tx, application, cut, today, breach)
+  receipt(edit tx, access.own_work(arborist), work_id, today)
+}
+
+// Fails if the application can't take this work, and otherwise returns any breach of its consent.
+fn judge(edit tx: Tx, application: Application, cut: Cut, today: Date) -> Breach? {
   if application.status == :completed {
     fail error.conflict("That application's work has been reported.", code: "already_reported")
   }
 
-  check_not_future(new.done_on, today)
+  check_not_future(cut.done_on, today)
 
   // An approval made just after midnight, or by a faster clock, may have taken this consent for
   // lapsed and given its room away. So it's judged as of that day.
@@ -50,10 +61,7 @@ fn report_work(arborist: Arborist, edit tx: Tx, id: Int, new: NewWork) -> Create
     else => today
   }
 
-  cut = Cut { percent: new.percent, done_on: new.done_on }
-  breach = consents.breach(history.unused_consent(edit tx, application.id), cut, as_of)
-  work_id = ledger.add_work(arborist, edit tx, application, cut, today, breach)
-  receipt(arborist, edit tx, work_id, today)
+  consents.breach(history.unused_consent(edit tx, application.id), cut, as_of)
 }
 
 data NewEmergency is Json { tree_id: Int, percent: Percent, done_on: WorkDay, danger: Prose }
@@ -66,13 +74,53 @@ fn report_emergency(arborist: Arborist, edit tx: Tx, new: NewEmergency) -> Creat
   cut = Cut { percent: new.percent, done_on: new.done_on }
   due_on = emergencies.deadline(cut.done_on)
   work_id = ledger.add_emergency(arborist, edit tx, new.tree_id, cut, today, due_on, new.danger)
-  receipt(arborist, edit tx, work_id, today)
+  receipt(edit tx, access.own_work(arborist), work_id, today)
+}
+
+data NewEntry is Json {
+  application_id: Int?,
+  tree_id: Int?,
+  arborist_id: Int?,
+  percent: Percent,
+  done_on: WorkDay,
+  reason: Prose,
+}
+
+fn enter_work(officer: Officer, edit tx: Tx, new: NewEntry) -> Created<Reported> {
+  today = calendar.today()
+  cut = Cut { percent: new.percent, done_on: new.done_on }
+  work_id = match (new.application_id, new.tree_id, new.arborist_id) {
+    (some(id), none, none) => {
+      application = applications.find(edit tx, access.applications_to_decide(officer), id, today)
+      check_not_own(officer, application.applicant_id)
+      breach = judge(edit tx, application, cut, today)
+      ledger.enter_on_application(officer, edit tx, application, cut, today, breach, new.reason)
+    }
+    (none, some(tree_id), arborist_id) => {
+      trees.check_exists(edit tx, tree_id)
+      if arborist_id is some(id) { accounts.check_exists(edit tx, id) }
+      check_not_own(officer, arborist_id)
+      check_not_future(cut.done_on, today)
+      ledger.enter_on_tree(officer, edit tx, tree_id, arborist_id, cut, today, new.reason)
+    }
+    else => fail error.bad_request(
+      "Send either an application_id, or a tree_id with or without an arborist_id."
+    )
+  }
+
+  receipt(edit tx, access.work_to_oversee(officer), work_id, today)
+}
+
+fn check_not_own(officer: Officer, arborist_id: Int?) {
+  if arborist_id == some(officer.id) {
+    fail error.forbidden("You can't enter or correct your own work.", code: "own_work")
+  }
 }
 
 data Reported is Json { id: Int, evidence_due_on: Date?, violation: Violation? }
 
-fn receipt(arborist: Arborist, edit tx: Tx, work_id: Int, today: Date) -> Created<Reported> {
-  case = violations.read_one(edit tx, access.own_work(arborist), work_id)
+fn receipt(edit tx: Tx, rows: sql.Rows<Work>, work_id: Int, today: Date) -> Created<Reported> {
+  case = violations.read_one(edit tx, rows, work_id)
   violation = case.report(today).violation
   Created(Reported { id: work_id, evidence_due_on: case.job.evidence_due_on, violation })
 }
