@@ -11,6 +11,7 @@ limits src/main.stet
   // These give everyone's rows, whoever is calling.
   only src/applications, src/history may use src/access.decisions, src/access.consents
   only src/applications, src/evidence, src/history, src/totals may use src/access.all_work
+  only src/figures may use src/access.corrections
   only src/history may use src/access.withdrawn_applications
   only src/evidence, src/violations may use src/access.all_evidence, src/access.rejections
   nobody may use db.unchecked

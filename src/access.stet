@@ -195,6 +195,7 @@ pub fn consents() -> sql.Rows<Consents> { Consents.rows().read_only() }
 pub fn consents_to_change(_: Officer) -> sql.Writable<Consents, sql.Everyone> { Consents.rows() }
 
 // ## Work
+// These rows have the first report. figures.stet applies the corrections.
 
 pub type Work {}
 Work is tables.Shared { name = "work" }
@@ -218,6 +219,14 @@ pub fn visible_work(member: Member) -> sql.Rows<Work> {
 }
 
 pub fn all_work() -> sql.Rows<Work> { Work.rows().read_only() }
+
+// ## Corrections
+// Officers add these. They're seen by whoever may see their work.
+
+pub type Corrections {}
+Corrections is tables.Shared { name = "correction" }
+
+pub fn corrections() -> sql.Rows<Corrections> { Corrections.rows().read_only() }
 
 // ## Evidence
 // It's seen by whoever may see its work.

@@ -325,5 +325,78 @@ pub Migrations is db.Schema {
           validate constraint tree_entry_is_marked
         """,
     ).ignorable(),
+    // A work's row stays as it was first sent, and its correction with the highest id is in force.
+    // An older build would count the first figures, so it must not start.
+    db.step(
+      "create_correction",
+      """
+        create table correction (
+          id bigserial primary key,
+          work_id bigint not null references work,
+          percent integer not null check (percent between 0 and 100),
+          done_on date not null,
+          breach text check (breach in ('no_consent', 'over_consent', 'reported_late')),
+          evidence_due_on date constraint correction_due_in_7_days
+            check (evidence_due_on = done_on + 7),
+          officer_id bigint not null references account,
+          reason text not null,
+          corrected_on date not null);
+        create index correction_by_work on correction (work_id, id)
+        """,
+    ).block_rollback(),
+    db_rules.on_update("correction_is_final", "correction", "false").ignorable(),
+    db_rules.on_delete("correction_is_kept", "correction", "false").ignorable(),
+    db_rules.on_insert(
+      "no_self_correction",
+      "correction",
+      "not exists (select 1 from work where work.id = new.work_id and work.arborist_id = new.officer_id)",
+    ).ignorable(),
+    db_rules.on_insert(
+      "correction_fits_report",
+      "correction",
+      """
+        exists (
+          select 1 from work where work.id = new.work_id
+            and new.done_on <= work.reported_on
+            and (new.evidence_due_on is null) = (work.evidence_due_on is null))
+        """,
+    ).ignorable(),
+    db_rules.on_insert(
+      "corrected_breach_is_marked",
+      "correction",
+      """
+        new.percent = 0 or new.evidence_due_on is not null or new.breach is not null or exists (
+          select 1 from work
+            join consent on consent.application_id = work.application_id
+            join application on application.id = work.application_id
+          where work.id = new.work_id
+            and application.withdrawn_on is null
+            and new.percent <= consent.percent
+            and new.done_on between consent.first_day and consent.last_day
+            and work.reported_on <= consent.report_by)
+        """,
+    ).ignorable(),
+    // This replaces consent_fits_cap, which went by the first figures.
+    db_rules.on_insert(
+      "consent_fits_cap_as_corrected",
+      "consent",
+      """
+        (select coalesce(sum(coalesce(correction.percent, work.percent)), 0)
+          from work left join correction on correction.work_id = work.id
+          where work.tree_id = new.tree_id
+            and not exists (
+              select 1 from correction later where later.work_id = work.id and later.id > correction.id)
+            and coalesce(correction.done_on, work.done_on) > new.first_day - make_interval(years =>
+              (select window_years from policy order by id desc limit 1)))
+        + (select coalesce(sum(other.percent), 0) from consent other
+            join application on application.id = other.application_id
+          where other.tree_id = new.tree_id
+            and other.report_by >= new.first_day
+            and application.withdrawn_on is null
+            and not exists (select 1 from work where work.application_id = other.application_id))
+        <= (select cap_percent from policy order by id desc limit 1)
+        """,
+    ).ignorable(),
+    db_rules.drop("consent_fits_cap").ignorable(),
   ]
 }

@@ -227,6 +227,74 @@ test "the database refuses an entry that's the officer's own, unmarked or unexpl
   })
 }
 
+fn correction(
+  percent: Int = 20,
+  done_on: Str = "2027-03-01",
+  breach: Str? = none,
+  due_on: Str? = none,
+  officer_id: Int = 3,
+  work_id: Int = 1,
+) -> sql.Statement {
+  """
+    insert into correction
+      (work_id, percent, done_on, breach, evidence_due_on, officer_id, reason, corrected_on)
+    values ({work_id}, {percent}, {done_on}::text::date, {breach}, {due_on}::text::date,
+      {officer_id}, 'A slip', '2028-03-14')
+    """
+}
+
+test "the database refuses an officer's correction of their own work, and keeps any other" {
+  with_register(() => {
+    expect outcome_of([work(), entry()]) == "saved"
+    expect outcome_of([correction(officer_id: 2)]).contains("no_self_correction")
+    expect outcome_of([correction(), correction(percent: 0, work_id: 2)]) == "saved"
+    expect outcome_of(["update correction set percent = 1"]).contains("correction_is_final")
+    expect outcome_of(["delete from correction"]).contains("correction_is_kept")
+  })
+}
+
+test "the database refuses a correction that's after its report, or hides a violation" {
+  with_register(() => {
+    expect outcome_of([work(), entry(), emergency_due_on("2027-03-05")]) == "saved"
+    for (statement, rule) in [
+      (correction(done_on: "2028-03-15", breach: "no_consent"), "correction_fits_report"),
+      (correction(due_on: "2027-03-08"), "correction_fits_report"),
+      (correction(percent: 0, work_id: 3), "correction_fits_report"),
+      (correction(due_on: "2027-03-09", work_id: 3), "correction_due_in_7_days"),
+      (correction(percent: 21), "corrected_breach_is_marked"),
+      (correction(done_on: "2027-02-28"), "corrected_breach_is_marked"),
+      (correction(done_on: "2028-03-01"), "corrected_breach_is_marked"),
+      (correction(work_id: 2), "corrected_breach_is_marked"),
+    ] {
+      expect outcome_of([statement]).contains(rule)
+    }
+
+    expect outcome_of([correction(due_on: "2027-03-08", work_id: 3)]) == "saved"
+  })
+}
+
+test "the database and the totals count work once, by its latest correction" {
+  // Work 1 is first reported as 20% today, and the consent that's asked for is 10%.
+  (figures, cut) = each(
+    ([(1, "2027-03-01"), (21, "2027-03-01")], 21),
+    ([(0, "2027-03-01"), (21, "2022-03-02")], 21),
+    ([(21, "2027-03-01"), (20, "2027-03-01")], 20),
+    ([(21, "2027-03-01"), (21, "2022-03-01")], 0),
+    ([(21, "2027-03-01"), (0, "2027-03-01")], 0),
+  )
+
+  with_register(() => {
+    expect outcome_of([work()]) == "saved"
+    for (percent, done_on) in figures {
+      expect outcome_of([correction(percent, done_on, breach: "no_consent")]) == "saved"
+    }
+
+    expect helpers.totals_of(helpers.admin(), 1) == (cut, 0, 30 - cut)
+    expect outcome_of([decision(3, "approved"), consent()])
+      .contains(if cut > 20 { "consent_fits_cap_as_corrected" } else { "saved" })
+  })
+}
+
 test "the database refuses to replace a consent, or to change what it's for" {
   with_register(() => {
     expect outcome_of([
@@ -338,8 +406,8 @@ fn outcome_of_text(statement: Str) -> Text {
 }
 
 // Dee has applications that are approved, pending, withdrawn, revoked and carried out, and an
-// emergency whose file was accepted and then rejected. No row refers to her last application, nor
-// has the next id.
+// emergency whose file was accepted and then rejected. Both pieces of work are corrected, and a
+// third is by nobody known. No row refers to her last application, nor has the next id.
 fn with_full_register(scene: fn()) {
   with_server(() => {
     (dee, olga) = (add_arborist("dee"), add_officer("olga"))
@@ -349,6 +417,12 @@ fn with_full_register(scene: fn()) {
     _ = created_id(report(dee, ids[3], 6, "2027-03-01"))
     file = created_id(submit_as(dee, created_id(emergency(dee, tree, 5, "2027-03-01"))))
     expect accept_as(olga, file).status() == 204 and reject_as(olga, file).status() == 204
+    expect outcome_of([
+      correction(percent: 5),
+      correction(breach: "over_consent"),
+      correction(due_on: "2027-03-08", work_id: 2),
+    ]) == "saved"
+    _ = created_id(helpers.enter_on_tree(olga, tree, 1, "2027-03-01"))
     _ = applied(dee, tree, 5)
     scene()
   })

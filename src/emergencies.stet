@@ -28,8 +28,9 @@ pub spec fn lacks_timely_evidence(due_on: Date, files: [File], today: Date) -> B
     and every file in files { file.is_rejected or place(file.submitted_on) > place(due_on) }
 }
 
-// Once work is overdue, nothing clears it: not waiting, nor sending more files, nor an officer's
-// rejecting some. `later` has the same files as `files`, and then any that were sent since.
+// While its deadline stands, nothing clears overdue work: not waiting, nor sending more files, nor
+// an officer's rejecting some. `later` has the same files as `files`, and then any that were sent
+// since.
 pub proof fn stays_overdue(
   due_on: Date,
   files: [File],

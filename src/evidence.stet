@@ -11,6 +11,7 @@ import server/verbs { Verbs }
 import ./access { Arborist, Evidence, Member, Officer }
 import ./calendar
 import ./fields { Paging, Prose }
+import ./figures
 import ./ledger
 
 const max_file_bytes = 10_000_000
@@ -52,7 +53,9 @@ data Submitted is Json { id: Int, is_timely: Bool }
 // Late evidence is kept too, for whoever follows up the violation.
 fn submit(arborist: Arborist, edit tx: Tx, id: Int, body: http.Body) -> Created<Submitted> {
   today = calendar.today()
-  due_on = error.found(tx.find<Deadline>(access.own_work(arborist), id)).evidence_due_on
+  due_on = error.found(
+    tx.find<Deadline>(figures.latest(access.own_work(arborist)), id)
+  ).evidence_due_on
     else fail error.conflict("Only emergency work takes evidence.", code: "not_an_emergency")
   kind = kind_of(body.bytes)
     else fail error.new(415, "Evidence has to be a JPEG, PNG or PDF file.", code: "not_evidence")

@@ -4,6 +4,7 @@ import time { Date }
 import server/db { Tx }
 import ./access { Consents }
 import ./cap { Consent, Cut, History }
+import ./figures
 
 // Those that haven't been withdrawn or carried out, including any that have lapsed.
 pub fn unused_consents() -> sql.Rows<Consents> {
@@ -15,8 +16,9 @@ pub fn unused_consents() -> sql.Rows<Consents> {
 }
 
 pub fn of_tree(edit tx: Tx, tree_id: Int) -> History {
+  cuts = figures.cuts(access.all_work())
   History {
-    cuts: tx.all<Cut>("select percent, done_on from {access.all_work()} where tree_id = {tree_id}"),
+    cuts: tx.all<Cut>("select percent, done_on from {cuts} work where tree_id = {tree_id}"),
     unused: tx.all<Consent>("select * from {unused_consents()} where tree_id = {tree_id}"),
   }
 }

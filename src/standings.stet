@@ -36,7 +36,7 @@ fn with_pruners(
   rows = tx.all<TreePruner>("""
     select work.tree_id, work.arborist_id, person.name,
       sum(work.percent) as percent, max(work.done_on) as last_done_on
-    from {work} left join {access.people()} person on person.id = work.arborist_id
+    from {work} work left join {access.people()} person on person.id = work.arborist_id
     where work.tree_id = any({trees.map(tree => tree.id)})
     group by work.tree_id, work.arborist_id, person.name
     order by percent desc, work.arborist_id nulls last

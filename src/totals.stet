@@ -6,10 +6,12 @@ import time { Date }
 import server/db { Tx }
 import ./access { Work }
 import ./cap { Policy }
+import ./figures { Latest }
 import ./history
 import ./policy
 
-// `remaining_percent` is negative if an emergency, a breach or a lower cap has taken the tree over.
+// `remaining_percent` is negative if an emergency, a breach, a correction or a lower cap has taken
+// the tree over.
 pub data Totals {
   id: Int,
   site_id: Int,
@@ -23,8 +25,9 @@ pub data Totals {
 pub Totals is Json
 pub Totals is Row
 
-pub fn in_window(work: sql.Rows<Work>, in_force: Policy, today: Date) -> sql.Rows<Work> {
-  work.where("done_on > {today}::date - make_interval(years => {in_force.window_years}::int)")
+pub fn in_window(work: sql.Rows<Work>, in_force: Policy, today: Date) -> sql.Rows<Latest> {
+  figures.cuts(work)
+    .where("done_on > {today}::date - make_interval(years => {in_force.window_years}::int)")
 }
 
 pub fn of_trees(in_force: Policy, today: Date) -> sql.Rows<Totals> {
@@ -36,7 +39,7 @@ pub fn of_trees(in_force: Policy, today: Date) -> sql.Rows<Totals> {
         as remaining_percent
     from {access.trees()}
       left join (
-        select tree_id, sum(percent) as percent from {in_window(access.all_work(), in_force, today)}
+        select tree_id, sum(percent) as percent from {in_window(access.all_work(), in_force, today)} work
         group by tree_id) cut on cut.tree_id = tree.id
       left join (
         select tree_id, sum(percent) as percent from {history.unused_consents()}

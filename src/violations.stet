@@ -8,45 +8,26 @@ import time { Date }
 import server/db { Page, Tx }
 import server/http
 import server/verbs { Verbs }
-import ./access { Member, Work }
+import ./access { Member }
 import ./calendar
-import ./cap { Percent }
 import ./consents { Breach }
 import ./emergencies { File, lacks_timely_evidence }
 import ./fields { Paging }
+import ./figures { Job, Latest }
 
 pub fn add_routes(edit router: http.Router<access.Bearer>) {
   router.query("GET /violations", list_violations)
 }
 
-// The first three are a `Breach`, which is settled when the work is reported.
+// The first three are a `Breach`, which is settled when the work is reported or corrected.
 pub type Violation = no_consent | over_consent | reported_late | no_timely_evidence
 pub Violation is Json
-
-// Emergency work has a `danger` and an `evidence_due_on`. Other work has an `application_id`,
-// unless an officer entered it on a tree, and only then may its arborist be unknown.
-pub data Job {
-  id: Int,
-  tree_id: Int,
-  arborist_id: Int?,
-  percent: Percent,
-  done_on: Date,
-  reported_on: Date,
-  application_id: Int?,
-  danger: Text?,
-  evidence_due_on: Date?,
-  entered_by: Int?,
-  entry_reason: Text?,
-}
-
-pub Job is Json
-pub Job is Row
 
 // All that a job is judged on.
 pub data Case { job: Job, breach: Breach?, files: json.AsText<List<File>> }
 pub Case is Row
 
-fn cases(rows: sql.Rows<Work>) -> sql.Rows<Case> {
+fn cases(rows: sql.Rows<Latest>) -> sql.Rows<Case> {
   """
     select work.*, (
       select coalesce(jsonb_agg(jsonb_build_object(
@@ -55,16 +36,16 @@ fn cases(rows: sql.Rows<Work>) -> sql.Rows<Case> {
       from {access.all_evidence()}
         left join {access.rejections()} on rejection.evidence_id = evidence.id
       where evidence.work_id = work.id) as files
-    from {rows}
+    from {rows} work
     """
 }
 
-pub fn read_page(edit tx: Tx, rows: sql.Rows<Work>, paging: Paging) -> Page<Case> {
+pub fn read_page(edit tx: Tx, rows: sql.Rows<Latest>, paging: Paging) -> Page<Case> {
   tx.page<Case>(cases(rows), "id", paging.page())
 }
 
 // Fails with 404 if it isn't among `rows`.
-pub fn read_one(edit tx: Tx, rows: sql.Rows<Work>, id: Int) -> Case {
+pub fn read_one(edit tx: Tx, rows: sql.Rows<Latest>, id: Int) -> Case {
   error.found(tx.find<Case>(cases(rows), id))
 }
 
@@ -77,6 +58,7 @@ pub fn Case.report(self, today: Date) -> Report {
   is_overdue =
     @job.evidence_due_on is some(due_on) and emergencies.is_overdue(due_on, @files.value, today)
   violation: Violation? = match @breach {
+    _ if @job.percent == 0 => none
     _ if is_overdue => :no_timely_evidence
     some(:no_consent) => :no_consent
     some(:over_consent) => :over_consent
@@ -93,14 +75,15 @@ pub fn reports(found: Page<Case>, today: Date) -> Page<Report> {
 
 // This repeats `Case.report`, so that the database can skip the work that broke no rule. No proof
 // can see into it, so the tests compare the two.
-fn in_violation(rows: sql.Rows<Work>, today: Date) -> sql.Rows<Work> {
-  rows.where("""
-    work.breach is not null or (work.evidence_due_on < {today} and not exists (
+fn in_violation(rows: sql.Rows<Latest>, today: Date) -> sql.Rows<Latest> {
+  """
+    select work.* from {rows} work
+    where work.percent > 0 and (work.breach is not null or (work.evidence_due_on < {today} and not exists (
       select 1 from {access.all_evidence()}
       where evidence.work_id = work.id
         and evidence.submitted_on <= work.evidence_due_on
-        and not exists (select 1 from {access.rejections()} where rejection.evidence_id = evidence.id)))
-    """)
+        and not exists (select 1 from {access.rejections()} where rejection.evidence_id = evidence.id))))
+    """
 }
 
 fn list_violations(member: Member, edit tx: Tx, paging: Paging) -> Page<Report> {
@@ -111,16 +94,19 @@ fn list_violations(member: Member, edit tx: Tx, paging: Paging) -> Page<Report> 
   }
 
   today = calendar.today()
-  reports(read_page(edit tx, in_violation(access.visible_work(member), today), paging), today)
+  rows = in_violation(figures.latest(access.visible_work(member)), today)
+  reports(read_page(edit tx, rows, paging), today)
 }
 
 // ## What the claims mean by a true report
 
-// It's marked for its evidence exactly when that's missing, and otherwise for any breach.
+// Cancelled work is never marked. Other work is marked for its evidence exactly when that's
+// missing, and otherwise for any breach.
 pub spec fn is_true_report(report: Report, case: Case, today: Date) -> Bool {
   is_unevidenced = case.job.evidence_due_on is some(due_on)
     and lacks_timely_evidence(due_on, case.files.value, today)
   report.job.value == case.job and match report.violation {
+    _ if case.job.percent == 0 => report.violation is none
     some(:no_timely_evidence) => is_unevidenced
     some(:no_consent) => not is_unevidenced and case.breach is some(:no_consent)
     some(:over_consent) => not is_unevidenced and case.breach is some(:over_consent)

@@ -15,6 +15,7 @@ import ./cap { Cut, Percent }
 import ./consents { Breach }
 import ./emergencies
 import ./fields { Paging, Prose }
+import ./figures
 import ./history
 import ./ledger
 import ./trees
@@ -120,7 +121,7 @@ fn check_not_own(officer: Officer, arborist_id: Int?) {
 data Reported is Json { id: Int, evidence_due_on: Date?, violation: Violation? }
 
 fn receipt(edit tx: Tx, rows: sql.Rows<Work>, work_id: Int, today: Date) -> Created<Reported> {
-  case = violations.read_one(edit tx, rows, work_id)
+  case = violations.read_one(edit tx, figures.latest(rows), work_id)
   violation = case.report(today).violation
   Created(Reported { id: work_id, evidence_due_on: case.job.evidence_due_on, violation })
 }
@@ -134,7 +135,7 @@ fn list_work(member: Member, edit tx: Tx, filter: Filter, paging: Paging) -> Pag
       and is_true_page(result, found, today)
   }
 
-  var rows = access.visible_work(member)
+  var rows = figures.latest(access.visible_work(member))
   if filter.tree_id is some(tree_id) { rows = rows.where("tree_id = {tree_id}") }
   violations.reports(violations.read_page(edit tx, rows, paging), calendar.today())
 }
@@ -147,5 +148,6 @@ fn show_work(member: Member, edit tx: Tx, id: Int) -> Report {
       and is_true_report(result, case, today)
   }
 
-  violations.read_one(edit tx, access.visible_work(member), id).report(calendar.today())
+  rows = figures.latest(access.visible_work(member))
+  violations.read_one(edit tx, rows, id).report(calendar.today())
 }

@@ -1,0 +1,53 @@
+// Work as it now stands. Its row keeps the first report, and the latest correction, if there is
+// one, replaces that row's figures and what follows from them.
+import json { Json }
+import sql { Row }
+import time { Date }
+import ./access { Work }
+import ./consents { Breach }
+
+// Work of 0% has been cancelled.
+pub type PercentOrZero = Int where 0 <= it <= 100
+
+// Emergency work has a `danger` and an `evidence_due_on`. Other work has an `application_id`,
+// unless an officer entered it on a tree, and only then may its arborist be unknown.
+pub data Job {
+  id: Int,
+  tree_id: Int,
+  arborist_id: Int?,
+  percent: PercentOrZero,
+  done_on: Date,
+  reported_on: Date,
+  application_id: Int?,
+  danger: Text?,
+  evidence_due_on: Date?,
+  entered_by: Int?,
+  entry_reason: Text?,
+}
+
+pub Job is Json
+pub Job is Row
+
+pub data Latest { job: Job, breach: Breach? }
+pub Latest is Row
+
+// Returns one row for each of `rows`. With this join the database can look up one tree's
+// corrections by index, and can also read the whole town's in one pass.
+pub fn latest(rows: sql.Rows<Work>) -> sql.Rows<Latest> {
+  """
+    select work.id, work.tree_id, work.arborist_id, work.reported_on, work.application_id,
+      work.danger, work.entered_by, work.entry_reason,
+      coalesce(correction.percent, work.percent) as percent,
+      coalesce(correction.done_on, work.done_on) as done_on,
+      coalesce(correction.evidence_due_on, work.evidence_due_on) as evidence_due_on,
+      case when correction.id is null then work.breach else correction.breach end as breach
+    from {rows}
+      left join {access.corrections()} on correction.work_id = work.id
+        and not exists (
+          select 1 from {access.corrections()} later
+          where later.work_id = correction.work_id and later.id > correction.id)
+    """
+}
+
+// The same, without the work that has been cancelled.
+pub fn cuts(rows: sql.Rows<Work>) -> sql.Rows<Latest> { latest(rows).where("percent > 0") }
