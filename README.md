@@ -11,7 +11,7 @@ for emergency work, and says which trees are near their cap and who pruned them.
   percentage until the work is reported, or until it lapses 14 days after its last day. Withdrawing
   it frees that at once. Revoking it makes today its last day. An application that has a consent
   gives its `last_day`.
-- **A consent survives an emergency or a lower cap.** An `approved` application gives
+- **A consent survives an emergency, an entry, a correction or a lower cap.** An `approved` application gives
   `tree_over_cap`, which is true while its tree's `remaining_percent` is below zero. Using the
   consent is then still no violation. It's for an officer to judge whether to revoke it.
 - **After its last day,** a consent is `expired` until it lapses, unless it was `revoked`. It still
@@ -29,6 +29,13 @@ for emergency work, and says which trees are near their cap and who pruned them.
   as the applicant's report would be that day. On a tree, it's `no_consent`, and takes no evidence.
   It gives `entered_by` and `entry_reason`, and its arborist sees it as their own. Work by nobody
   known has no `arborist_id`, and adds up to one entry in `pruned_by` with no id or name.
+- **Officers correct work,** at any time, but never their own, and never to a day after its
+  `reported_on`. Everything goes by the latest `percent` and `done_on`, even if that takes the tree
+  over its cap. Work on an application is judged as if they'd been sent on its `reported_on`, and
+  the application stays `completed`. An emergency's deadline moves with its day.
+- **A correction to 0% cancels work.** It stays in `GET /work`, but is no violation and isn't in
+  `pruned_by`, until a later correction brings it back. To put right a wrong tree or person, cancel
+  the work and record it again.
 
 NOTES.md has the open questions and the smaller rules.
 
@@ -87,6 +94,7 @@ just their own entry.
 | `POST /applications/:id/work` | its applicant | The `percent` that was cut, `done_on` |
 | `POST /emergencies` | arborist | `tree_id`, `percent`, `done_on`, `danger`. The reply's `id` is the work's |
 | `POST /work` | officer | `percent`, `done_on`, `reason`, and either `application_id`, or `tree_id` with any `arborist_id` |
+| `POST /work/:id/corrections` | officer | `percent` (0 to 100), `done_on`, `reason` |
 | `POST /work/:id/evidence` | its arborist | The file's bytes |
 | `POST /evidence/:id/acceptance`, `/evidence/:id/rejection` | officer | `reason` |
 | `GET /trees/near-cap` | any role | `?within=5` lists those with at most 5% left, fullest first, and who pruned them |

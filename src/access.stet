@@ -228,6 +228,10 @@ Corrections is tables.Shared { name = "correction" }
 
 pub fn corrections() -> sql.Rows<Corrections> { Corrections.rows().read_only() }
 
+pub fn corrections_to_add(_: Officer) -> sql.Writable<Corrections, sql.Everyone> {
+  Corrections.rows()
+}
+
 // ## Evidence
 // It's seen by whoever may see its work.
 

@@ -4,9 +4,9 @@ import server/access_test { Customer }
 import server/request_search
 import server/scenarios
 import ./helpers {
-  accept_as, add_arborist, add_officer, admin, applied, consented, created_id, emergency,
-  enter_on_application, enter_on_tree, id_of, register_tree, reject_as, report, submit_as,
-  with_server,
+  accept_as, add_arborist, add_officer, admin, applied, consented, correct_as, created_id,
+  emergency, enter_on_application, enter_on_tree, id_of, register_tree, reject_as, report,
+  submit_as, with_server,
 }
 
 with scenarios
@@ -15,7 +15,7 @@ with Keys, keys.KeyChecks = helpers.fake_keys()
 fn set_up_arborist(name: Str) -> Customer {
   (arborist, officer) = (add_arborist(name), add_officer("officer"))
   tree = register_tree(officer, name)
-  _ = created_id(report(arborist, consented(arborist, officer, tree, 10), 11, "2027-03-01"))
+  reported = created_id(report(arborist, consented(arborist, officer, tree, 10), 11, "2027-03-01"))
   _ = (consented(arborist, officer, tree, 10), applied(arborist, tree, 5))
   work = created_id(emergency(arborist, tree, 4, "2027-02-01"))
   _ = reject_as(officer, created_id(submit_as(arborist, work)))
@@ -23,6 +23,8 @@ fn set_up_arborist(name: Str) -> Customer {
   _ = created_id(submit_as(arborist, work))
   _ = created_id(enter_on_application(officer, applied(arborist, tree, 1), 1, "2027-03-01"))
   _ = created_id(enter_on_tree(officer, tree, 1, "2027-02-01", by: id_of(arborist)))
+  expect correct_as(officer, reported, 0, "2027-03-01").status() == 204
+  expect correct_as(officer, work, 3, "2027-02-02").status() == 204
 
   Customer {
     people: [arborist],
@@ -35,6 +37,7 @@ fn set_up_arborist(name: Str) -> Customer {
       "POST /applications/:id/decision",
       "POST /applications/:id/revocation",
       "POST /work",
+      "POST /work/:id/corrections",
       "POST /evidence/:id/acceptance",
       "POST /evidence/:id/rejection",
     ],

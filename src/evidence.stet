@@ -47,15 +47,12 @@ fn kind_of(file: [u8]) -> Kind? {
   }
 }
 
-data Deadline is Row { id: Int, evidence_due_on: Date? }
 data Submitted is Json { id: Int, is_timely: Bool }
 
 // Late evidence is kept too, for whoever follows up the violation.
 fn submit(arborist: Arborist, edit tx: Tx, id: Int, body: http.Body) -> Created<Submitted> {
   today = calendar.today()
-  due_on = error.found(
-    tx.find<Deadline>(figures.latest(access.own_work(arborist)), id)
-  ).evidence_due_on
+  due_on = figures.find(edit tx, access.own_work(arborist), id).evidence_due_on
     else fail error.conflict("Only emergency work takes evidence.", code: "not_an_emergency")
   kind = kind_of(body.bytes)
     else fail error.new(415, "Evidence has to be a JPEG, PNG or PDF file.", code: "not_evidence")

@@ -1,8 +1,10 @@
 // Work as it now stands. Its row keeps the first report, and the latest correction, if there is
 // one, replaces that row's figures and what follows from them.
+import error
 import json { Json }
 import sql { Row }
 import time { Date }
+import server/db { Tx }
 import ./access { Work }
 import ./consents { Breach }
 
@@ -51,3 +53,8 @@ pub fn latest(rows: sql.Rows<Work>) -> sql.Rows<Latest> {
 
 // The same, without the work that has been cancelled.
 pub fn cuts(rows: sql.Rows<Work>) -> sql.Rows<Latest> { latest(rows).where("percent > 0") }
+
+// Fails with 404 if it isn't among `rows`.
+pub fn find(edit tx: Tx, rows: sql.Rows<Work>, id: Int) -> Job {
+  error.found(tx.find<Job>(latest(rows), id))
+}

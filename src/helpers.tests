@@ -110,6 +110,10 @@ pub fn enter_on_tree(
   officer.post("/work", body.finish())
 }
 
+pub fn correct_as(officer: TestClient, work_id: Int, percent: Int, done_on: Str) -> Reply {
+  officer.post("/work/{work_id}/corrections", with_figures(percent, done_on).finish())
+}
+
 pub fn id_of(person: TestClient) -> Int { person.get("/me").int_at("id") }
 
 pub fn refusal(reply: Reply) -> (Int, Text) { (reply.status(), reply.text_at("code")) }

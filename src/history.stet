@@ -27,6 +27,17 @@ pub fn unused_consent(edit tx: Tx, application_id: Int) -> Consent? {
   tx.one<Consent>("select * from {unused_consents()} where application_id = {application_id}")
 }
 
+// Returns the consent that the work was reported against, unless it had been withdrawn. Nothing
+// changes a consent once its application is completed.
+pub fn used_consent(edit tx: Tx, work_id: Int) -> Consent? {
+  tx.one<Consent>("""
+    select consent.* from {access.all_work()}
+      join {access.consents()} on consent.application_id = work.application_id
+    where work.id = {work_id} and not exists (
+      select 1 from {access.withdrawn_applications()} where application.id = consent.application_id)
+    """)
+}
+
 pub fn last_approval_day(edit tx: Tx, tree_id: Int) -> Date? {
   tx.one<Date>("""
     select first_day from {access.consents()} where tree_id = {tree_id}

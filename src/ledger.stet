@@ -1,5 +1,6 @@
-// The only statements that write consents, work, evidence and acceptances. They save what they're
-// given, and the claims in main.stet say what a route has to read and check before it calls one.
+// The only statements that write consents, work, corrections, evidence and acceptances. They save
+// what they're given, and the claims in main.stet say what a route has to read and check before it
+// calls one.
 import time { Date }
 import server/db { Tx }
 import server/row
@@ -7,6 +8,7 @@ import ./access { Arborist, Officer }
 import ./applications { Application }
 import ./cap { Consent, Cut }
 import ./consents { Breach }
+import ./corrections { Revision }
 import ./evidence { Kind }
 
 pub fn add_consent(officer: Officer, edit tx: Tx, application: Application, consent: Consent) {
@@ -118,6 +120,22 @@ pub fn add_evidence(
     insert into {access.evidence_to_add(arborist)} (work_id, kind, content, submitted_on)
     values ({work_id}, {kind}, {content}, {submitted_on}) returning id
     """))
+}
+
+pub fn add_correction(
+  officer: Officer,
+  edit tx: Tx,
+  work_id: Int,
+  revision: Revision,
+  corrected_on: Date,
+  reason: Str,
+) {
+  tx.execute("""
+    insert into {access.corrections_to_add(officer)}
+      (work_id, percent, done_on, breach, evidence_due_on, officer_id, reason, corrected_on)
+    values ({work_id}, {revision.percent}, {revision.done_on}, {revision.breach},
+      {revision.evidence_due_on}, {officer.id}, {reason}, {corrected_on})
+    """)
 }
 
 pub fn add_acceptance(

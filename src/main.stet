@@ -18,6 +18,8 @@ import ./standings
 import ./evidence
 import ./violations
 import ./work
+import ./corrections
+import ./figures
 import ./decisions
 import ./applications { Application }
 import ./policy
@@ -32,8 +34,9 @@ import ./consents { Breach, keeps_to }
 // Each `inside` rule looks back over one transaction. It says which reads a write has to follow,
 // and what has to be true of their answers.
 
-// Nothing else writes to the database. Of these, only the ledger can write consents, work, evidence
-// or acceptances (package.stet), so add a new writer here only if it leaves those alone.
+// Nothing else writes to the database. Of these, only the ledger can write consents, work,
+// corrections, evidence or acceptances (package.stet), so add a new writer here only if it leaves
+// those alone.
 claim never uses Db.write except [
   accounts.add_account,
   accounts.set_roles,
@@ -51,6 +54,7 @@ claim never uses Db.write except [
   ledger.add_emergency,
   ledger.enter_on_application,
   ledger.enter_on_tree,
+  ledger.add_correction,
   ledger.add_evidence,
   ledger.add_acceptance,
 ]
@@ -60,6 +64,7 @@ claim never uses Db.write except [
 claim never uses access.consents_to_change except [ledger.add_consent, ledger.revoke_consent]
 claim never uses access.work_to_add except [ledger.add_work, ledger.add_emergency]
 claim never uses access.work_to_enter except [ledger.enter_on_application, ledger.enter_on_tree]
+claim never uses access.corrections_to_add except [ledger.add_correction]
 claim never uses access.evidence_to_add except [ledger.add_evidence]
 claim never uses access.acceptances_to_add except [ledger.add_acceptance]
 
@@ -97,6 +102,7 @@ claim before ledger.add_consent(_, _, _, _) inside decisions.grant_consent {
     and not ledger.add_emergency called
     and not ledger.enter_on_application called
     and not ledger.enter_on_tree called
+    and not ledger.add_correction called
 }
 
 // A revocation only shortens the consent that's stored, and leaves it no day after today.
@@ -159,6 +165,41 @@ claim before ledger.add_emergency(_, _, _, cut, reported_on, due_on, _) inside d
     and due_on.day_number() == cut.done_on.day_number() + 7
 }
 
+// A correction is of someone else's work, and never dates it after its report. An emergency, and
+// nothing else, gets a deadline, which is 7 days after the corrected day.
+claim before ledger.add_correction(
+  officer, _, work_id, revision, corrected_on, _,
+) inside db.change {
+  last figures.find(_, _, asked) returned job
+    and asked == work_id
+    and job.arborist_id != some(officer.id)
+    and revision.done_on <= job.reported_on
+    and last calendar.today returned today
+    and corrected_on == today
+    and match revision.evidence_due_on {
+      some(due_on) =>
+        job.evidence_due_on is not none and due_on.day_number() == revision.done_on.day_number() + 7
+      none => job.evidence_due_on is none
+    }
+}
+
+// An emergency or cancelled work is no breach. Other work is saved without one exactly when its new
+// figures kept to its consent, as of its report.
+claim before ledger.add_correction(_, _, work_id, revision, _, _) inside db.change {
+  last figures.find returned job
+    and if job.evidence_due_on is not none or revision.percent == 0 {
+      revision.breach is none
+    } else {
+      last history.used_consent(_, asked) returned consent
+        and asked == work_id
+        and (revision.breach is none) == keeps_to(
+          consent,
+          Cut { percent: revision.percent, done_on: revision.done_on },
+          job.reported_on,
+        )
+    }
+}
+
 // Evidence is never backdated.
 claim before ledger.add_evidence(_, _, _, submitted_on, _, _) inside db.change {
   last calendar.today returned today and submitted_on == today
@@ -182,6 +223,7 @@ fn add_routes(edit router: http.Router<access.Bearer>) {
   applications.add_routes(edit router)
   decisions.add_routes(edit router)
   work.add_routes(edit router)
+  corrections.add_routes(edit router)
   violations.add_routes(edit router)
   evidence.add_routes(edit router)
   standings.add_routes(edit router)

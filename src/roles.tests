@@ -21,6 +21,7 @@ const writes: List<(Text, Text, Text)> = [
   ("POST", "/applications/99/decision", "officer"),
   ("POST", "/applications/99/revocation", "officer"),
   ("POST", "/work", "officer"),
+  ("POST", "/work/99/corrections", "officer"),
   ("POST", "/evidence/99/acceptance", "officer"),
   ("POST", "/evidence/99/rejection", "officer"),
   ("POST", "/applications", "arborist"),

@@ -30,7 +30,7 @@ pub fn add_routes(edit router: http.Router<access.Bearer>) {
 }
 
 // A year such as 0027 is a typing mistake, which would put the cut outside every window.
-type WorkDay = Date where it.year >= 1900, "must be in 1900 or later"
+pub type WorkDay = Date where it.year >= 1900, "must be in 1900 or later"
 
 fn check_not_future(done_on: Date, today: Date) {
   error.check(done_on <= today, "Work can't be reported before it's done.", code: "future_date")
@@ -112,7 +112,7 @@ fn enter_work(officer: Officer, edit tx: Tx, new: NewEntry) -> Created<Reported>
   receipt(edit tx, access.work_to_oversee(officer), work_id, today)
 }
 
-fn check_not_own(officer: Officer, arborist_id: Int?) {
+pub fn check_not_own(officer: Officer, arborist_id: Int?) {
   if arborist_id == some(officer.id) {
     fail error.forbidden("You can't enter or correct your own work.", code: "own_work")
   }

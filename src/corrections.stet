@@ -1,0 +1,52 @@
+// Officers correct work's figures, or cancel it with 0%. The first report and each correction stay.
+import error
+import json { Json }
+import time { Date }
+import server/db { Tx }
+import server/http
+import server/verbs { Verbs }
+import ./access { Officer }
+import ./calendar
+import ./cap { Cut, Percent }
+import ./consents { Breach }
+import ./emergencies
+import ./fields { Prose }
+import ./figures { PercentOrZero }
+import ./history
+import ./ledger
+import ./work { WorkDay }
+
+pub fn add_routes(edit router: http.Router<access.Bearer>) {
+  router.change("POST /work/:id/corrections", correct)
+}
+
+data NewCorrection is Json { percent: PercentOrZero, done_on: WorkDay, reason: Prose }
+
+// The new figures, and what follows from them.
+pub data Revision { percent: PercentOrZero, done_on: Date, breach: Breach?, evidence_due_on: Date? }
+
+fn correct(officer: Officer, edit tx: Tx, id: Int, new: NewCorrection) {
+  job = figures.find(edit tx, access.work_to_oversee(officer), id)
+  work.check_not_own(officer, job.arborist_id)
+  error.check(
+    new.done_on <= job.reported_on,
+    "Work can't have been done after it was reported.",
+    code: "after_report",
+  )
+
+  var revision = Revision {
+    percent: new.percent,
+    done_on: new.done_on,
+    breach: none,
+    evidence_due_on: none,
+  }
+
+  if job.evidence_due_on is not none {
+    revision.evidence_due_on = emergencies.deadline(new.done_on)
+  } else if Percent.of(new.percent) is some(percent) {
+    cut = Cut { percent, done_on: new.done_on }
+    revision.breach = consents.breach(history.used_consent(edit tx, id), cut, job.reported_on)
+  }
+
+  ledger.add_correction(officer, edit tx, id, revision, calendar.today(), new.reason)
+}

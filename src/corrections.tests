@@ -1,0 +1,199 @@
+import keys
+import server/scenarios { day, move_clock }
+import ./helpers {
+  add_arborist, add_officer, add_person, admin, applied, approve, consented, correct_as, created_id,
+  emergency, enter_on_application, enter_on_tree, listed_ids, refusal, register_tree, reject_as,
+  report, revoke_as, status_of, submit_as, totals_of, violating_work, violation_of, with_server,
+  withdraw_as,
+}
+
+with scenarios
+with Keys, keys.KeyChecks = helpers.fake_keys()
+
+test "a slip of 50 for 5 is put right, and a later correction may take the tree over" {
+  with_server(() => {
+    (olga, ann, bo) = (add_officer("olga"), add_arborist("ann"), add_arborist("bo"))
+    dee = add_person("dee", ["arborist", "officer"])
+    tree = register_tree(olga)
+    id = created_id(report(ann, consented(ann, olga, tree, 5), 50, "2027-03-01"))
+    expect violation_of(id) == "over_consent" and totals_of(ann, tree) == (50, 0, -20)
+
+    move_clock(day * 458)  // It's now 2028-06-01, and the consent would have lapsed.
+    expect correct_as(olga, id, 5, "2027-03-01").status() == 204
+    expect violation_of(id) is none and totals_of(ann, tree) == (5, 0, 25)
+    expect listed_ids(olga.get("/trees/near-cap")).is_empty()
+
+    bos = consented(bo, olga, tree, 25)
+    expect correct_as(dee, id, 8, "2027-03-01").status() == 204
+    expect violation_of(id) == "over_consent" and totals_of(ann, tree) == (8, 25, -3)
+    expect status_of(bos) == "approved"
+    expect bo.get("/applications/{bos}").json_at("tree_over_cap") == "true"
+
+    // The later approval doesn't make Ann's report late.
+    expect correct_as(olga, id, 5, "2027-03-01").status() == 204 and violation_of(id) is none
+  })
+}
+
+test "work that was misdated counts once it's corrected, but can't be dated after its report" {
+  with_server(() => {
+    (olga, ann, bo) = (add_officer("olga"), add_arborist("ann"), add_arborist("bo"))
+    tree = register_tree(olga)
+    id = created_id(report(ann, consented(ann, olga, tree, 30), 30, "2017-03-01"))
+    expect violation_of(id) == "no_consent" and totals_of(ann, tree) == (0, 0, 30)
+
+    move_clock(day)
+    expect refusal(correct_as(olga, id, 30, "2027-03-02")) == (400, "after_report")
+    expect correct_as(olga, id, 30, "2027-03-01").status() == 204
+    expect violation_of(id) is none and totals_of(ann, tree) == (30, 0, 0)
+    expect refusal(approve(olga, applied(bo, tree, 1))) == (409, "over_cap")
+  })
+}
+
+test "an emergency's files are judged against its latest deadline" {
+  with_server(() => {
+    (olga, ann) = (add_officer("olga"), add_arborist("ann"))
+    id = created_id(emergency(ann, register_tree(olga), 10, "2027-03-01"))
+    move_clock(day * 5)
+    file = created_id(submit_as(ann, id))
+    move_clock(day * 3)
+    expect violation_of(id) is none
+
+    expect correct_as(olga, id, 10, "2027-02-26").status() == 204
+    expect ann.get("/work/{id}").text_at("evidence_due_on") == "2027-03-05"
+    expect violation_of(id) == "no_timely_evidence"
+    expect correct_as(olga, id, 10, "2027-02-27").status() == 204
+    expect ann.get("/work/{id}").text_at("evidence_due_on") == "2027-03-06"
+    expect violation_of(id) is none
+    expect reject_as(olga, file).status() == 204 and violation_of(id) == "no_timely_evidence"
+  })
+}
+
+test "a new file is timely by the latest deadline, even while its work is cancelled" {
+  with_server(() => {
+    (olga, ann) = (add_officer("olga"), add_arborist("ann"))
+    id = created_id(emergency(ann, register_tree(olga), 10, "2027-01-01"))
+    expect submit_as(ann, id).json_at("is_timely") == "false"
+    expect correct_as(olga, id, 0, "2027-02-22").status() == 204
+    expect submit_as(ann, id).json_at("is_timely") == "true"
+    expect correct_as(olga, id, 10, "2027-02-21").status() == 204
+    expect submit_as(ann, id).json_at("is_timely") == "false"
+  })
+}
+
+test "cancelled work counts for nothing until it's brought back" {
+  with_server(() => {
+    (olga, ann, bo) = (add_officer("olga"), add_arborist("ann"), add_arborist("bo"))
+    tree = register_tree(olga)
+    anns = created_id(emergency(ann, tree, 3, "2027-03-01"))
+    _ = created_id(submit_as(ann, anns))
+    bos = created_id(emergency(bo, tree, 100, "2027-03-01"))
+    move_clock(day * 8)
+    expect violating_work(olga) == [bos]
+
+    expect correct_as(olga, bos, 0, "2027-03-01").status() == 204
+    expect totals_of(olga, tree) == (3, 0, 27) and violation_of(bos) is none
+    expect olga.get("/trees/{tree}/standing").json_at("pruned_by")
+      == `[{"arborist_id":3,"name":"ann","percent":3,"last_done_on":"2027-03-01"}]`
+    expect violating_work(olga).is_empty() and listed_ids(olga.get("/work")) == [anns, bos]
+
+    expect correct_as(olga, bos, 10, "2027-03-01").status() == 204
+    expect totals_of(olga, tree) == (13, 0, 17) and violation_of(bos) == "no_timely_evidence"
+  })
+}
+
+test "cancelling work leaves its application completed, and reserves nothing" {
+  with_server(() => {
+    (olga, ann, bo) = (add_officer("olga"), add_arborist("ann"), add_arborist("bo"))
+    tree = register_tree(olga)
+    id = consented(ann, olga, tree, 30)
+    expect correct_as(olga, created_id(report(ann, id, 30, "2027-03-01")), 0, "2027-03-01").status()
+      == 204
+    expect status_of(id) == "completed" and totals_of(ann, tree) == (0, 0, 30)
+    expect refusal(report(ann, id, 30, "2027-03-01")) == (409, "already_reported")
+    expect approve(olga, applied(bo, tree, 30)).status() == 204
+  })
+}
+
+test "an entry on a tree has no consent by any figures, and a cancelled one has no last day" {
+  with_server(() => {
+    olga = add_officer("olga")
+    tree = register_tree(olga)
+    _ = created_id(enter_on_tree(olga, tree, 4, "2027-02-10"))
+    id = created_id(enter_on_tree(olga, tree, 6, "2027-02-20"))
+    expect correct_as(olga, id, 0, "2027-02-20").status() == 204 and violation_of(id) is none
+    expect olga.get("/trees/{tree}/standing").json_at("pruned_by")
+      == `[{"percent":4,"last_done_on":"2027-02-10"}]`
+
+    expect correct_as(olga, id, 1, "2027-03-01").status() == 204
+    expect violation_of(id) == "no_consent"
+    expect olga.get("/trees/{tree}/standing").json_at("pruned_by")
+      == `[{"percent":5,"last_done_on":"2027-03-01"}]`
+  })
+}
+
+test "corrected work is judged as those figures would have been on the day of its report" {
+  (percent, done_on) =
+    each((5, "2027-03-01"), (6, "2027-03-01"), (5, "2027-03-02"), (6, "2027-02-28"))
+  reported_after = each(1, 14, 15, 379, 380)
+  with_server(() => {
+    (olga, ann) = (add_officer("olga"), add_arborist("ann"))
+    tree = register_tree(olga)
+
+    // Each pair is in one state: approved, revoked, withdrawn or pending.
+    pairs = List.filled_by(4, state => List.filled_by(2, _ => {
+      id = if state < 3 { consented(ann, olga, tree, 5) } else { applied(ann, tree, 5) }
+      if state == 1 { expect revoke_as(olga, id).status() == 204 }
+      if state == 2 { expect withdraw_as(ann, id).status() == 204 }
+      id
+    }))
+
+    move_clock(day * reported_after)
+    jobs = pairs.map(
+      pair => (
+        created_id(report(ann, pair[0], percent, done_on)),
+        created_id(report(ann, pair[1], 50, "2017-03-01")),
+      )
+    )
+
+    move_clock(day * 4000)
+    for (right, wrong) in jobs {
+      expect correct_as(olga, wrong, percent, done_on).status() == 204
+      expect violation_of(wrong) == violation_of(right)
+    }
+  })
+}
+
+test "only officers correct work, never their own, and with figures and a reason" {
+  with_server(() => {
+    (olga, dee) = (add_officer("olga"), add_person("dee", ["arborist", "officer"]))
+    tree = register_tree(olga)
+    id = created_id(report(dee, consented(dee, olga, tree, 10), 10, "2027-03-01"))
+    for person in [add_arborist("ann"), admin()] {
+      expect refusal(correct_as(person, id, 5, "2027-03-01")) == (403, "wrong_role")
+    }
+
+    expect correct_as(olga, id, 101, "2027-03-01").status() == 400
+    expect correct_as(olga, id, -1, "2027-03-01").status() == 400
+    expect correct_as(olga, id, 5, "1899-12-31").status() == 400
+    expect olga.post("/work/{id}/corrections", `{"percent":5,"done_on":"2027-03-01"}`).status()
+      == 400
+    expect correct_as(olga, 99, 5, "2027-03-01").status() == 404
+
+    // Work is hers whoever recorded it, and whatever her roles are now.
+    others = [
+      created_id(emergency(dee, tree, 1, "2017-03-01")),
+      created_id(enter_on_tree(olga, tree, 1, "2017-03-01", by: 3)),
+      created_id(enter_on_application(olga, applied(dee, tree, 1), 1, "2017-03-01")),
+    ]
+
+    for roles in [`{"roles":["arborist","officer"]}`, `{"roles":["officer"]}`] {
+      expect admin().put("/accounts/3/roles", roles).status() == 204
+      for own in [id] + others[..] {
+        expect refusal(correct_as(dee, own, 5, "2027-03-01")) == (403, "own_work")
+        expect refusal(correct_as(dee, own, 5, "2027-03-02")) == (403, "own_work")
+      }
+    }
+
+    expect totals_of(olga, tree) == (10, 0, 20)
+  })
+}
