@@ -32,7 +32,8 @@ for emergency work, and says which trees are near their cap and who pruned them.
 - **Officers correct work,** at any time, but never their own, and never to a day after its
   `reported_on`. Everything goes by the latest `percent` and `done_on`, even if that takes the tree
   over its cap. Work on an application is judged as if they'd been sent on its `reported_on`, and
-  the application stays `completed`. An emergency's deadline moves with its day.
+  the application stays `completed`. An emergency's deadline moves with its day. Corrected work gives
+  `first_report`, with the figures that were first sent.
 - **A correction to 0% cancels work.** It stays in `GET /work`, but is no violation and isn't in
   `pruned_by`, until a later correction brings it back. To put right a wrong tree or person, cancel
   the work and record it again.
@@ -74,10 +75,10 @@ call $OLGA /trees/near-cap
 
 ## Routes
 Each takes `Authorization: Bearer TOKEN`, apart from `GET /healthz`. Arborists see only their own
-applications, work, evidence and violations, and officers and the administrator see everyone's. A
-tree's three totals (`cut_percent`, `reserved_percent` and `remaining_percent`) are open to all of
-them, and count everyone's consents and work. In `pruned_by`, someone who is only an arborist gets
-just their own entry.
+applications, work, corrections, evidence and violations, and officers and the administrator see
+everyone's. A tree's three totals (`cut_percent`, `reserved_percent` and `remaining_percent`) are
+open to all of them, and count everyone's consents and work. In `pruned_by`, someone who is only an
+arborist gets just their own entry.
 
 | Route | Who | Body or query |
 |-|-|-|
@@ -100,7 +101,8 @@ just their own entry.
 | `GET /trees/near-cap` | any role | `?within=5` lists those with at most 5% left, fullest first, and who pruned them |
 | `GET /trees/:id/standing` | any role | The same, for one tree |
 | `GET /applications`, `/applications/:id` | any role | `?tree_id=`, `?status=` (`pending`, `approved`, `refused`, `withdrawn`, `revoked`, `expired`, `lapsed` or `completed`) |
-| `GET /work`, `/work/:id` | any role | `?tree_id=` |
+| `GET /work`, `/work/:id` | any role | `?tree_id=`, `?corrected=` (`true` or `false`) |
+| `GET /work/:id/corrections` | any role | Oldest first, each with `percent`, `done_on`, `officer_id`, `reason` and `corrected_on` |
 | `GET /evidence`, `/evidence/:id/file` | any role | `?work_id=`, `?status=` (`unreviewed`, `accepted` or `rejected`) |
 | `GET /trees`, `/trees/:id` | any role | `?site_id=` |
 | `GET /violations`, `/sites`, `/sites/:id`, `/policy`, `/me` | any role | |

@@ -228,6 +228,11 @@ Corrections is tables.Shared { name = "correction" }
 
 pub fn corrections() -> sql.Rows<Corrections> { Corrections.rows().read_only() }
 
+pub fn visible_corrections(member: Member) -> sql.Rows<Corrections> {
+  corrections()
+    .where("exists (select 1 from {visible_work(member)} where work.id = correction.work_id)")
+}
+
 pub fn corrections_to_add(_: Officer) -> sql.Writable<Corrections, sql.Everyone> {
   Corrections.rows()
 }

@@ -14,6 +14,7 @@ pub Policy is Row
 
 // Work that has been done, with a consent or in an emergency.
 pub data Cut { percent: Percent, done_on: Date }
+pub Cut is Json
 pub Cut is Row
 
 // Leave to remove `percent` on any day from `first_day` to `last_day`. It lapses after `report_by`,

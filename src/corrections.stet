@@ -1,16 +1,17 @@
 // Officers correct work's figures, or cancel it with 0%. The first report and each correction stay.
 import error
 import json { Json }
+import sql { Row }
 import time { Date }
-import server/db { Tx }
+import server/db { Page, Tx }
 import server/http
 import server/verbs { Verbs }
-import ./access { Officer }
+import ./access { Member, Officer }
 import ./calendar
 import ./cap { Cut, Percent }
 import ./consents { Breach }
 import ./emergencies
-import ./fields { Prose }
+import ./fields { Paging, Prose }
 import ./figures { PercentOrZero }
 import ./history
 import ./ledger
@@ -18,6 +19,7 @@ import ./work { WorkDay }
 
 pub fn add_routes(edit router: http.Router<access.Bearer>) {
   router.change("POST /work/:id/corrections", correct)
+  router.query("GET /work/:id/corrections", list_corrections)
 }
 
 data NewCorrection is Json { percent: PercentOrZero, done_on: WorkDay, reason: Prose }
@@ -49,4 +51,21 @@ fn correct(officer: Officer, edit tx: Tx, id: Int, new: NewCorrection) {
   }
 
   ledger.add_correction(officer, edit tx, id, revision, calendar.today(), new.reason)
+}
+
+data Correction is Json, Row {
+  percent: PercentOrZero,
+  done_on: Date,
+  officer_id: Int,
+  reason: Text,
+  corrected_on: Date,
+}
+
+data Numbered is Row { id: Int, correction: Correction }
+
+fn list_corrections(member: Member, edit tx: Tx, id: Int, paging: Paging) -> Page<Correction> {
+  job = figures.find(edit tx, access.visible_work(member), id)
+  rows = access.visible_corrections(member).where("work_id = {job.id}")
+  page = tx.page<Numbered>(rows, "id", paging.page())
+  Page { items: page.items.map(row => row.correction), next: page.next }
 }

@@ -2,9 +2,9 @@ import keys
 import server/scenarios { day, move_clock }
 import ./helpers {
   add_arborist, add_officer, add_person, admin, applied, approve, consented, correct_as, created_id,
-  emergency, enter_on_application, enter_on_tree, listed_ids, refusal, register_tree, reject_as,
-  report, revoke_as, status_of, submit_as, totals_of, violating_work, violation_of, with_server,
-  withdraw_as,
+  emergency, enter_on_application, enter_on_tree, listed_ids, next_page, refusal, register_tree,
+  reject_as, report, revoke_as, status_of, submit_as, totals_of, violating_work, violation_of,
+  with_server, withdraw_as,
 }
 
 with scenarios
@@ -21,6 +21,8 @@ test "a slip of 50 for 5 is put right, and a later correction may take the tree 
     move_clock(day * 458)  // It's now 2028-06-01, and the consent would have lapsed.
     expect correct_as(olga, id, 5, "2027-03-01").status() == 204
     expect violation_of(id) is none and totals_of(ann, tree) == (5, 0, 25)
+    first_report = `{"percent":50,"done_on":"2027-03-01"}`
+    expect ann.get("/work/{id}").json_at("first_report") == first_report
     expect listed_ids(olga.get("/trees/near-cap")).is_empty()
 
     bos = consented(bo, olga, tree, 25)
@@ -28,6 +30,15 @@ test "a slip of 50 for 5 is put right, and a later correction may take the tree 
     expect violation_of(id) == "over_consent" and totals_of(ann, tree) == (8, 25, -3)
     expect status_of(bos) == "approved"
     expect bo.get("/applications/{bos}").json_at("tree_over_cap") == "true"
+    for list in ["/work", "/violations"] {
+      expect ann.get(list).json_at("items.0.first_report") == first_report
+    }
+
+    expect ann.get("/work/{id}/corrections").json_at("items")
+      == `[{"percent":5,"done_on":"2027-03-01","officer_id":2,"reason":"Seen on a visit",`
+        + `"corrected_on":"2028-06-01"},{"percent":8,"done_on":"2027-03-01","officer_id":5,`
+        + `"reason":"Seen on a visit","corrected_on":"2028-06-01"}]`
+    expect bo.get("/work/{id}/corrections").status() == 404
 
     // The later approval doesn't make Ann's report late.
     expect correct_as(olga, id, 5, "2027-03-01").status() == 204 and violation_of(id) is none
@@ -95,6 +106,9 @@ test "cancelled work counts for nothing until it's brought back" {
     expect olga.get("/trees/{tree}/standing").json_at("pruned_by")
       == `[{"arborist_id":3,"name":"ann","percent":3,"last_done_on":"2027-03-01"}]`
     expect violating_work(olga).is_empty() and listed_ids(olga.get("/work")) == [anns, bos]
+    corrected = olga.get("/work?corrected=true")
+    expect listed_ids(corrected) == [bos] and corrected.int_at("items.0.percent") == 0
+    expect listed_ids(olga.get("/work?corrected=false")) == [anns]
 
     expect correct_as(olga, bos, 10, "2027-03-01").status() == 204
     expect totals_of(olga, tree) == (13, 0, 17) and violation_of(bos) == "no_timely_evidence"
@@ -195,5 +209,35 @@ test "only officers correct work, never their own, and with figures and a reason
     }
 
     expect totals_of(olga, tree) == (10, 0, 20)
+    expect olga.get("/work/{id}/corrections").json_at("items") == "[]"
+    expect not olga.get("/work").contains("first_report")
+  })
+}
+
+test "a work's corrections are paged, oldest first, for whoever can see it" {
+  with_server(() => {
+    (olga, ann) = (add_officer("olga"), add_arborist("ann"))
+    tree = register_tree(olga)
+    ids = List.filled_by(3, _ => created_id(emergency(ann, tree, 9, "2027-03-01")))
+    for percent in [3, 1, 2] {
+      for id in ids {
+        expect correct_as(olga, id, id * 10 + percent, "2027-02-01").status() == 204
+      }
+    }
+
+    for person in [ann, olga, admin()] {
+      first = person.get("/work/2/corrections?limit=2")
+      expect first.int_at("items.size") == 2
+      expect (first.int_at("items.0.percent"), first.int_at("items.1.percent")) == (23, 21)
+      rest = person.get("/work/2/corrections?after={first.text_at("next")}")
+      expect rest.int_at("items.size") == 1 and rest.int_at("items.0.percent") == 22
+      expect next_page(rest) is none and listed_ids(person.get("/work")) == ids
+    }
+
+    expect ann.get("/work/2").json_at("first_report") == `{"percent":9,"done_on":"2027-03-01"}`
+    nobodys = created_id(enter_on_tree(olga, tree, 4, "2027-02-10"))
+    expect admin().get("/work/{nobodys}/corrections").status() == 200
+    expect ann.get("/work/{nobodys}/corrections").status() == 404
+    expect olga.get("/work/99/corrections").status() == 404
   })
 }

@@ -6,6 +6,7 @@ import sql { Row }
 import time { Date }
 import server/db { Tx }
 import ./access { Work }
+import ./cap { Cut }
 import ./consents { Breach }
 
 // Work of 0% has been cancelled.
@@ -30,7 +31,8 @@ pub data Job {
 pub Job is Json
 pub Job is Row
 
-pub data Latest { job: Job, breach: Breach? }
+// Only corrected work has a `first_report`.
+pub data Latest { job: Job, breach: Breach?, is_corrected: Bool, first_report: json.AsText<Cut>? }
 pub Latest is Row
 
 // Returns one row for each of `rows`. With this join the database can look up one tree's
@@ -42,7 +44,10 @@ pub fn latest(rows: sql.Rows<Work>) -> sql.Rows<Latest> {
       coalesce(correction.percent, work.percent) as percent,
       coalesce(correction.done_on, work.done_on) as done_on,
       coalesce(correction.evidence_due_on, work.evidence_due_on) as evidence_due_on,
-      case when correction.id is null then work.breach else correction.breach end as breach
+      case when correction.id is null then work.breach else correction.breach end as breach,
+      correction.id is not null as is_corrected,
+      case when correction.id is not null
+        then jsonb_build_object('percent', work.percent, 'done_on', work.done_on) end as first_report
     from {rows}
       left join {access.corrections()} on correction.work_id = work.id
         and not exists (

@@ -2,8 +2,8 @@
 import keys
 import server/scenarios { TestClient }
 import ./helpers {
-  accept_as, add_arborist, add_officer, admin, applied, consented, created_id, emergency,
-  listed_ids, next_page, refuse, register_tree, reject_as, submit_as, with_server,
+  accept_as, add_arborist, add_officer, admin, applied, consented, correct_as, created_id,
+  emergency, listed_ids, next_page, refuse, register_tree, reject_as, submit_as, with_server,
 }
 
 with scenarios
@@ -32,6 +32,7 @@ fn with_three_of_each(scene: fn(TestClient)) {
     }
 
     expect accept_as(olga, 2).status() == 204 and reject_as(olga, 3).status() == 204
+    expect correct_as(olga, 2, 39, "2027-01-01").status() == 204
     scene(ann)
   })
 }
@@ -53,7 +54,8 @@ test "a filter leaves out the rows on both sides of its match" {
     for path in [
       "/trees?site_id=2", "/applications?tree_id=2", "/applications?status=approved",
       "/work?tree_id=2", "/evidence?work_id=2", "/evidence?status=accepted",
-      "/evidence?work_id=2&status=accepted",
+      "/evidence?work_id=2&status=accepted", "/work?corrected=true",
+      "/work?tree_id=2&corrected=true",
     ] {
       expect listed_ids(admin().get(path)) == [2] and listed_ids(ann.get(path)) == [2]
     }
@@ -61,6 +63,11 @@ test "a filter leaves out the rows on both sides of its match" {
     expect listed_ids(ann.get("/applications?status=pending")) == [1]
     expect listed_ids(ann.get("/applications?status=refused")) == [3]
     expect listed_ids(ann.get("/applications?tree_id=2&status=pending")).is_empty()
+    expect listed_ids(ann.get("/work?corrected=false")) == [1, 3]
+    expect listed_ids(ann.get("/work?tree_id=3&corrected=false")) == [3]
+    expect listed_ids(ann.get("/work?tree_id=3&corrected=true")).is_empty()
+    expect listed_ids(ann.get("/work?tree_id=2&corrected=false")).is_empty()
+    expect ann.get("/work?corrected=perhaps").status() == 400
     expect listed_ids(ann.get("/evidence?status=unreviewed")) == [1]
     expect listed_ids(ann.get("/evidence?status=rejected")) == [3]
     expect listed_ids(ann.get("/evidence?work_id=2&status=rejected")).is_empty()

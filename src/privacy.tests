@@ -5,8 +5,8 @@ import keys
 import server/scenarios { TestClient, anonymous }
 import server/two_worlds
 import ./helpers {
-  accept_as, add_arborist, add_officer, applied, consented, created_id, emergency, refuse,
-  register_tree, reject_as, report, submit_as, with_server, withdraw_as,
+  accept_as, add_arborist, add_officer, applied, consented, correct_as, created_id, emergency,
+  refuse, register_tree, reject_as, report, submit_as, with_server, withdraw_as,
 }
 
 with scenarios
@@ -87,5 +87,19 @@ test "nobody else can tell who pruned a tree, or when" {
       () => emergency(cy, 1, 22, "2026-01-01"),
     )
     worlds.also_get(["/trees/near-cap", "/trees/1/standing"])
+  })
+}
+
+test "nobody else can tell that Ann's work was corrected" {
+  set_time_limit(5m)
+  two_worlds.run(with_server, worlds => {
+    (olga, ann, bo) = set_up()
+    id = created_id(emergency(ann, 1, 10, "2027-03-01"))
+    _ = worlds.secretly(
+      owner: ann,
+      outsiders: [bo, anonymous()],
+      () => correct_as(olga, id, 10, "2026-01-01"),
+    )
+    worlds.also_get(["/work?corrected=true", "/work?corrected=false", "/work/{id}/corrections"])
   })
 }

@@ -10,6 +10,7 @@ import server/http
 import server/verbs { Verbs }
 import ./access { Member }
 import ./calendar
+import ./cap { Cut }
 import ./consents { Breach }
 import ./emergencies { File, lacks_timely_evidence }
 import ./fields { Paging }
@@ -23,8 +24,14 @@ pub fn add_routes(edit router: http.Router<access.Bearer>) {
 pub type Violation = no_consent | over_consent | reported_late | no_timely_evidence
 pub Violation is Json
 
-// All that a job is judged on.
-pub data Case { job: Job, breach: Breach?, files: json.AsText<List<File>> }
+// A job as it's shown, and all that it's judged on.
+pub data Case {
+  job: Job,
+  first_report: json.AsText<Cut>?,
+  breach: Breach?,
+  files: json.AsText<List<File>>,
+}
+
 pub Case is Row
 
 fn cases(rows: sql.Rows<Latest>) -> sql.Rows<Case> {
@@ -49,7 +56,7 @@ pub fn read_one(edit tx: Tx, rows: sql.Rows<Latest>, id: Int) -> Case {
   error.found(tx.find<Case>(cases(rows), id))
 }
 
-pub data Report { job: format.Flat<Job>, violation: Violation? }
+pub data Report { job: format.Flat<Job>, first_report: Cut?, violation: Violation? }
 pub Report is Json
 
 pub fn Case.report(self, today: Date) -> Report {
@@ -66,7 +73,7 @@ pub fn Case.report(self, today: Date) -> Report {
     none => none
   }
 
-  Report { job: format.Flat(@job), violation }
+  Report { job: format.Flat(@job), first_report: @first_report?.value, violation }
 }
 
 pub fn reports(found: Page<Case>, today: Date) -> Page<Report> {
@@ -105,14 +112,16 @@ fn list_violations(member: Member, edit tx: Tx, paging: Paging) -> Page<Report> 
 pub spec fn is_true_report(report: Report, case: Case, today: Date) -> Bool {
   is_unevidenced = case.job.evidence_due_on is some(due_on)
     and lacks_timely_evidence(due_on, case.files.value, today)
-  report.job.value == case.job and match report.violation {
-    _ if case.job.percent == 0 => report.violation is none
-    some(:no_timely_evidence) => is_unevidenced
-    some(:no_consent) => not is_unevidenced and case.breach is some(:no_consent)
-    some(:over_consent) => not is_unevidenced and case.breach is some(:over_consent)
-    some(:reported_late) => not is_unevidenced and case.breach is some(:reported_late)
-    none => not is_unevidenced and case.breach is none
-  }
+  report.job.value == case.job
+    and report.first_report == case.first_report?.value
+    and match report.violation {
+      _ if case.job.percent == 0 => report.violation is none
+      some(:no_timely_evidence) => is_unevidenced
+      some(:no_consent) => not is_unevidenced and case.breach is some(:no_consent)
+      some(:over_consent) => not is_unevidenced and case.breach is some(:over_consent)
+      some(:reported_late) => not is_unevidenced and case.breach is some(:reported_late)
+      none => not is_unevidenced and case.breach is none
+    }
 }
 
 // No row that was found is left out, and nor is the way to the next page.

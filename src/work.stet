@@ -126,7 +126,7 @@ fn receipt(edit tx: Tx, rows: sql.Rows<Work>, work_id: Int, today: Date) -> Crea
   Created(Reported { id: work_id, evidence_due_on: case.job.evidence_due_on, violation })
 }
 
-data Filter is http.Query { tree_id: Int? = none }
+data Filter is http.Query { tree_id: Int? = none, corrected: Bool? = none }
 
 fn list_work(member: Member, edit tx: Tx, filter: Filter, paging: Paging) -> Page<Report> {
   claim if succeeds {
@@ -137,6 +137,7 @@ fn list_work(member: Member, edit tx: Tx, filter: Filter, paging: Paging) -> Pag
 
   var rows = figures.latest(access.visible_work(member))
   if filter.tree_id is some(tree_id) { rows = rows.where("tree_id = {tree_id}") }
+  if filter.corrected is some(wanted) { rows = rows.where("is_corrected = {wanted}") }
   violations.reports(violations.read_page(edit tx, rows, paging), calendar.today())
 }
 
