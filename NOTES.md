@@ -45,7 +45,8 @@ None.
   `no_consent` unless it's cancelled.
 - Entered work's `reported_on` is the day that it's entered.
 - If a consent had lapsed when its work was first reported, it has for every correction too. That
-  includes one whose room had just been given away by a server with a faster clock.
+  includes one whose room had just been given away by a server with a faster clock. Work that was
+  saved before there were corrections only has that on record if it was `reported_late`.
 - A cancelled emergency keeps a deadline and still takes files, which count if it's brought back.
 - Work that has a correction is `corrected`, even if its figures are the same as at first.
 - An officer can reject evidence at any time, even if it was accepted or is of their own work, and

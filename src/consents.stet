@@ -69,6 +69,9 @@ pub fn revoke(consent: Consent, today: Date) -> Consent {
 pub type Breach = no_consent | over_consent | reported_late
 pub Breach is Row
 
+// How work on an application was judged, and as of which day.
+pub data Verdict { breach: Breach?, judged_on: Date }
+
 // Returns none if the work kept to its consent. If it broke several terms, this is the worst.
 pub fn breach(consent: Consent?, cut: Cut, today: Date) -> Breach? {
   claim (result is none) == keeps_to(consent, cut, today)

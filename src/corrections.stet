@@ -47,7 +47,8 @@ fn correct(officer: Officer, edit tx: Tx, id: Int, new: NewCorrection) {
     revision.evidence_due_on = emergencies.deadline(new.done_on)
   } else if Percent.of(new.percent) is some(percent) {
     cut = Cut { percent, done_on: new.done_on }
-    revision.breach = consents.breach(history.used_consent(edit tx, id), cut, job.reported_on)
+    as_of = max(job.reported_on, history.judged_on(edit tx, id))
+    revision.breach = consents.breach(history.used_consent(edit tx, id), cut, as_of)
   }
 
   ledger.add_correction(officer, edit tx, id, revision, calendar.today(), new.reason)

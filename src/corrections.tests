@@ -241,3 +241,26 @@ test "a work's corrections are paged, oldest first, for whoever can see it" {
     expect olga.get("/work/99/corrections").status() == 404
   })
 }
+
+test "a consent whose room was given away stays lapsed for a correction" {
+  (percent, done_on) = each((30, "2028-02-29"), (31, "2028-02-29"), (30, "2017-03-01"))
+  is_entered = each(false, true)
+  with_server(() => {
+    (olga, ann) = (add_officer("olga"), add_arborist("ann"))
+    tree = register_tree(olga)
+    first = consented(ann, olga, tree, 30)
+    move_clock(day * 380)
+    _ = consented(ann, olga, tree, 30)
+    move_clock(-day)
+    id = created_id(
+      if is_entered {
+        enter_on_application(olga, first, percent, done_on)
+      } else {
+        report(ann, first, percent, done_on)
+      }
+    )
+
+    expect correct_as(olga, id, 30, "2028-02-29").status() == 204
+    expect violation_of(id) == "reported_late"
+  })
+}

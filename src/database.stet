@@ -398,5 +398,7 @@ pub Migrations is db.Schema {
         """,
     ).ignorable(),
     db_rules.drop("consent_fits_cap").ignorable(),
+    // The day as of which work on an application was judged. It's null for work that's older.
+    db.step("add_judged_on", "alter table work add judged_on date").ignorable(),
   ]
 }

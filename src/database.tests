@@ -470,3 +470,35 @@ test "files that were saved before there were acceptances are unreviewed or reje
     expect helpers.violating_work(olga).is_empty() and accept_as(olga, 1).status() == 204
   })
 }
+
+test "work that was saved before there were corrections stays as it is, and can be corrected" {
+  // Work 2 was reported on its consent's last day for that, after a faster clock took it for
+  // lapsed.
+  rows: Sql = """
+    insert into account (name, roles) values ('Dee', array['arborist']);
+    insert into site (name, address) values ('The green', 'High Street');
+    insert into tree (site_id, tag, species) values (1, 'T1', 'Oak');
+    insert into application values (1, 1, 2, 5, 'Thin', '2025-01-01'), (2, 1, 2, 5, 'Thin', '2025-01-01');
+    with decided as (insert into decision select id, 1, 'approved', 'Fine', '2025-01-01' from application)
+    insert into consent select id, 1, 5, '2025-01-01', '2026-01-01', '2026-01-15' from application;
+    insert into work values
+      (1, 1, 2, 1, 50, '2026-01-01', '2026-01-15', 'over_consent', null, null),
+      (2, 1, 2, 2, 5, '2026-01-01', '2026-01-15', 'reported_late', null, null),
+      (3, 1, 2, null, 5, '2027-02-01', '2027-02-25', null, 'A split', '2027-02-08')
+    """
+
+  // The next step is add_entered_work.
+  test_db.run(main.main, Migrations.steps[..40], inserts: [rows], () => {
+    olga = add_officer("olga")
+    expect helpers.totals_of(olga, 1) == (60, 0, -30) and helpers.violating_work(olga) == [1, 2, 3]
+    expect olga.get("/work/1").body
+      == `{"id":1,"tree_id":1,"arborist_id":2,"percent":50,"done_on":"2026-01-01",`
+        + `"reported_on":"2026-01-15","application_id":1,"violation":"over_consent"}`
+
+    for (id, done_on) in [(1, "2026-01-01"), (2, "2026-01-01"), (3, "2027-02-25")] {
+      expect helpers.correct_as(olga, id, 4, done_on).status() == 204
+    }
+
+    expect helpers.totals_of(olga, 1) == (12, 0, 18) and helpers.violating_work(olga) == [2]
+  })
+}

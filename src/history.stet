@@ -2,6 +2,7 @@
 import sql
 import time { Date }
 import server/db { Tx }
+import server/row
 import ./access { Consents }
 import ./cap { Consent, Cut, History }
 import ./figures
@@ -36,6 +37,19 @@ pub fn used_consent(edit tx: Tx, work_id: Int) -> Consent? {
     where work.id = {work_id} and not exists (
       select 1 from {access.withdrawn_applications()} where application.id = consent.application_id)
     """)
+}
+
+// Returns the day as of which the work's first report was judged, which is after its `reported_on`
+// if a faster clock had approved something on its tree. Older rows only say if the report was late.
+pub fn judged_on(edit tx: Tx, work_id: Int) -> Date {
+  row.required(tx.one<Date>("""
+    select coalesce(
+      work.judged_on, case when work.breach = 'reported_late' then consent.report_by + 1 end,
+      work.reported_on)
+    from {access.all_work()}
+      left join {access.consents()} on consent.application_id = work.application_id
+    where work.id = {work_id}
+    """))
 }
 
 pub fn last_approval_day(edit tx: Tx, tree_id: Int) -> Date? {

@@ -7,7 +7,7 @@ import server/row
 import ./access { Arborist, Officer }
 import ./applications { Application }
 import ./cap { Consent, Cut }
-import ./consents { Breach }
+import ./consents { Verdict }
 import ./corrections { Revision }
 import ./evidence { Kind }
 
@@ -43,13 +43,13 @@ pub fn add_work(
   application: Application,
   cut: Cut,
   reported_on: Date,
-  breach: Breach?,
+  verdict: Verdict,
 ) -> Int {
   row.required(tx.execute_one<Int>("""
     insert into {access.work_to_add(arborist)}
-      (tree_id, arborist_id, application_id, percent, done_on, reported_on, breach)
+      (tree_id, arborist_id, application_id, percent, done_on, reported_on, breach, judged_on)
     values ({application.tree_id}, {arborist.id}, {application.id}, {cut.percent}, {cut.done_on},
-      {reported_on}, {breach})
+      {reported_on}, {verdict.breach}, {verdict.judged_on})
     returning id
     """))
 }
@@ -77,15 +77,15 @@ pub fn enter_on_application(
   application: Application,
   cut: Cut,
   reported_on: Date,
-  breach: Breach?,
+  verdict: Verdict,
   reason: Str,
 ) -> Int {
   row.required(tx.execute_one<Int>("""
     insert into {access.work_to_enter(officer)}
-      (tree_id, arborist_id, application_id, percent, done_on, reported_on, breach, entered_by,
-        entry_reason)
+      (tree_id, arborist_id, application_id, percent, done_on, reported_on, breach, judged_on,
+        entered_by, entry_reason)
     values ({application.tree_id}, {application.applicant_id}, {application.id}, {cut.percent},
-      {cut.done_on}, {reported_on}, {breach}, {officer.id}, {reason})
+      {cut.done_on}, {reported_on}, {verdict.breach}, {verdict.judged_on}, {officer.id}, {reason})
     returning id
     """))
 }

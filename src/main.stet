@@ -28,7 +28,7 @@ import ./sites
 import ./history
 import ./ledger
 import ./cap { Cut, most_in_window, place }
-import ./consents { Breach, keeps_to }
+import ./consents { Verdict, keeps_to }
 
 // ## Rules for every route, including any that's added later
 // Each `inside` rule looks back over one transaction. It says which reads a write has to follow,
@@ -117,12 +117,12 @@ claim before ledger.revoke_consent(_, _, id, shortened, _, _) inside db.change {
 
 // Work on an application is saved without a breach exactly when it kept to the stored consent, both
 // as of today and as of the tree's latest approval, which may have given a lapsed consent's room
-// away.
+// away. The later of those days is saved with it.
 spec fn is_judged_today(
   application: Application,
   cut: Cut,
   reported_on: Date,
-  breach: Breach?,
+  verdict: Verdict,
 ) -> Bool {
   last applications.find returned found
     and found == application
@@ -133,19 +133,20 @@ spec fn is_judged_today(
     and last calendar.today returned today
     and reported_on == today
     and cut.done_on <= today
-    and (breach is none)
+    and verdict.judged_on == max(today, approved_on else today)
+    and (verdict.breach is none)
       == (keeps_to(consent, cut, today) and keeps_to(consent, cut, approved_on else today))
 }
 
-claim before ledger.add_work(_, _, application, cut, reported_on, breach) inside db.change {
-  is_judged_today(application, cut, reported_on, breach)
+claim before ledger.add_work(_, _, application, cut, reported_on, verdict) inside db.change {
+  is_judged_today(application, cut, reported_on, verdict)
 }
 
 // An officer's entry is judged like a report, and is never of their own work.
 claim before ledger.enter_on_application(
-  officer, _, application, cut, reported_on, breach, _,
+  officer, _, application, cut, reported_on, verdict, _,
 ) inside db.change {
-  is_judged_today(application, cut, reported_on, breach) and application.applicant_id != officer.id
+  is_judged_today(application, cut, reported_on, verdict) and application.applicant_id != officer.id
 }
 
 claim before ledger.enter_on_tree(
@@ -184,7 +185,7 @@ claim before ledger.add_correction(
 }
 
 // An emergency or cancelled work is no breach. Other work is saved without one exactly when its new
-// figures kept to its consent, as of its report.
+// figures kept to its consent, as of the day that its first report was judged.
 claim before ledger.add_correction(_, _, work_id, revision, _, _) inside db.change {
   last figures.find returned job
     and if job.evidence_due_on is not none or revision.percent == 0 {
@@ -192,10 +193,12 @@ claim before ledger.add_correction(_, _, work_id, revision, _, _) inside db.chan
     } else {
       last history.used_consent(_, asked) returned consent
         and asked == work_id
+        and last history.judged_on(_, judged) returned judged_on
+        and judged == work_id
         and (revision.breach is none) == keeps_to(
           consent,
           Cut { percent: revision.percent, done_on: revision.done_on },
-          job.reported_on,
+          max(job.reported_on, judged_on),
         )
     }
 }

@@ -12,7 +12,7 @@ import ./accounts
 import ./applications { Application }
 import ./calendar
 import ./cap { Cut, Percent }
-import ./consents { Breach }
+import ./consents { Verdict }
 import ./emergencies
 import ./fields { Paging, Prose }
 import ./figures
@@ -42,13 +42,13 @@ fn report_work(arborist: Arborist, edit tx: Tx, id: Int, new: NewWork) -> Create
   today = calendar.today()
   application = applications.find(edit tx, access.own_applications(arborist).read_only(), id, today)
   cut = Cut { percent: new.percent, done_on: new.done_on }
-  breach = judge(edit tx, application, cut, today)
-  work_id = ledger.add_work(arborist, edit tx, application, cut, today, breach)
+  verdict = judge(edit tx, application, cut, today)
+  work_id = ledger.add_work(arborist, edit tx, application, cut, today, verdict)
   receipt(edit tx, access.own_work(arborist), work_id, today)
 }
 
-// Fails if the application can't take this work, and otherwise returns any breach of its consent.
-fn judge(edit tx: Tx, application: Application, cut: Cut, today: Date) -> Breach? {
+// Fails if the application can't take this work.
+fn judge(edit tx: Tx, application: Application, cut: Cut, today: Date) -> Verdict {
   if application.status == :completed {
     fail error.conflict("That application's work has been reported.", code: "already_reported")
   }
@@ -62,7 +62,8 @@ fn judge(edit tx: Tx, application: Application, cut: Cut, today: Date) -> Breach
     else => today
   }
 
-  consents.breach(history.unused_consent(edit tx, application.id), cut, as_of)
+  breach = consents.breach(history.unused_consent(edit tx, application.id), cut, as_of)
+  Verdict { breach, judged_on: as_of }
 }
 
 data NewEmergency is Json { tree_id: Int, percent: Percent, done_on: WorkDay, danger: Prose }
@@ -94,8 +95,8 @@ fn enter_work(officer: Officer, edit tx: Tx, new: NewEntry) -> Created<Reported>
     (some(id), none, none) => {
       application = applications.find(edit tx, access.applications_to_decide(officer), id, today)
       check_not_own(officer, application.applicant_id)
-      breach = judge(edit tx, application, cut, today)
-      ledger.enter_on_application(officer, edit tx, application, cut, today, breach, new.reason)
+      verdict = judge(edit tx, application, cut, today)
+      ledger.enter_on_application(officer, edit tx, application, cut, today, verdict, new.reason)
     }
     (none, some(tree_id), arborist_id) => {
       trees.check_exists(edit tx, tree_id)
