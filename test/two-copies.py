@@ -95,6 +95,33 @@ def send_largest_inputs(ann, olga, tree):
     assert [item["danger"] for item in ok(olga, "GET", "/violations")["items"]] == [danger]
 
 
+def race_entries_and_corrections(ann, olga, tree):
+    reason = "\N{DECIDUOUS TREE}" * 4000
+    application = {"tree_id": tree, "percent": 7, "description": "Thin the crown"}
+    application_id = ok(ann, "POST", "/applications", application)["id"]
+    today = ok(ann, "GET", f"/applications/{application_id}")["applied_on"]
+    entry = {"application_id": application_id, "percent": 100, "done_on": "1900-01-01", "reason": reason}
+    assert call(olga, "POST", "/work", {**entry, "reason": reason + "!"})[0] == 400
+
+    with ThreadPoolExecutor(8) as pool:
+        statuses = sorted(pool.map(lambda n: call(olga, "POST", "/work", entry, copy=n % 2)[0], range(8)))
+    assert statuses == [201] + [409] * 7, statuses
+    [work] = ok(ann, "GET", f"/work?tree_id={tree}")["items"]
+    assert work["entry_reason"] == reason
+    path = f"/work/{work['id']}/corrections"
+
+    def correct(percent):
+        return call(olga, "POST", path, {"percent": percent, "done_on": today, "reason": reason}, copy=percent % 2)[0]
+
+    with ThreadPoolExecutor(4) as pool:
+        statuses = list(pool.map(correct, range(101)))
+    assert statuses == [204] * 101, statuses
+    page = ok(ann, "GET", path)
+    listed = page["items"] + ok(ann, "GET", f"{path}?after={page['next']}")["items"]
+    assert sorted((item["percent"], item["reason"]) for item in listed) == [(n, reason) for n in range(101)]
+    assert ok(ann, "GET", f"/trees/{tree}/standing")["cut_percent"] == listed[-1]["percent"]
+
+
 servers = [
     subprocess.Popen([os.environ["PROGRAM"]], env={**os.environ, "PORT": str(port), "ADMIN_TOKEN": ADMIN})
     for port in PORTS
@@ -108,6 +135,8 @@ try:
         tree = ok(olga, "POST", "/trees", {"site_id": site, "tag": f"T{number}", "species": "Oak"})["id"]
         race_approvals(ann, olga, tree)
     send_largest_inputs(ann, olga, tree)
+    tree = ok(olga, "POST", "/trees", {"site_id": site, "tag": "T5", "species": "Oak"})["id"]
+    race_entries_and_corrections(ann, olga, tree)
 finally:
     for server in servers:
         server.terminate()
