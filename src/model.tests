@@ -6,9 +6,9 @@ import random { Rng }
 import time { Date }
 import server/scenarios { TestClient, day, move_clock }
 import ./helpers {
-  accept_as, add_arborist, add_officer, add_person, applied, approve, created_id, emergency,
-  register_tree, listed_ids, refuse, reject_as, report, revoke_as, set_cap, submit_as,
-  violating_work, with_server, withdraw_as,
+  accept_as, add_arborist, add_officer, add_person, applied, approve, correct_as, created_id,
+  emergency, enter_on_application, enter_on_tree, id_of, register_tree, listed_ids, refuse,
+  reject_as, report, revoke_as, set_cap, submit_as, violating_work, with_server, withdraw_as,
 }
 
 with scenarios
@@ -17,7 +17,19 @@ with Keys, keys.KeyChecks = helpers.fake_keys()
 // Days are counted from 1970. A record's id is one more than its position, as the server's are.
 type State = pending | approved | refused | revoked | withdrawn | completed
 data Application { tree: Int, by: Int, percent: Int, state: State, first: Int = 0, last: Int = 0 }
-data Job { tree: Int, by: Int, percent: Int, day: Int, is_emergency: Bool, breach: Text? = none }
+
+// `application` is as it stood when the work was reported, and `first` is set by a correction.
+data Job {
+  tree: Int,
+  by: Int?,
+  percent: Int,
+  day: Int,
+  reported: Int,
+  is_emergency: Bool = false,
+  application: Application? = none,
+  first: (Int, Int)? = none,
+}
+
 data File { job: Int, day: Int, is_rejected: Bool, is_accepted: Bool = false }
 
 type Model {
@@ -45,6 +57,15 @@ fn File.status(self) -> Text {
   if @is_rejected { "rejected" } else if @is_accepted { "accepted" } else { "unreviewed" }
 }
 
+fn Job.breach(self) -> Text? {
+  if @is_emergency or @percent == 0 { return none }
+  one = @application else return "no_consent"
+  has_consent = one.state is :approved | :revoked and one.first <= @day <= one.last
+  if not has_consent { return "no_consent" }
+  if @percent > one.percent { return "over_consent" }
+  if @reported > one.last + 14 { "reported_late" } else { none }
+}
+
 fn Model.jobs_in_window(self, tree: Int) -> List<Job> {
   years_ago = date(@today).plus_months(-12 * @years) else panic("that's in range")
   @jobs.filter(job => job.tree == tree and date(job.day) > years_ago)
@@ -59,11 +80,18 @@ fn Model.warning(self, application: Application) -> Bool? {
   if @status(application) == "approved" { @total(application.tree) > @cap } else { none }
 }
 
-// Returns each arborist's name and share, largest first. The first person sees only their own.
-fn Model.pruners(self, tree: Int, seen_by: Int) -> List<(Text, Int)> {
+// Returns each arborist's name and share, largest first. The first person sees only their own. Work
+// by nobody known has no name, and comes last in a tie.
+fn Model.pruners(self, tree: Int, seen_by: Int) -> List<(Text?, Int)> {
   jobs = @jobs_in_window(tree).filter(job => seen_by > 0 or job.by == 0)
-  [0, 1]
-    .map(by => (copy @people[by].name, jobs.filter(job => job.by == by).sum(job => job.percent)))
+  pruners: List<Int?> = [0, 1, none]
+  pruners
+    .map(
+      by => (
+        by.map(at => copy @people[at].name),
+        jobs.filter(job => job.by == by).sum(job => job.percent),
+      )
+    )
     .filter(((_, percent)) => percent > 0)
     .sorted_by(((_, percent)) => -percent)
 }
@@ -78,11 +106,11 @@ fn Model.violations(self) -> List<(Int, Text)> {
   for at, job in @jobs {
     has_evidence =
       @files.any(file => file.job == at and file.day <= job.day + 7 and not file.is_rejected)
-    if job.is_emergency and @today > job.day + 7 and not has_evidence {
+    if job.is_emergency and job.percent > 0 and @today > job.day + 7 and not has_evidence {
       found.push((at + 1, "no_timely_evidence"))
     }
 
-    if job.breach is some(breach) { found.push((at + 1, breach)) }
+    if job.breach() is some(breach) { found.push((at + 1, breach)) }
   }
 
   found
@@ -132,16 +160,28 @@ fn Model.carry_out(edit self, edit rng: Rng) {
   one = @applications[at]
   percent = max(1, one.percent + pick(edit rng, [-2, 0, 0, 1]))
   done = @today - pick(edit rng, [0, 0, 0, 0, 1, 14, 15])
-  reply = report(@people[one.by], at + 1, percent, "{date(done)}")
-  expect reply.status() == if one.state == :completed { 409 } else { 201 }
-  if one.state == :completed { return }
 
-  has_consent = one.state is :approved | :revoked and one.first <= done <= one.last
-  var breach: Text? = none
-  if not @is_open(one) { breach = "reported_late" }
-  if percent > one.percent { breach = "over_consent" }
-  if not has_consent { breach = "no_consent" }
-  @jobs.push(Job { tree: one.tree, by: one.by, percent, day: done, is_emergency: false, breach })
+  // Half of the time, an officer enters it.
+  officer = rng.below(4)
+  reply = if officer is 1 | 2 {
+    enter_on_application(@people[officer], at + 1, percent, "{date(done)}")
+  } else {
+    report(@people[one.by], at + 1, percent, "{date(done)}")
+  }
+
+  is_own = officer == 1 and one.by == 1
+  expect reply.status() == if is_own { 403 } else if one.state == :completed { 409 } else { 201 }
+  if is_own or one.state == :completed { return }
+
+  @jobs.push(Job {
+    tree: one.tree,
+    by: one.by,
+    percent,
+    day: done,
+    reported: @today,
+    application: one,
+  })
+
   @applications[at].state = :completed
 }
 
@@ -166,13 +206,44 @@ fn Model.cut_in_emergency(edit self, edit rng: Rng) {
   (tree, by, percent) = (1 + rng.below(2), rng.below(2), pick(edit rng, [1, 5, 10]))
   done = @today - pick(edit rng, [0, 0, 6, 7, 8, 364])
   expect created_id(emergency(@people[by], tree, percent, "{date(done)}")) == @jobs.size + 1
-  @jobs.push(Job { tree, by, percent, day: done, is_emergency: true })
+  @jobs.push(Job { tree, by, percent, day: done, reported: @today, is_emergency: true })
+}
+
+fn Model.enter(edit self, edit rng: Rng) {
+  (tree, officer, percent) = (1 + rng.below(2), 1 + rng.below(2), pick(edit rng, [1, 5]))
+  by: Int? = if rng.below(3) > 0 { rng.below(2) } else { none }
+  done = @today - pick(edit rng, [0, 8, 364])
+  arborist_id = by.map(at => id_of(@people[at]))
+  reply = enter_on_tree(@people[officer], tree, percent, "{date(done)}", arborist_id)
+  expect reply.status() == if by == officer { 403 } else { 201 }
+  if by != officer {
+    @jobs.push(Job { tree, by, percent, day: done, reported: @today })
+  }
+}
+
+fn Model.correct(edit self, edit rng: Rng) {
+  at = if rng.below(3) > 0 { recent(edit rng, @jobs.size) } else { rng.below(@jobs.size) }
+  (job, officer) = (@jobs[at], 1 + rng.below(2))
+  asked = job.application?.percent else 5
+  percent = pick(edit rng, [0, 1, asked, asked + 1])
+  done = job.reported - pick(edit rng, [-1, 0, 0, 0, 7, 8, 15, 365])
+  reply = correct_as(@people[officer], at + 1, percent, "{date(done)}")
+  if job.by == officer {
+    expect reply.text_at("code") == "own_work"
+  } else if done > job.reported {
+    expect reply.text_at("code") == "after_report"
+  } else {
+    expect reply.status() == 204
+    @jobs[at] = Job { ..job, percent, day: done, first: job.first else (job.percent, job.day) }
+  }
 }
 
 fn Model.send_evidence(edit self, edit rng: Rng) {
   at = recent(edit rng, @jobs.size)
   job = @jobs[at]
-  expect submit_as(@people[job.by], at + 1).status() == if job.is_emergency { 201 } else { 409 }
+  refusal = if job.by is none { 404 } else { 409 }
+  expect submit_as(@people[job.by else 0], at + 1).status()
+    == if job.is_emergency { 201 } else { refusal }
   if job.is_emergency {
     @files.push(File { job: at, day: @today, is_rejected: false })
   }
@@ -201,7 +272,7 @@ fn Model.accept_evidence(edit self, edit rng: Rng) {
 }
 
 fn Model.step(edit self, edit rng: Rng) {
-  match rng.below(23) {
+  match rng.below(27) {
     0..=4 if not @applications.is_empty() => @decide(edit rng)
     5..=6 if not @applications.is_empty() => @carry_out(edit rng)
     7 if not @applications.is_empty() => @cancel(edit rng)
@@ -220,6 +291,8 @@ fn Model.step(edit self, edit rng: Rng) {
     }
     16 if not @applications.is_empty() => @turn_down(edit rng)
     17..=18 if not @files.is_empty() => @accept_evidence(edit rng)
+    19 => @enter(edit rng)
+    20..=22 if not @jobs.is_empty() => @correct(edit rng)
     else => @apply(edit rng)
   }
 }
@@ -241,6 +314,14 @@ fn Model.compare(self) {
       .map(item => (item.at("status").text(), item.at("accepted_by").opt_int() is not none))
     == @files.map(file => (file.status(), file.is_accepted))
 
+  work = items(olga, "/work")
+  expect work.map(item => (item.at("percent").int(), item.at("done_on").text()))
+    == @jobs.map(job => (job.percent, "{date(job.day)}"))
+  expect work.map(item => item.at("first_report").at("percent").opt_int())
+    == @jobs.map(job => job.first.map(first => first.0))
+  expect work.map(item => item.at("first_report").at("done_on").opt_text())
+    == @jobs.map(job => job.first.map(first => "{date(first.1)}"))
+
   listed =
     items(olga, "/violations").map(item => (item.at("id").int(), item.at("violation").text()))
   expect listed == @violations()
@@ -253,7 +334,7 @@ fn Model.compare(self) {
     expect standing.at("remaining_percent").int() == @cap - @total(tree)
     expect standing.at("pruned_by")
         .items()
-        .map(one => (one.at("name").text(), one.at("percent").int()))
+        .map(one => (one.at("name").opt_text(), one.at("percent").int()))
       == @pruners(tree, seen_by: viewer)
   }
 }
@@ -269,7 +350,7 @@ test "the server agrees with a plain model" {
       today: Date { year: 2027, month: 3, day: 1 }.day_number(),
     }
 
-    for _ in 0..200 {
+    for _ in 0..240 {
       model.step(edit rng)
       model.compare()
     }
@@ -277,7 +358,9 @@ test "the server agrees with a plain model" {
     // The run has to have reached both sides of the rules.
     expect model.applications.count(one => one.first > 0) >= 5
     expect 0 < model.violations().size < model.jobs.size
-    expect model.jobs.any(job => not job.is_emergency and job.breach is none)
+    expect model.jobs.any(job => not job.is_emergency and job.percent > 0 and job.breach() is none)
+    expect model.jobs.any(job => job.first is not none and job.percent > 0)
+    expect model.jobs.any(job => job.percent == 0) and model.jobs.any(job => job.by is none)
     expect model.files.any(file => file.is_accepted)
   })
 }
