@@ -43,8 +43,8 @@ NOTES.md has the open questions and the smaller rules.
 ## Running it
 Build it with `stet build`, which writes tmp/main, or with `stet release` to ship it. It needs
 Postgres 14 or later, and creates its own tables. Any number of copies can share a database. Builds
-that show arborists who else pruned a tree won't start on a database that this one has opened, but
-stop any that are still running.
+from before entries and corrections won't start on a database that this one has opened. Stop any
+that are still running, since they'd show work by its first figures.
 
 | Setting | What it is |
 |-|-|
@@ -94,7 +94,7 @@ arborist gets just their own entry.
 | `POST /applications/:id/withdrawal` | its applicant | |
 | `POST /applications/:id/work` | its applicant | The `percent` that was cut, `done_on` |
 | `POST /emergencies` | arborist | `tree_id`, `percent`, `done_on`, `danger`. The reply's `id` is the work's |
-| `POST /work` | officer | `percent`, `done_on`, `reason`, and either `application_id`, or `tree_id` with any `arborist_id` |
+| `POST /work` | officer | `percent`, `done_on`, `reason`, and either `application_id`, or `tree_id` with an `arborist_id` if it's known |
 | `POST /work/:id/corrections` | officer | `percent` (0 to 100), `done_on`, `reason` |
 | `POST /work/:id/evidence` | its arborist | The file's bytes |
 | `POST /evidence/:id/acceptance`, `/evidence/:id/rejection` | officer | `reason` |
@@ -110,67 +110,82 @@ arborist gets just their own entry.
 A list has up to 100 `items`, and a `next` to send as `?after=` if there are more. An error has an
 `error` message, and often a `code` such as `over_cap`. To retry a write safely, send it with an
 `Idempotency-Key` header, which is remembered for 24 hours. Without one, or after that, an emergency
-that's sent twice counts twice.
+or an entry on a tree that's sent twice counts twice, until an officer cancels one.
 
 ## What's proved, checked and tested
 **Proved of every route,** including any that's added later (the claims in src/main.stet):
 - A consent is only saved for a pending application that isn't the officer's own, for what it asked,
   starting today. No window that ends today or later can then go over the cap, counting all cuts, and
   each open consent on any day that it could be used. That's by the tree's history and the policy as
-  the same transaction read them, with no consent or work added since.
-- Work on an application is saved as a breach exactly when it's outside its consent's percentage or
-  days, is reported after that lapsed, or has none. It has lapsed if it had by today, or by the day
-  of the tree's latest approval.
+  the same transaction read them, with no consent, work or correction added since.
+- Work on an application, whether it's reported or entered, is saved as a breach exactly when it's
+  outside its consent's percentage or days, is recorded after that lapsed, or has none. It has lapsed
+  if it had by today, or by the day of the tree's latest approval.
+- An entry or a correction is only saved for work that isn't in the officer's own name, by the
+  application or the work as the same transaction read it.
+- A correction never dates work after its `reported_on`. It gives an emergency a deadline on the 7th
+  day after the corrected day. Other work, unless it's cancelled, is saved as a breach exactly when
+  the new figures break its consent as of its first report, or it has none. Finding that consent and
+  that day is only tested.
 - A revocation never lengthens a consent, and leaves it no day after today.
 - Work is never dated in the future. An emergency's deadline is the 7th day after the work, and
   evidence is dated the day that it's saved.
 - An acceptance is only saved for a file that the same transaction found to be unreviewed, and for
   someone else's work. Finding that out is only tested.
 
-These are about what's passed to the six functions in src/ledger.stet. The compiler lets no other
-function use the writable consents, work, evidence or acceptances that src/access.stet gives out. It
-also checks that accepting a file calls no other writer, and that only src/evidence.stet takes the
-acceptances to read.
+These are about what's passed to the nine functions in src/ledger.stet. The compiler lets no other
+function use the writable consents, work, corrections, evidence or acceptances that src/access.stet
+gives out. It also checks that accepting a file calls no other writer, and that only
+src/evidence.stet takes the acceptances to read.
 
 **Proved of the rules and the replies,** for every call that returns:
-- `GET /work`, `/work/:id` and `/violations` mark emergency work as `no_timely_evidence` exactly when
-  its deadline has passed and each of its files is late or rejected. Other work shows the breach that
-  was saved. The two lists drop no row that their query found, nor its `next`.
+- `GET /work`, `/work/:id` and `/violations` never mark cancelled work as a violation. Otherwise they
+  mark emergency work as `no_timely_evidence` exactly when its deadline has passed and each of its
+  files is late or rejected, and other work shows the breach that was saved. The two lists drop no
+  row that their query found, nor its `next`.
 - Once work is overdue, neither waiting, later files nor rejections clear it, unless the clock is
-  set back.
+  set back. A correction can.
 - `consents.grant` refuses someone else's application only if it doesn't fit, unless the clock has
   been set back.
 - Work that's no breach never puts more in a window than its consent was reserving.
 
 **Where the proofs stop:** none can see into SQL. So it's only tested that a query finds the right
 rows, such as a tree's whole history or an emergency's files, and that a statement saves what it's
-given. That includes the query that picks the work for `GET /violations`, which is compared with
-the proved marks for every pair of files around a deadline.
+given. That includes the query that gives each piece of work once, by its latest figures, and the
+one that picks the work for `GET /violations`, which is compared with the proved marks for every
+pair of files around a deadline.
 
 **Checked by the database** on each write or commit, whoever sends it (src/database.stet):
-- A new consent fits the cap as of its first day, and was approved by an account other than the
-  applicant's. It never grows and is never deleted.
+- A new consent fits the cap as of its first day, by each piece of work's latest figures, and was
+  approved by an account other than the applicant's. It never grows and is never deleted.
 - Work on an application is saved once, on that application's tree and in its applicant's name, and
   is marked if it broke its consent. Emergency work's deadline is the 7th day after it.
+- Work is entered or corrected by an account other than its arborist's. An entry on a tree is marked
+  `no_consent`. A correction doesn't date work after its report, has an emergency's new deadline, and is
+  marked if it breaks the consent.
 - A file is accepted at most once, by an account other than the one that did the work.
-- Applications, decisions, work, evidence, acceptances and rejections are never changed or deleted,
-  except that an application can be withdrawn. A withdrawal or a revocation can't be undone.
+- Applications, decisions, first reports, corrections, evidence, acceptances and rejections are never
+  changed or deleted, except that an application can be withdrawn. A withdrawal or a revocation
+  can't be undone.
 
 **Only tested:**
 - Standings, the near-cap list and who pruned a tree; an application's status, last day and
   `tree_over_cap`; a file's status; which kind of breach is named; filters and paging; the 365 and
   14 days; the kinds and limits of files; and which day it is in the town.
 - That accepting a file never adds or clears a violation.
-- That work is saved with the percentage and the day that were sent, and that a revoked consent
-  keeps its room for 14 days.
+- That work and corrections are saved with the percentage and the day that were sent, that
+  `first_report` and the list of corrections show them, and that a revoked consent keeps its room
+  for 14 days.
 - Who may see and do what, even if their token or roles are taken away while they send a request.
   No reply tells an arborist of another's pending or refused applications, what became of their
   evidence, or who pruned a tree. By watching its totals they can still work out that someone was
-  granted or cut a percentage, and ids show how many records others have made.
-- That a valid request is accepted, and races and retries.
-- Decisions, statuses, totals, pruners and violations are also compared with a plain model, over
-  years of random requests.
+  granted or cut a percentage, or that a cut was corrected, and ids show how many records others
+  have made.
+- That a valid request is accepted, and races and retries. An approval that's under way counts an
+  entry or a correction that's saved before it.
+- Decisions, entries, corrections, statuses, totals, pruners and violations are also compared with a
+  plain model, over years of random requests.
 
-**Trusted:** the server's clock, what arborists report, that each person has one account, that the
-administrator doesn't use the tokens that they hand out, and that no tree is registered under two
-tags.
+**Trusted:** the server's clock, what arborists report, what officers enter and correct (including
+that work by nobody known isn't their own), that each person has one account, that the administrator
+doesn't use the tokens that they hand out, and that no tree is registered under two tags.
