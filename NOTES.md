@@ -1,7 +1,13 @@
 # Notes
 
 ## Open questions
-None.
+The ticket on handovers doesn't mention rule 3, and as written it lets an officer get round it. The
+rule is kept, by two refusals that the ticket doesn't list. Does the owner want both?
+- **An application can't be handed to the officer who approved it** (409 `own_approval`). They'd hold
+  a consent that they gave themselves. The ticket says that an approved one needs no new decision.
+- **The officer who first applied can't approve it after it's handed on** (403 `own_application`).
+  They chose its percentage, and could hand it away just to approve it. The ticket says that it's
+  someone else's application to them, as it is in every other way. Another officer can approve it.
 
 ## Rules that must always hold
 1. No approval pushes a tree over the cap in any rolling window, counting emergency cuts and
@@ -11,15 +17,20 @@ None.
    Evidence is timely by the work's latest deadline, and late evidence doesn't clear it. Accepting a
    file never adds or clears a violation.
 3. No officer ever approves their own application, accepts evidence of their own work, or enters or
-   corrects their own work.
+   corrects their own work. So an application's approver is never the one who first applied, nor its
+   applicant, then or later.
 4. Each piece of work counts against its tree exactly once, by its latest figures, even if it broke
    the rules. Work that went beyond its consent by those figures shows up as a violation.
 5. Only officers decide, only the administrator sets the cap, and an arborist can't see or act on
    another's applications, reports or evidence, or learn who made them. The only exception is a
    tree's three totals, which count everyone. Only officers and the administrator see work by nobody
-   known.
-6. What was applied for, decisions, work's first report, corrections, evidence and acceptances are
-   never changed or erased. A withdrawal is final, and a revocation only shortens a consent.
+   known. An application that has been handed on is another's.
+6. What was applied for, who first applied, handovers, decisions, work's first report, corrections,
+   evidence and acceptances are never changed or erased. A withdrawal is final, and a revocation only
+   shortens a consent.
+7. An application has one applicant at a time, and its work is in that name, even when a handover
+   races a report.
+8. A handover never changes a tree's totals or a consent's days.
 
 ## Other rules
 - Until the administrator sets one, the cap is 30% in 5 years. A cap of 0 stops all approvals.
@@ -31,6 +42,10 @@ None.
 - An application over the cap is accepted, and stays pending if its approval fails. Pending
   applications reserve nothing.
 - An officer may refuse their own application.
+- A handover is refused, in this order, for a bad body (400), an unknown application or account (404),
+  and then with 409 for `not_open`, `not_an_arborist`, `same_arborist` and `own_approval`.
+- An officer may hand over their own application, or hand one to themselves. One who only held an
+  application between two handovers may approve it, and can't then be handed it back.
 - A consent is used once, however little was cut. Work that takes several days is reported under
   its last day, which can't be in the future or before 1900.
 - Work can be reported on an application that's pending, refused, withdrawn or lapsed. It then can't
