@@ -400,5 +400,61 @@ pub Migrations is db.Schema {
     db_rules.drop("consent_fits_cap").ignorable(),
     // The day as of which work on an application was judged. It's null for work that's older.
     db.step("add_judged_on", "alter table work add judged_on date").ignorable(),
+    // A handover changes `applicant_id`, so all that goes by the applicant follows it. The first
+    // one fills in `first_applicant_id`, which is null until then.
+    db.step("add_first_applicant", "alter table application add first_applicant_id bigint")
+      .ignorable(),
+    db.step(
+      "create_handover",
+      """
+        create table handover (
+          id bigserial primary key,
+          application_id bigint not null references application,
+          from_id bigint not null references account,
+          to_id bigint not null references account,
+          officer_id bigint not null references account,
+          reason text not null,
+          handed_on date not null,
+          constraint handover_is_to_another check (to_id <> from_id));
+        create index handover_by_application on handover (application_id, id)
+        """,
+    ).ignorable(),
+    db_rules.on_update("handover_is_final", "handover", "false").ignorable(),
+    db_rules.on_delete("handover_is_kept", "handover", "false").ignorable(),
+    // Each handover leads from the last applicant to the present one.
+    db_rules.on_insert(
+      "handover_links_applicants",
+      "handover",
+      """
+        exists (
+          select 1 from application where application.id = new.application_id
+            and application.applicant_id = new.to_id
+            and new.from_id = coalesce(
+              (select other.to_id from handover other
+                where other.application_id = new.application_id and other.id <> new.id
+                order by other.id desc limit 1),
+              application.first_applicant_id))
+        """,
+    ).ignorable(),
+    db_rules.on_update(
+      "first_applicant_is_kept",
+      "application",
+      """
+        new.first_applicant_id is not distinct from
+          coalesce(old.first_applicant_id, nullif(old.applicant_id, new.applicant_id))
+        """,
+    ).ignorable(),
+    // This replaces application_is_fixed, which let nothing change the applicant.
+    db_rules.on_update(
+      "application_is_fixed_but_for_handover",
+      "application",
+      """
+        new.tree_id = old.tree_id and new.percent = old.percent
+          and (new.applicant_id = old.applicant_id or new.applicant_id = (
+            select to_id from handover where handover.application_id = new.id
+            order by handover.id desc limit 1))
+        """,
+    ).ignorable(),
+    db_rules.drop("application_is_fixed").ignorable(),
   ]
 }

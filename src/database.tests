@@ -311,8 +311,9 @@ test "the database refuses to replace a consent, or to change what it's for" {
     _ = register_tree(add_officer("otto"), "T2")
     expect outcome_of(["update application set tree_id = 2 where id = 2"])
       .contains("application_is_fixed")
+    expect outcome_of([applicant(3, application_id: 2)]).contains("application_is_fixed")
     expect outcome_of(["update application set applicant_id = 3 where id = 2"])
-      .contains("application_is_fixed")
+      .contains("first_applicant_is_kept")
   })
 }
 
@@ -347,6 +348,54 @@ test "the database refuses to grow a consent by giving its id to a larger applic
         update consent set percent = 90
         """,
     ]).contains("application_is_as_sent")
+  })
+}
+
+fn handover(from_id: Int, to_id: Int) -> sql.Statement {
+  """
+    insert into handover (application_id, from_id, to_id, officer_id, reason, handed_on)
+    values (1, {from_id}, {to_id}, 3, 'Ill', '2027-03-01')
+    """
+}
+
+fn applicant(account_id: Int, first_id: Int? = 2, application_id: Int = 1) -> sql.Statement {
+  """
+    update application set applicant_id = {account_id}, first_applicant_id = {first_id}
+    where id = {application_id}
+    """
+}
+
+test "the database only changes an applicant along with a true record of the handover" {
+  with_register(() => {
+    _ = (add_arborist("bo"), add_arborist("cy"))  // They're accounts 4 and 5.
+    expect outcome_of([applicant(4)]).contains("application_is_fixed_but_for_handover")
+    expect outcome_of([handover(2, 4)]).contains("handover_links_applicants")
+    expect outcome_of([handover(4, 2)]).contains("handover_links_applicants")
+    expect outcome_of([handover(2, 2)]).contains("handover_is_to_another")
+    expect outcome_of([handover(5, 4), applicant(4)]).contains("handover_links_applicants")
+    expect outcome_of([handover(5, 4), applicant(4, first_id: 5)])
+      .contains("first_applicant_is_kept")
+    expect outcome_of([applicant(2, first_id: 5)]).contains("first_applicant_is_kept")
+    expect outcome_of([handover(2, 4), applicant(4)]) == "saved"
+
+    expect outcome_of([handover(2, 5), applicant(5)]).contains("handover_links_applicants")
+    expect outcome_of([handover(4, 5), applicant(5, first_id: 4)])
+      .contains("first_applicant_is_kept")
+    expect outcome_of([handover(4, 5), applicant(5)]) == "saved"
+    expect outcome_of([applicant(4)]).contains("application_is_fixed_but_for_handover")
+    expect outcome_of(["update handover set reason = 'Other'"]).contains("handover_is_final")
+    expect outcome_of(["delete from handover"]).contains("handover_is_kept")
+  })
+}
+
+test "the database refuses a handover to the approver, or one that parts work from its applicant" {
+  with_register(() => {
+    _ = add_arborist("bo")
+    expect outcome_of([handover(2, 3), applicant(3)]).contains("no_self_approval")
+    expect outcome_of([handover(2, 4), applicant(4)]) == "saved"
+    expect outcome_of([work(arborist_id: 2)]).contains("work_matches_application")
+    expect outcome_of([work(arborist_id: 4)]) == "saved"
+    expect outcome_of([handover(4, 2), applicant(2)]).contains("work_matches_application")
   })
 }
 
@@ -407,7 +456,8 @@ fn outcome_of_text(statement: Str) -> Text {
 
 // Dee has applications that are approved, pending, withdrawn, revoked and carried out, and an
 // emergency whose file was accepted and then rejected. Both pieces of work are corrected, and a
-// third is by nobody known. No row refers to her last application, nor has the next id.
+// third is by nobody known. Her first application was handed to Bo and back. No row
+// refers to her last one, nor has the next id.
 fn with_full_register(scene: fn()) {
   with_server(() => {
     (dee, olga) = (add_arborist("dee"), add_officer("olga"))
@@ -423,7 +473,9 @@ fn with_full_register(scene: fn()) {
       correction(due_on: "2027-03-08", work_id: 2),
     ]) == "saved"
     _ = created_id(helpers.enter_on_tree(olga, tree, 1, "2027-03-01"))
-    _ = applied(dee, tree, 5)
+    _ = (applied(dee, tree, 5), add_arborist("bo"))
+    expect outcome_of([handover(2, 4), applicant(4)]) == "saved"
+    expect outcome_of([handover(4, 2), applicant(2)]) == "saved"
     scene()
   })
 }
