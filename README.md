@@ -16,6 +16,9 @@ for emergency work, and says which trees are near their cap and who pruned them.
   consent is then still no violation. It's for an officer to judge whether to revoke it.
 - **After its last day,** a consent is `expired` until it lapses, unless it was `revoked`. It still
   takes a report of earlier work and can be withdrawn, but it can't be revoked.
+- **Officers hand a `pending` or `approved` application to another arborist,** who becomes its
+  `applicant_id`. Nothing else about it changes, even if its tree is over the cap. Its work is in the
+  new name, whenever it was done. It can't go to the officer who approved it (409 `own_approval`).
 - **Evidence** is a JPEG, PNG or PDF, from the arborist, by the end of the 7th day after the emergency
   work. Only the file's first bytes are checked, so it counts unless an officer rejects it. An
   emergency can have 20 files that aren't rejected, of up to 10 MB each.
@@ -91,6 +94,7 @@ arborist gets just their own entry.
 | `POST /applications` | arborist | `tree_id`, a whole `percent`, `description` |
 | `POST /applications/:id/decision` | officer | `outcome` (`approved` or `refused`), `reason` |
 | `POST /applications/:id/revocation` | officer | `reason` |
+| `POST /applications/:id/handover` | officer | `arborist_id`, `reason` |
 | `POST /applications/:id/withdrawal` | its applicant | |
 | `POST /applications/:id/work` | its applicant | The `percent` that was cut, `done_on` |
 | `POST /emergencies` | arborist | `tree_id`, `percent`, `done_on`, `danger`. The reply's `id` is the work's |

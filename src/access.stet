@@ -160,7 +160,7 @@ pub type Applications {}
 
 Applications is tables.Shared {
   name = "application"
-  fixed = ["tree_id", "applicant_id", "percent", "description", "applied_on"]
+  fixed = ["tree_id", "percent", "description", "applied_on"]
 }
 
 pub fn own_applications(arborist: Arborist) -> sql.Writable<Applications, sql.Everyone> {
@@ -179,6 +179,18 @@ pub fn withdrawn_applications() -> sql.Rows<Applications> {
 pub fn applications_to_decide(_: Officer) -> sql.Rows<Applications> {
   Applications.rows().read_only()
 }
+
+pub fn applications_to_hand_over(_: Officer) -> sql.Writable<Applications, sql.Everyone> {
+  Applications.rows()
+}
+
+// ## Handovers
+// Officers add these.
+
+pub type Handovers {}
+Handovers is tables.Shared { name = "handover" }
+
+pub fn handovers_to_add(_: Officer) -> sql.Writable<Handovers, sql.Everyone> { Handovers.rows() }
 
 // ## Decisions and consents
 // Officers add these. They're shown with their application, to whoever may see that.

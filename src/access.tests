@@ -5,8 +5,8 @@ import server/request_search
 import server/scenarios
 import ./helpers {
   accept_as, add_arborist, add_officer, admin, applied, consented, correct_as, created_id,
-  emergency, enter_on_application, enter_on_tree, id_of, register_tree, reject_as, report,
-  submit_as, with_server,
+  emergency, enter_on_application, enter_on_tree, hand_over_as, id_of, register_tree, reject_as,
+  report, submit_as, with_server,
 }
 
 with scenarios
@@ -17,6 +17,8 @@ fn set_up_arborist(name: Str) -> Customer {
   tree = register_tree(officer, name)
   reported = created_id(report(arborist, consented(arborist, officer, tree, 10), 11, "2027-03-01"))
   _ = (consented(arborist, officer, tree, 10), applied(arborist, tree, 5))
+  handed = applied(add_arborist("colleague"), tree, 5)
+  expect hand_over_as(officer, handed, id_of(arborist)).status() == 204
   work = created_id(emergency(arborist, tree, 4, "2027-02-01"))
   _ = reject_as(officer, created_id(submit_as(arborist, work)))
   _ = accept_as(officer, created_id(submit_as(arborist, work)))
@@ -36,6 +38,7 @@ fn set_up_arborist(name: Str) -> Customer {
       "POST /trees",
       "POST /applications/:id/decision",
       "POST /applications/:id/revocation",
+      "POST /applications/:id/handover",
       "POST /work",
       "POST /work/:id/corrections",
       "POST /evidence/:id/acceptance",

@@ -61,8 +61,6 @@ fn show_caller(member: Member, edit tx: Tx) -> Person {
 }
 
 // Fails with 404 unless there's such an account.
-pub fn check_exists(edit tx: Tx, id: Int) {
-  if tx.find<Person>(access.people(), id) is none {
-    fail error.not_found("There's no such account.")
-  }
+pub fn find(edit tx: Tx, id: Int) -> Person {
+  tx.find<Person>(access.people(), id) else fail error.not_found("There's no such account.")
 }

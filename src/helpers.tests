@@ -85,6 +85,11 @@ pub fn revoke_as(officer: TestClient, id: Int) -> Reply {
   officer.post("/applications/{id}/revocation", `{"reason":"Storm damage since"}`)
 }
 
+pub fn hand_over_as(officer: TestClient, id: Int, arborist_id: Int) -> Reply {
+  body = json.object().put("arborist_id", arborist_id).put("reason", "Off sick").finish()
+  officer.post("/applications/{id}/handover", body)
+}
+
 pub fn emergency(arborist: TestClient, tree_id: Int, percent: Int, done_on: Str) -> Reply {
   body = json.object().put("tree_id", tree_id).put("percent", percent).put("done_on", done_on)
   arborist.post("/emergencies", body.put("danger", "A split limb over the road").finish())

@@ -1,4 +1,4 @@
-// Reads what counts against a tree's cap, whichever arborists it belongs to.
+// Reads what counts against a tree's cap, and how it came about, whichever arborists it belongs to.
 import sql
 import time { Date }
 import server/db { Tx }
@@ -56,5 +56,12 @@ pub fn last_approval_day(edit tx: Tx, tree_id: Int) -> Date? {
   tx.one<Date>("""
     select first_day from {access.consents()} where tree_id = {tree_id}
     order by first_day desc limit 1
+    """)
+}
+
+pub fn approver(edit tx: Tx, application_id: Int) -> Int? {
+  tx.one<Int>("""
+    select officer_id from {access.decisions()}
+    where application_id = {application_id} and outcome = 'approved'
     """)
 }

@@ -1,6 +1,6 @@
-// The only statements that write consents, work, corrections, evidence and acceptances. They save
-// what they're given, and the claims in main.stet say what a route has to read and check before it
-// calls one.
+// The only statements that write consents, handovers, work, corrections, evidence and acceptances.
+// They save what they're given, and the claims in main.stet say what a route has to read and check
+// before it calls one.
 import time { Date }
 import server/db { Tx }
 import server/row
@@ -33,6 +33,27 @@ pub fn revoke_consent(
     set last_day = {shortened.last_day}, report_by = {shortened.report_by},
       revoked_by = {officer.id}, revoked_on = {revoked_on}, revocation_reason = {reason}
     where application_id = {application_id}
+    """)
+}
+
+pub fn add_handover(
+  officer: Officer,
+  edit tx: Tx,
+  application: Application,
+  to_id: Int,
+  handed_on: Date,
+  reason: Str,
+) {
+  tx.must_change("""
+    update {access.applications_to_hand_over(officer)}
+    set applicant_id = {to_id}, first_applicant_id = coalesce(first_applicant_id, applicant_id)
+    where id = {application.id}
+    """)
+
+  tx.execute("""
+    insert into {access.handovers_to_add(officer)}
+      (application_id, from_id, to_id, officer_id, reason, handed_on)
+    values ({application.id}, {application.applicant_id}, {to_id}, {officer.id}, {reason}, {handed_on})
     """)
 }
 

@@ -21,6 +21,7 @@ import ./work
 import ./corrections
 import ./figures
 import ./decisions
+import ./handovers
 import ./applications { Application }
 import ./policy
 import ./trees
@@ -34,9 +35,9 @@ import ./consents { Verdict, keeps_to }
 // Each `inside` rule looks back over one transaction. It says which reads a write has to follow,
 // and what has to be true of their answers.
 
-// Nothing else writes to the database. Of these, only the ledger can write consents, work,
-// corrections, evidence or acceptances (package.stet), so add a new writer here only if it leaves
-// those alone.
+// Nothing else writes to the database. Of these, only the ledger can write consents, handovers,
+// work, corrections, evidence or acceptances (package.stet), so add a new writer here only if it
+// leaves those alone.
 claim never uses Db.write except [
   accounts.add_account,
   accounts.set_roles,
@@ -50,6 +51,7 @@ claim never uses Db.write except [
   evidence.reject,
   ledger.add_consent,
   ledger.revoke_consent,
+  ledger.add_handover,
   ledger.add_work,
   ledger.add_emergency,
   ledger.enter_on_application,
@@ -62,6 +64,8 @@ claim never uses Db.write except [
 // That lets off all that those functions call, so a new writer in the ledger could hide behind one.
 // These keep each table to the writers that the claims below are about.
 claim never uses access.consents_to_change except [ledger.add_consent, ledger.revoke_consent]
+claim never uses access.applications_to_hand_over except [ledger.add_handover]
+claim never uses access.handovers_to_add except [ledger.add_handover]
 claim never uses access.work_to_add except [ledger.add_work, ledger.add_emergency]
 claim never uses access.work_to_enter except [ledger.enter_on_application, ledger.enter_on_tree]
 claim never uses access.corrections_to_add except [ledger.add_correction]
@@ -113,6 +117,26 @@ claim before ledger.revoke_consent(_, _, id, shortened, _, _) inside db.change {
     and shortened.last_day <= stored.last_day
     and shortened.last_day <= today
     and shortened.report_by <= stored.report_by
+}
+
+// A handover passes an open application to another arborist, and is dated today.
+claim before ledger.add_handover(_, _, application, to_id, handed_on, _) inside db.change {
+  last applications.find returned found
+    and found == application
+    and found.status is :pending | :approved
+    and found.applicant_id != to_id
+    and last accounts.find(_, asked) returned recipient
+    and asked == to_id
+    and recipient.roles.has(:arborist)
+    and last calendar.today returned today
+    and handed_on == today
+}
+
+// No officer comes to hold a consent that they gave.
+claim before ledger.add_handover(_, _, application, to_id, _, _) inside db.change {
+  last history.approver(_, asked) returned approver
+    and asked == application.id
+    and approver != some(to_id)
 }
 
 // Work on an application is saved without a breach exactly when it kept to the stored consent, both
@@ -225,6 +249,7 @@ fn add_routes(edit router: http.Router<access.Bearer>) {
   policy.add_routes(edit router)
   applications.add_routes(edit router)
   decisions.add_routes(edit router)
+  handovers.add_routes(edit router)
   work.add_routes(edit router)
   corrections.add_routes(edit router)
   violations.add_routes(edit router)

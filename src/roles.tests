@@ -20,6 +20,7 @@ const writes: List<(Text, Text, Text)> = [
   ("POST", "/trees", "officer"),
   ("POST", "/applications/99/decision", "officer"),
   ("POST", "/applications/99/revocation", "officer"),
+  ("POST", "/applications/99/handover", "officer"),
   ("POST", "/work", "officer"),
   ("POST", "/work/99/corrections", "officer"),
   ("POST", "/evidence/99/acceptance", "officer"),

@@ -100,7 +100,7 @@ fn enter_work(officer: Officer, edit tx: Tx, new: NewEntry) -> Created<Reported>
     }
     (none, some(tree_id), arborist_id) => {
       trees.check_exists(edit tx, tree_id)
-      if arborist_id is some(id) { accounts.check_exists(edit tx, id) }
+      if arborist_id is some(id) { _ = accounts.find(edit tx, id) }
       check_not_own(officer, arborist_id)
       check_not_future(cut.done_on, today)
       ledger.enter_on_tree(officer, edit tx, tree_id, arborist_id, cut, today, new.reason)

@@ -1,0 +1,196 @@
+// Officers hand applications to other arborists.
+import keys
+import server/scenarios { TestClient, day, move_clock }
+import ./helpers {
+  add_arborist, add_officer, add_person, admin, applied, approve, consented, correct_as, created_id,
+  emergency, enter_on_application, hand_over_as, id_of, listed_ids, refusal, refuse, register_tree,
+  report, revoke_as, status_of, totals_of, violation_of, with_server, withdraw_as,
+}
+
+with scenarios
+with Keys, keys.KeyChecks = helpers.fake_keys()
+
+data People { olga: TestClient, ann: TestClient, bo: TestClient, dee: TestClient }
+
+// Their accounts' ids, and the one tree's.
+const olga_id = 2
+const ann_id = 3
+const bo_id = 4
+const dee_id = 5
+const tree = 1
+
+fn with_people(scene: fn(People)) {
+  with_server(() => {
+    (olga, ann, bo) = (add_officer("olga"), add_arborist("ann"), add_arborist("bo"))
+    dee = add_person("dee", ["arborist", "officer"])
+    expect [olga, ann, bo, dee].map(id_of) == [olga_id, ann_id, bo_id, dee_id]
+    expect register_tree(olga) == tree
+    scene(People { olga, ann, bo, dee })
+  })
+}
+
+fn applicant_of(id: Int) -> Int { admin().get("/applications/{id}").int_at("applicant_id") }
+
+fn remove_roles(account_id: Int) {
+  expect admin().put("/accounts/{account_id}/roles", `{"roles":[]}`).status() == 204
+}
+
+test "a consent passes on as it was, even from someone who has lost their role" {
+  with_people(people => {
+    People { olga, ann, bo, dee: _ } = people
+    id = consented(ann, olga, tree, 30)
+    before = ann.get("/applications/{id}").body
+    remove_roles(ann_id)
+    move_clock(day * 92)  // to 2027-06-01
+    expect hand_over_as(olga, id, bo_id).status() == 204
+
+    shown = bo.get("/applications/{id}")
+    expect shown.body == before.replace(`"applicant_id":3`, `"applicant_id":4`)
+    expect shown.text_at("status") == "approved" and shown.int_at("applicant_id") == bo_id
+    expect shown.text_at("applied_on") == "2027-03-01" and shown.text_at("last_day") == "2028-02-29"
+    expect totals_of(bo, tree) == (0, 30, 0)
+
+    expect violation_of(created_id(report(bo, id, 30, "2027-05-31"))) is none
+    expect totals_of(bo, tree) == (30, 0, 0)
+    expect olga.get("/trees/{tree}/standing").json_at("pruned_by")
+      == `[{"arborist_id":4,"name":"bo","percent":30,"last_done_on":"2027-05-31"}]`
+  })
+}
+
+test "a pending application becomes someone else's to the arborist before" {
+  with_people(people => {
+    People { olga, ann, bo, dee: _ } = people
+    id = applied(ann, tree, 10)
+    expect hand_over_as(olga, id, bo_id).status() == 204
+    expect status_of(id) == "pending" and totals_of(olga, tree) == (0, 0, 30)
+
+    expect ann.get("/applications/{id}").status() == 404 and withdraw_as(ann, id).status() == 404
+    expect report(ann, id, 10, "2027-03-01").status() == 404
+    expect listed_ids(ann.get("/applications")).is_empty()
+    expect listed_ids(bo.get("/applications")) == [id]
+
+    expect approve(olga, id).status() == 204 and totals_of(olga, tree) == (0, 10, 20)
+    expect withdraw_as(bo, id).status() == 204 and totals_of(olga, tree) == (0, 0, 30)
+  })
+}
+
+test "an application can be handed on again, and back" {
+  with_people(people => {
+    People { olga, ann, bo, dee: _ } = people
+    id = consented(ann, olga, tree, 10)
+    expect hand_over_as(olga, id, bo_id).status() == 204
+    for to_id in [dee_id, ann_id] {
+      move_clock(day)
+      expect hand_over_as(olga, id, to_id).status() == 204
+    }
+
+    expect bo.get("/applications/{id}").status() == 404
+    work = created_id(report(ann, id, 11, "2027-03-03"))
+    expect violation_of(work) == "over_consent"
+    expect ann.get("/work/{work}").int_at("arborist_id") == ann_id
+  })
+}
+
+test "a consent passes on over the cap, and work that's entered on it is the new arborist's" {
+  with_people(people => {
+    People { olga, ann, bo, dee: _ } = people
+    id = consented(ann, olga, tree, 20)
+    urgent = created_id(emergency(ann, tree, 15, "2027-03-01"))
+    expect totals_of(olga, tree) == (15, 20, -5)
+    expect hand_over_as(olga, id, bo_id).status() == 204 and totals_of(olga, tree) == (15, 20, -5)
+    expect bo.get("/applications/{id}").json_at("tree_over_cap") == "true"
+    expect ann.get("/work/{urgent}").int_at("arborist_id") == ann_id
+    expect bo.get("/work/{urgent}").status() == 404
+
+    work = created_id(enter_on_application(olga, id, 20, "2027-03-01"))
+    expect violation_of(work) is none and bo.get("/work/{work}").int_at("arborist_id") == bo_id
+    expect correct_as(olga, work, 21, "2027-03-01").status() == 204
+    expect violation_of(work) == "over_consent"
+    expect bo.get("/work/{work}").int_at("arborist_id") == bo_id
+    expect ann.get("/work/{work}").status() == 404
+    expect refusal(hand_over_as(olga, id, ann_id)) == (409, "not_open")
+  })
+}
+
+test "only a pending or approved application can be handed over" {
+  with_people(people => {
+    People { olga, ann, bo: _, dee: _ } = people
+    ids = List.filled_by(4, _ => applied(ann, tree, 5))
+    expect refuse(olga, ids[0]).status() == 204 and withdraw_as(ann, ids[1]).status() == 204
+    expect approve(olga, ids[2]).status() == 204 and approve(olga, ids[3]).status() == 204
+    expect revoke_as(olga, ids[2]).status() == 204
+
+    // The status is looked at after the account is found, and before anything else about it.
+    for id in ids[..3] {
+      expect hand_over_as(olga, id, 999).status() == 404
+      for to_id in [bo_id, olga_id, ann_id] {
+        expect refusal(hand_over_as(olga, id, to_id)) == (409, "not_open")
+      }
+    }
+
+    move_clock(day * 365)  // to 2028-02-29
+    expect hand_over_as(olga, ids[3], bo_id).status() == 204
+    for (days, status) in [(1, "expired"), (14, "lapsed")] {
+      move_clock(day * days)
+      expect status_of(ids[3]) == status
+      expect refusal(hand_over_as(olga, ids[3], ann_id)) == (409, "not_open")
+    }
+
+    expect ids.map(applicant_of) == [ann_id, ann_id, ann_id, bo_id]
+  })
+}
+
+test "a handover that's refused changes nothing" {
+  with_people(people => {
+    People { olga, ann, bo, dee: _ } = people
+    id = applied(ann, tree, 10)
+    for person in [ann, bo, admin()] {
+      expect refusal(hand_over_as(person, id, bo_id)) == (403, "wrong_role")
+    }
+
+    for body in [`{"arborist_id":4}`, `{"arborist_id":999,"reason":" "}`, `{"reason":"Ill"}`] {
+      expect olga.post("/applications/{id}/handover", body).status() == 400
+      expect olga.post("/applications/999/handover", body).status() == 400
+    }
+
+    expect hand_over_as(olga, id, 999).status() == 404
+    expect hand_over_as(olga, 999, bo_id).status() == 404
+    expect refusal(hand_over_as(olga, id, id_of(admin()))) == (409, "not_an_arborist")
+    expect refusal(hand_over_as(olga, id, ann_id)) == (409, "same_arborist")
+    remove_roles(ann_id)
+    expect refusal(hand_over_as(olga, id, ann_id)) == (409, "not_an_arborist")
+    expect applicant_of(id) == ann_id
+  })
+}
+
+// ## An officer's own application
+
+test "an application can't be handed to the officer who approved it" {
+  with_people(people => {
+    People { olga, ann, bo: _, dee } = people
+    id = consented(ann, dee, tree, 10)
+    for holder_id in [bo_id, ann_id] {
+      for officer in [dee, olga] {
+        expect refusal(hand_over_as(officer, id, dee_id)) == (409, "own_approval")
+      }
+
+      expect hand_over_as(dee, id, holder_id).status() == 204
+    }
+  })
+}
+
+test "an officer who takes an application can't approve it or enter its work" {
+  with_people(people => {
+    People { olga, ann, bo: _, dee } = people
+    (pending, approved) = (applied(ann, tree, 10), consented(ann, olga, tree, 10))
+    for id in [pending, approved] { expect hand_over_as(dee, id, dee_id).status() == 204 }
+    expect refusal(approve(dee, pending)) == (403, "own_application")
+    expect refusal(enter_on_application(dee, approved, 10, "2027-03-01")) == (403, "own_work")
+    expect violation_of(created_id(report(dee, approved, 10, "2027-03-01"))) is none
+
+    // Once she has passed it on, she can approve it or have it back, but not both.
+    expect hand_over_as(dee, pending, bo_id).status() == 204
+    expect approve(dee, pending).status() == 204
+    expect refusal(hand_over_as(dee, pending, dee_id)) == (409, "own_approval")
+  })
+}
