@@ -18,7 +18,8 @@ for emergency work, and says which trees are near their cap and who pruned them.
   takes a report of earlier work and can be withdrawn, but it can't be revoked.
 - **Officers hand a `pending` or `approved` application to another arborist,** who becomes its
   `applicant_id`. Nothing else about it changes, even if its tree is over the cap. Its work is in the
-  new name, whenever it was done. It can't go to the officer who approved it (409 `own_approval`).
+  new name, whenever it was done. It can't go to the officer who approved it (409 `own_approval`),
+  and an officer who first applied for it still can't approve it (403 `own_application`).
 - **Evidence** is a JPEG, PNG or PDF, from the arborist, by the end of the 7th day after the emergency
   work. Only the file's first bytes are checked, so it counts unless an officer rejects it. An
   emergency can have 20 files that aren't rejected, of up to 10 MB each.

@@ -80,6 +80,13 @@ pub fn find(edit tx: Tx, rows: sql.Rows<Applications>, id: Int, today: Date) -> 
   error.found(tx.find<Application>(with_status(rows, today), id))
 }
 
+// This isn't part of an Application, since a later applicant mustn't learn it.
+pub fn first_applicant(edit tx: Tx, rows: sql.Rows<Applications>, id: Int) -> Int {
+  error.found(
+    tx.one<Int>("select coalesce(first_applicant_id, applicant_id) from {rows} where id = {id}")
+  )
+}
+
 // Only an approved application has `tree_over_cap`. It's a warning, and the consent still stands.
 data Entry is Json { application: format.Flat<Application>, tree_over_cap: Bool? }
 

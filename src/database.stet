@@ -456,5 +456,15 @@ pub Migrations is db.Schema {
         """,
     ).ignorable(),
     db_rules.drop("application_is_fixed").ignorable(),
+    // no_self_approval covers the present applicant, including after a handover.
+    db_rules.on_insert(
+      "no_approval_by_first_applicant",
+      "decision",
+      """
+        new.outcome = 'refused' or not exists (
+          select 1 from application where application.id = new.application_id
+            and application.first_applicant_id = new.officer_id)
+        """,
+    ).ignorable(),
   ]
 }

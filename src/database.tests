@@ -351,10 +351,10 @@ test "the database refuses to grow a consent by giving its id to a larger applic
   })
 }
 
-fn handover(from_id: Int, to_id: Int) -> sql.Statement {
+fn handover(from_id: Int, to_id: Int, application_id: Int = 1) -> sql.Statement {
   """
     insert into handover (application_id, from_id, to_id, officer_id, reason, handed_on)
-    values (1, {from_id}, {to_id}, 3, 'Ill', '2027-03-01')
+    values ({application_id}, {from_id}, {to_id}, 3, 'Ill', '2027-03-01')
     """
 }
 
@@ -396,6 +396,17 @@ test "the database refuses a handover to the approver, or one that parts work fr
     expect outcome_of([work(arborist_id: 2)]).contains("work_matches_application")
     expect outcome_of([work(arborist_id: 4)]) == "saved"
     expect outcome_of([handover(4, 2), applicant(2)]).contains("work_matches_application")
+  })
+}
+
+test "the database refuses an approval by the officer who first applied" {
+  with_register(() => {
+    _ = add_arborist("bo")
+    expect outcome_of([handover(2, 4, application_id: 2), applicant(4, application_id: 2)])
+      == "saved"
+    expect outcome_of([decision(2, "approved"), consent()])
+      .contains("no_approval_by_first_applicant")
+    expect outcome_of([decision(3, "approved"), consent()]) == "saved"
   })
 }
 

@@ -38,14 +38,22 @@ fn decide(officer: Officer, edit tx: Tx, id: Int, new: NewDecision) {
   if new.outcome == :approved { grant_consent(officer, edit tx, application, today) }
 }
 
+fn own_application() -> error.Error {
+  error.forbidden("You can't approve your own application.", code: "own_application")
+}
+
 fn grant_consent(officer: Officer, edit tx: Tx, application: Application, today: Date) {
+  // Handing an application on doesn't let the officer who made it approve it.
+  rows = access.applications_to_decide(officer)
+  first_id = applications.first_applicant(edit tx, rows, application.id)
+  if first_id == officer.id { fail own_application() }
+
   request = Request { applicant_id: application.applicant_id, percent: application.percent }
   so_far = history.of_tree(edit tx, application.tree_id)
   in_force = policy.in_force(edit tx)
   consent = consents.grant(officer.id, request, so_far, in_force, today) catch objection {
     fail match objection {
-      :own_application =>
-        error.forbidden("You can't approve your own application.", code: "own_application")
+      :own_application => own_application()
       :over_cap(room) => error.conflict(
         "That would take the tree over its cap, which has room for {max(room, 0)}% more.",
         code: "over_cap",

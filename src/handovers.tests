@@ -194,3 +194,19 @@ test "an officer who takes an application can't approve it or enter its work" {
     expect refusal(hand_over_as(dee, pending, dee_id)) == (409, "own_approval")
   })
 }
+
+test "an officer can't approve what they applied for by handing it on" {
+  with_people(people => {
+    People { olga, ann: _, bo: _, dee } = people
+    (id, unwanted) = (applied(dee, tree, 10), applied(dee, tree, 10))
+    for to_id in [bo_id, ann_id] {
+      expect hand_over_as(dee, id, to_id).status() == 204
+      expect refusal(approve(dee, id)) == (403, "own_application") and status_of(id) == "pending"
+    }
+
+    // She can have it back once another officer has approved it, and can always refuse her own.
+    expect approve(olga, id).status() == 204 and hand_over_as(dee, id, dee_id).status() == 204
+    expect hand_over_as(dee, unwanted, bo_id).status() == 204
+    expect refuse(dee, unwanted).status() == 204
+  })
+}

@@ -81,6 +81,13 @@ claim before ledger.add_consent(officer, _, application, consent) inside db.chan
     and consent.percent == found.percent
 }
 
+// Nor did the officer first apply for it.
+claim before ledger.add_consent(officer, _, application, _) inside db.change {
+  last applications.first_applicant(_, _, asked) returned first_id
+    and asked == application.id
+    and first_id != officer.id
+}
+
 // It starts today, and no window from then on can go over the cap, given that tree's history and
 // the policy in force.
 claim before ledger.add_consent(_, _, application, consent) inside db.change {
