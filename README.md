@@ -106,6 +106,7 @@ arborist gets just their own entry.
 | `GET /trees/near-cap` | any role | `?within=5` lists those with at most 5% left, fullest first, and who pruned them |
 | `GET /trees/:id/standing` | any role | The same, for one tree |
 | `GET /applications`, `/applications/:id` | any role | `?tree_id=`, `?status=` (`pending`, `approved`, `refused`, `withdrawn`, `revoked`, `expired`, `lapsed` or `completed`) |
+| `GET /applications/:id/handovers` | officer or administrator | Oldest first, each with `from_id`, `to_id`, `officer_id`, `reason` and `handed_on` |
 | `GET /work`, `/work/:id` | any role | `?tree_id=`, `?corrected=` (`true` or `false`) |
 | `GET /work/:id/corrections` | any role | Oldest first, each with `percent`, `done_on`, `officer_id`, `reason` and `corrected_on` |
 | `GET /evidence`, `/evidence/:id/file` | any role | `?work_id=`, `?status=` (`unreviewed`, `accepted` or `rejected`) |

@@ -180,16 +180,21 @@ pub fn applications_to_decide(_: Officer) -> sql.Rows<Applications> {
   Applications.rows().read_only()
 }
 
+pub fn applications_to_oversee(_: Official) -> sql.Rows<Applications> {
+  Applications.rows().read_only()
+}
+
 pub fn applications_to_hand_over(_: Officer) -> sql.Writable<Applications, sql.Everyone> {
   Applications.rows()
 }
 
 // ## Handovers
-// Officers add these.
+// Officers add these. They name other arborists, so not even the applicant sees them.
 
 pub type Handovers {}
 Handovers is tables.Shared { name = "handover" }
 
+pub fn handovers(_: Official) -> sql.Rows<Handovers> { Handovers.rows().read_only() }
 pub fn handovers_to_add(_: Officer) -> sql.Writable<Handovers, sql.Everyone> { Handovers.rows() }
 
 // ## Decisions and consents

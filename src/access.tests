@@ -39,6 +39,7 @@ fn set_up_arborist(name: Str) -> Customer {
       "POST /applications/:id/decision",
       "POST /applications/:id/revocation",
       "POST /applications/:id/handover",
+      "GET /applications/:id/handovers",
       "POST /work",
       "POST /work/:id/corrections",
       "POST /evidence/:id/acceptance",

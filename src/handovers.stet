@@ -1,19 +1,22 @@
 // Officers hand an open application to another arborist. Only its applicant changes.
 import error
 import json { Json }
-import server/db { Db, Tx }
+import sql { Row }
+import time { Date }
+import server/db { Db, Page, Tx }
 import server/http
 import server/verbs { Verbs }
-import ./access { Officer }
+import ./access { Officer, Official }
 import ./accounts
 import ./applications
 import ./calendar
-import ./fields { Prose }
+import ./fields { Paging, Prose }
 import ./history
 import ./ledger
 
 pub fn add_routes(edit router: http.Router<access.Bearer>) {
   router.change("POST /applications/:id/handover", hand_over)
+  router.query("GET /applications/:id/handovers", list_handovers)
 }
 
 data NewHandover is Json { arborist_id: Int, reason: Prose }
@@ -43,4 +46,21 @@ fn hand_over(officer: Officer, edit tx: Tx, id: Int, new: NewHandover) {
   }
 
   ledger.add_handover(officer, edit tx, application, new.arborist_id, today, new.reason)
+}
+
+data Handover is Json, Row {
+  from_id: Int,
+  to_id: Int,
+  officer_id: Int,
+  reason: Text,
+  handed_on: Date,
+}
+
+data Numbered is Row { id: Int, handover: Handover }
+
+fn list_handovers(official: Official, edit tx: Tx, id: Int, paging: Paging) -> Page<Handover> {
+  _ = applications.find(edit tx, access.applications_to_oversee(official), id, calendar.today())
+  rows = access.handovers(official).where("application_id = {id}")
+  page = tx.page<Numbered>(rows, "id", paging.page())
+  Page { items: page.items.map(row => row.handover), next: page.next }
 }

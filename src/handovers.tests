@@ -1,10 +1,11 @@
 // Officers hand applications to other arborists.
+import json
 import keys
-import server/scenarios { TestClient, day, move_clock }
+import server/scenarios { Reply, TestClient, day, move_clock }
 import ./helpers {
   add_arborist, add_officer, add_person, admin, applied, approve, consented, correct_as, created_id,
-  emergency, enter_on_application, hand_over_as, id_of, listed_ids, refusal, refuse, register_tree,
-  report, revoke_as, status_of, totals_of, violation_of, with_server, withdraw_as,
+  emergency, enter_on_application, hand_over_as, id_of, listed_ids, next_page, refusal, refuse,
+  register_tree, report, revoke_as, status_of, totals_of, violation_of, with_server, withdraw_as,
 }
 
 with scenarios
@@ -30,6 +31,16 @@ fn with_people(scene: fn(People)) {
 }
 
 fn applicant_of(id: Int) -> Int { admin().get("/applications/{id}").int_at("applicant_id") }
+
+// Returns who each handover on the page was from and to.
+fn links(page: Reply) -> List<(Int, Int)> {
+  json.parse(page.body)
+    .at("items")
+    .items()
+    .map(one => (one.at("from_id").int(), one.at("to_id").int()))
+}
+
+fn links_of(id: Int) -> List<(Int, Int)> { links(admin().get("/applications/{id}/handovers")) }
 
 fn remove_roles(account_id: Int) {
   expect admin().put("/accounts/{account_id}/roles", `{"roles":[]}`).status() == 204
@@ -74,7 +85,7 @@ test "a pending application becomes someone else's to the arborist before" {
   })
 }
 
-test "an application can be handed on again, and back" {
+test "an application can be handed on again, and back, and each handover is listed" {
   with_people(people => {
     People { olga, ann, bo, dee: _ } = people
     id = consented(ann, olga, tree, 10)
@@ -84,6 +95,14 @@ test "an application can be handed on again, and back" {
       expect hand_over_as(olga, id, to_id).status() == 204
     }
 
+    for official in [olga, admin()] {
+      expect official.get("/applications/{id}/handovers").json_at("items")
+        == `[{"from_id":3,"to_id":4,"officer_id":2,"reason":"Off sick","handed_on":"2027-03-01"},`
+          + `{"from_id":4,"to_id":5,"officer_id":2,"reason":"Off sick","handed_on":"2027-03-02"},`
+          + `{"from_id":5,"to_id":3,"officer_id":2,"reason":"Off sick","handed_on":"2027-03-03"}]`
+    }
+
+    expect refusal(ann.get("/applications/{id}/handovers")) == (403, "wrong_role")
     expect bo.get("/applications/{id}").status() == 404
     work = created_id(report(ann, id, 11, "2027-03-03"))
     expect violation_of(work) == "over_consent"
@@ -159,7 +178,24 @@ test "a handover that's refused changes nothing" {
     expect refusal(hand_over_as(olga, id, ann_id)) == (409, "same_arborist")
     remove_roles(ann_id)
     expect refusal(hand_over_as(olga, id, ann_id)) == (409, "not_an_arborist")
-    expect applicant_of(id) == ann_id
+    expect applicant_of(id) == ann_id and links_of(id).is_empty()
+  })
+}
+
+test "the list of handovers is paged, and has only that application's" {
+  with_people(people => {
+    People { olga, ann, bo: _, dee } = people
+    ids = List.filled_by(3, _ => applied(ann, tree, 5))
+    for id in ids { expect hand_over_as(olga, id, bo_id).status() == 204 }
+    for to_id in [dee_id, ann_id] { expect hand_over_as(olga, ids[1], to_id).status() == 204 }
+
+    path = "/applications/{ids[1]}/handovers?limit=2"
+    first = dee.get(path)
+    rest = dee.get("{path}&after={first.text_at("next")}")
+    expect links(first) == [(ann_id, bo_id), (bo_id, dee_id)]
+    expect links(rest) == [(dee_id, ann_id)] and next_page(rest) is none
+    expect olga.get("/applications/999/handovers").status() == 404
+    expect refusal(ann.get("/applications/999/handovers")) == (403, "wrong_role")
   })
 }
 

@@ -2,11 +2,12 @@
 // or a stranger can tell the two apart by any route, even from a count or a refusal. Ids are handed
 // out in order and a tree's totals are open to all, so they can tell that something happened.
 import keys
-import server/scenarios { TestClient, anonymous }
+import server/scenarios { Reply, TestClient, anonymous }
 import server/two_worlds
 import ./helpers {
   accept_as, add_arborist, add_officer, applied, consented, correct_as, created_id, emergency,
-  refuse, register_tree, reject_as, report, submit_as, with_server, withdraw_as,
+  hand_over_as, id_of, refuse, register_tree, reject_as, report, submit_as, with_server,
+  withdraw_as,
 }
 
 with scenarios
@@ -101,5 +102,26 @@ test "nobody else can tell that Ann's work was corrected" {
       () => correct_as(olga, id, 10, "2026-01-01"),
     )
     worlds.also_get(["/work?corrected=true", "/work?corrected=false", "/work/{id}/corrections"])
+  })
+}
+
+// Bo's application 1 goes to the other arborist, and a new one of theirs goes to Bo.
+fn swap_with(olga: TestClient, bo: TestClient, other: TestClient) -> Reply {
+  expect hand_over_as(olga, 1, id_of(other)).status() == 204
+  hand_over_as(olga, applied(other, 1, 7), id_of(bo))
+}
+
+test "an arborist can't tell who had their application before, or who has it after" {
+  set_time_limit(5m)
+  two_worlds.run(with_server, worlds => {
+    (olga, ann, bo) = set_up()
+    cy = add_arborist("cy")
+    _ = worlds.secretly_either(
+      owner: ann,
+      outsiders: [bo, anonymous()],
+      () => swap_with(olga, bo, ann),
+      () => swap_with(olga, bo, cy),
+    )
+    worlds.also_get(["/applications/1", "/applications/2", "/applications/2/handovers"])
   })
 }
