@@ -565,3 +565,26 @@ test "work that was saved before there were corrections stays as it is, and can 
     expect helpers.totals_of(olga, 1) == (12, 0, 18) and helpers.violating_work(olga) == [2]
   })
 }
+
+test "applications that were saved before there were handovers can be handed over" {
+  rows: Sql = """
+    insert into account (name, roles) values ('Ann', array['arborist']);
+    insert into site (name, address) values ('The green', 'High Street');
+    insert into tree (site_id, tag, species) values (1, 'T1', 'Oak');
+    insert into application values (1, 1, 2, 5, 'Thin', '2027-01-01'), (2, 1, 2, 5, 'Thin', '2027-01-01');
+    with decided as (insert into decision values (1, 1, 'approved', 'Fine', '2027-01-01'))
+    insert into consent values (1, 1, 5, '2027-01-01', '2028-01-01', '2028-01-15')
+    """
+
+  // The next step is add_first_applicant.
+  test_db.run(main.main, Migrations.steps[..51], inserts: [rows], () => {
+    (olga, bo) = (add_officer("olga"), add_arborist("bo"))
+    for id in [1, 2] {
+      expect helpers.hand_over_as(olga, id, helpers.id_of(bo)).status() == 204
+      expect olga.get("/applications/{id}/handovers").int_at("items.0.from_id") == 2
+    }
+
+    expect approve(olga, 2).status() == 204 and helpers.totals_of(bo, 1) == (0, 10, 20)
+    expect helpers.violation_of(created_id(report(bo, 1, 5, "2027-02-01"))) is none
+  })
+}

@@ -1,12 +1,14 @@
-// Entries and corrections race approvals, and each other.
+// Entries, corrections and handovers race approvals, reports and each other.
 import keys
+import sql
 import tasks
 import server/db
-import server/scenarios { TestClient, wait }
+import server/scenarios { Reply, TestClient, wait }
 import server/test_db
 import ./helpers {
-  add_arborist, add_officer, applied, approve, correct_as, created_id, emergency,
-  enter_on_application, enter_on_tree, register_tree, status_of, totals_of, with_server,
+  add_arborist, add_officer, add_person, admin, applied, approve, consented, correct_as, created_id,
+  emergency, enter_on_application, enter_on_tree, hand_over_as, refusal, register_tree, report,
+  status_of, totals_of, with_server, withdraw_as,
 }
 
 with scenarios
@@ -36,30 +38,41 @@ fn add_ten(officer: TestClient, way: Way) {
   }
 }
 
-// Until this returns, an approval can read all that it needs, but can't save its decision.
-fn hold_up_decisions(time: Duration) {
+// Until this returns, a request can read all that it needs, but can't write to the locked table.
+fn hold_up(lock: sql.Statement, time: Duration) {
   with db.Pool = db.new_pool(), db.Db = test_db.of_scene() {
     db.transaction(tx => {
-      tx.execute("lock table decision in share mode")
+      tx.execute(lock)
       until = Clock.monotonic() + time
       while Clock.monotonic() < until { _ = tx.one<Int>("select 1") }  // A transaction can't sleep.
     })
   }
 }
 
+// `held` begins, and is held up by the lock until `passing` has been saved.
+fn overtake<T: Owned>(lock: sql.Statement, held: fn() -> Reply, passing: fn() -> T) -> (Reply, T) {
+  (_, reply, passed) = tasks.all(
+    () => hold_up(lock, 100ms),
+    () => {
+      wait(20ms)
+      held()
+    },
+    () => {
+      wait(40ms)
+      passing()
+    },
+  )
+
+  (reply, passed)
+}
+
 test "an approval that's under way counts an entry or a correction that's saved before it" {
   way = each(Way.all)
   with_tree((olga, otto) => {
-    (_, approval, _) = tasks.all(
-      () => hold_up_decisions(100ms),
-      () => {
-        wait(20ms)
-        approve(olga, 1)
-      },
-      () => {
-        wait(40ms)
-        add_ten(otto, way)
-      },
+    (approval, _) = overtake(
+      "lock table decision in share mode",
+      () => approve(olga, 1),
+      () => add_ten(otto, way),
     )
 
     expect (approval.status(), totals_of(olga, 1)) == (409, (15, 0, 15))
@@ -104,5 +117,120 @@ test "a retry doesn't repeat an entry, or undo a later correction" {
     }
 
     expect totals_of(olga, 1) == (17, 0, 13)
+  })
+}
+
+// ## Handovers
+
+// Ann is account 3, and Dee, who is also an officer, is 4. Ann's application 1 has a consent for
+// 10%, and 2 is pending.
+fn with_applications(scene: fn(TestClient, TestClient, TestClient)) {
+  with_server(() => {
+    (olga, ann) = (add_officer("olga"), add_arborist("ann"))
+    dee = add_person("dee", ["arborist", "officer"])
+    tree = register_tree(olga)
+    _ = (consented(ann, olga, tree, 10), applied(ann, tree, 5))
+    scene(olga, ann, dee)
+  })
+}
+
+// Returns application 1's applicant, and whose name its work is in.
+fn names() -> (Int, Int) {
+  shown = admin().get("/applications/1")
+  work = admin().get("/work/{shown.int_at("work_id")}")
+  (shown.int_at("applicant_id"), work.int_at("arborist_id"))
+}
+
+fn count_handovers(id: Int) -> Int {
+  admin().get("/applications/{id}/handovers").int_at("items.size")
+}
+
+test "a report that's overtaken by a handover is refused, and an entry goes in the new name" {
+  is_entry = each(false, true)
+  with_applications((olga, ann, _) => {
+    (work, handover) = overtake(
+      "lock table work in share mode",
+      () => if is_entry {
+        enter_on_application(olga, 1, 10, "2027-03-01")
+      } else {
+        report(ann, 1, 10, "2027-03-01")
+      },
+      () => hand_over_as(olga, 1, 4),
+    )
+
+    expect handover.status() == 204
+    if is_entry {
+      expect work.status() == 201 and names() == (4, 4)
+    } else {
+      expect work.status() == 404 and totals_of(olga, 1) == (0, 10, 20)
+    }
+  })
+}
+
+test "a handover that's overtaken by a report is refused" {
+  with_applications((olga, ann, _) => {
+    (handover, work) = overtake(
+      "lock table application in share mode",
+      () => hand_over_as(olga, 1, 4),
+      () => report(ann, 1, 10, "2027-03-01"),
+    )
+
+    expect work.status() == 201 and refusal(handover) == (409, "not_open")
+    expect names() == (3, 3) and count_handovers(1) == 0
+  })
+}
+
+test "an officer can't both approve an application and be handed it, whichever is overtaken" {
+  is_approval_held = each(false, true)
+  with_applications((olga, _, dee) => {
+    if is_approval_held {
+      (approval, handover) = overtake(
+        "lock table decision in share mode",
+        () => approve(dee, 2),
+        () => hand_over_as(olga, 2, 4),
+      )
+
+      expect handover.status() == 204 and refusal(approval) == (403, "own_application")
+    } else {
+      (handover, approval) = overtake(
+        "lock table application in share mode",
+        () => hand_over_as(olga, 2, 4),
+        () => approve(dee, 2),
+      )
+
+      expect approval.status() == 204 and refusal(handover) == (409, "own_approval")
+    }
+  })
+}
+
+test "of a handover and a report or a withdrawal that are sent together, only one is saved" {
+  is_report = each(false, true)
+  with_applications((olga, ann, _) => {
+    (handover, closing) = simulate(
+      only: [],
+      () => tasks.all(
+        () => hand_over_as(olga, 1, 4),
+        () => if is_report { report(ann, 1, 10, "2027-03-01") } else { withdraw_as(ann, 1) },
+      ),
+    )
+
+    if handover.status() == 204 {
+      expect closing.status() == 404 and status_of(1) == "approved" and count_handovers(1) == 1
+    } else {
+      expect refusal(handover) == (409, "not_open") and count_handovers(1) == 0
+      expect status_of(1) == if is_report { "completed" } else { "withdrawn" }
+    }
+  })
+}
+
+test "a retry doesn't repeat a handover, or undo a later one" {
+  with_applications((olga, ann, dee) => {
+    handing = olga.with_header("idempotency-key", "handover")
+    _ = simulate(only: [:lost_reply], () => hand_over_as(handing, 1, 4))
+    for (officer, to_id) in [(handing, 4), (dee, 3), (handing, 4)] {
+      expect hand_over_as(officer, 1, to_id).status() == 204
+    }
+
+    expect ann.get("/applications/1").status() == 200 and count_handovers(1) == 2
   })
 }

@@ -122,6 +122,40 @@ def race_entries_and_corrections(ann, olga, tree):
     assert ok(ann, "GET", f"/trees/{tree}/standing")["cut_percent"] == listed[-1]["percent"]
 
 
+def race_handovers(ann, olga, tree):
+    reason = "\N{DECIDUOUS TREE}" * 4000
+    ann_id = ok(ann, "GET", "/me")["id"]
+    others = [ok(add_person(f"Arborist {n}", "arborist"), "GET", "/me")["id"] for n in range(101)]
+
+    def apply():
+        application = {"tree_id": tree, "percent": 1, "description": "Thin the crown"}
+        return f"/applications/{ok(ann, 'POST', '/applications', application)['id']}"
+
+    def hand_over(path, to_id, reason=reason):
+        return call(olga, "POST", f"{path}/handover", {"arborist_id": to_id, "reason": reason}, copy=to_id % 2)[0]
+
+    # Each handover is from whoever had the one before.
+    path = apply()
+    assert hand_over(path, others[0], reason + "!") == 400
+    with ThreadPoolExecutor(4) as pool:
+        statuses = list(pool.map(lambda to_id: hand_over(path, to_id), others))
+    assert statuses == [204] * 101, statuses
+    page = ok(olga, "GET", f"{path}/handovers")
+    listed = page["items"] + ok(olga, "GET", f"{path}/handovers?after={page['next']}")["items"]
+    assert sorted((item["to_id"], item["reason"]) for item in listed) == [(id, reason) for id in others]
+    holders = [ann_id] + [item["to_id"] for item in listed]
+    assert [item["from_id"] for item in listed] + [ok(olga, "GET", path)["applicant_id"]] == holders
+
+    for to_id in others[:40]:
+        path = apply()
+        with ThreadPoolExecutor(2) as pool:
+            handover = pool.submit(hand_over, path, to_id)
+            report = pool.submit(call, ann, "POST", f"{path}/work", {"percent": 1, "done_on": "1900-01-01"})
+        shown = ok(olga, "GET", path)
+        outcome = (handover.result(), report.result()[0], shown["applicant_id"], shown["status"])
+        assert outcome in [(204, 404, to_id, "pending"), (409, 201, ann_id, "completed")], outcome
+
+
 servers = [
     subprocess.Popen([os.environ["PROGRAM"]], env={**os.environ, "PORT": str(port), "ADMIN_TOKEN": ADMIN})
     for port in PORTS
@@ -137,6 +171,7 @@ try:
     send_largest_inputs(ann, olga, tree)
     tree = ok(olga, "POST", "/trees", {"site_id": site, "tag": "T5", "species": "Oak"})["id"]
     race_entries_and_corrections(ann, olga, tree)
+    race_handovers(ann, olga, tree)
 finally:
     for server in servers:
         server.terminate()
