@@ -7,8 +7,9 @@ import time { Date }
 import server/scenarios { TestClient, day, move_clock }
 import ./helpers {
   accept_as, add_arborist, add_officer, add_person, applied, approve, correct_as, created_id,
-  emergency, enter_on_application, enter_on_tree, id_of, register_tree, listed_ids, refuse,
-  reject_as, report, revoke_as, set_cap, submit_as, violating_work, with_server, withdraw_as,
+  emergency, enter_on_application, enter_on_tree, hand_over_as, id_of, register_tree, listed_ids,
+  refuse, reject_as, report, revoke_as, set_cap, submit_as, violating_work, with_server,
+  withdraw_as,
 }
 
 with scenarios
@@ -16,7 +17,18 @@ with Keys, keys.KeyChecks = helpers.fake_keys()
 
 // Days are counted from 1970. A record's id is one more than its position, as the server's are.
 type State = pending | approved | refused | revoked | withdrawn | completed
-data Application { tree: Int, by: Int, percent: Int, state: State, first: Int = 0, last: Int = 0 }
+
+// `earlier` lists those who had it before `by`, in order.
+data Application {
+  tree: Int,
+  by: Int,
+  percent: Int,
+  state: State,
+  first: Int = 0,
+  last: Int = 0,
+  approver: Int? = none,
+  earlier: List<Int> = [],
+}
 
 // `application` is as it stood when the work was reported, and `first` is set by a correction.
 data Job {
@@ -132,13 +144,19 @@ fn Model.decide(edit self, edit rng: Rng) {
   reply = approve(@people[officer], at + 1)
   if one.state != :pending {
     expect reply.text_at("code") == "not_pending"
-  } else if one.by == officer {
+  } else if one.by == officer or one.earlier.first() == officer {
     expect reply.text_at("code") == "own_application"
   } else if @total(one.tree) + one.percent > @cap {
     expect reply.text_at("code") == "over_cap"
   } else {
     expect reply.status() == 204
-    @applications[at] = Application { ..one, state: :approved, first: @today, last: @today + 365 }
+    @applications[at] = Application {
+      ..one,
+      state: :approved,
+      first: @today,
+      last: @today + 365,
+      approver: officer,
+    }
   }
 }
 
@@ -200,6 +218,29 @@ fn Model.cancel(edit self, edit rng: Rng) {
     expect withdraw_as(@people[one.by], at + 1).status() == if may_withdraw { 204 } else { 409 }
     if may_withdraw { @applications[at].state = :withdrawn }
   }
+}
+
+fn Model.hand_over(edit self, edit rng: Rng) {
+  at = @likely(edit rng, if rng.below(2) == 0 { :pending } else { :approved })
+  (one, officer) = (@applications[at], 1 + rng.below(2))
+  to = pick(edit rng, [1 - one.by, 1 - one.by, 1 - one.by, one.by, 2])
+  reply = hand_over_as(@people[officer], at + 1, id_of(@people[to]))
+  if @status(one) is not "pending" | "approved" {
+    expect reply.text_at("code") == "not_open"
+  } else if to == 2 {
+    expect reply.text_at("code") == "not_an_arborist"
+  } else if to == one.by {
+    expect reply.text_at("code") == "same_arborist"
+  } else if one.approver == to {
+    expect reply.text_at("code") == "own_approval"
+  } else {
+    expect reply.status() == 204
+    @applications[at] = Application { ..one, by: to, earlier: one.earlier + [one.by] }
+  }
+
+  expect items(@people[officer], "/applications/{at + 1}/handovers")
+      .map(item => item.at("from_id").int())
+    == @applications[at].earlier.map(by => id_of(@people[by]))
 }
 
 fn Model.cut_in_emergency(edit self, edit rng: Rng) {
@@ -272,7 +313,7 @@ fn Model.accept_evidence(edit self, edit rng: Rng) {
 }
 
 fn Model.step(edit self, edit rng: Rng) {
-  match rng.below(27) {
+  match rng.below(30) {
     0..=4 if not @applications.is_empty() => @decide(edit rng)
     5..=6 if not @applications.is_empty() => @carry_out(edit rng)
     7 if not @applications.is_empty() => @cancel(edit rng)
@@ -293,6 +334,7 @@ fn Model.step(edit self, edit rng: Rng) {
     17..=18 if not @files.is_empty() => @accept_evidence(edit rng)
     19 => @enter(edit rng)
     20..=22 if not @jobs.is_empty() => @correct(edit rng)
+    23..=25 if not @applications.is_empty() => @hand_over(edit rng)
     else => @apply(edit rng)
   }
 }
@@ -309,6 +351,8 @@ fn Model.compare(self) {
     == @applications.map(one => if one.first > 0 { some("{date(one.last)}") } else { none })
   expect shown.map(item => item.at("tree_over_cap").opt_bool())
     == @applications.map(one => @warning(one))
+  expect listed_ids(@people[0].get("/applications"))
+    == shown.map(item => item.at("id").int()).filter(id => @applications[id - 1].by == 0)
 
   expect items(olga, "/evidence")
       .map(item => (item.at("status").text(), item.at("accepted_by").opt_int() is not none))
@@ -350,7 +394,7 @@ test "the server agrees with a plain model" {
       today: Date { year: 2027, month: 3, day: 1 }.day_number(),
     }
 
-    for _ in 0..240 {
+    for _ in 0..270 {
       model.step(edit rng)
       model.compare()
     }
@@ -362,5 +406,6 @@ test "the server agrees with a plain model" {
     expect model.jobs.any(job => job.first is not none and job.percent > 0)
     expect model.jobs.any(job => job.percent == 0) and model.jobs.any(job => job.by is none)
     expect model.files.any(file => file.is_accepted)
+    expect model.jobs.any(job => job.application is some(one) and not one.earlier.is_empty())
   })
 }
