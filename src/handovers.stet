@@ -41,7 +41,7 @@ fn hand_over(officer: Officer, edit tx: Tx, id: Int, new: NewHandover) {
   }
 
   // They'd have approved their own application.
-  if history.approver(edit tx, id) == some(new.arborist_id) {
+  if history.approver(edit tx, application.id) == some(new.arborist_id) {
     fail error.conflict("It can't go to the officer who approved it.", code: "own_approval")
   }
 
