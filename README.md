@@ -124,6 +124,10 @@ or an entry on a tree that's sent twice counts twice, until an officer cancels o
   starting today. No window that ends today or later can then go over the cap, counting all cuts, and
   each open consent on any day that it could be used. That's by the tree's history and the policy as
   the same transaction read them, with no consent, work or correction added since.
+- A consent is never saved by the officer who first applied, and a handover is never to the officer
+  who approved. Finding out who those were is only tested.
+- A handover is only saved for a pending or approved application, to an arborist who isn't its
+  applicant, as the same transaction read them. It's dated the day that it's saved.
 - Work on an application, whether it's reported or entered, is saved as a breach exactly when it's
   outside its consent's percentage or days, is recorded after that lapsed, or has none. It has lapsed
   if it had by today, or by the day of the tree's latest approval.
@@ -139,10 +143,10 @@ or an entry on a tree that's sent twice counts twice, until an officer cancels o
 - An acceptance is only saved for a file that the same transaction found to be unreviewed, and for
   someone else's work. Finding that out is only tested.
 
-These are about what's passed to the nine functions in src/ledger.stet. The compiler lets no other
-function use the writable consents, work, corrections, evidence or acceptances that src/access.stet
-gives out. It also checks that accepting a file calls no other writer, and that only
-src/evidence.stet takes the acceptances to read.
+These are about what's passed to the ten functions in src/ledger.stet. The compiler lets no other
+function use the writable consents, handovers, work, corrections, evidence or acceptances that
+src/access.stet gives out. It also checks that accepting a file and handing over an application each
+call no other writer, and that only src/evidence.stet takes the acceptances to read.
 
 **Proved of the rules and the replies,** for every call that returns:
 - `GET /work`, `/work/:id` and `/violations` never mark cancelled work as a violation. Otherwise they
@@ -163,35 +167,42 @@ pair of files around a deadline.
 
 **Checked by the database** on each write or commit, whoever sends it (src/database.stet):
 - A new consent fits the cap as of its first day, by each piece of work's latest figures, and was
-  approved by an account other than the applicant's. It never grows and is never deleted.
+  approved by an account other than the applicant's and the first applicant's. It never grows, is
+  never deleted, and is never handed to the account that approved it.
+- An applicant only changes along with a handover's record, which names the last applicant and the
+  new one. It can't change once the application has work.
 - Work on an application is saved once, on that application's tree and in its applicant's name, and
   is marked if it broke its consent. Emergency work's deadline is the 7th day after it.
 - Work is entered or corrected by an account other than its arborist's. An entry on a tree is marked
   `no_consent`. A correction doesn't date work after its report, has an emergency's new deadline, and is
   marked if it breaks the consent.
 - A file is accepted at most once, by an account other than the one that did the work.
-- Applications, decisions, first reports, corrections, evidence, acceptances and rejections are never
-  changed or deleted, except that an application can be withdrawn. A withdrawal or a revocation
-  can't be undone.
+- Applications, who first applied, handovers, decisions, first reports, corrections, evidence,
+  acceptances and rejections are never changed or deleted, except that an application can be handed
+  over or withdrawn. A withdrawal or a revocation can't be undone.
 
 **Only tested:**
 - Standings, the near-cap list and who pruned a tree; an application's status, last day and
   `tree_over_cap`; a file's status; which kind of breach is named; filters and paging; the 365 and
   14 days; the kinds and limits of files; and which day it is in the town.
 - That accepting a file never adds or clears a violation.
+- That a handover leaves a tree's totals and a consent's days as they were, and the list of handovers.
 - That work and corrections are saved with the percentage and the day that were sent, that
   `first_report` and the list of corrections show them, and that a revoked consent keeps its room
   for 14 days.
 - Who may see and do what, even if their token or roles are taken away while they send a request.
   No reply tells an arborist of another's pending or refused applications, what became of their
-  evidence, or who pruned a tree. By watching its totals they can still work out that someone was
-  granted or cut a percentage, or that a cut was corrected, and ids show how many records others
-  have made.
+  evidence, who pruned a tree, or who had an application before or after them. By watching its totals
+  they can still work out that someone was granted or cut a percentage, or that a cut was corrected,
+  and ids show how many records others have made. A new applicant reads the description and the
+  decision's reason as they were written, even if those name someone.
 - That a valid request is accepted, and races and retries. An approval that's under way counts an
-  entry or a correction that's saved before it.
-- Decisions, entries, corrections, statuses, totals, pruners and violations are also compared with a
-  plain model, over years of random requests.
+  entry or a correction that's saved before it. If a handover races the applicant's report,
+  one of them is refused.
+- Decisions, handovers, entries, corrections, statuses, totals, pruners and violations are also
+  compared with a plain model, over years of random requests.
 
 **Trusted:** the server's clock, what arborists report, what officers enter and correct (including
-that work by nobody known isn't their own), that each person has one account, that the administrator
-doesn't use the tokens that they hand out, and that no tree is registered under two tags.
+that work by nobody known, or on an application that they handed on, isn't their own), that each
+person has one account, that the administrator doesn't use the tokens that they hand out, and that no
+tree is registered under two tags.
