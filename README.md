@@ -119,51 +119,52 @@ A list has up to 100 `items`, and a `next` to send as `?after=` if there are mor
 or an entry on a tree that's sent twice counts twice, until an officer cancels one.
 
 ## What's proved, checked and tested
+**Where the proofs stop:** none can see into SQL. Each rule below is proved of what a request read
+from the database, and of what it asks to save in the same transaction. Reading and saving the right
+rows is only tested. That includes finding a tree's whole history, work's latest figures, an
+application's status and consent, who first applied, who approved, and an emergency's files.
+
 **Proved of every route,** including any that's added later (the claims in src/main.stet):
-- A consent is only saved for a pending application that isn't the officer's own, for what it asked,
-  starting today. No window that ends today or later can then go over the cap, counting all cuts, and
-  each open consent on any day that it could be used. That's by the tree's history and the policy as
-  the same transaction read them, with no consent, work or correction added since.
-- A consent is never saved by the officer who first applied, and a handover is never to the officer
-  who approved. Finding out who those were is only tested.
-- A handover is only saved for a pending or approved application, to an arborist who isn't its
-  applicant, as the same transaction read them. It's dated the day that it's saved.
-- Work on an application, whether it's reported or entered, is saved as a breach exactly when it's
-  outside its consent's percentage or days, is recorded after that lapsed, or has none. It has lapsed
-  if it had by today, or by the day of the tree's latest approval.
-- An entry or a correction is only saved for work that isn't in the officer's own name, by the
-  application or the work as the same transaction read it.
-- A correction never dates work after its `reported_on`. It gives an emergency a deadline on the 7th
-  day after the corrected day. Other work, unless it's cancelled, is saved as a breach exactly when
-  the new figures break its consent as of its first report, or it has none. Finding that consent and
-  that day is only tested.
-- A revocation never lengthens a consent, and leaves it no day after today.
-- Work is never dated in the future. An emergency's deadline is the 7th day after the work, and
-  evidence is dated the day that it's saved.
-- An acceptance is only saved for a file that the same transaction found to be unreviewed, and for
-  someone else's work. Finding that out is only tested.
+- A consent is only given for a pending application, for the percentage that it asked, starting today.
+- A consent fits the cap when it's given, in every window that ends that day or later. That counts
+  all recorded cuts, and each open consent on any day that it could be used. Work or a correction
+  that's recorded afterwards, or a change to the cap, can still take the tree over.
+- No officer gives consent for an application that they hold or first applied for. One who only held
+  it in between can.
+- Only a pending or approved application is handed over. It goes to another arborist, and never to
+  the officer who approved it.
+- Work that's reported or entered on an application is marked as a violation exactly when it has no
+  consent, is outside the consent's percentage or days, or is recorded after the consent lapsed. If
+  a faster clock has dated one of the tree's approvals after today, lapsing goes by that day.
+- Corrected work is marked by the same rule, as of the day that it was first judged, unless it's
+  cancelled or an emergency.
+- No officer enters or corrects work that's in their own name, or accepts evidence for it. Only an
+  unreviewed file is accepted.
+- A revocation never lengthens a consent, and leaves no day after today to use it.
+- Work is never dated in the future, nor corrected to a day after its `reported_on`. Evidence and
+  handovers are dated the day that they're saved.
+- An emergency's deadline is the 7th day after the work, or after its corrected day.
 
-These are about what's passed to the ten functions in src/ledger.stet. The compiler lets no other
-function use the writable consents, handovers, work, corrections, evidence or acceptances that
-src/access.stet gives out. It also checks that accepting a file and handing over an application each
-call no other writer, and that only src/evidence.stet takes the acceptances to read.
+The compiler checks that consents, handovers, work, corrections, evidence and acceptances are only
+saved through src/ledger.stet, where these rules apply. It also checks that accepting a file and
+handing over an application each call just their own writer there, and that only src/evidence.stet
+is given the acceptances to read. Withdrawals, refusals, rejections and changes to the cap have no
+proved rule.
 
-**Proved of the rules and the replies,** for every call that returns:
+**Proved of the replies and the arithmetic,** for every call that returns:
 - `GET /work`, `/work/:id` and `/violations` never mark cancelled work as a violation. Otherwise they
-  mark emergency work as `no_timely_evidence` exactly when its deadline has passed and each of its
-  files is late or rejected, and other work shows the breach that was saved. The two lists drop no
-  row that their query found, nor its `next`.
-- Once work is overdue, neither waiting, later files nor rejections clear it, unless the clock is
-  set back. A correction can.
-- `consents.grant` refuses someone else's application only if it doesn't fit, unless the clock has
-  been set back.
-- Work that's no breach never puts more in a window than its consent was reserving.
-
-**Where the proofs stop:** none can see into SQL. So it's only tested that a query finds the right
-rows, such as a tree's whole history or an emergency's files, and that a statement saves what it's
-given. That includes the query that gives each piece of work once, by its latest figures, and the
-one that picks the work for `GET /violations`, which is compared with the proved marks for every
-pair of files around a deadline.
+  mark emergency work as `no_timely_evidence` exactly when its deadline has passed and it has no
+  timely file that isn't rejected. Other work shows the mark that was saved.
+- The two lists show all the work that their query found, and its `next`. **That every violation is
+  found for `GET /violations` is only tested,** by comparing the list with the proved marks for every
+  pair of files around a deadline.
+- Once evidence is overdue, neither waiting, later files nor rejections clear the violation, unless
+  the clock is set back. A correction can.
+- The cap check only turns down an application that doesn't fit, unless the clock has been set back.
+  That one which fits is then approved is only tested.
+- Work that keeps to its consent, as first recorded, takes no more room in any window than the
+  consent was reserving. That doesn't carry over to corrections. If a cut is corrected upwards or
+  brought back after its room was given to another, the tree can go over its cap with no violation.
 
 **Checked by the database** on each write or commit, whoever sends it (src/database.stet):
 - A new consent fits the cap as of its first day, by each piece of work's latest figures, and was
