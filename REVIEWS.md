@@ -44,3 +44,49 @@ with the default cap of 30%. The worst come first.
 9. **An emergency that's sent twice without an idempotency key counts twice,** with no warning.
 10. **A new applicant reads what the last one wrote,** such as a name and phone number in the
     description.
+
+## 2027-01-06, a second look at the same code (8e849db)
+**No bug found.** This one looked where the review above didn't, with the same people.
+
+### Tried
+- Upgrading a database that the first build (40f2b8e) had filled, then correcting, handing over and
+  retrying its records. A dump and restore. Both kept every list that was compared.
+- About 400 cuts of the database's connection, some during a commit, over 600 emergencies. Those
+  retried with a key counted once. Without a key, each that was saved got 201 or "may have been done".
+- Uploads that were cut short, chunked, stalled, mislabelled or retried, forty at once against the
+  limit of 20, and sixty 10 MB downloads at once. One key used for another file, path or person.
+- 64 callers at once approving, handing over, reporting and correcting on different trees.
+- Deadlines on both days that London's clocks change, odd values of `TIME_ZONE` and `ADMIN_TOKEN`, and
+  the lowest and highest caps and spans.
+- 100,000 emergencies, with about 300,000 files and 30,000 corrections. The 174 violations matched a
+  separate count. With 2,000 more corrections on one piece of work, the slowest page took 0.6 s. The
+  near-cap list of 50,000 trees took under 0.2 s, even with the database's statistics out of date.
+
+### More for the owner to decide
+No rule forbids these, but they could hurt someone. Each was seen, starting from the default cap.
+The worst come first.
+
+11. **Taking away a role can put an honest arborist in violation.** Ann reports an emergency, and loses
+    her role before its deadline. Her file gets 403, and nobody can send it for her, not even an
+    officer or the administrator. With her role back after the deadline, the file is late, and she has
+    `no_timely_evidence`. Should an officer be able to add evidence, as they can enter work?
+12. **One officer can undo a competitor's evidence, or refuse them to make room.** Olga accepts Bo's
+    timely file, and Dee rejects it after the deadline. Bo is in violation. Olga can't restore the
+    file, and accepting a new one doesn't help. Dee can also refuse Ann's 30% while her own 30% waits
+    on that tree, and Olga can then only approve Dee's. Should these take a second officer?
+13. **Paging the near-cap list can miss the fullest tree.** 101 trees have 26 cut. Olga reads the first
+    100, and Bo reports an emergency of 20% on the last. Her next page is empty, so she never sees the
+    only tree that's over its cap, and isn't warned. It has moved ahead of the page that she read.
+14. **A report on the wrong application ends that consent for good.** Ann has consents for 30% on two
+    trees, and reports on the wrong one. Olga cancels the work, as README.md advises. Another's 30% is
+    then approved on that tree, and Ann's real report there gets 409 `already_reported`.
+15. **One cut counts twice if an officer finds it before it's reported.** Ann has a consent for 20%.
+    Olga enters 20% on the tree by nobody known, and Ann then reports hers for the same day. The tree
+    has 40 cut, and neither reply warns them.
+16. **A slip in the span outlasts its repair.** A tree had 30% cut 800 days ago. The administrator sets
+    one year, Olga approves Bo's 30%, and the span goes back to five. Bo's shows `tree_over_cap`, but he
+    can lawfully take the tree to 60 cut. No route shows which cap and span the approval went by.
+17. **Consent can go to someone who has no role.** Bo applies for 30% and loses his role. Olga's approval
+    gives 204 with no warning, and reserves all of the tree's room for someone who can't report on it.
+18. **Evidence is dated by when its upload ends.** One that starts 15 s before the deadline's midnight,
+    and takes 20 s, is late, and the work is a violation.
