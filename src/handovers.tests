@@ -246,3 +246,40 @@ test "an officer can't approve what they applied for by handing it on" {
     expect refuse(dee, unwanted).status() == 204
   })
 }
+
+test "an officer can't put their own cut in another's name" {
+  with_people(people => {
+    People { olga, ann: _, bo: _, dee } = people
+    id = consented(dee, olga, tree, 10)
+    expect refusal(hand_over_as(dee, id, bo_id)) == (403, "own_application")
+    expect links_of(id).is_empty()
+
+    expect hand_over_as(olga, id, bo_id).status() == 204
+    expect refusal(enter_on_application(dee, id, 50, "2027-03-01")) == (403, "own_work")
+    work = created_id(enter_on_application(olga, id, 50, "2027-03-01"))
+    expect violation_of(work) == "over_consent"
+    expect olga.get("/work/{work}").int_at("arborist_id") == bo_id
+    expect refusal(correct_as(dee, work, 0, "2027-03-01")) == (403, "own_work")
+    expect totals_of(olga, tree) == (50, 0, -20)
+
+    expect refusal(hand_over_as(dee, id, ann_id)) == (403, "own_application")
+    expect refusal(hand_over_as(olga, id, ann_id)) == (409, "not_open")
+  })
+}
+
+test "an application stays an officer's own if they only held it between two handovers" {
+  with_people(people => {
+    People { olga, ann, bo, dee } = people
+    id = applied(ann, tree, 10)
+    for to_id in [dee_id, bo_id] { expect hand_over_as(olga, id, to_id).status() == 204 }
+    expect refusal(approve(dee, id)) == (403, "own_application")
+    expect refusal(hand_over_as(dee, id, ann_id)) == (403, "own_application")
+    expect status_of(id) == "pending" and applicant_of(id) == bo_id
+
+    expect approve(olga, id).status() == 204
+    work = created_id(report(bo, id, 10, "2027-03-01"))
+    expect refusal(correct_as(dee, work, 5, "2027-03-01")) == (403, "own_work")
+    expect correct_as(olga, work, 5, "2027-03-01").status() == 204
+    expect totals_of(olga, tree) == (5, 0, 25)
+  })
+}
