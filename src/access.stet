@@ -195,6 +195,7 @@ pub type Handovers {}
 Handovers is tables.Shared { name = "handover" }
 
 pub fn handovers(_: Official) -> sql.Rows<Handovers> { Handovers.rows().read_only() }
+pub fn handovers_to_check(_: Officer) -> sql.Rows<Handovers> { Handovers.rows().read_only() }
 pub fn handovers_to_add(_: Officer) -> sql.Writable<Handovers, sql.Everyone> { Handovers.rows() }
 
 // ## Decisions and consents

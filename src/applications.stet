@@ -8,7 +8,7 @@ import server/db { Page, Tx }
 import server/http { Created }
 import server/row
 import server/verbs { Verbs }
-import ./access { Applications, Arborist, Member }
+import ./access { Applications, Arborist, Member, Officer }
 import ./calendar
 import ./cap { Percent }
 import ./fields { Added, Paging, Prose }
@@ -85,6 +85,15 @@ pub fn first_applicant(edit tx: Tx, rows: sql.Rows<Applications>, id: Int) -> In
   error.found(
     tx.one<Int>("select coalesce(first_applicant_id, applicant_id) from {rows} where id = {id}")
   )
+}
+
+// Returns everyone who has held the application, including its applicant. This isn't part of an
+// Application, since an applicant mustn't learn it.
+pub fn holders(officer: Officer, edit tx: Tx, id: Int) -> List<Int> {
+  tx.all<Int>("""
+    select applicant_id from {access.applications_to_decide(officer)} where id = {id}
+    union select from_id from {access.handovers_to_check(officer)} where application_id = {id}
+    """)
 }
 
 // Only an approved application has `tree_over_cap`. It's a warning, and the consent still stands.

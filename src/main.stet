@@ -72,6 +72,13 @@ claim never uses access.corrections_to_add except [ledger.add_correction]
 claim never uses access.evidence_to_add except [ledger.add_evidence]
 claim never uses access.acceptances_to_add except [ledger.add_acceptance]
 
+// An application that an officer has held is their own for good.
+spec fn has_never_held(officer_id: Int, application_id: Int) -> Bool {
+  last applications.holders(_, _, asked) returned holders
+    and asked == application_id
+    and not holders.has(officer_id)
+}
+
 // A consent is for what a pending application asked, and that wasn't the officer's own.
 claim before ledger.add_consent(officer, _, application, consent) inside db.change {
   last applications.find returned found
@@ -81,11 +88,9 @@ claim before ledger.add_consent(officer, _, application, consent) inside db.chan
     and consent.percent == found.percent
 }
 
-// Nor did the officer first apply for it.
+// Nor was it ever theirs.
 claim before ledger.add_consent(officer, _, application, _) inside db.change {
-  last applications.first_applicant(_, _, asked) returned first_id
-    and asked == application.id
-    and first_id != officer.id
+  has_never_held(officer.id, application.id)
 }
 
 // It starts today, and no window from then on can go over the cap, given that tree's history and
@@ -139,6 +144,11 @@ claim before ledger.add_handover(_, _, application, to_id, handed_on, _) inside 
     and handed_on == today
 }
 
+// No officer hands over an application that they have held.
+claim before ledger.add_handover(officer, _, application, _, _, _) inside db.change {
+  has_never_held(officer.id, application.id)
+}
+
 // No officer comes to hold a consent that they gave.
 claim before ledger.add_handover(_, _, application, to_id, _, _) inside db.change {
   last history.approver(_, asked) returned approver
@@ -177,7 +187,9 @@ claim before ledger.add_work(_, _, application, cut, reported_on, verdict) insid
 claim before ledger.enter_on_application(
   officer, _, application, cut, reported_on, verdict, _,
 ) inside db.change {
-  is_judged_today(application, cut, reported_on, verdict) and application.applicant_id != officer.id
+  is_judged_today(application, cut, reported_on, verdict)
+    and application.applicant_id != officer.id
+    and has_never_held(officer.id, application.id)
 }
 
 claim before ledger.enter_on_tree(
@@ -205,6 +217,7 @@ claim before ledger.add_correction(
   last figures.find(_, _, asked) returned job
     and asked == work_id
     and job.arborist_id != some(officer.id)
+    and (if job.application_id is some(id) { has_never_held(officer.id, id) })
     and revision.done_on <= job.reported_on
     and last calendar.today returned today
     and corrected_on == today

@@ -65,6 +65,8 @@ fn Model.status(self, application: Application) -> Text {
   if @is_open(application) { "expired" } else { "lapsed" }
 }
 
+fn Application.was_held_by(self, person: Int) -> Bool { @by == person or @earlier.has(person) }
+
 fn File.status(self) -> Text {
   if @is_rejected { "rejected" } else if @is_accepted { "accepted" } else { "unreviewed" }
 }
@@ -144,7 +146,7 @@ fn Model.decide(edit self, edit rng: Rng) {
   reply = approve(@people[officer], at + 1)
   if one.state != :pending {
     expect reply.text_at("code") == "not_pending"
-  } else if one.by == officer or one.earlier.first() == officer {
+  } else if one.was_held_by(officer) {
     expect reply.text_at("code") == "own_application"
   } else if @total(one.tree) + one.percent > @cap {
     expect reply.text_at("code") == "over_cap"
@@ -187,7 +189,7 @@ fn Model.carry_out(edit self, edit rng: Rng) {
     report(@people[one.by], at + 1, percent, "{date(done)}")
   }
 
-  is_own = officer == 1 and one.by == 1
+  is_own = officer == 1 and one.was_held_by(officer)
   expect reply.status() == if is_own { 403 } else if one.state == :completed { 409 } else { 201 }
   if is_own or one.state == :completed { return }
 
@@ -225,7 +227,9 @@ fn Model.hand_over(edit self, edit rng: Rng) {
   (one, officer) = (@applications[at], 1 + rng.below(2))
   to = pick(edit rng, [1 - one.by, 1 - one.by, 1 - one.by, one.by, 2])
   reply = hand_over_as(@people[officer], at + 1, id_of(@people[to]))
-  if @status(one) is not "pending" | "approved" {
+  if one.was_held_by(officer) {
+    expect reply.text_at("code") == "own_application"
+  } else if @status(one) is not "pending" | "approved" {
     expect reply.text_at("code") == "not_open"
   } else if to == 2 {
     expect reply.text_at("code") == "not_an_arborist"
@@ -269,7 +273,7 @@ fn Model.correct(edit self, edit rng: Rng) {
   percent = pick(edit rng, [0, 1, asked, asked + 1])
   done = job.reported - pick(edit rng, [-1, 0, 0, 0, 7, 8, 15, 365])
   reply = correct_as(@people[officer], at + 1, percent, "{date(done)}")
-  if job.by == officer {
+  if job.by == officer or (job.application is some(one) and one.was_held_by(officer)) {
     expect reply.text_at("code") == "own_work"
   } else if done > job.reported {
     expect reply.text_at("code") == "after_report"
