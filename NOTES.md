@@ -1,14 +1,5 @@
 # Notes
 
-## Open questions
-The ticket on handovers doesn't mention rule 3, and as written it lets an officer get round it. The
-rule is kept, by two refusals that the ticket doesn't list. Does the owner want both?
-- **An application can't be handed to the officer who approved it** (409 `own_approval`). They'd hold
-  a consent that they gave themselves. The ticket says that an approved one needs no new decision.
-- **The officer who first applied can't approve it after it's handed on** (403 `own_application`).
-  They chose its percentage, and could hand it away just to approve it. The ticket says that it's
-  someone else's application to them, as it is in every other way. Another officer can approve it.
-
 ## Rules that must always hold
 1. No approval pushes a tree over the cap in any rolling window, counting emergency cuts and
    consents that haven't been carried out, on whichever day those end up being used. It goes by
@@ -16,9 +7,9 @@ rule is kept, by two refusals that the ticket doesn't list. Does the owner want 
 2. Emergency work without timely evidence always shows up as a violation, unless it's cancelled.
    Evidence is timely by the work's latest deadline, and late evidence doesn't clear it. Accepting a
    file never adds or clears a violation.
-3. No officer ever approves their own application, accepts evidence of their own work, or enters or
-   corrects their own work. So an application's approver is never the one who first applied, nor its
-   applicant, then or later.
+3. No officer approves or hands over an application that they have held, first or by a handover, or
+   enters or corrects its work, even in a race with a handover. Nor do they enter, correct or accept
+   evidence of work in their own name. An application is never handed to its approver.
 4. Each piece of work counts against its tree exactly once, by its latest figures, even if it broke
    the rules. Work that went beyond its consent by those figures shows up as a violation.
 5. Only officers decide, only the administrator sets the cap, and an arborist can't see or act on
@@ -41,11 +32,12 @@ rule is kept, by two refusals that the ticket doesn't list. Does the owner want 
 - A cut made on 29 February stops counting on 1 March, in a year that has no such day.
 - An application over the cap is accepted, and stays pending if its approval fails. Pending
   applications reserve nothing.
+- What's been saved stands, even if it would now be refused. Earlier records count for new refusals.
 - An officer may refuse their own application.
 - A handover is refused, in this order, for a bad body (400), an unknown application or account (404),
-  and then with 409 for `not_open`, `not_an_arborist`, `same_arborist` and `own_approval`.
-- An officer may hand over their own application, or hand one to themselves. One who only held an
-  application between two handovers may approve it, and can't then be handed it back.
+  `own_application` (403), and then with 409 for `not_open`, `not_an_arborist`, `same_arborist` and
+  `own_approval`.
+- An officer may hand an application to themselves.
 - A consent is used once, however little was cut. Work that takes several days is reported under
   its last day, which can't be in the future or before 1900.
 - Work can be reported on an application that's pending, refused, withdrawn or lapsed. It then can't
@@ -55,7 +47,7 @@ rule is kept, by two refusals that the ticket doesn't list. Does the owner want 
 - An entry or a correction is refused, in this order, for a bad body (400), an unknown id (404), the
   officer's own work (403 `own_work`), a completed application (409 `already_reported`, for an entry)
   and its date (400 `future_date` for an entry, and `after_report` for a correction).
-- Work is an officer's own if it's in their name. They may correct what they entered for another.
+- An officer may correct what they entered for another.
 - Work that's entered on a tree uses no consent, even if its arborist has one there. It stays
   `no_consent` unless it's cancelled.
 - Entered work's `reported_on` is the day that it's entered.

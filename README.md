@@ -18,8 +18,10 @@ for emergency work, and says which trees are near their cap and who pruned them.
   takes a report of earlier work and can be withdrawn, but it can't be revoked.
 - **Officers hand a `pending` or `approved` application to another arborist,** who becomes its
   `applicant_id`. Nothing else about it changes, even if its tree is over the cap. Its work is in the
-  new name, whenever it was done. It can't go to the officer who approved it (409 `own_approval`),
-  and an officer who first applied for it still can't approve it (403 `own_application`).
+  new name, whenever it was done. It can't go to the officer who approved it (409 `own_approval`).
+- **An application that an officer has held is their own for good,** whether they applied for it or
+  were handed it. They can't approve it or hand it over (403 `own_application`), or enter or correct
+  its work (403 `own_work`).
 - **Evidence** is a JPEG, PNG or PDF, from the arborist, by the end of the 7th day after the emergency
   work. Only the file's first bytes are checked, so it counts unless an officer rejects it. An
   emergency can have 20 files that aren't rejected, of up to 10 MB each.
@@ -42,7 +44,7 @@ for emergency work, and says which trees are near their cap and who pruned them.
   `pruned_by`, until a later correction brings it back. To put right a wrong tree or person, cancel
   the work and record it again.
 
-NOTES.md has the open questions and the smaller rules.
+NOTES.md has the smaller rules.
 
 ## Running it
 Build it with `stet build`, which writes tmp/main, or with `stet release` to ship it. It needs

@@ -80,13 +80,6 @@ pub fn find(edit tx: Tx, rows: sql.Rows<Applications>, id: Int, today: Date) -> 
   error.found(tx.find<Application>(with_status(rows, today), id))
 }
 
-// This isn't part of an Application, since a later applicant mustn't learn it.
-pub fn first_applicant(edit tx: Tx, rows: sql.Rows<Applications>, id: Int) -> Int {
-  error.found(
-    tx.one<Int>("select coalesce(first_applicant_id, applicant_id) from {rows} where id = {id}")
-  )
-}
-
 // Returns everyone who has held the application, including its applicant. This isn't part of an
 // Application, since an applicant mustn't learn it.
 pub fn holders(officer: Officer, edit tx: Tx, id: Int) -> List<Int> {

@@ -29,7 +29,7 @@ pub data Revision { percent: PercentOrZero, done_on: Date, breach: Breach?, evid
 
 fn correct(officer: Officer, edit tx: Tx, id: Int, new: NewCorrection) {
   job = figures.find(edit tx, access.work_to_oversee(officer), id)
-  work.check_not_own(officer, job.arborist_id)
+  work.check_not_own(officer, edit tx, job.arborist_id, job.application_id)
   error.check(
     new.done_on <= job.reported_on,
     "Work can't have been done after it was reported.",

@@ -466,5 +466,45 @@ pub Migrations is db.Schema {
             and application.first_applicant_id = new.officer_id)
         """,
     ).ignorable(),
+    // Each earlier holder of an application is a handover's `from_id`, and the no_self rules cover
+    // the present one. These aren't `always` rules, since what was saved before them stands.
+    db_rules.on_insert(
+      "no_approval_by_holder",
+      "decision",
+      """
+        new.outcome = 'refused' or not exists (
+          select 1 from handover where handover.application_id = new.application_id
+            and handover.from_id = new.officer_id)
+        """,
+    ).ignorable(),
+    db_rules.drop("no_approval_by_first_applicant").ignorable(),
+    // The subquery sees the new row too.
+    db_rules.on_insert(
+      "no_handover_by_holder",
+      "handover",
+      """
+        not exists (
+          select 1 from handover other where other.application_id = new.application_id
+            and other.from_id = new.officer_id)
+        """,
+    ).ignorable(),
+    db_rules.on_insert(
+      "no_entry_by_holder",
+      "work",
+      """
+        not exists (
+          select 1 from handover where handover.application_id = new.application_id
+            and handover.from_id = new.entered_by)
+        """,
+    ).ignorable(),
+    db_rules.on_insert(
+      "no_correction_by_holder",
+      "correction",
+      """
+        not exists (
+          select 1 from work join handover on handover.application_id = work.application_id
+          where work.id = new.work_id and handover.from_id = new.officer_id)
+        """,
+    ).ignorable(),
   ]
 }

@@ -351,10 +351,10 @@ test "the database refuses to grow a consent by giving its id to a larger applic
   })
 }
 
-fn handover(from_id: Int, to_id: Int, application_id: Int = 1) -> sql.Statement {
+fn handover(from_id: Int, to_id: Int, application_id: Int = 1, by: Int = 3) -> sql.Statement {
   """
     insert into handover (application_id, from_id, to_id, officer_id, reason, handed_on)
-    values ({application_id}, {from_id}, {to_id}, 3, 'Ill', '2027-03-01')
+    values ({application_id}, {from_id}, {to_id}, {by}, 'Ill', '2027-03-01')
     """
 }
 
@@ -404,9 +404,36 @@ test "the database refuses an approval by the officer who first applied" {
     _ = add_arborist("bo")
     expect outcome_of([handover(2, 4, application_id: 2), applicant(4, application_id: 2)])
       == "saved"
-    expect outcome_of([decision(2, "approved"), consent()])
-      .contains("no_approval_by_first_applicant")
+    expect outcome_of([decision(2, "approved"), consent()]).contains("no_approval_by_holder")
     expect outcome_of([decision(3, "approved"), consent()]) == "saved"
+  })
+}
+
+test "the database refuses an approval, a handover, an entry or a correction by an earlier holder" {
+  with_register(() => {
+    _ = (add_arborist("bo"), add_arborist("cy"))  // They're accounts 4 and 5.
+    expect outcome_of([handover(2, 4, by: 2), applicant(4)]).contains("no_handover_by_holder")
+    for (from_id, to_id) in [(2, 4), (4, 5)] {
+      expect outcome_of([handover(from_id, to_id, 2), applicant(to_id, application_id: 2)])
+        == "saved"
+    }
+
+    expect outcome_of([decision(4, "approved"), consent()]).contains("no_approval_by_holder")
+    for by in [2, 4] {
+      expect outcome_of([handover(5, 1, 2, by), applicant(1, application_id: 2)])
+        .contains("no_handover_by_holder")
+      expect outcome_of([entry(arborist_id: 5, application_id: 2, entered_by: by)])
+        .contains("no_entry_by_holder")
+    }
+
+    expect outcome_of([entry(arborist_id: 5, application_id: 2)]) == "saved"
+    work_id = helpers.listed_ids(helpers.admin().get("/work"))[0]
+    for by in [2, 4] {
+      expect outcome_of([correction(percent: 0, officer_id: by, work_id: work_id)])
+        .contains("no_correction_by_holder")
+    }
+
+    expect outcome_of([correction(percent: 0, work_id: work_id)]) == "saved"
   })
 }
 

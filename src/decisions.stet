@@ -43,10 +43,8 @@ fn own_application() -> error.Error {
 }
 
 fn grant_consent(officer: Officer, edit tx: Tx, application: Application, today: Date) {
-  // Handing an application on doesn't let the officer who made it approve it.
-  rows = access.applications_to_decide(officer)
-  first_id = applications.first_applicant(edit tx, rows, application.id)
-  if first_id == officer.id { fail own_application() }
+  holders = applications.holders(officer, edit tx, application.id)
+  if holders.has(officer.id) { fail own_application() }
 
   request = Request { applicant_id: application.applicant_id, percent: application.percent }
   so_far = history.of_tree(edit tx, application.tree_id)

@@ -28,6 +28,10 @@ fn hand_over(officer: Officer, edit tx: Tx, id: Int, new: NewHandover) {
   today = calendar.today()
   application = applications.find(edit tx, access.applications_to_decide(officer), id, today)
   recipient = accounts.find(edit tx, new.arborist_id)
+  if applications.holders(officer, edit tx, application.id).has(officer.id) {
+    fail error.forbidden("You can't hand over your own application.", code: "own_application")
+  }
+
   if application.status is not :pending | :approved {
     fail error.conflict("That application is {application.status}.", code: "not_open")
   }

@@ -223,26 +223,21 @@ test "an officer who takes an application can't approve it or enter its work" {
     expect refusal(approve(dee, pending)) == (403, "own_application")
     expect refusal(enter_on_application(dee, approved, 10, "2027-03-01")) == (403, "own_work")
     expect violation_of(created_id(report(dee, approved, 10, "2027-03-01"))) is none
-
-    // Once she has passed it on, she can approve it or have it back, but not both.
-    expect hand_over_as(dee, pending, bo_id).status() == 204
-    expect approve(dee, pending).status() == 204
-    expect refusal(hand_over_as(dee, pending, dee_id)) == (409, "own_approval")
   })
 }
 
-test "an officer can't approve what they applied for by handing it on" {
+test "an officer can't approve what they applied for once it's been handed on" {
   with_people(people => {
     People { olga, ann: _, bo: _, dee } = people
     (id, unwanted) = (applied(dee, tree, 10), applied(dee, tree, 10))
     for to_id in [bo_id, ann_id] {
-      expect hand_over_as(dee, id, to_id).status() == 204
+      expect hand_over_as(olga, id, to_id).status() == 204
       expect refusal(approve(dee, id)) == (403, "own_application") and status_of(id) == "pending"
     }
 
     // She can have it back once another officer has approved it, and can always refuse her own.
-    expect approve(olga, id).status() == 204 and hand_over_as(dee, id, dee_id).status() == 204
-    expect hand_over_as(dee, unwanted, bo_id).status() == 204
+    expect approve(olga, id).status() == 204 and hand_over_as(olga, id, dee_id).status() == 204
+    expect hand_over_as(olga, unwanted, bo_id).status() == 204
     expect refuse(dee, unwanted).status() == 204
   })
 }
@@ -281,5 +276,32 @@ test "an application stays an officer's own if they only held it between two han
     expect refusal(correct_as(dee, work, 5, "2027-03-01")) == (403, "own_work")
     expect correct_as(olga, work, 5, "2027-03-01").status() == 204
     expect totals_of(olga, tree) == (5, 0, 25)
+  })
+}
+
+test "an application that an officer has held is their own whatever their roles, and no other is" {
+  with_people(people => {
+    People { olga, ann, bo, dee } = people
+    ids = [ann, dee, ann].map(by => applied(by, tree, 5))
+    for id in ids { expect hand_over_as(olga, id, bo_id).status() == 204 }
+    expect admin().put("/accounts/{dee_id}/roles", `{"roles":["officer"]}`).status() == 204
+
+    // In a handover, that comes after the 404s and before the 409s.
+    held = ids[1]
+    expect hand_over_as(dee, held, 999).status() == 404
+    for to_id in [ann_id, bo_id, olga_id] {
+      expect refusal(hand_over_as(dee, held, to_id)) == (403, "own_application")
+    }
+
+    expect refusal(approve(dee, held)) == (403, "own_application")
+    work = created_id(report(bo, held, 5, "2027-03-01"))
+    expect refusal(enter_on_application(dee, held, 5, "2027-03-02")) == (403, "own_work")
+    expect refusal(correct_as(dee, work, 5, "2027-03-02")) == (403, "own_work")
+
+    for id in [ids[0], ids[2]] {
+      expect hand_over_as(dee, id, ann_id).status() == 204 and approve(dee, id).status() == 204
+      entered = created_id(enter_on_application(dee, id, 5, "2027-03-01"))
+      expect correct_as(dee, entered, 4, "2027-03-01").status() == 204
+    }
   })
 }

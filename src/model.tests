@@ -387,6 +387,17 @@ fn Model.compare(self) {
   }
 }
 
+fn Model.has_reached_both_sides(self) -> Bool {
+  @applications.count(one => one.first > 0) >= 5
+    and 0 < @violations().size < @jobs.size
+    and @jobs.any(job => not job.is_emergency and job.percent > 0 and job.breach() is none)
+    and @jobs.any(job => job.first is not none and job.percent > 0)
+    and @jobs.any(job => job.percent == 0)
+    and @jobs.any(job => job.by is none)
+    and @files.any(file => file.is_accepted)
+    and @jobs.any(job => job.application is some(one) and not one.earlier.is_empty())
+}
+
 test "the server agrees with a plain model" {
   set_time_limit(5m)
   var rng = random.new(each(1, 2, 3, 4))
@@ -398,18 +409,13 @@ test "the server agrees with a plain model" {
       today: Date { year: 2027, month: 3, day: 1 }.day_number(),
     }
 
-    for _ in 0..270 {
+    // A run goes on until it has reached both sides of the rules, so that's not left to its seed.
+    for step in 0..500 {
+      if step >= 270 and model.has_reached_both_sides() { break }
       model.step(edit rng)
       model.compare()
     }
 
-    // The run has to have reached both sides of the rules.
-    expect model.applications.count(one => one.first > 0) >= 5
-    expect 0 < model.violations().size < model.jobs.size
-    expect model.jobs.any(job => not job.is_emergency and job.percent > 0 and job.breach() is none)
-    expect model.jobs.any(job => job.first is not none and job.percent > 0)
-    expect model.jobs.any(job => job.percent == 0) and model.jobs.any(job => job.by is none)
-    expect model.files.any(file => file.is_accepted)
-    expect model.jobs.any(job => job.application is some(one) and not one.earlier.is_empty())
+    expect model.has_reached_both_sides()
   })
 }

@@ -7,8 +7,8 @@ import server/scenarios { Reply, TestClient, wait }
 import server/test_db
 import ./helpers {
   add_arborist, add_officer, add_person, admin, applied, approve, consented, correct_as, created_id,
-  emergency, enter_on_application, enter_on_tree, hand_over_as, refusal, register_tree, report,
-  status_of, totals_of, with_server, withdraw_as,
+  emergency, enter_on_application, enter_on_tree, hand_over_as, id_of, refusal, register_tree,
+  report, status_of, totals_of, with_server, withdraw_as,
 }
 
 with scenarios
@@ -49,10 +49,11 @@ fn hold_up(lock: sql.Statement, time: Duration) {
   }
 }
 
-// `held` begins, and is held up by the lock until `passing` has been saved.
+// `held` begins, and is held up by the lock until `passing` has been saved. Each statement takes
+// some of the test's time, so the lock has to outlast all of those that `passing` sends.
 fn overtake<T: Owned>(lock: sql.Statement, held: fn() -> Reply, passing: fn() -> T) -> (Reply, T) {
   (_, reply, passed) = tasks.all(
-    () => hold_up(lock, 100ms),
+    () => hold_up(lock, 300ms),
     () => {
       wait(20ms)
       held()
@@ -203,6 +204,34 @@ test "an officer can't both approve an application and be handed it, whichever i
   })
 }
 
+test "an officer who's overtaken by handovers to them and back can't go on as if it weren't theirs" {
+  is_entry = each(false, true)
+  with_applications((olga, _, dee) => {
+    (reply, statuses) = overtake(
+      "lock table decision, work in share mode",
+      () => if is_entry { enter_on_application(dee, 2, 5, "2027-03-01") } else { approve(dee, 2) },
+      () => [4, 3].map(to_id => hand_over_as(olga, 2, to_id).status()),
+    )
+
+    expect statuses == [204, 204] and status_of(2) == "pending" and count_handovers(2) == 2
+    expect refusal(reply) == (403, if is_entry { "own_work" } else { "own_application" })
+  })
+}
+
+test "an officer can't hand over an application that's handed to them at the same time" {
+  with_applications((olga, _, dee) => {
+    bo_id = id_of(add_arborist("bo"))
+    (by_dee, to_dee) = simulate(
+      only: [],
+      () => tasks.all(() => hand_over_as(dee, 1, bo_id), () => hand_over_as(olga, 1, 4)),
+    )
+
+    // Hers is only saved if it came first.
+    expect to_dee.status() == 204 and admin().get("/applications/1").int_at("applicant_id") == 4
+    expect (by_dee.status(), count_handovers(1)) is (204, 2) | (403, 1)
+  })
+}
+
 test "of a handover and a report or a withdrawal that are sent together, only one is saved" {
   is_report = each(false, true)
   with_applications((olga, ann, _) => {
@@ -224,10 +253,10 @@ test "of a handover and a report or a withdrawal that are sent together, only on
 }
 
 test "a retry doesn't repeat a handover, or undo a later one" {
-  with_applications((olga, ann, dee) => {
+  with_applications((olga, ann, _) => {
     handing = olga.with_header("idempotency-key", "handover")
     _ = simulate(only: [:lost_reply], () => hand_over_as(handing, 1, 4))
-    for (officer, to_id) in [(handing, 4), (dee, 3), (handing, 4)] {
+    for (officer, to_id) in [(handing, 4), (olga, 3), (handing, 4)] {
       expect hand_over_as(officer, 1, to_id).status() == 204
     }
 
