@@ -1,9 +1,10 @@
 import keys
 import tasks
-import server/scenarios { day, move_clock }
+import server/scenarios { Reply, day, move_clock }
 import ./helpers {
-  add_arborist, add_officer, add_person, admin, applied, approve, consented, refuse, report,
-  revoke_as, withdraw_as, register_tree, set_cap, status_of, with_server,
+  add_arborist, add_officer, add_person, admin, applied, approve, consented, correct_as, created_id,
+  emergency, hand_over_as, id_of, refuse, report, revoke_as, withdraw_as, register_tree, set_cap,
+  status_of, totals_of, with_server,
 }
 
 with scenarios
@@ -154,5 +155,48 @@ test "a revoked consent can be withdrawn, and a lapsed one can't" {
     expect olga.get("/trees/{tree}/standing").int_at("reserved_percent") == 10
     move_clock(day * 380)
     expect withdraw_as(ann, lapsing).text_at("code") == "already_closed"
+  })
+}
+
+// ## An officer's own corrections
+
+fn expect_own_correction(reply: Reply, work_id: Int) {
+  expect helpers.refusal(reply) == (409, "own_correction")
+  expect reply.text_at("error").words().filter_map(word => word.to_int()) == [work_id]
+}
+
+test "an officer can't make room for their own application by cancelling work" {
+  with_server(() => {
+    (olga, ann) = (add_officer("olga"), add_arborist("ann"))
+    dee = add_person("dee", ["arborist", "officer"])
+    tree = register_tree(olga)
+    work = created_id(report(ann, consented(ann, olga, tree, 30), 30, "2027-03-01"))
+    id = applied(dee, tree, 30)
+    expect helpers.refusal(approve(olga, id)) == (409, "over_cap")
+
+    expect correct_as(dee, work, 0, "2027-03-01").status() == 204
+    expect_own_correction(approve(olga, id), work)
+    expect status_of(id) == "pending" and totals_of(olga, tree) == (0, 0, 30)
+
+    expect correct_as(olga, work, 0, "2027-03-01").status() == 204
+    expect approve(olga, id).status() == 204 and totals_of(olga, tree) == (0, 30, 0)
+  })
+}
+
+test "an officer's correction holds up just the applications on its tree that they have held" {
+  with_server(() => {
+    (olga, ann, bo) = (add_officer("olga"), add_arborist("ann"), add_arborist("bo"))
+    dee = add_person("dee", ["arborist", "officer"])
+    (tree, other_tree) = (register_tree(olga), register_tree(olga, "T2"))
+    work = created_id(emergency(ann, tree, 30, "2027-03-01"))
+    expect correct_as(dee, work, 30, "2017-03-01").status() == 204
+    id = applied(dee, tree, 10)
+    expect_own_correction(approve(olga, id), work)
+    expect hand_over_as(olga, id, id_of(bo)).status() == 204
+    expect_own_correction(approve(olga, id), work)
+
+    expect approve(olga, applied(bo, tree, 10)).status() == 204
+    expect helpers.refusal(approve(olga, applied(dee, tree, 25))) == (409, "over_cap")
+    expect approve(olga, applied(dee, other_tree, 25)).status() == 204
   })
 }
