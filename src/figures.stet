@@ -31,8 +31,15 @@ pub data Job {
 pub Job is Json
 pub Job is Row
 
-// Only corrected work has a `first_report`.
-pub data Latest { job: Job, breach: Breach?, is_corrected: Bool, first_report: json.AsText<Cut>? }
+// Only corrected work has a `first_report`, and a `corrected_by` from its latest correction.
+pub data Latest {
+  job: Job,
+  breach: Breach?,
+  is_corrected: Bool,
+  corrected_by: Int?,
+  first_report: json.AsText<Cut>?,
+}
+
 pub Latest is Row
 
 // Returns one row for each of `rows`. With this join the database can look up one tree's
@@ -45,7 +52,7 @@ pub fn latest(rows: sql.Rows<Work>) -> sql.Rows<Latest> {
       coalesce(correction.done_on, work.done_on) as done_on,
       coalesce(correction.evidence_due_on, work.evidence_due_on) as evidence_due_on,
       case when correction.id is null then work.breach else correction.breach end as breach,
-      correction.id is not null as is_corrected,
+      correction.id is not null as is_corrected, correction.officer_id as corrected_by,
       case when correction.id is not null
         then jsonb_build_object('percent', work.percent, 'done_on', work.done_on) end as first_report
     from {rows}

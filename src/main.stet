@@ -109,6 +109,15 @@ claim before ledger.add_consent(_, _, application, consent) inside db.change {
     }
 }
 
+// No work on that tree was last corrected by someone who has held the application.
+claim before ledger.add_consent(_, _, application, _) inside db.change {
+  last history.corrected_work(_, tree_id) returned corrected
+    and tree_id == application.tree_id
+    and last applications.holders(_, _, asked) returned holders
+    and asked == application.id
+    and every one in corrected { not holders.has(one.officer_id) }
+}
+
 // Nothing has been added to that history since it was read, so a route that approves several
 // applications at once can't give the same room to two of them.
 claim before ledger.add_consent(_, _, _, _) inside decisions.grant_consent {

@@ -30,7 +30,7 @@ data Application {
   earlier: List<Int> = [],
 }
 
-// `application` is as it stood when the work was reported, and `first` is set by a correction.
+// `application` is as it stood when the work was reported, and a correction sets the last two.
 data Job {
   tree: Int,
   by: Int?,
@@ -40,6 +40,7 @@ data Job {
   is_emergency: Bool = false,
   application: Application? = none,
   first: (Int, Int)? = none,
+  corrector: Int? = none,
 }
 
 data File { job: Int, day: Int, is_rejected: Bool, is_accepted: Bool = false }
@@ -52,6 +53,7 @@ type Model {
   applications: List<Application> = [],
   jobs: List<Job> = [],
   files: List<File> = [],
+  has_met_own_correction: Bool = false,
 }
 
 fn date(number: Int) -> Date { Date.from_day_number(time.DayNumber(number)) }
@@ -143,6 +145,9 @@ fn Model.apply(edit self, edit rng: Rng) {
 fn Model.decide(edit self, edit rng: Rng) {
   (at, officer) = (@likely(edit rng, :pending), 1 + rng.below(2))
   one = @applications[at]
+  corrected = @jobs.find_where(
+    job => job.tree == one.tree and job.corrector is some(by) and one.was_held_by(by)
+  )
   reply = approve(@people[officer], at + 1)
   if one.state != :pending {
     expect reply.text_at("code") == "not_pending"
@@ -150,6 +155,10 @@ fn Model.decide(edit self, edit rng: Rng) {
     expect reply.text_at("code") == "own_application"
   } else if @total(one.tree) + one.percent > @cap {
     expect reply.text_at("code") == "over_cap"
+  } else if corrected is some(job_at) {
+    expect reply.text_at("code") == "own_correction"
+    expect reply.text_at("error").words().filter_map(word => word.to_int()) == [job_at + 1]
+    @has_met_own_correction = true
   } else {
     expect reply.status() == 204
     @applications[at] = Application {
@@ -279,7 +288,13 @@ fn Model.correct(edit self, edit rng: Rng) {
     expect reply.text_at("code") == "after_report"
   } else {
     expect reply.status() == 204
-    @jobs[at] = Job { ..job, percent, day: done, first: job.first else (job.percent, job.day) }
+    @jobs[at] = Job {
+      ..job,
+      percent,
+      day: done,
+      first: job.first else (job.percent, job.day),
+      corrector: officer,
+    }
   }
 }
 
@@ -389,6 +404,7 @@ fn Model.compare(self) {
 
 fn Model.has_reached_both_sides(self) -> Bool {
   @applications.count(one => one.first > 0) >= 5
+    and @has_met_own_correction
     and 0 < @violations().size < @jobs.size
     and @jobs.any(job => not job.is_emergency and job.percent > 0 and job.breach() is none)
     and @jobs.any(job => job.first is not none and job.percent > 0)
