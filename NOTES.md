@@ -22,6 +22,8 @@
 7. An application has one applicant at a time, and its work is in that name, even when a handover
    races a report.
 8. A handover never changes a tree's totals or a consent's days.
+9. No application is approved while the latest correction of any work on its tree is by someone who
+   has held it, even in a race with a correction.
 
 ## Other rules
 - Until the administrator sets one, the cap is 30% in 5 years. A cap of 0 stops all approvals.
@@ -34,6 +36,8 @@
   applications reserve nothing.
 - What's been saved stands, even if it would now be refused. Earlier records count for new refusals.
 - An officer may refuse their own application.
+- An approval is refused, in this order, for `not_pending` (409), `own_application` (403), `over_cap`
+  and `own_correction` (409).
 - A handover is refused, in this order, for a bad body (400), an unknown application or account (404),
   `own_application` (403), and then with 409 for `not_open`, `not_an_arborist`, `same_arborist` and
   `own_approval`.

@@ -22,6 +22,10 @@ for emergency work, and says which trees are near their cap and who pruned them.
 - **An application that an officer has held is their own for good,** whether they applied for it or
   were handed it. They can't approve it or hand it over (403 `own_application`), or enter or correct
   its work (403 `own_work`).
+- **An officer's correction holds up their own applications.** An approval gets 409 `own_correction`
+  while the latest correction of any work on the tree, whatever its figures or age, is by someone who
+  has held the application. The message gives the lowest such work's id, and the application stays
+  pending. Another officer clears it with a correction, which may repeat the figures.
 - **Evidence** is a JPEG, PNG or PDF, from the arborist, by the end of the 7th day after the emergency
   work. Only the file's first bytes are checked, so it counts unless an officer rejects it. An
   emergency can have 20 files that aren't rejected, of up to 10 MB each.

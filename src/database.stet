@@ -506,5 +506,23 @@ pub Migrations is db.Schema {
           where work.id = new.work_id and handover.from_id = new.officer_id)
         """,
     ).ignorable(),
+    // This is checked at the commit, so it also sees a correction that has overtaken the approval.
+    db_rules.on_insert(
+      "no_consent_on_own_correction",
+      "consent",
+      """
+        not exists (
+          select 1 from work join correction on correction.work_id = work.id
+          where work.tree_id = new.tree_id
+            and not exists (
+              select 1 from correction later where later.work_id = work.id and later.id > correction.id)
+            and (exists (
+                select 1 from application where application.id = new.application_id
+                  and application.applicant_id = correction.officer_id)
+              or exists (
+                select 1 from handover where handover.application_id = new.application_id
+                  and handover.from_id = correction.officer_id)))
+        """,
+    ).ignorable(),
   ]
 }

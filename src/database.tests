@@ -437,6 +437,26 @@ test "the database refuses an approval, a handover, an entry or a correction by 
   })
 }
 
+test "the database refuses a consent while its tree's work was last corrected by one of its holders" {
+  with_register(() => {
+    _ = (add_arborist("bo"), add_arborist("cy"))  // They're accounts 4 and 5.
+    approval = [decision(3, "approved"), consent()]
+    expect outcome_of([entry(), correction(percent: 0, officer_id: 2)]) == "saved"
+    expect outcome_of(approval).contains("no_consent_on_own_correction")
+    for (from_id, to_id) in [(2, 4), (4, 5)] {
+      expect outcome_of([handover(from_id, to_id, 2), applicant(to_id, application_id: 2)])
+        == "saved"
+    }
+
+    for by in [2, 4, 5] {
+      expect outcome_of([correction(percent: 0, officer_id: by)]) == "saved"
+      expect outcome_of(approval).contains("no_consent_on_own_correction")
+    }
+
+    expect outcome_of([correction(percent: 0)]) == "saved" and outcome_of(approval) == "saved"
+  })
+}
+
 // ## Nothing on record can be rewritten
 
 // The other tables hold the register's history, including any that's added later. The last of these
@@ -613,5 +633,39 @@ test "applications that were saved before there were handovers can be handed ove
 
     expect approve(olga, 2).status() == 204 and helpers.totals_of(bo, 1) == (0, 10, 20)
     expect helpers.violation_of(created_id(report(bo, 1, 5, "2027-02-01"))) is none
+  })
+}
+
+test "what an officer did for themselves before it was refused stands, and counts against them" {
+  // Dee handed Ann's application to herself and then to Bo, approved it, and corrected Ann's work
+  // on the second tree.
+  rows: Sql = """
+    insert into account (name, roles)
+    values ('Ann', array['arborist']), ('Bo', array['arborist']), ('Dee', array['arborist', 'officer']);
+    insert into site (name, address) values ('The green', 'High Street');
+    insert into tree (site_id, tag, species) values (1, 'T1', 'Oak'), (1, 'T2', 'Oak');
+    insert into application values (default, 1, 2, 10, 'Thin', '2027-03-01');
+    with handed as (insert into handover values (default, 1, 2, 4, 4, 'Ill', '2027-03-01'))
+    update application set applicant_id = 4, first_applicant_id = 2
+    """
+  later: Sql = """
+    with handed as (insert into handover values (default, 1, 4, 3, 4, 'Ill', '2027-03-01'))
+    update application set applicant_id = 3;
+    with decided as (insert into decision values (1, 4, 'approved', 'Fine', '2027-03-01'))
+    insert into consent values (1, 1, 10, '2027-03-01', '2028-02-29', '2028-03-14');
+    insert into work values (default, 2, 2, null, 5, '2027-03-01', '2027-03-01', null, 'A split', '2027-03-08');
+    insert into correction values (default, 1, 4, '2027-03-01', null, '2027-03-08', 4, 'A slip', '2027-03-01')
+    """
+
+  // The next step is no_approval_by_holder.
+  test_db.run(main.main, Migrations.steps[..60], inserts: [rows, later], () => {
+    (olga, bo, dee) =
+      (add_officer("olga"), helpers.sign_in_as("bo", 3), helpers.sign_in_as("dee", 4))
+    shown = bo.get("/applications/1")
+    expect shown.text_at("status") == "approved" and shown.int_at("applicant_id") == 3
+    work_id = created_id(report(bo, 1, 10, "2027-03-01"))
+    expect helpers.violation_of(work_id) is none
+    expect helpers.refusal(helpers.correct_as(dee, work_id, 5, "2027-03-01")) == (403, "own_work")
+    expect helpers.refusal(approve(olga, applied(dee, 2, 10))) == (409, "own_correction")
   })
 }

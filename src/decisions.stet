@@ -59,6 +59,15 @@ fn grant_consent(officer: Officer, edit tx: Tx, application: Application, today:
     }
   }
 
+  // The room may only be there because of that correction.
+  corrected = history.corrected_work(edit tx, application.tree_id)
+  if corrected.first_where(one => holders.has(one.officer_id)) is some(own) {
+    fail error.conflict(
+      "Work {own.work_id} was last corrected by someone who has held this application.",
+      code: "own_correction",
+    )
+  }
+
   ledger.add_consent(officer, edit tx, application, consent)
 }
 

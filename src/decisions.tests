@@ -200,3 +200,31 @@ test "an officer's correction holds up just the applications on its tree that th
     expect approve(olga, applied(dee, other_tree, 25)).status() == 204
   })
 }
+
+test "each of a holder's corrections has to be followed by another officer's, lowest id first" {
+  with_server(() => {
+    (olga, ann) = (add_officer("olga"), add_arborist("ann"))
+    (dee, eve) =
+      (add_person("dee", ["arborist", "officer"]), add_person("eve", ["arborist", "officer"]))
+    tree = register_tree(olga)
+    ids = List.filled_by(3, _ => created_id(helpers.enter_on_tree(olga, tree, 1, "2027-03-01")))
+    for (officer, work) in [(dee, ids[2]), (eve, ids[1]), (olga, ids[0])] {
+      expect correct_as(officer, work, 2, "2027-03-01").status() == 204
+    }
+
+    (id, unwanted) = (applied(ann, tree, 5), applied(dee, tree, 5))
+    for to in [dee, eve, ann] { expect hand_over_as(olga, id, id_of(to)).status() == 204 }
+    expect helpers.refusal(approve(dee, id)) == (403, "own_application")
+    expect refuse(olga, unwanted).status() == 204
+
+    // One holder can't clear another's, and it doesn't wear off.
+    expect correct_as(dee, ids[1], 2, "2027-03-01").status() == 204
+    move_clock(day * 4000)
+    for work in ids[1..] {
+      expect_own_correction(approve(olga, id), work)
+      expect correct_as(olga, work, 2, "2027-03-01").status() == 204
+    }
+
+    expect approve(olga, id).status() == 204
+  })
+}

@@ -28,10 +28,13 @@ pub fn created_id(reply: Reply) -> Int {
   reply.int_at("id")
 }
 
+pub fn sign_in_as(name: Str, account_id: Int) -> TestClient {
+  with_token(name, admin().post("/accounts/{account_id}/token", "").text_at("token"))
+}
+
 pub fn add_person(name: Str, roles: List<Text>) -> TestClient {
   body = json.object().put("name", name).put("roles", roles).finish()
-  id = created_id(admin().post("/accounts", body))
-  with_token(name, admin().post("/accounts/{id}/token", "").text_at("token"))
+  sign_in_as(name, created_id(admin().post("/accounts", body)))
 }
 
 pub fn add_arborist(name: Str) -> TestClient { add_person(name, ["arborist"]) }

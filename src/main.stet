@@ -122,6 +122,7 @@ claim before ledger.add_consent(_, _, application, _) inside db.change {
 // applications at once can't give the same room to two of them.
 claim before ledger.add_consent(_, _, _, _) inside decisions.grant_consent {
   history.of_tree called
+    and history.corrected_work called
     and not ledger.add_consent called
     and not ledger.add_work called
     and not ledger.add_emergency called

@@ -263,3 +263,46 @@ test "a retry doesn't repeat a handover, or undo a later one" {
     expect ann.get("/applications/1").status() == 200 and count_handovers(1) == 2
   })
 }
+
+// ## An officer's own corrections
+
+test "an approval is refused if it's overtaken by a holder's correction, or a handover to its maker" {
+  is_correction_last = each(false, true)
+  with_applications((olga, ann, dee) => {
+    work = created_id(emergency(ann, 1, 5, "2027-03-01"))
+    first = if is_correction_last {
+      hand_over_as(olga, 2, 4)
+    } else {
+      correct_as(dee, work, 4, "2027-03-01")
+    }
+
+    (approval, last) = overtake(
+      "lock table decision in share mode",
+      () => approve(olga, 2),
+      () => if is_correction_last {
+        correct_as(dee, work, 4, "2027-03-01")
+      } else {
+        hand_over_as(olga, 2, 4)
+      },
+    )
+
+    expect first.status() == 204 and last.status() == 204
+    expect refusal(approval) == (409, "own_correction")
+    expect status_of(2) == "pending" and totals_of(olga, 1) == (4, 10, 16)
+  })
+}
+
+test "an approval never gets the room that its applicant's correction makes at the same time" {
+  with_applications((olga, ann, dee) => {
+    work = created_id(emergency(ann, 1, 20, "2027-03-01"))
+    id = applied(dee, 1, 20)
+    (approval, correction) = simulate(
+      only: [],
+      () => tasks.all(() => approve(olga, id), () => correct_as(dee, work, 0, "2027-03-01")),
+    )
+
+    expect correction.status() == 204
+      and refusal(approval) is (409, "over_cap") | (409, "own_correction")
+    expect totals_of(olga, 1) == (0, 10, 20)
+  })
+}
