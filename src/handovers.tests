@@ -305,3 +305,22 @@ test "an application that an officer has held is their own whatever their roles,
     }
   })
 }
+
+test "an officer can't take a competitor's consent, though another officer can hand it to them" {
+  with_people(people => {
+    People { olga, ann, bo: _, dee } = people
+    id = consented(ann, olga, tree, 30)
+    for (officer, own_id) in [(dee, dee_id), (olga, olga_id)] {
+      expect refusal(hand_over_as(officer, id, own_id)) == (403, "own_application")
+      expect hand_over_as(officer, 999, own_id).status() == 404
+    }
+
+    expect applicant_of(id) == ann_id and links_of(id).is_empty()
+    expect hand_over_as(olga, id, dee_id).status() == 204
+    expect violation_of(created_id(report(dee, id, 30, "2027-03-01"))) is none
+
+    approved_by_dee = consented(ann, dee, register_tree(olga, "T2"), 10)
+    expect refusal(hand_over_as(dee, approved_by_dee, dee_id)) == (403, "own_application")
+    expect refusal(hand_over_as(olga, approved_by_dee, dee_id)) == (409, "own_approval")
+  })
+}
