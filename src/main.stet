@@ -154,9 +154,9 @@ claim before ledger.add_handover(_, _, application, to_id, handed_on, _) inside 
     and handed_on == today
 }
 
-// No officer hands over an application that they have held.
-claim before ledger.add_handover(officer, _, application, _, _, _) inside db.change {
-  has_never_held(officer.id, application.id)
+// The officer who hands an application over has never held it, and doesn't get it.
+claim before ledger.add_handover(officer, _, application, to_id, _, _) inside db.change {
+  has_never_held(officer.id, application.id) and to_id != officer.id
 }
 
 // No officer comes to hold a consent that they gave.

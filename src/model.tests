@@ -236,7 +236,7 @@ fn Model.hand_over(edit self, edit rng: Rng) {
   (one, officer) = (@applications[at], 1 + rng.below(2))
   to = pick(edit rng, [1 - one.by, 1 - one.by, 1 - one.by, one.by, 2])
   reply = hand_over_as(@people[officer], at + 1, id_of(@people[to]))
-  if one.was_held_by(officer) {
+  if one.was_held_by(officer) or to == officer {
     expect reply.text_at("code") == "own_application"
   } else if @status(one) is not "pending" | "approved" {
     expect reply.text_at("code") == "not_open"
