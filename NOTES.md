@@ -9,7 +9,8 @@
    file never adds or clears a violation.
 3. No officer approves or hands over an application that they have held, first or by a handover, or
    enters or corrects its work, even in a race with a handover. Nor do they enter, correct or accept
-   evidence of work in their own name. An application is never handed to its approver.
+   evidence of work in their own name. No officer hands an application to themselves, and it's
+   never handed to its approver.
 4. Each piece of work counts against its tree exactly once, by its latest figures, even if it broke
    the rules. Work that went beyond its consent by those figures shows up as a violation.
 5. Only officers decide, only the administrator sets the cap, and an arborist can't see or act on
@@ -41,7 +42,6 @@
 - A handover is refused, in this order, for a bad body (400), an unknown application or account (404),
   `own_application` (403), and then with 409 for `not_open`, `not_an_arborist`, `same_arborist` and
   `own_approval`.
-- An officer may hand an application to themselves.
 - A consent is used once, however little was cut. Work that takes several days is reported under
   its last day, which can't be in the future or before 1900.
 - Work can be reported on an application that's pending, refused, withdrawn or lapsed. It then can't

@@ -19,6 +19,7 @@ for emergency work, and says which trees are near their cap and who pruned them.
 - **Officers hand a `pending` or `approved` application to another arborist,** who becomes its
   `applicant_id`. Nothing else about it changes, even if its tree is over the cap. Its work is in the
   new name, whenever it was done. It can't go to the officer who approved it (409 `own_approval`).
+  An officer can't hand one to themselves (403 `own_application`), but can be handed it by another.
 - **An application that an officer has held is their own for good,** whether they applied for it or
   were handed it. They can't approve it or hand it over (403 `own_application`), or enter or correct
   its work (403 `own_work`).

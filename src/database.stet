@@ -524,5 +524,7 @@ pub Migrations is db.Schema {
                   and handover.from_id = correction.officer_id)))
         """,
     ).ignorable(),
+    db_rules.on_insert("no_handover_to_self", "handover", "new.to_id <> new.officer_id")
+      .ignorable(),
   ]
 }

@@ -391,11 +391,18 @@ test "the database only changes an applicant along with a true record of the han
 test "the database refuses a handover to the approver, or one that parts work from its applicant" {
   with_register(() => {
     _ = add_arborist("bo")
-    expect outcome_of([handover(2, 3), applicant(3)]).contains("no_self_approval")
+    expect outcome_of([handover(2, 3, by: 4), applicant(3)]).contains("no_self_approval")
     expect outcome_of([handover(2, 4), applicant(4)]) == "saved"
     expect outcome_of([work(arborist_id: 2)]).contains("work_matches_application")
     expect outcome_of([work(arborist_id: 4)]) == "saved"
     expect outcome_of([handover(4, 2), applicant(2)]).contains("work_matches_application")
+  })
+}
+
+test "the database refuses an officer's handover to themselves" {
+  with_register(() => {
+    _ = add_arborist("bo")
+    expect outcome_of([handover(2, 4, by: 4), applicant(4)]).contains("no_handover_to_self")
   })
 }
 

@@ -32,6 +32,10 @@ fn hand_over(officer: Officer, edit tx: Tx, id: Int, new: NewHandover) {
     fail error.forbidden("You can't hand over your own application.", code: "own_application")
   }
 
+  if new.arborist_id == officer.id {
+    fail error.forbidden("You can't hand an application to yourself.", code: "own_application")
+  }
+
   if application.status is not :pending | :approved {
     fail error.conflict("That application is {application.status}.", code: "not_open")
   }

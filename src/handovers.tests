@@ -139,10 +139,11 @@ test "only a pending or approved application can be handed over" {
     expect approve(olga, ids[2]).status() == 204 and approve(olga, ids[3]).status() == 204
     expect revoke_as(olga, ids[2]).status() == 204
 
-    // The status is looked at after the account is found, and before anything else about it.
+    // The status is looked at after the account is found, and before the other 409s.
     for id in ids[..3] {
       expect hand_over_as(olga, id, 999).status() == 404
-      for to_id in [bo_id, olga_id, ann_id] {
+      expect refusal(hand_over_as(olga, id, olga_id)) == (403, "own_application")
+      for to_id in [bo_id, id_of(admin()), ann_id] {
         expect refusal(hand_over_as(olga, id, to_id)) == (409, "not_open")
       }
     }
@@ -206,20 +207,18 @@ test "an application can't be handed to the officer who approved it" {
     People { olga, ann, bo: _, dee } = people
     id = consented(ann, dee, tree, 10)
     for holder_id in [bo_id, ann_id] {
-      for officer in [dee, olga] {
-        expect refusal(hand_over_as(officer, id, dee_id)) == (409, "own_approval")
-      }
-
+      expect refusal(hand_over_as(dee, id, dee_id)) == (403, "own_application")
+      expect refusal(hand_over_as(olga, id, dee_id)) == (409, "own_approval")
       expect hand_over_as(dee, id, holder_id).status() == 204
     }
   })
 }
 
-test "an officer who takes an application can't approve it or enter its work" {
+test "an officer who's handed an application can't approve it or enter its work" {
   with_people(people => {
     People { olga, ann, bo: _, dee } = people
     (pending, approved) = (applied(ann, tree, 10), consented(ann, olga, tree, 10))
-    for id in [pending, approved] { expect hand_over_as(dee, id, dee_id).status() == 204 }
+    for id in [pending, approved] { expect hand_over_as(olga, id, dee_id).status() == 204 }
     expect refusal(approve(dee, pending)) == (403, "own_application")
     expect refusal(enter_on_application(dee, approved, 10, "2027-03-01")) == (403, "own_work")
     expect violation_of(created_id(report(dee, approved, 10, "2027-03-01"))) is none
