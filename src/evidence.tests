@@ -267,3 +267,28 @@ test "a file that's accepted twice and rejected at the same time has at most one
     expect statuses[2] == 204 and listed_ids(ann.get("/evidence?status=rejected")) == [file]
   })
 }
+
+// ## Rejecting what another officer accepted
+
+test "an officer who's an arborist can't undo a competitor's accepted evidence" {
+  with_server(() => {
+    (olga, bo) = (add_officer("olga"), add_arborist("bo"))
+    dee = add_person("dee", ["arborist", "officer"])
+    tree = register_tree(olga)
+    bos = created_id(emergency(bo, tree, 10, "2027-03-01"))
+    files = List.filled_by(3, _ => created_id(submit_as(bo, bos)))
+    expect accept_as(olga, files[0]).status() == 204 and accept_as(dee, files[1]).status() == 204
+    dees = created_id(emergency(dee, tree, 5, "2027-03-01"))
+    own_file = created_id(submit_as(dee, dees))
+    expect accept_as(olga, own_file).status() == 204
+
+    move_clock(day * 8)
+    expect refusal(reject_as(dee, files[0])) == (403, "accepted_by_another")
+    expect bo.get("/evidence").text_at("items.0.status") == "accepted"
+    for file in [files[1], files[2], own_file] { expect reject_as(dee, file).status() == 204 }
+    expect violating_work(olga) == [dees]
+
+    expect reject_as(olga, files[0]).status() == 204 and violating_work(olga) == [bos, dees]
+    expect refusal(reject_as(dee, files[0])) == (409, "already_rejected")
+  })
+}
