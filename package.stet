@@ -19,8 +19,9 @@ limits src/main.stet
   // Violations are worked out without these.
   only src/evidence may use src/access.acceptances
 
-  // One module writes consents, handovers, work, corrections, evidence and acceptances.
+  // One module writes consents, handovers, work, corrections, evidence and its reviews.
   only src/ledger may use src/access.applications_to_hand_over, src/access.handovers_to_add
   only src/ledger may use src/access.consents_to_change, src/access.work_to_add
   only src/ledger may use src/access.work_to_enter, src/access.corrections_to_add
   only src/ledger may use src/access.evidence_to_add, src/access.acceptances_to_add
+  only src/ledger may use src/access.rejections_to_add

@@ -88,12 +88,13 @@ pub Arborist is verbs.Caller<Bearer> {
   }
 }
 
-pub check Officer { pub readonly id: Int }
+pub check Officer { pub readonly id: Int, pub readonly is_arborist: Bool }
 
 pub Officer is verbs.Caller<Bearer> {
   checks = ["officer"]
   fn admit(take by: SignedIn<Bearer>, _given: (), edit tx: Tx) -> Officer {
-    Officer { id: account_with_role(edit tx, by, [:officer]).id }
+    account = account_with_role(edit tx, by, [:officer])
+    Officer { id: account.id, is_arborist: account.roles.has(:arborist) }
   }
 }
 

@@ -126,13 +126,13 @@ fn download(member: Member, edit tx: Tx, id: Int) -> http.Response {
   http.user_file_download(file.kind.media_type, "evidence-{id}.{file.kind.name}", file.content)
 }
 
-pub data Review { arborist_id: Int?, status: Status }
+pub data Review { arborist_id: Int?, status: Status, accepted_by: Int? }
 pub Review is Row
 
 // Returns whose work a file is for, and how far its review has got. Fails with 404 if there's none.
 pub fn find_review(_: Officer, edit tx: Tx, id: Int) -> Review {
   error.found(tx.one<Review>("""
-    select work.arborist_id, entry.status
+    select work.arborist_id, entry.status, entry.accepted_by
     from {entries(access.all_evidence())} entry join {access.all_work()} on work.id = entry.work_id
     where entry.id = {id}
     """))
@@ -160,14 +160,10 @@ data Rejection is Json { reason: Prose }
 
 // A rejection can only add a violation, so an officer gains nothing by judging their own work.
 fn reject(officer: Officer, edit tx: Tx, id: Int, rejection: Rejection) {
-  _ = error.found(tx.one<Int>("select id from {access.all_evidence()} where id = {id}"))
-  added = tx.execute_and_count("""
-    insert into {access.rejections_to_add(officer)} (evidence_id, officer_id, reason, rejected_on)
-    values ({id}, {officer.id}, {rejection.reason}, {calendar.today()})
-    on conflict (evidence_id) do nothing
-    """)
-
-  if added == 0 {
+  review = find_review(officer, edit tx, id)
+  if review.status == :rejected {
     fail error.conflict("That evidence has been rejected.", code: "already_rejected")
   }
+
+  ledger.add_rejection(officer, edit tx, id, calendar.today(), rejection.reason)
 }

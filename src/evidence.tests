@@ -1,10 +1,11 @@
 import keys
 import random
 import tasks
-import server/scenarios { Reply, day, move_clock }
+import server/scenarios { Reply, TestClient, day, move_clock }
 import ./helpers {
   accept_as, add_arborist, add_officer, add_person, admin, listed_ids, consented, created_id,
-  emergency, register_tree, reject_as, report, submit_as, violating_work, with_server,
+  emergency, id_of, register_tree, reject_as, report, set_roles_of, submit_as, violating_work,
+  with_server,
 }
 
 with scenarios
@@ -290,5 +291,41 @@ test "an officer who's an arborist can't undo a competitor's accepted evidence" 
 
     expect reject_as(olga, files[0]).status() == 204 and violating_work(olga) == [bos, dees]
     expect refusal(reject_as(dee, files[0])) == (409, "already_rejected")
+  })
+}
+
+test "only a competitor is refused a rejection, by their roles now, and only of another's acceptance" {
+  is_arborist = each(false, true)
+  with_server(() => {
+    (olga, bo) = (add_officer("olga"), add_arborist("bo"))
+    (dee, eve) =
+      (add_person("dee", ["arborist", "officer"]), add_person("eve", ["arborist", "officer"]))
+    tree = register_tree(olga)
+
+    // Each has whose work it's for, who accepts it, and whether an arborist may then reject it.
+    cases: List<(TestClient, TestClient?, Bool)> = [
+      (bo, none, true),
+      (bo, dee, true),
+      (bo, olga, false),
+      (bo, eve, false),
+      (eve, olga, false),
+      (dee, none, true),
+      (dee, eve, true),
+    ]
+
+    for (arborist, accepter, may_reject) in cases {
+      set_roles_of(id_of(dee), ["arborist", "officer"])
+      file = created_id(submit_as(arborist, created_id(emergency(arborist, tree, 1, "2027-03-01"))))
+      if accepter is some(officer) { expect accept_as(officer, file).status() == 204 }
+      if not is_arborist { set_roles_of(id_of(dee), ["officer"]) }
+
+      if is_arborist and not may_reject {
+        expect refusal(reject_as(dee, file)) == (403, "accepted_by_another")
+        expect listed_ids(olga.get("/evidence?status=accepted")).has(file)
+      } else {
+        expect reject_as(dee, file).status() == 204
+        expect listed_ids(olga.get("/evidence?status=rejected")).has(file)
+      }
+    }
   })
 }

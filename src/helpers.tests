@@ -40,6 +40,11 @@ pub fn add_person(name: Str, roles: List<Text>) -> TestClient {
 pub fn add_arborist(name: Str) -> TestClient { add_person(name, ["arborist"]) }
 pub fn add_officer(name: Str) -> TestClient { add_person(name, ["officer"]) }
 
+pub fn set_roles_of(account_id: Int, roles: List<Text>) {
+  body = json.object().put("roles", roles).finish()
+  expect admin().put("/accounts/{account_id}/roles", body).status() == 204
+}
+
 // Registers a tree on a site of its own, and returns the tree's id.
 pub fn register_tree(officer: TestClient, tag: Str = "T1") -> Int {
   site_id = created_id(officer.post("/sites", `{"name":"The green","address":"High Street"}`))

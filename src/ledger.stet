@@ -1,4 +1,4 @@
-// The only statements that write consents, handovers, work, corrections, evidence and acceptances.
+// The only statements that write consents, handovers, work, corrections, evidence and its reviews.
 // They save what they're given, and the claims in main.stet say what a route has to read and check
 // before it calls one.
 import time { Date }
@@ -169,5 +169,18 @@ pub fn add_acceptance(
   tx.execute("""
     insert into {access.acceptances_to_add(officer)} (evidence_id, officer_id, reason, accepted_on)
     values ({evidence_id}, {officer.id}, {reason}, {accepted_on})
+    """)
+}
+
+pub fn add_rejection(
+  officer: Officer,
+  edit tx: Tx,
+  evidence_id: Int,
+  rejected_on: Date,
+  reason: Str,
+) {
+  tx.execute("""
+    insert into {access.rejections_to_add(officer)} (evidence_id, officer_id, reason, rejected_on)
+    values ({evidence_id}, {officer.id}, {reason}, {rejected_on})
     """)
 }

@@ -36,7 +36,7 @@ import ./consents { Verdict, keeps_to }
 // and what has to be true of their answers.
 
 // Nothing else writes to the database. Of these, only the ledger can write consents, handovers,
-// work, corrections, evidence or acceptances (package.stet), so add a new writer here only if it
+// work, corrections, evidence or its reviews (package.stet), so add a new writer here only if it
 // leaves those alone.
 claim never uses Db.write except [
   accounts.add_account,
@@ -48,7 +48,6 @@ claim never uses Db.write except [
   applications.apply,
   applications.withdraw,
   decisions.decide,
-  evidence.reject,
   ledger.add_consent,
   ledger.revoke_consent,
   ledger.add_handover,
@@ -59,6 +58,7 @@ claim never uses Db.write except [
   ledger.add_correction,
   ledger.add_evidence,
   ledger.add_acceptance,
+  ledger.add_rejection,
 ]
 
 // That lets off all that those functions call, so a new writer in the ledger could hide behind one.
@@ -71,6 +71,7 @@ claim never uses access.work_to_enter except [ledger.enter_on_application, ledge
 claim never uses access.corrections_to_add except [ledger.add_correction]
 claim never uses access.evidence_to_add except [ledger.add_evidence]
 claim never uses access.acceptances_to_add except [ledger.add_acceptance]
+claim never uses access.rejections_to_add except [ledger.add_rejection]
 
 // An application that an officer has held is their own for good.
 spec fn has_never_held(officer_id: Int, application_id: Int) -> Bool {
@@ -268,6 +269,17 @@ claim before ledger.add_acceptance(officer, _, evidence_id, _, _) inside db.chan
     and asked == evidence_id
     and review.arborist_id != some(officer.id)
     and review.status == :unreviewed
+}
+
+// A file is rejected once. An officer who's an arborist only overrules another's acceptance if the
+// work is their own.
+claim before ledger.add_rejection(officer, _, evidence_id, _, _) inside db.change {
+  last evidence.find_review(_, _, asked) returned review
+    and asked == evidence_id
+    and review.status != :rejected
+    and if officer.is_arborist and review.arborist_id != some(officer.id) {
+      review.accepted_by is none or review.accepted_by == some(officer.id)
+    }
 }
 
 // ## The server

@@ -43,7 +43,7 @@ data Job {
   corrector: Int? = none,
 }
 
-data File { job: Int, day: Int, is_rejected: Bool, is_accepted: Bool = false }
+data File { job: Int, day: Int, is_rejected: Bool, accepter: Int? = none }
 
 type Model {
   people: List<TestClient>,  // an arborist, one who is also an officer, and an officer
@@ -70,7 +70,7 @@ fn Model.status(self, application: Application) -> Text {
 fn Application.was_held_by(self, person: Int) -> Bool { @by == person or @earlier.has(person) }
 
 fn File.status(self) -> Text {
-  if @is_rejected { "rejected" } else if @is_accepted { "accepted" } else { "unreviewed" }
+  if @is_rejected { "rejected" } else if @accepter is not none { "accepted" } else { "unreviewed" }
 }
 
 fn Job.breach(self) -> Text? {
@@ -310,9 +310,17 @@ fn Model.send_evidence(edit self, edit rng: Rng) {
 }
 
 fn Model.reject_evidence(edit self, edit rng: Rng) {
-  at = recent(edit rng, @files.size)
-  expect reject_as(@people[2], at + 1).status() == if @files[at].is_rejected { 409 } else { 204 }
-  @files[at].is_rejected = true
+  (at, officer) = (recent(edit rng, @files.size), 1 + rng.below(2))
+  file = @files[at]
+  reply = reject_as(@people[officer], at + 1)
+  if file.is_rejected {
+    expect reply.text_at("code") == "already_rejected"
+  } else if officer == 1 and file.accepter == 2 and @jobs[file.job].by != officer {
+    expect reply.text_at("code") == "accepted_by_another"
+  } else {
+    expect reply.status() == 204
+    @files[at].is_rejected = true
+  }
 }
 
 fn Model.accept_evidence(edit self, edit rng: Rng) {
@@ -323,11 +331,11 @@ fn Model.accept_evidence(edit self, edit rng: Rng) {
     expect reply.text_at("code") == "own_work"
   } else if file.is_rejected {
     expect reply.text_at("code") == "already_rejected"
-  } else if file.is_accepted {
+  } else if file.accepter is not none {
     expect reply.text_at("code") == "already_accepted"
   } else {
     expect reply.status() == 204
-    @files[at].is_accepted = true
+    @files[at].accepter = officer
   }
 }
 
@@ -375,7 +383,7 @@ fn Model.compare(self) {
 
   expect items(olga, "/evidence")
       .map(item => (item.at("status").text(), item.at("accepted_by").opt_int() is not none))
-    == @files.map(file => (file.status(), file.is_accepted))
+    == @files.map(file => (file.status(), file.accepter is not none))
 
   work = items(olga, "/work")
   expect work.map(item => (item.at("percent").int(), item.at("done_on").text()))
@@ -410,7 +418,7 @@ fn Model.has_reached_both_sides(self) -> Bool {
     and @jobs.any(job => job.first is not none and job.percent > 0)
     and @jobs.any(job => job.percent == 0)
     and @jobs.any(job => job.by is none)
-    and @files.any(file => file.is_accepted)
+    and @files.any(file => file.accepter is not none)
     and @jobs.any(job => job.application is some(one) and not one.earlier.is_empty())
 }
 
