@@ -60,8 +60,10 @@
   saved before there were corrections only has that on record if it was `reported_late`.
 - A cancelled emergency keeps a deadline and still takes files, which count if it's brought back.
 - Work that has a correction is `corrected`, even if its figures are the same as at first.
-- An officer can reject evidence at any time, even if it was accepted or is of their own work, and
-  that's final. If the deadline has passed, it can't be replaced in time.
+- An officer can reject evidence at any time, even of their own work, and that's final. If the
+  deadline has passed, it can't be replaced in time.
+- A rejection is refused, in this order, for `already_rejected` (409) and `accepted_by_another` (403).
+  That goes by the officer's roles when they reject, and not when the file was accepted.
 - An acceptance is refused, in this order, for the officer's own work (403 `own_work`), a rejected
   file (409 `already_rejected`) and an accepted one (409 `already_accepted`). A late file can be
   accepted, and stays late.

@@ -33,6 +33,8 @@ for emergency work, and says which trees are near their cap and who pruned them.
 - **Officers review evidence.** A file is `unreviewed` until one accepts or rejects it. No officer
   can accept a file for their own work. A timely file counts without being accepted, so a slow
   officer puts nobody in violation. An accepted file can still be rejected, and shows both records.
+  But an officer who has the arborist role can't reject one that another officer accepted, unless
+  it's of their own work (403 `accepted_by_another`).
 - **Uploads have no quota.** If someone abuses that, the administrator can take away their role.
 - **Reported work always counts,** even if it broke the rules. It's then listed as a violation:
   `no_timely_evidence`, `no_consent`, `over_consent` or `reported_late`.

@@ -526,5 +526,20 @@ pub Migrations is db.Schema {
     ).ignorable(),
     db_rules.on_insert("no_handover_to_self", "handover", "new.to_id <> new.officer_id")
       .ignorable(),
+    // This goes by the officer's roles when the file is rejected.
+    db_rules.on_insert(
+      "no_overruling_by_competitor",
+      "rejection",
+      """
+        not exists (
+          select 1 from account where account.id = new.officer_id and 'arborist' = any(account.roles))
+        or not exists (
+          select 1 from acceptance
+            join evidence on evidence.id = acceptance.evidence_id
+            join work on work.id = evidence.work_id
+          where acceptance.evidence_id = new.evidence_id
+            and acceptance.officer_id <> new.officer_id and work.arborist_id <> new.officer_id)
+        """,
+    ).ignorable(),
   ]
 }

@@ -165,6 +165,27 @@ test "the database refuses an officer's acceptance of their own evidence, and ke
   })
 }
 
+test "the database refuses a competitor's rejection of what another officer accepted" {
+  with_register(() => {
+    _ = add_person("eve", ["arborist", "officer"])  // She's account 4.
+    expect outcome_of([
+      emergency_due_on("2027-03-05"),
+      "insert into evidence select id, 1, 'pdf', '%PDF-', '2027-03-01' from generate_series(1, 4) id",
+      """
+        insert into acceptance
+        values (1, 3, 'Fine', '2027-03-01'), (2, 4, 'Fine', '2027-03-01'), (3, 4, 'Fine', '2027-03-01')
+        """,
+    ]) == "saved"
+    expect outcome_of(["insert into rejection values (1, 4, 'Blank', '2027-03-09')"])
+      .contains("no_overruling_by_competitor")
+    for (file, officer_id) in [(1, 2), (2, 3), (3, 4), (4, 4)] {
+      expect outcome_of([
+        "insert into rejection values ({file}, {officer_id}, 'Blank', '2027-03-09')",
+      ]) == "saved"
+    }
+  })
+}
+
 test "the database refuses work that's put down to another tree or person" {
   with_register(() => {
     other_tree = register_tree(add_officer("otto"), "T2")

@@ -165,5 +165,13 @@ fn reject(officer: Officer, edit tx: Tx, id: Int, rejection: Rejection) {
     fail error.conflict("That evidence has been rejected.", code: "already_rejected")
   }
 
+  is_competitor = officer.is_arborist and review.arborist_id != some(officer.id)
+  if is_competitor and review.accepted_by is some(accepter_id) and accepter_id != officer.id {
+    fail error.forbidden(
+      "An arborist can't reject evidence that another officer has accepted.",
+      code: "accepted_by_another",
+    )
+  }
+
   ledger.add_rejection(officer, edit tx, id, calendar.today(), rejection.reason)
 }

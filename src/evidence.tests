@@ -228,7 +228,7 @@ test "giving up being an arborist doesn't let an officer accept their own eviden
 test "an accepted file can still be rejected, and a late one that's accepted clears nothing" {
   with_server(() => {
     (olga, ann) = (add_officer("olga"), add_arborist("ann"))
-    dee = add_person("dee", ["arborist", "officer"])
+    otto = add_officer("otto")
     id = created_id(emergency(ann, register_tree(olga), 10, "2027-03-01"))
     timely = created_id(submit_as(ann, id))
     move_clock(day)
@@ -237,7 +237,7 @@ test "an accepted file can still be rejected, and a late one that's accepted cle
     expect accept_as(olga, created_id(submit_as(ann, id))).status() == 204
     expect violating_work(olga).is_empty()
 
-    expect reject_as(dee, timely).status() == 204
+    expect reject_as(otto, timely).status() == 204
     expect ann.get("/evidence").json_at("items.0")
       == `{"id":1,"work_id":1,"kind":"pdf","submitted_on":"2027-03-01","status":"rejected",`
         + `"accepted_by":2,"accepted_on":"2027-03-02","acceptance_reason":"The split is plain",`
@@ -327,5 +327,20 @@ test "only a competitor is refused a rejection, by their roles now, and only of 
         expect listed_ids(olga.get("/evidence?status=rejected")).has(file)
       }
     }
+  })
+}
+
+test "a file that's rejected twice at the same time is rejected once" {
+  with_server(() => {
+    (officers, ann) = ([add_officer("olga"), add_officer("otto")], add_arborist("ann"))
+    id = created_id(emergency(ann, register_tree(officers[0]), 10, "2027-03-01"))
+    file = created_id(submit_as(ann, id))
+    statuses =
+      simulate(only: [], () => tasks.map_index(2, i => reject_as(officers[i], file).status()))
+    expect (statuses[0], statuses[1], ann.get("/evidence").int_at("items.0.rejected_by")) is (
+      204,
+      409,
+      2,
+    ) | (409, 204, 3)
   })
 }

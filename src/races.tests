@@ -1,4 +1,4 @@
-// Entries, corrections and handovers race approvals, reports and each other.
+// Entries, corrections, handovers and reviews race approvals, reports and each other.
 import keys
 import sql
 import tasks
@@ -6,9 +6,9 @@ import server/db
 import server/scenarios { Reply, TestClient, wait }
 import server/test_db
 import ./helpers {
-  add_arborist, add_officer, add_person, admin, applied, approve, consented, correct_as, created_id,
-  emergency, enter_on_application, enter_on_tree, hand_over_as, id_of, refusal, register_tree,
-  report, status_of, totals_of, with_server, withdraw_as,
+  accept_as, add_arborist, add_officer, add_person, admin, applied, approve, consented, correct_as,
+  created_id, emergency, enter_on_application, enter_on_tree, hand_over_as, id_of, refusal,
+  register_tree, reject_as, report, status_of, submit_as, totals_of, with_server, withdraw_as,
 }
 
 with scenarios
@@ -304,5 +304,31 @@ test "an approval never gets the room that its applicant's correction makes at t
     expect correction.status() == 204
       and refusal(approval) is (409, "over_cap") | (409, "own_correction")
     expect totals_of(olga, 1) == (0, 10, 20)
+  })
+}
+
+// ## Evidence
+
+test "of an acceptance and a competitor's rejection, the one that's overtaken is refused" {
+  is_rejection_held = each(false, true)
+  with_applications((olga, ann, dee) => {
+    file = created_id(submit_as(ann, created_id(emergency(ann, 1, 5, "2027-03-01"))))
+    if is_rejection_held {
+      (rejection, acceptance) = overtake(
+        "lock table rejection in share mode",
+        () => reject_as(dee, file),
+        () => accept_as(olga, file),
+      )
+
+      expect acceptance.status() == 204 and refusal(rejection) == (403, "accepted_by_another")
+    } else {
+      (acceptance, rejection) = overtake(
+        "lock table acceptance in share mode",
+        () => accept_as(olga, file),
+        () => reject_as(dee, file),
+      )
+
+      expect rejection.status() == 204 and refusal(acceptance) == (409, "already_rejected")
+    }
   })
 }
