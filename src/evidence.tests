@@ -344,3 +344,41 @@ test "a file that's rejected twice at the same time is rejected once" {
     ) | (409, 204, 3)
   })
 }
+
+// ## Files that officers send
+
+fn senders_listed_for(person: TestClient) -> List<Int?> {
+  json.parse(person.get("/evidence").body)
+    .at("items")
+    .items()
+    .map(one => one.at("submitted_by").opt_int())
+}
+
+test "an officer sends the evidence of an arborist who has lost their role" {
+  with_server(() => {
+    (olga, ann, bo) = (add_officer("olga"), add_arborist("ann"), add_arborist("bo"))
+    dee = add_person("dee", ["arborist", "officer"])
+    (tree, ann_id) = (register_tree(olga), id_of(ann))
+    ids = List.filled_by(2, _ => created_id(emergency(ann, tree, 5, "2027-03-01")))
+    set_roles_of(ann_id, [])
+
+    move_clock(day * 7)
+    for person in [ann, admin()] {
+      expect refusal(submit_as(person, ids[0])) == (403, "wrong_role")
+    }
+
+    expect submit_as(bo, ids[0]).status() == 404
+    timely = submit_as(olga, ids[0])
+    expect timely.status() == 201 and timely.body == `{"id":1,"is_timely":true}`
+
+    move_clock(day)
+    late = submit_as(dee, ids[1])
+    expect late.status() == 201 and late.body == `{"id":2,"is_timely":false}`
+    expect violating_work(olga) == [ids[1]]
+
+    set_roles_of(ann_id, ["arborist"])
+    _ = created_id(submit_as(ann, ids[0]))
+    expect senders_listed_for(ann) == [some(id_of(olga)), some(id_of(dee)), none]
+    expect not ann.get("/evidence").json_at("items.2").contains("submitted_by")
+  })
+}
