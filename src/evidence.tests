@@ -382,3 +382,36 @@ test "an officer sends the evidence of an arborist who has lost their role" {
     expect not ann.get("/evidence").json_at("items.2").contains("submitted_by")
   })
 }
+
+// Each person tries to send the only file for an emergency of Ann's, on its last day or the next.
+test "whatever an arborist's roles become, a timely file from them or any officer is evidence" {
+  held: List<List<Text>> = [[], ["arborist"], ["officer"], ["arborist", "officer"]]
+  (anns_roles, is_timely) = (held[each(0..4)], each(true, false))
+  with_server(() => {
+    (olga, ann) = (add_officer("olga"), add_arborist("ann"))
+    (tree, ann_id) = (register_tree(olga), id_of(ann))
+    var senders = held.map(roles => (add_person("person {roles.join(" ")}", roles), copy roles))
+    senders += [(admin(), ["administrator"]), (copy ann, copy anns_roles)]
+    ids = senders.map(_ => created_id(emergency(ann, tree, 1, "2027-03-01")))
+    set_roles_of(ann_id, anns_roles)
+    move_clock(day * if is_timely { 7 } else { 8 })
+
+    var unevidenced = List<Int>(), shown = List<Int?>()
+    for at, (sender, roles) in senders {
+      is_ann = sender.name == "ann"
+      may_send = roles.has("officer") or (is_ann and roles.has("arborist"))
+      reply = submit_as(sender, ids[at])
+      expect reply.status()
+        == if may_send { 201 } else if roles.has("arborist") { 404 } else { 403 }
+      if may_send {
+        expect reply.json_at("is_timely") == "{is_timely}"
+        shown.push(if is_ann { none } else { id_of(sender) })
+      }
+
+      if not (may_send and is_timely) { unevidenced.push(ids[at]) }
+    }
+
+    move_clock(day)
+    expect violating_work(olga) == unevidenced and senders_listed_for(olga) == shown
+  })
+}

@@ -43,7 +43,7 @@ data Job {
   corrector: Int? = none,
 }
 
-data File { job: Int, day: Int, is_rejected: Bool, accepter: Int? = none }
+data File { job: Int, day: Int, is_rejected: Bool, sender: Int, accepter: Int? = none }
 
 type Model {
   people: List<TestClient>,  // an arborist, one who is also an officer, and an officer
@@ -300,12 +300,15 @@ fn Model.correct(edit self, edit rng: Rng) {
 
 fn Model.send_evidence(edit self, edit rng: Rng) {
   at = recent(edit rng, @jobs.size)
-  job = @jobs[at]
-  refusal = if job.by is none { 404 } else { 409 }
-  expect submit_as(@people[job.by else 0], at + 1).status()
-    == if job.is_emergency { 201 } else { refusal }
-  if job.is_emergency {
-    @files.push(File { job: at, day: @today, is_rejected: false })
+  (job, sender) = (@jobs[at], rng.below(3))
+  reply = submit_as(@people[sender], at + 1)
+  if sender == 0 and job.by != sender {
+    expect reply.status() == 404
+  } else if not job.is_emergency {
+    expect reply.text_at("code") == "not_an_emergency"
+  } else {
+    expect reply.status() == 201
+    @files.push(File { job: at, day: @today, is_rejected: false, sender })
   }
 }
 
@@ -381,9 +384,11 @@ fn Model.compare(self) {
   expect listed_ids(@people[0].get("/applications"))
     == shown.map(item => item.at("id").int()).filter(id => @applications[id - 1].by == 0)
 
-  expect items(olga, "/evidence")
-      .map(item => (item.at("status").text(), item.at("accepted_by").opt_int() is not none))
+  files = items(olga, "/evidence")
+  expect files.map(item => (item.at("status").text(), item.at("accepted_by").opt_int() is not none))
     == @files.map(file => (file.status(), file.accepter is not none))
+  expect files.map(item => item.at("submitted_by").opt_int() is none)
+    == @files.map(file => @jobs[file.job].by == file.sender)
 
   work = items(olga, "/work")
   expect work.map(item => (item.at("percent").int(), item.at("done_on").text()))
