@@ -4,9 +4,9 @@
 1. No approval pushes a tree over the cap in any rolling window, counting emergency cuts and
    consents that haven't been carried out, on whichever day those end up being used. It goes by
    each piece of work's latest figures, even if it races an entry or a correction.
-2. Emergency work without timely evidence always shows up as a violation, unless it's cancelled.
-   Evidence is timely by the work's latest deadline, and late evidence doesn't clear it. Accepting a
-   file never adds or clears a violation.
+2. Emergency work without timely evidence always shows up as a violation, whoever sends its files,
+   unless it's cancelled. Evidence is timely by the work's latest deadline, and late evidence doesn't
+   clear it. Accepting a file never adds or clears a violation.
 3. No officer approves or hands over an application that they have held, first or by a handover, or
    enters or corrects its work, even in a race with a handover. Nor do they enter, correct or accept
    evidence of work in their own name. No officer hands an application to themselves, and it's
@@ -18,8 +18,8 @@
    tree's three totals, which count everyone. Only officers and the administrator see work by nobody
    known. An application that has been handed on is another's.
 6. What was applied for, who first applied, handovers, decisions, work's first report, corrections,
-   evidence and acceptances are never changed or erased. A withdrawal is final, and a revocation only
-   shortens a consent.
+   evidence, who sent it and acceptances are never changed or erased. A withdrawal is final, and a
+   revocation only shortens a consent.
 7. An application has one applicant at a time, and its work is in that name, even when a handover
    races a report.
 8. A handover never changes a tree's totals or a consent's days.
@@ -64,6 +64,8 @@
   deadline has passed, it can't be replaced in time.
 - A rejection is refused, in this order, for `already_rejected` (409) and `accepted_by_another` (403).
   That goes by the officer's roles when they reject, and not when the file was accepted.
+- An officer may accept or reject a file that they sent for another. They may send one for their own
+  emergency after losing the arborist role, and it has no `submitted_by`.
 - An acceptance is refused, in this order, for the officer's own work (403 `own_work`), a rejected
   file (409 `already_rejected`) and an accepted one (409 `already_accepted`). A late file can be
   accepted, and stays late.

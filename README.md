@@ -27,9 +27,10 @@ for emergency work, and says which trees are near their cap and who pruned them.
   while the latest correction of any work on the tree, whatever its figures or age, is by someone who
   has held the application. The message gives the lowest such work's id, and the application stays
   pending. Another officer clears it with a correction, which may repeat the figures.
-- **Evidence** is a JPEG, PNG or PDF, from the arborist, by the end of the 7th day after the emergency
-  work. Only the file's first bytes are checked, so it counts unless an officer rejects it. An
-  emergency can have 20 files that aren't rejected, of up to 10 MB each.
+- **Evidence** is a JPEG, PNG or PDF, sent by the end of the 7th day after the emergency work. Only
+  the file's first bytes are checked, so it counts unless an officer rejects it. An emergency can
+  have 20 files that aren't rejected, of up to 10 MB each. They come from its arborist or from any
+  officer, and one that isn't from its arborist gives `submitted_by`.
 - **Officers review evidence.** A file is `unreviewed` until one accepts or rejects it. No officer
   can accept a file for their own work. A timely file counts without being accepted, so a slow
   officer puts nobody in violation. An accepted file can still be rejected, and shows both records.
@@ -110,7 +111,7 @@ arborist gets just their own entry.
 | `POST /emergencies` | arborist | `tree_id`, `percent`, `done_on`, `danger`. The reply's `id` is the work's |
 | `POST /work` | officer | `percent`, `done_on`, `reason`, and either `application_id`, or `tree_id` with an `arborist_id` if it's known |
 | `POST /work/:id/corrections` | officer | `percent` (0 to 100), `done_on`, `reason` |
-| `POST /work/:id/evidence` | its arborist | The file's bytes |
+| `POST /work/:id/evidence` | its arborist, or an officer | The file's bytes |
 | `POST /evidence/:id/acceptance`, `/evidence/:id/rejection` | officer | `reason` |
 | `GET /trees/near-cap` | any role | `?within=5` lists those with at most 5% left, fullest first, and who pruned them |
 | `GET /trees/:id/standing` | any role | The same, for one tree |

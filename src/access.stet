@@ -117,6 +117,17 @@ pub Official is verbs.Caller<Bearer> {
   }
 }
 
+// An arborist or an officer, who may send evidence.
+pub check Sender { pub readonly id: Int, is_officer: Bool }
+
+pub Sender is verbs.Caller<Bearer> {
+  checks = ["arborist or officer"]
+  fn admit(take by: SignedIn<Bearer>, _given: (), edit tx: Tx) -> Sender {
+    account = account_with_role(edit tx, by, [:arborist, :officer])
+    Sender { id: account.id, is_officer: account.roles.has(:officer) }
+  }
+}
+
 // ## Accounts
 
 pub type Accounts {}
@@ -233,6 +244,10 @@ pub fn own_work(arborist: Arborist) -> sql.Rows<Work> {
   all_work().where("arborist_id = {arborist.id}")
 }
 
+pub fn work_to_evidence(sender: Sender) -> sql.Rows<Work> {
+  if sender.is_officer { all_work() } else { all_work().where("arborist_id = {sender.id}") }
+}
+
 pub fn visible_work(member: Member) -> sql.Rows<Work> {
   if member.sees_all() { all_work() } else { all_work().where("arborist_id = {member.id}") }
 }
@@ -268,9 +283,10 @@ Rejections is tables.Shared { name = "rejection" }
 pub type Acceptances {}
 Acceptances is tables.Shared { name = "acceptance" }
 
-pub fn evidence_to_add(arborist: Arborist) -> sql.Writable<Evidence, sql.Everyone> {
-  Evidence.rows()
-    .restrict_to("exists (select 1 from {own_work(arborist)} where work.id = evidence.work_id)")
+pub fn evidence_to_add(sender: Sender) -> sql.Writable<Evidence, sql.Everyone> {
+  Evidence.rows().restrict_to(
+    "exists (select 1 from {work_to_evidence(sender)} where work.id = evidence.work_id)"
+  )
 }
 
 pub fn visible_evidence(member: Member) -> sql.Rows<Evidence> {

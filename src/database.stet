@@ -541,5 +541,8 @@ pub Migrations is db.Schema {
             and acceptance.officer_id <> new.officer_id and work.arborist_id <> new.officer_id)
         """,
     ).ignorable(),
+    // It's null for a file from the work's own arborist, as all the older ones are.
+    db.step("add_submitted_by", "alter table evidence add submitted_by bigint references account")
+      .ignorable(),
   ]
 }

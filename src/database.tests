@@ -541,9 +541,9 @@ fn outcome_of_text(statement: Str) -> Text {
 }
 
 // Dee has applications that are approved, pending, withdrawn, revoked and carried out, and an
-// emergency whose file was accepted and then rejected. Both pieces of work are corrected, and a
-// third is by nobody known. Her first application was handed to Bo and back. No row
-// refers to her last one, nor has the next id.
+// emergency whose file was accepted and then rejected, with another from Olga. Both pieces of work
+// are corrected, and a third is by nobody known. Her first application was handed to Bo and back.
+// No row refers to her last one, nor has the next id.
 fn with_full_register(scene: fn()) {
   with_server(() => {
     (dee, olga) = (add_arborist("dee"), add_officer("olga"))
@@ -551,7 +551,9 @@ fn with_full_register(scene: fn()) {
     ids = List.filled_by(4, _ => consented(dee, olga, tree, 5))
     expect withdraw_as(dee, ids[1]).status() == 204 and revoke_as(olga, ids[2]).status() == 204
     _ = created_id(report(dee, ids[3], 6, "2027-03-01"))
-    file = created_id(submit_as(dee, created_id(emergency(dee, tree, 5, "2027-03-01"))))
+    urgent = created_id(emergency(dee, tree, 5, "2027-03-01"))
+    file = created_id(submit_as(dee, urgent))
+    _ = created_id(submit_as(olga, urgent))
     expect accept_as(olga, file).status() == 204 and reject_as(olga, file).status() == 204
     expect outcome_of([
       correction(percent: 5),
@@ -604,7 +606,7 @@ test "files that were saved before there were acceptances are unreviewed or reje
     olga = add_officer("olga")
     listed = olga.get("/evidence")
     expect listed.text_at("items.0.status") == "unreviewed"
-    expect listed.text_at("items.1.status") == "rejected"
+    expect listed.text_at("items.1.status") == "rejected" and not listed.contains("submitted_by")
     expect helpers.violating_work(olga).is_empty() and accept_as(olga, 1).status() == 204
   })
 }

@@ -8,7 +8,7 @@ import server/db { Db, Page, Tx }
 import server/http { Created }
 import server/row
 import server/verbs { Verbs }
-import ./access { Arborist, Evidence, Member, Officer }
+import ./access { Evidence, Member, Officer, Sender }
 import ./calendar
 import ./fields { Paging, Prose }
 import ./figures
@@ -50,9 +50,10 @@ fn kind_of(file: [u8]) -> Kind? {
 data Submitted is Json { id: Int, is_timely: Bool }
 
 // Late evidence is kept too, for whoever follows up the violation.
-fn submit(arborist: Arborist, edit tx: Tx, id: Int, body: http.Body) -> Created<Submitted> {
+fn submit(sender: Sender, edit tx: Tx, id: Int, body: http.Body) -> Created<Submitted> {
   today = calendar.today()
-  due_on = figures.find(edit tx, access.own_work(arborist), id).evidence_due_on
+  job = figures.find(edit tx, access.work_to_evidence(sender), id)
+  due_on = job.evidence_due_on
     else fail error.conflict("Only emergency work takes evidence.", code: "not_an_emergency")
   kind = kind_of(body.bytes)
     else fail error.new(415, "Evidence has to be a JPEG, PNG or PDF file.", code: "not_evidence")
@@ -70,7 +71,8 @@ fn submit(arborist: Arborist, edit tx: Tx, id: Int, body: http.Body) -> Created<
     )
   }
 
-  evidence_id = ledger.add_evidence(arborist, edit tx, id, today, kind, body.bytes)
+  submitted_by: Int? = if job.arborist_id == some(sender.id) { none } else { sender.id }
+  evidence_id = ledger.add_evidence(sender, edit tx, id, today, submitted_by, kind, body.bytes)
   Created(Submitted { id: evidence_id, is_timely: today <= due_on })
 }
 
@@ -78,12 +80,14 @@ pub type Status = unreviewed | accepted | rejected
 Status is Json
 pub Status is Row
 
-// A file that was accepted and then rejected has both records.
+// A file that was accepted and then rejected has both records. One from its work's own arborist has
+// no `submitted_by`.
 data Entry is Json, Row {
   id: Int,
   work_id: Int,
   kind: Kind,
   submitted_on: Date,
+  submitted_by: Int?,
   status: Status,
   accepted_by: Int?,
   accepted_on: Date?,
@@ -95,7 +99,7 @@ data Entry is Json, Row {
 
 fn entries(rows: sql.Rows<Evidence>) -> sql.Rows<Entry> {
   """
-    select evidence.id, evidence.work_id, evidence.kind, evidence.submitted_on,
+    select evidence.id, evidence.work_id, evidence.kind, evidence.submitted_on, evidence.submitted_by,
       case
         when rejection.evidence_id is not null then 'rejected'
         when acceptance.evidence_id is not null then 'accepted'

@@ -50,7 +50,7 @@ test "rejected evidence doesn't count, even if it's rejected after the deadline"
   })
 }
 
-test "evidence is a picture or a PDF, from the arborist who did the emergency work" {
+test "evidence is a picture or a PDF, for emergency work, and not from another arborist" {
   with_server(() => {
     (olga, ann, bo) = (add_officer("olga"), add_arborist("ann"), add_arborist("bo"))
     tree = register_tree(olga)
@@ -413,5 +413,28 @@ test "whatever an arborist's roles become, a timely file from them or any office
 
     move_clock(day)
     expect violating_work(olga) == unevidenced and senders_listed_for(olga) == shown
+  })
+}
+
+test "an officer's file has the same kinds and limit, and can be reviewed like any other" {
+  with_server(() => {
+    (olga, ann) = (add_officer("olga"), add_arborist("ann"))
+    tree = register_tree(olga)
+    id = created_id(emergency(ann, tree, 5, "2027-03-01"))
+    nobodys = created_id(helpers.enter_on_tree(olga, tree, 5, "2027-03-01"))
+    expect submit_as(olga, 99).status() == 404
+    expect refusal(submit_as(olga, nobodys)) == (409, "not_an_emergency")
+    expect olga.post("/work/{id}/evidence", "It looked dangerous", :text).status() == 415
+
+    senders = [olga, ann]
+    files = List.filled_by(19, i => created_id(submit_as(senders[i % 2], id)))
+    statuses = simulate(only: [], () => tasks.map_index(2, i => submit_as(senders[i], id).status()))
+    expect statuses.sorted() == [201, 409]
+      and refusal(submit_as(olga, id)) == (409, "too_many_files")
+
+    expect ann.get("/evidence/{files[0]}/file").status() == 200
+    expect accept_as(olga, files[0]).status() == 204 and reject_as(olga, files[0]).status() == 204
+    set_roles_of(id_of(olga), [])
+    expect senders_listed_for(ann)[..2] == [some(2), none]
   })
 }

@@ -4,7 +4,7 @@
 import time { Date }
 import server/db { Tx }
 import server/row
-import ./access { Arborist, Officer }
+import ./access { Arborist, Officer, Sender }
 import ./applications { Application }
 import ./cap { Consent, Cut }
 import ./consents { Verdict }
@@ -130,16 +130,17 @@ pub fn enter_on_tree(
 }
 
 pub fn add_evidence(
-  arborist: Arborist,
+  sender: Sender,
   edit tx: Tx,
   work_id: Int,
   submitted_on: Date,
+  submitted_by: Int?,
   kind: Kind,
   content: [u8],
 ) -> Int {
   row.required(tx.execute_one<Int>("""
-    insert into {access.evidence_to_add(arborist)} (work_id, kind, content, submitted_on)
-    values ({work_id}, {kind}, {content}, {submitted_on}) returning id
+    insert into {access.evidence_to_add(sender)} (work_id, kind, content, submitted_on, submitted_by)
+    values ({work_id}, {kind}, {content}, {submitted_on}, {submitted_by}) returning id
     """))
 }
 

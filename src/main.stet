@@ -259,8 +259,16 @@ claim before ledger.add_correction(_, _, work_id, revision, _, _) inside db.chan
 }
 
 // Evidence is never backdated.
-claim before ledger.add_evidence(_, _, _, submitted_on, _, _) inside db.change {
+claim before ledger.add_evidence(_, _, _, submitted_on, _, _, _) inside db.change {
   last calendar.today returned today and submitted_on == today
+}
+
+// It names its sender exactly when that isn't the work's arborist.
+claim before ledger.add_evidence(sender, _, work_id, _, submitted_by, _, _) inside db.change {
+  last figures.find(_, _, asked) returned job and asked == work_id and match submitted_by {
+    some(id) => id == sender.id and job.arborist_id != some(id)
+    none => job.arborist_id == some(sender.id)
+  }
 }
 
 // An acceptance is of a file that nobody had reviewed, and that isn't for the officer's own work.

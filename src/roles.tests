@@ -10,38 +10,42 @@ import ./helpers {
 with scenarios
 with Keys, keys.KeyChecks = helpers.fake_keys()
 
-// Each route that writes, with the one role that may use it.
-const writes: List<(Text, Text, Text)> = [
-  ("POST", "/accounts", "administrator"),
-  ("PUT", "/accounts/99/roles", "administrator"),
-  ("POST", "/accounts/99/token", "administrator"),
-  ("PUT", "/policy", "administrator"),
-  ("POST", "/sites", "officer"),
-  ("POST", "/trees", "officer"),
-  ("POST", "/applications/99/decision", "officer"),
-  ("POST", "/applications/99/revocation", "officer"),
-  ("POST", "/applications/99/handover", "officer"),
-  ("POST", "/work", "officer"),
-  ("POST", "/work/99/corrections", "officer"),
-  ("POST", "/evidence/99/acceptance", "officer"),
-  ("POST", "/evidence/99/rejection", "officer"),
-  ("POST", "/applications", "arborist"),
-  ("POST", "/applications/99/withdrawal", "arborist"),
-  ("POST", "/applications/99/work", "arborist"),
-  ("POST", "/emergencies", "arborist"),
-  ("POST", "/work/99/evidence", "arborist"),
+// Each route that writes, with the roles that may use it.
+const writes: List<(Text, Text, List<Text>)> = [
+  ("POST", "/accounts", ["administrator"]),
+  ("PUT", "/accounts/99/roles", ["administrator"]),
+  ("POST", "/accounts/99/token", ["administrator"]),
+  ("PUT", "/policy", ["administrator"]),
+  ("POST", "/sites", ["officer"]),
+  ("POST", "/trees", ["officer"]),
+  ("POST", "/applications/99/decision", ["officer"]),
+  ("POST", "/applications/99/revocation", ["officer"]),
+  ("POST", "/applications/99/handover", ["officer"]),
+  ("POST", "/work", ["officer"]),
+  ("POST", "/work/99/corrections", ["officer"]),
+  ("POST", "/evidence/99/acceptance", ["officer"]),
+  ("POST", "/evidence/99/rejection", ["officer"]),
+  ("POST", "/applications", ["arborist"]),
+  ("POST", "/applications/99/withdrawal", ["arborist"]),
+  ("POST", "/applications/99/work", ["arborist"]),
+  ("POST", "/emergencies", ["arborist"]),
+  ("POST", "/work/99/evidence", ["arborist", "officer"]),
 ]
 
-test "each route that writes refuses all but one role" {
+test "each route that writes refuses all but its own roles" {
   with_server(() => {
     held: List<List<Text>> = [[], ["arborist"], ["officer"], ["arborist", "officer"]]
     var people = held.map(roles => (add_person("person {roles.join(" ")}", roles), copy roles))
     people.push((admin(), ["administrator"]))
     for (person, roles) in people {
-      for (method, path, role) in writes {
+      for (method, path, allowed) in writes {
         // Whoever is let in is then told that the body is wrong, or that there's no such record.
         status = person.call(method, path, "\{}").status()
-        expect if roles.has(role) { status is 400 | 404 } else { status == 403 }
+        expect if roles.any(role => allowed.has(role)) {
+          status is 400 | 404
+        } else {
+          status == 403
+        }
       }
     }
   })
@@ -53,8 +57,10 @@ test "no route writes for someone who lost their token or their roles while send
 
   with_server(() => {
     // No route can take away the administrator's access.
-    for (method, path, role) in writes.filter(((_, _, role)) => role != "administrator") {
-      person = add_person("{method} {path}", [role])
+    for (method, path, allowed) in writes.filter(
+      ((_, _, roles)) => not roles.has("administrator")
+    ) {
+      person = add_person("{method} {path}", allowed)
       id = person.get("/me").int_at("id")
       (late, removal) = tasks.all(
         () => person.with_slow_body(1s).call(method, path, "\{}"),
@@ -78,7 +84,7 @@ fn add_records(arborist: TestClient, tree: Int) -> Int {
   id
 }
 
-test "an arborist reaches no earlier or later account's records, and an officer only reads them" {
+test "an arborist reaches no earlier or later account's records, and an officer can't close them" {
   with_server(() => {
     tree = register_tree(add_officer("olga"))
     people = [add_arborist("ann"), add_arborist("bo"), add_person("dee", ["arborist", "officer"])]
@@ -95,7 +101,8 @@ test "an arborist reaches no earlier or later account's records, and an officer 
         }
 
         if id == ids[at] { continue }
-        expect withdraw_as(person, id).status() == 404 and submit_as(person, id).status() == 404
+        expect withdraw_as(person, id).status() == 404
+        expect submit_as(person, id).status() == if person.name == "dee" { 201 } else { 404 }
         expect report(person, id, 5, "2027-03-01").status() == 404
       }
     }
