@@ -41,8 +41,8 @@ def wait_until_up(copy):
     raise SystemExit("the server didn't start")
 
 
-def add_person(name, role):
-    account = ok(ADMIN, "POST", "/accounts", {"name": name, "roles": [role]})["id"]
+def add_person(name, *roles):
+    account = ok(ADMIN, "POST", "/accounts", {"name": name, "roles": roles})["id"]
     return ok(ADMIN, "POST", f"/accounts/{account}/token")["token"]
 
 
@@ -156,6 +156,43 @@ def race_handovers(ann, olga, tree):
         assert outcome in [(204, 404, to_id, "pending"), (409, 201, ann_id, "completed")], outcome
 
 
+def race_own_corrections(ann, olga, dee, site):
+    reason = "\N{DECIDUOUS TREE}" * 4000
+    decision = {"outcome": "approved", "reason": reason}
+    for number in range(20):
+        tree = ok(olga, "POST", "/trees", {"site_id": site, "tag": f"C{number}", "species": "Oak"})["id"]
+        id = ok(dee, "POST", "/applications", {"tree_id": tree, "percent": 30, "description": "Thin it"})["id"]
+        today = ok(dee, "GET", f"/applications/{id}")["applied_on"]
+        work = ok(ann, "POST", "/emergencies", {"tree_id": tree, "percent": 30, "done_on": today, "danger": "A split"})
+        cancel = ("POST", f"/work/{work['id']}/corrections", {"percent": 0, "done_on": today, "reason": reason})
+        approve = ("POST", f"/applications/{id}/decision", decision)
+        with ThreadPoolExecutor(2) as pool:
+            correction, approval = pool.submit(call, dee, *cancel, copy=1), pool.submit(call, olga, *approve)
+        assert (correction.result()[0], approval.result()[0]) == (204, 409)
+        assert json.loads(call(olga, *approve)[1])["code"] == "own_correction"
+        assert [call(olga, *request)[0] for request in (cancel, approve)] == [204, 204]
+
+
+def race_reviews_of_officers_files(ann, olga, dee, tree):
+    review = {"reason": "\N{DECIDUOUS TREE}" * 4000}
+    report = {"tree_id": tree, "percent": 1, "done_on": "1900-01-01", "danger": "A split"}
+    work = ok(ann, "POST", "/emergencies", report)["id"]
+    path = f"/work/{work}/evidence"
+    photo = b"\xff\xd8\xff" + os.urandom(10_000_000 - 3)
+    files = [ok(olga, "POST", path, photo if number == 0 else photo[:100])["id"] for number in range(20)]
+    assert call(ann, "GET", f"/evidence/{files[0]}/file", copy=1) == (200, photo)
+    assert status_for_body_of(10_000_001, olga, path) == 413
+
+    for file in files:
+        with ThreadPoolExecutor(2) as pool:
+            acceptance = pool.submit(call, olga, "POST", f"/evidence/{file}/acceptance", review)
+            rejection = pool.submit(call, dee, "POST", f"/evidence/{file}/rejection", review, copy=1)
+        outcome = (acceptance.result()[0], rejection.result()[0])
+        assert outcome in [(204, 403), (409, 204)], outcome
+    senders = [item["submitted_by"] for item in ok(ann, "GET", f"/evidence?work_id={work}")["items"]]
+    assert senders == [ok(olga, "GET", "/me")["id"]] * 20
+
+
 servers = [
     subprocess.Popen([os.environ["PROGRAM"]], env={**os.environ, "PORT": str(port), "ADMIN_TOKEN": ADMIN})
     for port in PORTS
@@ -172,6 +209,9 @@ try:
     tree = ok(olga, "POST", "/trees", {"site_id": site, "tag": "T5", "species": "Oak"})["id"]
     race_entries_and_corrections(ann, olga, tree)
     race_handovers(ann, olga, tree)
+    dee = add_person("Dee", "arborist", "officer")
+    race_own_corrections(ann, olga, dee, site)
+    race_reviews_of_officers_files(ann, olga, dee, tree)
 finally:
     for server in servers:
         server.terminate()
