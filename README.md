@@ -52,13 +52,23 @@ for emergency work, and says which trees are near their cap and who pruned them.
   `pruned_by`, until a later correction brings it back. To put right a wrong tree or person, cancel
   the work and record it again.
 
-NOTES.md has the smaller rules.
+### Where the checks on officers stop
+- An officer who's also an arborist can still refuse a competitor's application, revoke their
+  consent, or reject a file that's unreviewed.
+- Clearing `own_correction` takes an officer who may correct that work and hasn't held the
+  application. If the town has none, the application can't be approved.
+- `own_correction` only stops an approval. An officer can still correct work on a tree where they
+  already have a consent, or be handed a consent that their correction made room for.
+
+NOTES.md has the open questions and the smaller rules.
 
 ## Running it
 Build it with `stet build`, which writes tmp/main, or with `stet release` to ship it. It needs
 Postgres 14 or later, and creates its own tables. Any number of copies can share a database. Builds
 from before entries and corrections won't start on a database that this one has opened. Stop any
-that are still running, since they'd show work by its first figures.
+that are still running, since they'd show work by its first figures. Builds from after that, but
+before officers could send evidence, do start. They answer 500 where the database refuses what they'd
+allow, and don't show `submitted_by`.
 
 | Setting | What it is |
 |-|-|
@@ -132,17 +142,20 @@ or an entry on a tree that's sent twice counts twice, until an officer cancels o
 **Where the proofs stop:** none can see into SQL. Each rule below is proved of what a request read
 from the database, and of what it asks to save in the same transaction. Reading and saving the right
 rows is only tested. That includes finding a tree's whole history, work's latest figures, an
-application's status and consent, who first applied, who approved, and an emergency's files.
+application's status and consent, who has held it, who approved it, who last corrected work, who
+accepted a file, the caller's roles, and an emergency's files.
 
 **Proved of every route,** including any that's added later (the claims in src/main.stet):
 - A consent is only given for a pending application, for the percentage that it asked, starting today.
 - A consent fits the cap when it's given, in every window that ends that day or later. That counts
   all recorded cuts, and each open consent on any day that it could be used. Work or a correction
   that's recorded afterwards, or a change to the cap, can still take the tree over.
-- No officer gives consent for an application that they hold or first applied for. One who only held
-  it in between can.
+- No officer gives consent for an application that they have held, hands it over, or enters or
+  corrects its work.
+- No consent is given if any work on its tree was last corrected by someone who has held the
+  application.
 - Only a pending or approved application is handed over. It goes to another arborist, and never to
-  the officer who approved it.
+  the officer who approved it or who's handing it over.
 - Work that's reported or entered on an application is marked as a violation exactly when it has no
   consent, is outside the consent's percentage or days, or is recorded after the consent lapsed. If
   a faster clock has dated one of the tree's approvals after today, lapsing goes by that day.
@@ -150,16 +163,19 @@ application's status and consent, who first applied, who approved, and an emerge
   cancelled or an emergency.
 - No officer enters or corrects work that's in their own name, or accepts evidence for it. Only an
   unreviewed file is accepted.
+- A rejected file isn't rejected again. An officer who has the arborist role doesn't reject one that
+  another officer accepted, unless it's of their own work.
+- A file is saved with its sender's id exactly when that isn't its work's arborist.
 - A revocation never lengthens a consent, and leaves no day after today to use it.
 - Work is never dated in the future, nor corrected to a day after its `reported_on`. Evidence and
   handovers are dated the day that they're saved.
 - An emergency's deadline is the 7th day after the work, or after its corrected day.
 
-The compiler checks that consents, handovers, work, corrections, evidence and acceptances are only
-saved through src/ledger.stet, where these rules apply. It also checks that accepting a file and
-handing over an application each call just their own writer there, and that only src/evidence.stet
-is given the acceptances to read. Withdrawals, refusals, rejections and changes to the cap have no
-proved rule.
+The compiler checks that consents, handovers, work, corrections, evidence, acceptances and
+rejections are only saved through src/ledger.stet, where these rules apply. It also checks that
+accepting a file and handing over an application each call just their own writer there, and that only
+src/evidence.stet is given the acceptances to read. Withdrawals, refusals and changes to the cap have
+no proved rule.
 
 **Proved of the replies and the arithmetic,** for every call that returns:
 - `GET /work`, `/work/:id` and `/violations` never mark cancelled work as a violation. Otherwise they
@@ -178,16 +194,19 @@ proved rule.
 
 **Checked by the database** on each write or commit, whoever sends it (src/database.stet):
 - A new consent fits the cap as of its first day, by each piece of work's latest figures, and was
-  approved by an account other than the applicant's and the first applicant's. It never grows, is
-  never deleted, and is never handed to the account that approved it.
+  approved by an account that has never held its application. No work on its tree was last corrected
+  by one that has. It never grows, is never deleted, and is never handed to the account that approved
+  it.
 - An applicant only changes along with a handover's record, which names the last applicant and the
-  new one. It can't change once the application has work.
+  new one. It can't change once the application has work. A new handover is by an account that has
+  never held the application, and doesn't get it.
 - Work on an application is saved once, on that application's tree and in its applicant's name, and
   is marked if it broke its consent. Emergency work's deadline is the 7th day after it.
-- Work is entered or corrected by an account other than its arborist's. An entry on a tree is marked
-  `no_consent`. A correction doesn't date work after its report, has an emergency's new deadline, and is
-  marked if it breaks the consent.
-- A file is accepted at most once, by an account other than the one that did the work.
+- Work is entered or corrected by an account that isn't its arborist's, and has never held its
+  application. An entry on a tree is marked `no_consent`. A correction doesn't date work after its
+  report, has an emergency's new deadline, and is marked if it breaks the consent.
+- A file is accepted at most once, by an account other than the one that did the work. An arborist's
+  account doesn't reject one that another accepted, unless it did the work.
 - Applications, who first applied, handovers, decisions, first reports, corrections, evidence,
   acceptances and rejections are never changed or deleted, except that an application can be handed
   over or withdrawn. A withdrawal or a revocation can't be undone.
@@ -196,7 +215,9 @@ proved rule.
 - Standings, the near-cap list and who pruned a tree; an application's status, last day and
   `tree_over_cap`; a file's status; which kind of breach is named; filters and paging; the 365 and
   14 days; the kinds and limits of files; and which day it is in the town.
-- That accepting a file never adds or clears a violation.
+- That accepting a file never adds or clears a violation, that an officer's file counts like the
+  arborist's, and that `GET /evidence` shows its sender.
+- The order of refusals, and which work `own_correction` names.
 - That a handover leaves a tree's totals and a consent's days as they were, and the list of handovers.
 - That work and corrections are saved with the percentage and the day that were sent, that
   `first_report` and the list of corrections show them, and that a revoked consent keeps its room
@@ -209,11 +230,11 @@ proved rule.
   decision's reason as they were written, even if those name someone.
 - That a valid request is accepted, and races and retries. An approval that's under way counts an
   entry or a correction that's saved before it. If a handover races the applicant's report,
-  one of them is refused.
+  one of them is refused. So is one of an acceptance and a competitor's rejection.
 - Decisions, handovers, entries, corrections, statuses, totals, pruners and violations are also
   compared with a plain model, over years of random requests.
 
 **Trusted:** the server's clock, what arborists report, what officers enter and correct (including
-that work by nobody known, or on an application that they handed on, isn't their own), that each
-person has one account, that the administrator doesn't use the tokens that they hand out, and that no
-tree is registered under two tags.
+that work by nobody known, or in another's name, isn't their own), that each person has one account,
+that the administrator doesn't use the tokens that they hand out, and that no tree is registered
+under two tags.
