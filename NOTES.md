@@ -1,16 +1,5 @@
 # Notes
 
-## Open questions
-An officer who's also an arborist can still do these to a competitor. No ticket forbids them, so
-they're allowed. Should any be refused?
-- **Make room with an entry.** Dee enters 1% on Ann's unused consent for 30%, which completes it. Her
-  own 29% is then approved, since an entry isn't a correction, and Ann's report is refused.
-- **Use up an emergency's 20 files.** Dee sends 20 for Bo's emergency, and his own gets
-  `too_many_files` until one is rejected. Hers are unreviewed, so she can reject them after the
-  deadline.
-- **Make accepted evidence late.** Dee corrects Bo's emergency to an earlier day, which moves its
-  deadline and puts him in violation. Another officer can correct it back.
-
 ## Rules that must always hold
 1. No approval pushes a tree over the cap in any rolling window, counting emergency cuts and
    consents that haven't been carried out, on whichever day those end up being used. It goes by

@@ -52,15 +52,7 @@ for emergency work, and says which trees are near their cap and who pruned them.
   `pruned_by`, until a later correction brings it back. To put right a wrong tree or person, cancel
   the work and record it again.
 
-### Where the checks on officers stop
-- An officer who's also an arborist can still refuse a competitor's application, revoke their
-  consent, or reject a file that's unreviewed.
-- Clearing `own_correction` takes an officer who may correct that work and hasn't held the
-  application. If the town has none, the application can't be approved.
-- `own_correction` only stops an approval. An officer can still correct work on a tree where they
-  already have a consent, or be handed a consent that their correction made room for.
-
-NOTES.md has the open questions and the smaller rules.
+NOTES.md has the smaller rules.
 
 ## Running it
 Build it with `stet build`, which writes tmp/main, or with `stet release` to ship it. It needs
@@ -238,3 +230,27 @@ no proved rule.
 that work by nobody known, or in another's name, isn't their own), that each person has one account,
 that the administrator doesn't use the tokens that they hand out, and that no tree is registered
 under two tags.
+
+## Limits
+An officer who's also an arborist can do these things to a competitor. They're allowed, since each
+is on record under the officer's id.
+- **They can make room with an entry.** Entering 1% on an unused consent for 30% completes it, so
+  the officer's own 29% can be approved and the arborist's report is refused. Another officer can
+  correct the entry to what was really cut, and revoke the new consent if the tree is then over its
+  cap.
+- **They can use up an emergency's 20 files,** so that its arborist's own is refused. Another officer
+  can reject one to make room, which has to be done by the deadline for the new file to be timely.
+- **They can make accepted evidence late,** by correcting the emergency to an earlier day. Another
+  officer can correct it back, which clears the violation.
+- They can refuse an application, revoke a consent, or reject a file that's unreviewed.
+- They can correct work on a tree where they already have a consent, or be handed a consent that
+  their correction made room for.
+
+The register has these other limits.
+- Cancelling work doesn't give its consent back, so the arborist has to apply again. If the work is
+  entered again on the tree, it's `no_consent`.
+- Work that's been done should be reported before its application is handed over. Otherwise it goes
+  in the new arborist's name.
+- A tree can move between the near-cap list's pages while they're read, and be missed.
+- An approval that's held up by `own_correction` needs an officer who may correct that work and
+  hasn't held the application. If the town has none, the application can't be approved.
