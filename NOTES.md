@@ -2,71 +2,99 @@
 
 ## Rules that must always hold
 1. No approval pushes a tree over the cap in any rolling window, counting emergency cuts and
-   consents that haven't been carried out, on whichever day those end up being used. It goes by
-   each piece of work's latest figures, even if it races an entry or a correction.
-2. Emergency work without timely evidence always shows up as a violation, whoever sends its files,
-   unless it's cancelled. Evidence is timely by the work's latest deadline, and late evidence doesn't
-   clear it. Accepting a file never adds or clears a violation.
-3. No officer approves or hands over an application that they have held, first or by a handover, or
-   enters or corrects its work, even in a race with a handover. Nor do they enter, correct or accept
-   evidence of work in their own name. No officer hands an application to themselves, and it's
-   never handed to its approver.
-4. Each piece of work counts against its tree exactly once, by its latest figures, even if it broke
+   consents that haven't been carried out, on whichever day those end up being used. That holds even
+   if it races an entry or a correction.
+2. Each piece of work counts against its tree exactly once, by its latest figures, even if it broke
    the rules. Work that went beyond its consent by those figures shows up as a violation.
+3. Emergency work without timely evidence always shows up as a violation, unless it's cancelled.
+   Evidence is timely by the work's latest deadline, whoever sends it. Late evidence doesn't clear a
+   violation, and accepting a file never adds or clears one.
+4. An application is an officer's own for good once they have held it, first or by a handover. Work
+   is their own if it's in their name or on such an application. Even in a race:
+   - No officer approves or hands over their own application, or enters, corrects or accepts
+     evidence of their own work.
+   - No officer hands an application to themselves, and it's never handed to its approver.
+   - No application is approved while the latest correction of any work on its tree is by someone
+     who has held it.
 5. Only officers decide, only the administrator sets the cap, and an arborist can't see or act on
    another's applications, reports or evidence, or learn who made them. The only exception is a
    tree's three totals, which count everyone. Only officers and the administrator see work by nobody
    known. An application that has been handed on is another's.
 6. What was applied for, who first applied, handovers, decisions, work's first report, corrections,
-   evidence, who sent it and acceptances are never changed or erased. A withdrawal is final, and a
-   revocation only shortens a consent.
+   evidence, who sent it and acceptances are never changed or erased. A withdrawal or a rejection is
+   final, and a revocation only shortens a consent.
 7. An application has one applicant at a time, and its work is in that name, even when a handover
-   races a report.
-8. A handover never changes a tree's totals or a consent's days.
-9. No application is approved while the latest correction of any work on its tree is by someone who
-   has held it, even in a race with a correction.
+   races a report. A handover changes nothing else, such as a tree's totals or a consent's days.
 
 ## Other rules
-- Until the administrator sets one, the cap is 30% in 5 years. A cap of 0 stops all approvals.
-- A tree's tag is unique across the town, whatever its case.
+### Accounts, trees and the cap
 - There's one administrator, who has no other role. Someone with no roles is refused everywhere.
 - A new token or a change of roles applies to any request whose transaction hasn't begun, even one
   that's partly sent.
-- A cut made on 29 February stops counting on 1 March, in a year that has no such day.
+- A tree's tag has 1 to 40 letters, digits, hyphens and slashes. It's unique across the town whatever
+  its case, and is shown in capitals. A name, an address or a species has up to 200 characters.
+- A cut counts until its anniversary at the end of the span. For 29 February that's 1 March, in a
+  year that has no such day.
+- A cap of 0 stops all approvals. A tree with nothing cut or reserved is never listed as near its
+  cap, however low the cap is.
+- What's been saved stands, even if it would now be refused. Earlier records count for new refusals.
+
+### Applications and consents
 - An application over the cap is accepted, and stays pending if its approval fails. Pending
   applications reserve nothing.
-- What's been saved stands, even if it would now be refused. Earlier records count for new refusals.
+- An application that has a consent gives its `last_day`. After that day it's `expired` until it
+  lapses, unless it was `revoked`. It still takes a report of earlier work and can be withdrawn, but
+  it can't be revoked.
+- Withdrawing a consent frees its room at once. Revoking it makes today its last day.
+- `tree_over_cap` is only given by an `approved` application, and is true while its tree's
+  `remaining_percent` is below zero. Using the consent is then still no violation.
 - An officer may refuse their own application.
-- An approval is refused, in this order, for `not_pending` (409), `own_application` (403), `over_cap`
-  and `own_correction` (409).
-- A handover is refused, in this order, for a bad body (400), an unknown application or account (404),
-  `own_application` (403), and then with 409 for `not_open`, `not_an_arborist`, `same_arborist` and
-  `own_approval`.
+- `own_correction` goes by any work on the tree, whatever its figures or age, and its message gives
+  the lowest such work's id. Another officer clears it with a correction, which may repeat the
+  figures.
+- Only a `pending` or `approved` application can be handed over, even if its tree is over the cap. An
+  officer can be handed one by another officer.
+
+### Work and corrections
 - A consent is used once, however little was cut. Work that takes several days is reported under
   its last day, which can't be in the future or before 1900.
 - Work can be reported on an application that's pending, refused, withdrawn or lapsed. It then can't
   be approved.
-- Ids are numbered in order across the town, though a gap tells an arborist how many records others
-  made.
-- An entry or a correction is refused, in this order, for a bad body (400), an unknown id (404), the
-  officer's own work (403 `own_work`), a completed application (409 `already_reported`, for an entry)
-  and its date (400 `future_date` for an entry, and `after_report` for a correction).
-- An officer may correct what they entered for another.
-- Work that's entered on a tree uses no consent, even if its arborist has one there. It stays
-  `no_consent` unless it's cancelled.
-- Entered work's `reported_on` is the day that it's entered.
-- If a consent had lapsed when its work was first reported, it has for every correction too. That
-  includes one whose room had just been given away by a server with a faster clock. Work that was
-  saved before there were corrections only has that on record if it was `reported_late`.
-- A cancelled emergency keeps a deadline and still takes files, which count if it's brought back.
-- Work that has a correction is `corrected`, even if its figures are the same as at first.
-- An officer can reject evidence at any time, even of their own work, and that's final. If the
-  deadline has passed, it can't be replaced in time.
-- A rejection is refused, in this order, for `already_rejected` (409) and `accepted_by_another` (403).
-  That goes by the officer's roles when they reject, and not when the file was accepted.
-- An officer may accept or reject a file that they sent for another. They may send one for their own
-  emergency after losing the arborist role, and it has no `submitted_by`.
-- An acceptance is refused, in this order, for the officer's own work (403 `own_work`), a rejected
-  file (409 `already_rejected`) and an accepted one (409 `already_accepted`). A late file can be
-  accepted, and stays late.
-- A tree with nothing cut or reserved is never listed as near its cap, however low the cap is.
+- Entered work gives `entered_by` and `entry_reason`, its `reported_on` is the day that it's entered,
+  and its arborist sees it as their own. On an application, it's judged as the applicant's report
+  would be that day. On a tree, it uses no consent even if its arborist has one there, takes no
+  evidence, and stays `no_consent` unless it's cancelled.
+- Work by nobody known has no `arborist_id`, and adds up to one entry in `pruned_by` with no id or
+  name. Someone who is only an arborist gets just their own entry there.
+- Work can be corrected at any time, even if that takes its tree over the cap. From then on it's
+  `corrected` and gives `first_report`, even if its figures are the same as at first.
+- Corrected work on an application is judged as if its figures had been sent on its `reported_on`,
+  and the application stays `completed`. If the consent had lapsed when the work was first reported,
+  it has for every correction too. That includes one whose room had just been given away by a server
+  with a faster clock. Work that was saved before there were corrections only has that on record if
+  it was `reported_late`.
+- Cancelled work stays in `GET /work`, but is no violation and isn't in `pruned_by`, until a later
+  correction brings it back. A cancelled emergency keeps a deadline and still takes files.
+
+### Evidence
+- Only a file's first bytes are checked. An emergency can have 20 files that aren't rejected, of up
+  to 10 MB each.
+- A file that isn't from its work's arborist gives `submitted_by`. An officer may send one for their
+  own emergency after losing the arborist role.
+- A file is `unreviewed` until an officer accepts or rejects it. A late file can be accepted, and
+  stays late.
+- An officer can reject a file at any time, even after the deadline or for their own work. One that
+  had been accepted shows both records. But an officer who has the arborist role at the time can't
+  reject one that another officer accepted, unless it's of their own work.
+- An officer may correct work that they entered for another, and review a file that they sent for
+  another.
+
+### The order of refusals
+| Request | Refused, in this order, for |
+|-|-|
+| An approval | `not_pending` (409), `own_application` (403), and `over_cap` and `own_correction` (409) |
+| A handover | A bad body (400), an unknown application or account (404), `own_application` (403), and `not_open`, `not_an_arborist`, `same_arborist` and `own_approval` (409) |
+| An entry | A bad body (400), an unknown id (404), `own_work` (403), `already_reported` (409) and `future_date` (400) |
+| A correction | A bad body (400), an unknown id (404), `own_work` (403) and `after_report` (400) |
+| An acceptance | `own_work` (403), and `already_rejected` and `already_accepted` (409) |
+| A rejection | `already_rejected` (409) and `accepted_by_another` (403) |

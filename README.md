@@ -1,100 +1,76 @@
 # Protected tree consent register
 
-An HTTP service on Postgres. Arborists apply to prune a town's protected trees, officers decide, and
-an administrator caps how much of a crown may go in a rolling span of years. It also tracks evidence
-for emergency work, and says which trees are near their cap and who pruned them.
-
-## The town's rules
-- **Percentages add up.** Two cuts of 20% count as 40%. A cut counts until its anniversary at the end
-  of the span.
-- **A consent** can be used on the day it's granted and for 365 days after. It reserves its whole
-  percentage until the work is reported, or until it lapses 14 days after its last day. Withdrawing
-  it frees that at once. Revoking it makes today its last day. An application that has a consent
-  gives its `last_day`.
-- **A consent survives an emergency, an entry, a correction or a lower cap.** An `approved` application gives
-  `tree_over_cap`, which is true while its tree's `remaining_percent` is below zero. Using the
-  consent is then still no violation. It's for an officer to judge whether to revoke it.
-- **After its last day,** a consent is `expired` until it lapses, unless it was `revoked`. It still
-  takes a report of earlier work and can be withdrawn, but it can't be revoked.
-- **Officers hand a `pending` or `approved` application to another arborist,** who becomes its
-  `applicant_id`. Nothing else about it changes, even if its tree is over the cap. Its work is in the
-  new name, whenever it was done. It can't go to the officer who approved it (409 `own_approval`).
-  An officer can't hand one to themselves (403 `own_application`), but can be handed it by another.
-- **An application that an officer has held is their own for good,** whether they applied for it or
-  were handed it. They can't approve it or hand it over (403 `own_application`), or enter or correct
-  its work (403 `own_work`).
-- **An officer's correction holds up their own applications.** An approval gets 409 `own_correction`
-  while the latest correction of any work on the tree, whatever its figures or age, is by someone who
-  has held the application. The message gives the lowest such work's id, and the application stays
-  pending. Another officer clears it with a correction, which may repeat the figures.
-- **Evidence** is a JPEG, PNG or PDF, sent by the end of the 7th day after the emergency work. Only
-  the file's first bytes are checked, so it counts unless an officer rejects it. An emergency can
-  have 20 files that aren't rejected, of up to 10 MB each. They come from its arborist or from any
-  officer, and one that isn't from its arborist gives `submitted_by`.
-- **Officers review evidence.** A file is `unreviewed` until one accepts or rejects it. No officer
-  can accept a file for their own work. A timely file counts without being accepted, so a slow
-  officer puts nobody in violation. An accepted file can still be rejected, and shows both records.
-  But an officer who has the arborist role can't reject one that another officer accepted, unless
-  it's of their own work (403 `accepted_by_another`).
-- **Uploads have no quota.** If someone abuses that, the administrator can take away their role.
-- **Reported work always counts,** even if it broke the rules. It's then listed as a violation:
-  `no_timely_evidence`, `no_consent`, `over_consent` or `reported_late`.
-- **Officers enter work that nobody reported,** but never their own. On an application, it's judged
-  as the applicant's report would be that day. On a tree, it's `no_consent`, and takes no evidence.
-  It gives `entered_by` and `entry_reason`, and its arborist sees it as their own. Work by nobody
-  known has no `arborist_id`, and adds up to one entry in `pruned_by` with no id or name.
-- **Officers correct work,** at any time, but never their own, and never to a day after its
-  `reported_on`. Everything goes by the latest `percent` and `done_on`, even if that takes the tree
-  over its cap. Work on an application is judged as if they'd been sent on its `reported_on`, and
-  the application stays `completed`. An emergency's deadline moves with its day. Corrected work gives
-  `first_report`, with the figures that were first sent.
-- **A correction to 0% cancels work.** It stays in `GET /work`, but is no violation and isn't in
-  `pruned_by`, until a later correction brings it back. To put right a wrong tree or person, cancel
-  the work and record it again.
-
-NOTES.md has the smaller rules.
+This is an HTTP service for a town that protects its trees. Arborists apply for consent to prune a
+tree, officers decide, and an administrator caps how much of a tree's crown may go in a rolling span
+of years. The service also tracks the evidence for emergency work, and says which trees are near
+their cap and who pruned them. It keeps its data in Postgres.
 
 ## Running it
-Build it with `stet build`, which writes tmp/main, or with `stet release` to ship it. It needs
-Postgres 14 or later, and creates its own tables. Any number of copies can share a database. Builds
-from before entries and corrections won't start on a database that this one has opened. Stop any
-that are still running, since they'd show work by its first figures. Builds from after that, but
-before officers could send evidence, do start. They answer 500 where the database refuses what they'd
-allow, and don't show `submitted_by`.
-
-| Setting | What it is |
-|-|-|
-| `DATABASE_URL` | The database. If it isn't set, `kit/bin/with-database` starts one for development |
-| `ADMIN_TOKEN` | The administrator's token, of at least 16 bytes |
-| `TIME_ZONE` | The town's, such as `Europe/London`, which decides when a day ends. The default is UTC |
-| `HOST`, `PORT`, `HOSTS` | Where it listens, by default 127.0.0.1:8080, and the names that it answers to |
+From the project's top, this builds the server and starts it on a new development database.
 
 ```sh
+stet build
 export ADMIN_TOKEN=$(openssl rand -hex 16)
-kit/bin/with-database tmp/main &
+DATA=$(mktemp -d) kit/bin/with-database tmp/main &
+curl -s --retry 30 --retry-delay 1 --retry-connrefused -o /dev/null 127.0.0.1:8080/healthz
 ```
-Once it's listening:
+
+In the same shell, the administrator adds Ann, an arborist, and Olga, an officer. Olga registers a
+tree and approves Ann's application to cut 20% of it. Ann reports the work, and then an emergency.
+
 ```sh
 call() { curl -s -w '\n' -H "Authorization: Bearer $1" "127.0.0.1:8080$2" "${@:3}"; }
 call $ADMIN_TOKEN /accounts --json '{"name": "Ann", "roles": ["arborist"]}'
-call $ADMIN_TOKEN /accounts --json '{"name": "Olga", "roles": ["officer", "arborist"]}'
+call $ADMIN_TOKEN /accounts --json '{"name": "Olga", "roles": ["officer"]}'
 ANN=$(call $ADMIN_TOKEN /accounts/2/token -X POST | cut -d'"' -f4)
 OLGA=$(call $ADMIN_TOKEN /accounts/3/token -X POST | cut -d'"' -f4)
+TODAY=$(date -u +%F)
 
 call $OLGA /sites --json '{"name": "The green", "address": "High Street"}'
 call $OLGA /trees --json '{"site_id": 1, "tag": "T1", "species": "Oak"}'
 call $ANN /applications --json '{"tree_id": 1, "percent": 20, "description": "Thin the crown"}'
 call $OLGA /applications/1/decision --json '{"outcome": "approved", "reason": "Good practice"}'
-call $ANN /emergencies --json '{"tree_id": 1, "percent": 8, "done_on": "'$(date -u +%F)'", "danger": "A split limb"}'
+call $ANN /applications/1/work --json '{"percent": 20, "done_on": "'$TODAY'"}'
+call $ANN /emergencies --json '{"tree_id": 1, "percent": 8, "done_on": "'$TODAY'", "danger": "A split limb"}'
 call $OLGA /trees/near-cap
+kill $!
 ```
 
+The last reply lists the tree with 28% cut by Ann and 2% remaining, and `kill` stops the server.
+
+To run it for a town, build it with `stet release` and give it these settings.
+
+| Setting | What it is |
+|-|-|
+| `DATABASE_URL` | A database on Postgres 14 or later. The server creates its own tables, and any number of copies can share them |
+| `ADMIN_TOKEN` | The administrator's token, of at least 16 bytes |
+| `TIME_ZONE` | The town's, such as `Europe/London`, which decides when a day ends. The default is UTC |
+| `HOST`, `PORT`, `HOSTS` | Where it listens, by default 127.0.0.1:8080, and the names that it answers to |
+
+Stop any older builds when you upgrade. Those from before corrections would show work by its first
+figures, and won't start again. Those from before officers could send evidence do start, but they
+answer 500 where the database now refuses, and don't show who sent a file.
+
+## The main rules
+- **Percentages add up,** so two cuts of 20% count as 40%. The cap is 30% in 5 years until the
+  administrator sets another.
+- **A consent** can be used on the day it's granted and for 365 days after. It reserves its whole
+  percentage until the work is reported, or until it lapses 14 days after its last day. It still
+  stands if its tree later goes over the cap, and an officer judges whether to revoke it.
+- **Work always counts,** even if it broke the rules. It's then listed as a violation: `no_consent`,
+  `over_consent`, `reported_late` or `no_timely_evidence`.
+- **Emergency work** needs a JPEG, PNG or PDF as evidence by the end of the 7th day after it. A file
+  counts unless an officer rejects it, so a slow review puts nobody in violation.
+- **Officers keep the record true.** They hand applications to other arborists, enter work that
+  nobody reported, and correct work's figures. A correction to 0% cancels work. To put right a wrong
+  tree or person, they cancel the work and record it again.
+
+NOTES.md has the rules that must always hold, such as what an officer can't do for themselves, and
+the smaller ones.
+
 ## Routes
-Each takes `Authorization: Bearer TOKEN`, apart from `GET /healthz`. Arborists see only their own
-applications, work, corrections, evidence and violations, and officers and the administrator see
-everyone's. A tree's three totals (`cut_percent`, `reserved_percent` and `remaining_percent`) are
-open to all of them, and count everyone's consents and work. In `pruned_by`, someone who is only an
-arborist gets just their own entry.
+Each route takes `Authorization: Bearer TOKEN`, apart from `GET /healthz`. Arborists see only their
+own records and each tree's totals. Officers and the administrator see everyone's.
 
 | Route | Who | Body or query |
 |-|-|-|
@@ -127,109 +103,66 @@ arborist gets just their own entry.
 
 A list has up to 100 `items`, and a `next` to send as `?after=` if there are more. An error has an
 `error` message, and often a `code` such as `over_cap`. To retry a write safely, send it with an
-`Idempotency-Key` header, which is remembered for 24 hours. Without one, or after that, an emergency
-or an entry on a tree that's sent twice counts twice, until an officer cancels one.
+`Idempotency-Key` header, which is remembered for 24 hours.
 
-## What's proved, checked and tested
-**Where the proofs stop:** none can see into SQL. Each rule below is proved of what a request read
-from the database, and of what it asks to save in the same transaction. Reading and saving the right
-rows is only tested. That includes finding a tree's whole history, work's latest figures, an
-application's status and consent, who has held it, who approved it, who last corrected work, who
-accepted a file, the caller's roles, and an emergency's files.
+## What's proved and what's only tested
+`stet prove` proves the claims, and `stet test --scripts` runs the tests.
 
-**Proved of every route,** including any that's added later (the claims in src/main.stet):
-- A consent is only given for a pending application, for the percentage that it asked, starting today.
-- A consent fits the cap when it's given, in every window that ends that day or later. That counts
-  all recorded cuts, and each open consent on any day that it could be used. Work or a correction
-  that's recorded afterwards, or a change to the cap, can still take the tree over.
-- No officer gives consent for an application that they have held, hands it over, or enters or
-  corrects its work.
+**No proof can see into SQL.** Each rule below is proved of what a request read from the database,
+and of what it asks to save. That it reads and saves the right rows is only tested. That includes
+finding a tree's history, work's latest figures and files, an application's status and consent, the
+caller's roles, and who held, approved, corrected or accepted something.
+
+**These are proved of every route,** including any that's added later (src/main.stet).
+- A consent is for what a pending application asked, and starts today. When it's given, it fits the
+  cap in every window that ends that day or later, counting all cuts and open consents. Later work,
+  a correction or a change to the cap can still take the tree over.
+- No officer approves or hands over an application that they have held, or enters or corrects its
+  work. Nor do they enter, correct or accept evidence of work in their own name.
 - No consent is given if any work on its tree was last corrected by someone who has held the
   application.
 - Only a pending or approved application is handed over. It goes to another arborist, and never to
   the officer who approved it or who's handing it over.
-- Work that's reported or entered on an application is marked as a violation exactly when it has no
-  consent, is outside the consent's percentage or days, or is recorded after the consent lapsed. If
-  a faster clock has dated one of the tree's approvals after today, lapsing goes by that day.
-- Corrected work is marked by the same rule, as of the day that it was first judged, unless it's
-  cancelled or an emergency.
-- No officer enters or corrects work that's in their own name, or accepts evidence for it. Only an
-  unreviewed file is accepted.
-- A rejected file isn't rejected again. An officer who has the arborist role doesn't reject one that
-  another officer accepted, unless it's of their own work.
-- A file is saved with its sender's id exactly when that isn't its work's arborist.
+- Work on an application is marked as a violation exactly when it has no consent, is outside the
+  consent's percentage or days, or is recorded after the consent lapsed. If a faster clock has dated
+  one of the tree's approvals after today, lapsing goes by that day. A correction is marked by the
+  same rule, as of the day that the work was first judged, unless it cancels the work.
 - A revocation never lengthens a consent, and leaves no day after today to use it.
-- Work is never dated in the future, nor corrected to a day after its `reported_on`. Evidence and
-  handovers are dated the day that they're saved.
-- An emergency's deadline is the 7th day after the work, or after its corrected day.
+- Work is never dated in the future, nor corrected to a day after its report. An emergency's deadline
+  is the 7th day after its latest date. Evidence and handovers are dated the day that they're saved.
+- A file is saved with its sender's id exactly when that isn't its work's arborist. Only an
+  unreviewed file is accepted, and none is rejected twice. An officer who's an arborist doesn't
+  reject one that another officer accepted, unless it's of their own work.
 
-The compiler checks that consents, handovers, work, corrections, evidence, acceptances and
-rejections are only saved through src/ledger.stet, where these rules apply. It also checks that
-accepting a file and handing over an application each call just their own writer there, and that only
-src/evidence.stet is given the acceptances to read. Withdrawals, refusals and changes to the cap have
-no proved rule.
+The compiler checks that those records are only saved through src/ledger.stet, where these rules
+apply. Withdrawals, refusals and changes to the cap have no proved rule.
 
-**Proved of the replies and the arithmetic,** for every call that returns:
-- `GET /work`, `/work/:id` and `/violations` never mark cancelled work as a violation. Otherwise they
-  mark emergency work as `no_timely_evidence` exactly when its deadline has passed and it has no
-  timely file that isn't rejected. Other work shows the mark that was saved.
-- The two lists show all the work that their query found, and its `next`. **That every violation is
-  found for `GET /violations` is only tested,** by comparing the list with the proved marks for every
-  pair of files around a deadline.
+**These are proved of the replies and the arithmetic,** for every call that returns.
+- Cancelled work is never shown as a violation. Other emergency work is shown as one exactly when its
+  deadline has passed and it has no timely file that isn't rejected. The rest shows the mark that was
+  saved, and the lists of work and violations show all that their query found.
 - Once evidence is overdue, neither waiting, later files nor rejections clear the violation, unless
-  the clock is set back. A correction can.
+  the clock is set back.
 - The cap check only turns down an application that doesn't fit, unless the clock has been set back.
-  That one which fits is then approved is only tested.
-- Work that keeps to its consent, as first recorded, takes no more room in any window than the
-  consent was reserving. That doesn't carry over to corrections. If a cut is corrected upwards or
-  brought back after its room was given to another, the tree can go over its cap with no violation.
+- Work that keeps to its consent, as first recorded, takes no more room than the consent was
+  reserving. That isn't so of a correction, which can take a tree over its cap with no violation.
 
-**Checked by the database** on each write or commit, whoever sends it (src/database.stet):
-- A new consent fits the cap as of its first day, by each piece of work's latest figures, and was
-  approved by an account that has never held its application. No work on its tree was last corrected
-  by one that has. It never grows, is never deleted, and is never handed to the account that approved
-  it.
-- An applicant only changes along with a handover's record, which names the last applicant and the
-  new one. It can't change once the application has work. A new handover is by an account that has
-  never held the application, and doesn't get it.
-- Work on an application is saved once, on that application's tree and in its applicant's name, and
-  is marked if it broke its consent. Emergency work's deadline is the 7th day after it.
-- Work is entered or corrected by an account that isn't its arborist's, and has never held its
-  application. An entry on a tree is marked `no_consent`. A correction doesn't date work after its
-  report, has an emergency's new deadline, and is marked if it breaks the consent.
-- A file is accepted at most once, by an account other than the one that did the work. An arborist's
-  account doesn't reject one that another accepted, unless it did the work.
-- Applications, who first applied, handovers, decisions, first reports, corrections, evidence,
-  acceptances and rejections are never changed or deleted, except that an application can be handed
-  over or withdrawn. A withdrawal or a revocation can't be undone.
+**The database checks the main rules again** on each write, whoever sends it. It refuses a consent
+that's over the cap, an officer's acting on their own application or work, a breach that's left
+unmarked, and any rewriting of the history. src/database.stet has its rules.
 
-**Only tested:**
-- Standings, the near-cap list and who pruned a tree; an application's status, last day and
-  `tree_over_cap`; a file's status; which kind of breach is named; filters and paging; the 365 and
-  14 days; the kinds and limits of files; and which day it is in the town.
-- That accepting a file never adds or clears a violation, that an officer's file counts like the
-  arborist's, and that `GET /evidence` shows its sender.
-- The order of refusals, and which work `own_correction` names.
-- That a handover leaves a tree's totals and a consent's days as they were, and the list of handovers.
-- That work and corrections are saved with the percentage and the day that were sent, that
-  `first_report` and the list of corrections show them, and that a revoked consent keeps its room
-  for 14 days.
-- Who may see and do what, even if their token or roles are taken away while they send a request.
-  No reply tells an arborist of another's pending or refused applications, what became of their
-  evidence, who pruned a tree, or who had an application before or after them. By watching its totals
-  they can still work out that someone was granted or cut a percentage, or that a cut was corrected,
-  and ids show how many records others have made. A new applicant reads the description and the
-  decision's reason as they were written, even if those name someone.
-- That a valid request is accepted, and races and retries. An approval that's under way counts an
-  entry or a correction that's saved before it. If a handover races the applicant's report,
-  one of them is refused. So is one of an acceptance and a competitor's rejection.
-- Decisions, handovers, entries, corrections, statuses, totals, pruners and violations are also
-  compared with a plain model, over years of random requests.
+**Everything else is only tested,** and these matter most.
+- The tests check that `GET /violations` finds every violation, that accepting a file never adds or
+  clears one, and that an officer's file counts like the arborist's.
+- They check who may see and do what, and that no reply tells an arborist about another's records.
+- They check that a valid request is accepted and saved as it was sent, and try races and retries.
+- They check totals, the near-cap list, who pruned a tree, statuses, paging, the order of refusals,
+  the 365 and 14 days, the limits on files, and that a handover changes only the applicant.
+- They compare the server with a plain model, over years of random requests.
 
-**Trusted:** the server's clock, what arborists report, what officers enter and correct (including
-that work by nobody known, or in another's name, isn't their own), that each person has one account,
-that the administrator doesn't use the tokens that they hand out, and that no tree is registered
-under two tags.
+**The service trusts** its clock, what arborists report, and what officers enter and correct,
+including whose work it was. It also trusts that each person has one account, that the administrator
+doesn't use the tokens that they hand out, and that no tree is registered under two tags.
 
 ## Limits
 An officer who's also an arborist can do these things to a competitor. They're allowed, since each
@@ -254,3 +187,9 @@ The register has these other limits.
 - A tree can move between the near-cap list's pages while they're read, and be missed.
 - An approval that's held up by `own_correction` needs an officer who may correct that work and
   hasn't held the application. If the town has none, the application can't be approved.
+- An emergency or an entry on a tree that's sent twice without an idempotency key, or after the key's
+  24 hours, counts twice until an officer cancels one.
+- An arborist can tell from a tree's totals that someone was granted or cut a percentage, and from
+  ids, which are in order, how many records others have made. A new applicant reads the description
+  and the decision's reason as they were written, even if those name someone.
+- Uploads have no quota. If someone abuses that, the administrator can take away their role.
