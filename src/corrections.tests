@@ -1,10 +1,10 @@
 import keys
 import server/scenarios { day, move_clock }
 import ./helpers {
-  add_arborist, add_officer, add_person, admin, applied, approve, consented, correct_as, created_id,
-  emergency, enter_on_application, enter_on_tree, listed_ids, next_page, refusal, register_tree,
-  reject_as, report, revoke_as, status_of, submit_as, totals_of, violating_work, violation_of,
-  with_server, withdraw_as,
+  Town, accept_as, add_arborist, add_officer, add_person, admin, applied, approve, consented,
+  correct_as, created_id, emergency, enter_on_application, enter_on_tree, listed_ids, next_page,
+  refusal, register_tree, reject_as, report, revoke_as, status_of, submit_as, totals_of,
+  violating_work, violation_of, with_server, with_town, withdraw_as,
 }
 
 with scenarios
@@ -262,5 +262,20 @@ test "a consent whose room was given away stays lapsed for a correction" {
 
     expect correct_as(olga, id, 30, "2028-02-29").status() == 204
     expect violation_of(id) == "reported_late"
+  })
+}
+
+test "an officer's correction can make accepted evidence late, and another can correct it back" {
+  with_town((Town { olga, bo, dee, tree, .. }) => {
+    _ = register_tree(olga, "T2")
+    id = created_id(emergency(bo, tree, 10, "2027-03-01"))
+    expect accept_as(olga, created_id(submit_as(bo, id))).status() == 204
+
+    expect correct_as(dee, id, 10, "2027-02-21").status() == 204
+    expect bo.get("/work/{id}").text_at("evidence_due_on") == "2027-02-28"
+    expect violation_of(id) == "no_timely_evidence"
+    expect bo.get("/evidence").text_at("items.0.status") == "accepted"
+
+    expect correct_as(olga, id, 10, "2027-03-01").status() == 204 and violation_of(id) is none
   })
 }

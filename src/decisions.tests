@@ -2,9 +2,9 @@ import keys
 import tasks
 import server/scenarios { Reply, day, move_clock }
 import ./helpers {
-  add_arborist, add_officer, add_person, admin, applied, approve, consented, correct_as, created_id,
-  emergency, hand_over_as, id_of, refuse, report, revoke_as, withdraw_as, register_tree, set_cap,
-  status_of, totals_of, with_server,
+  Town, add_arborist, add_officer, add_person, admin, applied, approve, consented, correct_as,
+  created_id, dee_id, emergency, hand_over_as, id_of, refuse, register_tree, report, revoke_as,
+  set_cap, status_of, totals_of, violation_of, with_server, with_town, withdraw_as,
 }
 
 with scenarios
@@ -226,5 +226,20 @@ test "each of a holder's corrections has to be followed by another officer's, lo
     }
 
     expect approve(olga, id).status() == 204
+  })
+}
+
+test "an officer can already have a consent, or be handed one, where their correction made room" {
+  with_town((Town { olga, ann, bo, dee, tree }) => {
+    _ = register_tree(olga, "T2")
+    _ = consented(dee, olga, tree, 10)
+    work = created_id(emergency(ann, tree, 20, "2027-03-01"))
+    id = applied(bo, tree, 20)
+    expect helpers.refusal(approve(olga, id)) == (409, "over_cap")
+
+    expect correct_as(dee, work, 0, "2027-03-01").status() == 204
+    expect approve(olga, id).status() == 204 and hand_over_as(olga, id, dee_id).status() == 204
+    expect totals_of(olga, tree) == (0, 30, 0)
+    expect violation_of(created_id(report(dee, id, 20, "2027-03-01"))) is none
   })
 }

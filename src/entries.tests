@@ -3,10 +3,10 @@ import keys
 import tasks
 import server/scenarios { day, move_clock }
 import ./helpers {
-  add_arborist, add_officer, add_person, admin, applied, approve, consented, created_id, emergency,
-  enter_on_application, enter_on_tree, id_of, listed_ids, refusal, refuse, register_tree, report,
-  revoke_as, status_of, submit_as, totals_of, violating_work, violation_of, with_server,
-  withdraw_as,
+  Town, add_arborist, add_officer, add_person, admin, applied, approve, consented, correct_as,
+  created_id, dee_id, emergency, enter_on_application, enter_on_tree, id_of, listed_ids, refusal,
+  refuse, register_tree, report, revoke_as, status_of, submit_as, totals_of, violating_work,
+  violation_of, with_server, with_town, withdraw_as,
 }
 
 with scenarios
@@ -177,5 +177,22 @@ test "work that's reported and entered at the same time counts once" {
     expect statuses.sorted() == [201, 409, 409]
     cut = 10 + (statuses.find(201) else panic("one was saved"))
     expect totals_of(ann, tree) == (cut, 0, 30 - cut)
+  })
+}
+
+test "an officer can make room with an entry, and another can correct it" {
+  with_town((Town { olga, ann, dee, tree, .. }) => {
+    _ = register_tree(olga, "T2")
+    (anns, dees) = (consented(ann, olga, tree, 30), applied(dee, tree, 29))
+    expect refusal(approve(olga, dees)) == (409, "over_cap")
+
+    work = created_id(enter_on_application(dee, anns, 1, "2027-03-01"))
+    expect approve(olga, dees).status() == 204 and totals_of(olga, tree) == (1, 29, 0)
+    expect refusal(report(ann, anns, 30, "2027-03-01")) == (409, "already_reported")
+    expect ann.get("/work/{work}").int_at("entered_by") == dee_id
+
+    expect correct_as(olga, work, 30, "2027-03-01").status() == 204
+    expect totals_of(olga, tree) == (30, 29, -29)
+    expect dee.get("/applications/{dees}").json_at("tree_over_cap") == "true"
   })
 }

@@ -3,9 +3,9 @@ import random
 import tasks
 import server/scenarios { Reply, TestClient, day, move_clock }
 import ./helpers {
-  accept_as, add_arborist, add_officer, add_person, admin, listed_ids, consented, created_id,
-  emergency, id_of, register_tree, reject_as, report, set_roles_of, submit_as, violating_work,
-  with_server,
+  Town, accept_as, add_arborist, add_officer, add_person, admin, consented, created_id, emergency,
+  id_of, listed_ids, register_tree, reject_as, report, set_roles_of, submit_as, violating_work,
+  with_server, with_town,
 }
 
 with scenarios
@@ -436,5 +436,18 @@ test "an officer's file has the same kinds and limit, and can be reviewed like a
     expect accept_as(olga, files[0]).status() == 204 and reject_as(olga, files[0]).status() == 204
     set_roles_of(id_of(olga), [])
     expect senders_listed_for(ann)[..2] == [some(2), none]
+  })
+}
+
+test "an officer can use up an emergency's files, and another can make room" {
+  with_town((Town { olga, bo, dee, tree, .. }) => {
+    _ = register_tree(olga, "T2")
+    id = created_id(emergency(bo, tree, 10, "2027-03-01"))
+    files = List.filled_by(20, _ => created_id(submit_as(dee, id)))
+    expect refusal(submit_as(bo, id)) == (409, "too_many_files")
+
+    expect reject_as(olga, files[0]).status() == 204
+    own = submit_as(bo, id)
+    expect own.status() == 201 and own.json_at("is_timely") == "true"
   })
 }

@@ -39,6 +39,7 @@ pub fn add_person(name: Str, roles: List<Text>) -> TestClient {
 
 pub fn add_arborist(name: Str) -> TestClient { add_person(name, ["arborist"]) }
 pub fn add_officer(name: Str) -> TestClient { add_person(name, ["officer"]) }
+pub fn add_arborist_officer(name: Str) -> TestClient { add_person(name, ["arborist", "officer"]) }
 
 pub fn set_roles_of(account_id: Int, roles: List<Text>) {
   body = json.object().put("roles", roles).finish()
@@ -50,6 +51,24 @@ pub fn register_tree(officer: TestClient, tag: Str = "T1") -> Int {
   site_id = created_id(officer.post("/sites", `{"name":"The green","address":"High Street"}`))
   body = json.object().put("site_id", site_id).put("tag", tag).put("species", "Oak").finish()
   created_id(officer.post("/trees", body))
+}
+
+// Olga is an officer, Ann and Bo are arborists, and Dee is both. Nothing has been done to the tree.
+pub data Town { olga: TestClient, ann: TestClient, bo: TestClient, dee: TestClient, tree: Int }
+
+pub const admin_id = 1
+pub const olga_id = 2
+pub const ann_id = 3
+pub const bo_id = 4
+pub const dee_id = 5
+
+pub fn with_town(scene: fn(Town)) {
+  with_server(() => {
+    (olga, ann, bo) = (add_officer("olga"), add_arborist("ann"), add_arborist("bo"))
+    dee = add_arborist_officer("dee")
+    expect [admin(), olga, ann, bo, dee].map(id_of) == [admin_id, olga_id, ann_id, bo_id, dee_id]
+    scene(Town { olga, ann, bo, dee, tree: register_tree(olga) })
+  })
 }
 
 pub fn set_cap(percent: Int, years: Int) {

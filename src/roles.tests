@@ -3,8 +3,9 @@ import keys
 import tasks
 import server/scenarios { TestClient, wait }
 import ./helpers {
-  add_arborist, add_officer, add_person, admin, applied, created_id, emergency, listed_ids,
-  register_tree, report, submit_as, with_server, withdraw_as,
+  Town, accept_as, add_arborist, add_officer, add_person, admin, applied, correct_as, created_id,
+  dee_id, emergency, enter_on_tree, listed_ids, register_tree, report, set_roles_of, submit_as,
+  with_server, with_town, withdraw_as,
 }
 
 with scenarios
@@ -106,5 +107,29 @@ test "an arborist reaches no earlier or later account's records, and an officer 
         expect report(person, id, 5, "2027-03-01").status() == 404
       }
     }
+  })
+}
+
+test "someone who's no longer an officer can't see what they did as one" {
+  with_town((Town { olga, ann, dee, tree, .. }) => {
+    _ = register_tree(olga, "T2")
+    urgent = created_id(emergency(ann, tree, 5, "2027-03-01"))
+    entered = created_id(enter_on_tree(dee, tree, 5, "2027-03-01"))
+    file = created_id(submit_as(dee, urgent))
+    expect accept_as(dee, file).status() == 204
+    expect correct_as(dee, urgent, 4, "2027-03-01").status() == 204
+    set_roles_of(dee_id, ["arborist"])
+
+    for list in ["/work", "/violations", "/evidence"] {
+      expect listed_ids(dee.get(list)).is_empty()
+    }
+
+    for path in ["/work/{entered}", "/evidence/{file}/file", "/work/{urgent}/corrections"] {
+      expect dee.get(path).status() == 404
+    }
+
+    expect submit_as(dee, urgent).status() == 404
+    standing = dee.get("/trees/{tree}/standing")
+    expect standing.int_at("cut_percent") == 9 and standing.json_at("pruned_by") == "[]"
   })
 }

@@ -2,8 +2,8 @@ import keys
 import time { Date }
 import server/scenarios { day, move_clock }
 import ./helpers {
-  add_arborist, add_officer, add_person, admin, applied, approve, consented, created_id, emergency,
-  listed_ids, register_tree, report, set_cap, with_server,
+  Town, add_arborist, add_officer, add_person, admin, applied, approve, consented, created_id,
+  emergency, listed_ids, refusal, register_tree, report, set_cap, with_server, with_town,
 }
 
 with scenarios
@@ -174,5 +174,18 @@ test "each tree on a page has all of its own pruners, with the day that they las
       expect listed.text_at("{pruner}.name") == "a{i}" and listed.int_at("{pruner}.percent") == 5
       expect listed.text_at("{pruner}.last_done_on") == "2026-06-01"
     }
+  })
+}
+
+test "a cap of 0 stops approvals, and a tree is only near it once it's been cut" {
+  with_town((Town { olga, ann, tree, .. }) => {
+    _ = register_tree(olga, "T2")
+    set_cap(0, 5)
+    expect refusal(approve(olga, applied(ann, tree, 1))) == (409, "over_cap")
+    expect listed_ids(olga.get("/trees/near-cap")).is_empty()
+
+    _ = created_id(emergency(ann, tree, 1, "2027-03-01"))
+    listed = olga.get("/trees/near-cap")
+    expect listed_ids(listed) == [tree] and listed.int_at("items.0.remaining_percent") == -1
   })
 }

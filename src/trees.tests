@@ -1,6 +1,8 @@
 import keys
 import server/scenarios
-import ./helpers { add_arborist, add_officer, register_tree, with_server }
+import ./helpers {
+  Town, add_arborist, add_officer, created_id, register_tree, with_server, with_town,
+}
 
 with scenarios
 with Keys, keys.KeyChecks = helpers.fake_keys()
@@ -31,5 +33,27 @@ test "a tag can't be registered twice, even on another site or in another spelli
     twin = olga.post("/trees", `{"site_id":2,"tag":"t1","species":"Oak"}`)
     expect twin.status() == 409 and twin.text_at("code") == "tag_taken"
     expect olga.post("/trees", `{"site_id":1,"tag":"T1 ","species":"Oak"}`).status() == 400
+  })
+}
+
+fn tree_body(tag: Str, species: Str) -> Text {
+  json.object().put("site_id", 1).put("tag", tag).put("species", species).finish()
+}
+
+test "a tag has 1 to 40 letters, and a species up to 200 characters" {
+  with_town((Town { olga, .. }) => {
+    _ = register_tree(olga, "T2")
+    id = created_id(olga.post("/trees", tree_body("a".repeat(40), "é".repeat(200))))
+    shown = olga.get("/trees/{id}")
+    expect shown.text_at("tag") == "A".repeat(40) and shown.text_at("species") == "é".repeat(200)
+
+    for (body, field) in [
+      (tree_body("a".repeat(41), "Oak"), "tag"),
+      (tree_body("", "Oak"), "tag"),
+      (tree_body("T3", "é".repeat(201)), "species"),
+    ] {
+      reply = olga.post("/trees", body)
+      expect (reply.status(), reply.text_at("field")) == (400, field)
+    }
   })
 }
