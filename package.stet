@@ -9,7 +9,8 @@ limits src/main.stet
   only src/access may use server/tables
 
   // These give everyone's rows, whoever is calling.
-  only src/applications, src/history may use src/access.decisions, src/access.consents
+  only src/applications, src/impartiality may use src/access.decisions
+  only src/applications, src/history may use src/access.consents
   only src/applications, src/evidence, src/history, src/totals may use src/access.all_work
   only src/figures may use src/access.corrections
   only src/history may use src/access.withdrawn_applications

@@ -8,7 +8,7 @@ import server/db { Page, Tx }
 import server/http { Created }
 import server/row
 import server/verbs { Verbs }
-import ./access { Applications, Arborist, Member, Officer }
+import ./access { Applications, Arborist, Member }
 import ./calendar
 import ./cap { Percent }
 import ./fields { Added, Paging, Prose }
@@ -78,15 +78,6 @@ fn with_status(rows: sql.Rows<Applications>, today: Date) -> sql.Rows<Applicatio
 // Fails with 404 if it isn't among `rows`.
 pub fn find(edit tx: Tx, rows: sql.Rows<Applications>, id: Int, today: Date) -> Application {
   error.found(tx.find<Application>(with_status(rows, today), id))
-}
-
-// Returns everyone who has held the application, including its applicant. This isn't part of an
-// Application, since an applicant mustn't learn it.
-pub fn holders(officer: Officer, edit tx: Tx, id: Int) -> List<Int> {
-  tx.all<Int>("""
-    select applicant_id from {access.applications_to_decide(officer)} where id = {id}
-    union select from_id from {access.handovers_to_check(officer)} where application_id = {id}
-    """)
 }
 
 // Only an approved application has `tree_over_cap`. It's a warning, and the consent still stands.

@@ -10,22 +10,11 @@ import ./cap {
 const days_to_use = 365
 const days_to_report = 14
 
-pub data Request { applicant_id: Int, percent: Percent }
-pub type Objection = own_application | over_cap(room: Int)
+pub data OverCap { room: Int }
 
-pub fn grant(
-  officer_id: Int,
-  request: Request,
-  history: History,
-  policy: Policy,
-  today: Date,
-) -> Consent {
-  claim if officer_id == request.applicant_id { fails }
-
+pub fn grant(percent: Percent, history: History, policy: Policy, today: Date) -> Consent {
   // It's for what was asked, and starts today.
-  claim if succeeds {
-    result.percent == request.percent and result.first_day == today
-  }
+  claim if succeeds { result.percent == percent and result.first_day == today }
 
   // With this work in it, no window from today on can go over the cap.
   claim every end: Date {
@@ -35,20 +24,17 @@ pub fn grant(
     }
   }
 
-  // Anyone else's application is only refused if it could take today's window over the cap.
-  claim if fails and officer_id != request.applicant_id and has_nothing_after(history, today) {
-    most_in_window(history, policy.window_years, today, today) + request.percent
-      > policy.cap_percent
+  // It's only refused if it could take today's window over the cap.
+  claim if fails and has_nothing_after(history, today) {
+    most_in_window(history, policy.window_years, today, today) + percent > policy.cap_percent
   }
 
-  if officer_id == request.applicant_id { fail Objection.own_application }
-
   room = history.room(policy, today)
-  if request.percent > room { fail Objection.over_cap(room) }
+  if percent > room { fail OverCap { room } }
 
   last_day = calendar.days_after(today, days_to_use)
   report_by = calendar.days_after(last_day, days_to_report)
-  Consent { percent: request.percent, first_day: today, last_day, report_by }
+  Consent { percent, first_day: today, last_day, report_by }
 }
 
 // The consent ends today. Work may have been done and not yet reported, so it keeps its room for

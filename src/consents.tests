@@ -2,8 +2,7 @@ fn day(text: Str) -> Date { Date.parse(text) else panic("that's not a date") }
 
 fn breach_of(percent: Percent, done_on: Str, reported_on: Str) -> Breach? {
   policy = Policy { cap_percent: 30, window_years: 5 }
-  request = Request { applicant_id: 3, percent: 20 }
-  consent = grant(2, request, History { cuts: [], unused: [] }, policy, day("2027-03-01")) catch _ {
+  consent = grant(20, History { cuts: [], unused: [] }, policy, day("2027-03-01")) catch _ {
     panic("an untouched tree has room")
   }
 

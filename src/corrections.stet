@@ -14,6 +14,7 @@ import ./emergencies
 import ./fields { Paging, Prose }
 import ./figures { PercentOrZero }
 import ./history
+import ./impartiality
 import ./ledger
 import ./work { WorkDay }
 
@@ -29,7 +30,7 @@ pub data Revision { percent: PercentOrZero, done_on: Date, breach: Breach?, evid
 
 fn correct(officer: Officer, edit tx: Tx, id: Int, new: NewCorrection) {
   job = figures.find(edit tx, access.work_to_oversee(officer), id)
-  work.check_not_own(officer, edit tx, job.arborist_id, job.application_id)
+  impartiality.check_may_enter_or_correct(officer, edit tx, job.arborist_id, job.application_id)
   error.check(
     new.done_on <= job.reported_on,
     "Work can't have been done after it was reported.",

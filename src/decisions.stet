@@ -8,9 +8,10 @@ import server/verbs { Verbs }
 import ./access { Officer }
 import ./applications { Application, Outcome }
 import ./calendar
-import ./consents { Request }
+import ./consents
 import ./fields { Prose }
 import ./history
+import ./impartiality
 import ./ledger
 import ./policy
 
@@ -38,36 +39,20 @@ fn decide(officer: Officer, edit tx: Tx, id: Int, new: NewDecision) {
   if new.outcome == :approved { grant_consent(officer, edit tx, application, today) }
 }
 
-fn own_application() -> error.Error {
-  error.forbidden("You can't approve your own application.", code: "own_application")
-}
-
 fn grant_consent(officer: Officer, edit tx: Tx, application: Application, today: Date) {
-  holders = applications.holders(officer, edit tx, application.id)
-  if holders.has(officer.id) { fail own_application() }
+  holders = impartiality.holders_of(officer, edit tx, application.id)
+  impartiality.check_may_approve(officer, application, holders)
 
-  request = Request { applicant_id: application.applicant_id, percent: application.percent }
   so_far = history.of_tree(edit tx, application.tree_id)
   in_force = policy.in_force(edit tx)
-  consent = consents.grant(officer.id, request, so_far, in_force, today) catch objection {
-    fail match objection {
-      :own_application => own_application()
-      :over_cap(room) => error.conflict(
-        "That would take the tree over its cap, which has room for {max(room, 0)}% more.",
-        code: "over_cap",
-      )
-    }
-  }
-
-  // The room may only be there because of that correction.
-  corrected = history.corrected_work(edit tx, application.tree_id)
-  if corrected.first_where(one => holders.has(one.officer_id)) is some(own) {
+  consent = consents.grant(application.percent, so_far, in_force, today) catch over_cap {
     fail error.conflict(
-      "Work {own.work_id} was last corrected by someone who has held this application.",
-      code: "own_correction",
+      "That would take the tree over its cap, which has room for {max(over_cap.room, 0)}% more.",
+      code: "over_cap",
     )
   }
 
+  impartiality.check_no_holder_corrected(officer, edit tx, application.tree_id, holders)
   ledger.add_consent(officer, edit tx, application, consent)
 }
 

@@ -12,6 +12,7 @@ import ./access { Evidence, Member, Officer, Sender }
 import ./calendar
 import ./fields { Paging, Prose }
 import ./figures
+import ./impartiality
 import ./ledger
 
 const max_file_bytes = 10_000_000
@@ -149,10 +150,7 @@ fn accept(officer: Officer, edit tx: Tx, id: Int, acceptance: Acceptance) {
   claim never uses Db.write except [ledger.add_acceptance]
 
   review = find_review(officer, edit tx, id)
-  if review.arborist_id == some(officer.id) {
-    fail error.forbidden("You can't accept evidence of your own work.", code: "own_work")
-  }
-
+  impartiality.check_may_accept(officer, review.arborist_id)
   match review.status {
     :rejected => fail error.conflict("That evidence has been rejected.", code: "already_rejected")
     :accepted => fail error.conflict("That evidence has been accepted.", code: "already_accepted")

@@ -11,7 +11,7 @@ import ./accounts
 import ./applications
 import ./calendar
 import ./fields { Paging, Prose }
-import ./history
+import ./impartiality
 import ./ledger
 
 pub fn add_routes(edit router: http.Router<access.Bearer>) {
@@ -28,14 +28,7 @@ fn hand_over(officer: Officer, edit tx: Tx, id: Int, new: NewHandover) {
   today = calendar.today()
   application = applications.find(edit tx, access.applications_to_decide(officer), id, today)
   recipient = accounts.find(edit tx, new.arborist_id)
-  if applications.holders(officer, edit tx, application.id).has(officer.id) {
-    fail error.forbidden("You can't hand over your own application.", code: "own_application")
-  }
-
-  if new.arborist_id == officer.id {
-    fail error.forbidden("You can't hand an application to yourself.", code: "own_application")
-  }
-
+  impartiality.check_may_hand_over(officer, edit tx, application, new.arborist_id)
   if application.status is not :pending | :approved {
     fail error.conflict("That application is {application.status}.", code: "not_open")
   }
@@ -48,11 +41,7 @@ fn hand_over(officer: Officer, edit tx: Tx, id: Int, new: NewHandover) {
     fail error.conflict("That arborist already has the application.", code: "same_arborist")
   }
 
-  // They'd have approved their own application.
-  if history.approver(edit tx, application.id) == some(new.arborist_id) {
-    fail error.conflict("It can't go to the officer who approved it.", code: "own_approval")
-  }
-
+  impartiality.check_may_receive(edit tx, application.id, new.arborist_id)
   ledger.add_handover(officer, edit tx, application, new.arborist_id, today, new.reason)
 }
 

@@ -1,5 +1,5 @@
 // Reads what counts against a tree's cap, and how it came about, whichever arborists it belongs to.
-import sql { Row }
+import sql
 import time { Date }
 import server/db { Tx }
 import server/row
@@ -22,18 +22,6 @@ pub fn of_tree(edit tx: Tx, tree_id: Int) -> History {
     cuts: tx.all<Cut>("select percent, done_on from {cuts} work where tree_id = {tree_id}"),
     unused: tx.all<Consent>("select * from {unused_consents()} where tree_id = {tree_id}"),
   }
-}
-
-pub data Corrected { work_id: Int, officer_id: Int }
-pub Corrected is Row
-
-// Returns who last corrected each piece of the tree's work, in the order of its ids. That includes
-// work that's cancelled or has aged out.
-pub fn corrected_work(edit tx: Tx, tree_id: Int) -> List<Corrected> {
-  tx.all<Corrected>("""
-    select id as work_id, corrected_by as officer_id from {figures.latest(access.all_work())} work
-    where tree_id = {tree_id} and corrected_by is not null order by id
-    """)
 }
 
 pub fn unused_consent(edit tx: Tx, application_id: Int) -> Consent? {
@@ -68,12 +56,5 @@ pub fn last_approval_day(edit tx: Tx, tree_id: Int) -> Date? {
   tx.one<Date>("""
     select first_day from {access.consents()} where tree_id = {tree_id}
     order by first_day desc limit 1
-    """)
-}
-
-pub fn approver(edit tx: Tx, application_id: Int) -> Int? {
-  tx.one<Int>("""
-    select officer_id from {access.decisions()}
-    where application_id = {application_id} and outcome = 'approved'
     """)
 }

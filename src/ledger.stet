@@ -36,6 +36,8 @@ pub fn revoke_consent(
     """)
 }
 
+// No route reads `first_applicant_id`, but the database's rules refuse a handover without it. They
+// run at the commit, when `applicant_id` has changed, and check the first `from_id` against it.
 pub fn add_handover(
   officer: Officer,
   edit tx: Tx,

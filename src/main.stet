@@ -27,6 +27,7 @@ import ./policy
 import ./trees
 import ./sites
 import ./history
+import ./impartiality
 import ./ledger
 import ./cap { Cut, most_in_window, place }
 import ./consents { Verdict, keeps_to }
@@ -75,7 +76,7 @@ claim never uses access.rejections_to_add except [ledger.add_rejection]
 
 // An application that an officer has held is their own for good.
 spec fn has_never_held(officer_id: Int, application_id: Int) -> Bool {
-  last applications.holders(_, _, asked) returned holders
+  last impartiality.holders_of(_, _, asked) returned holders
     and asked == application_id
     and not holders.has(officer_id)
 }
@@ -112,9 +113,9 @@ claim before ledger.add_consent(_, _, application, consent) inside db.change {
 
 // No work on that tree was last corrected by someone who has held the application.
 claim before ledger.add_consent(_, _, application, _) inside db.change {
-  last history.corrected_work(_, tree_id) returned corrected
+  last impartiality.corrected_work(_, _, tree_id) returned corrected
     and tree_id == application.tree_id
-    and last applications.holders(_, _, asked) returned holders
+    and last impartiality.holders_of(_, _, asked) returned holders
     and asked == application.id
     and every one in corrected { not holders.has(one.officer_id) }
 }
@@ -123,7 +124,7 @@ claim before ledger.add_consent(_, _, application, _) inside db.change {
 // applications at once can't give the same room to two of them.
 claim before ledger.add_consent(_, _, _, _) inside decisions.grant_consent {
   history.of_tree called
-    and history.corrected_work called
+    and impartiality.corrected_work called
     and not ledger.add_consent called
     and not ledger.add_work called
     and not ledger.add_emergency called
@@ -162,7 +163,7 @@ claim before ledger.add_handover(officer, _, application, to_id, _, _) inside db
 
 // No officer comes to hold a consent that they gave.
 claim before ledger.add_handover(_, _, application, to_id, _, _) inside db.change {
-  last history.approver(_, asked) returned approver
+  last impartiality.approver(_, asked) returned approver
     and asked == application.id
     and approver != some(to_id)
 }

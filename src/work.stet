@@ -17,6 +17,7 @@ import ./emergencies
 import ./fields { Paging, Prose }
 import ./figures
 import ./history
+import ./impartiality
 import ./ledger
 import ./trees
 import ./violations { Report, Violation, is_true_page, is_true_report }
@@ -94,14 +95,19 @@ fn enter_work(officer: Officer, edit tx: Tx, new: NewEntry) -> Created<Reported>
   work_id = match (new.application_id, new.tree_id, new.arborist_id) {
     (some(id), none, none) => {
       application = applications.find(edit tx, access.applications_to_decide(officer), id, today)
-      check_not_own(officer, edit tx, application.applicant_id, application.id)
+      impartiality.check_may_enter_or_correct(
+        officer,
+        edit tx,
+        application.applicant_id,
+        application.id,
+      )
       verdict = judge(edit tx, application, cut, today)
       ledger.enter_on_application(officer, edit tx, application, cut, today, verdict, new.reason)
     }
     (none, some(tree_id), arborist_id) => {
       trees.check_exists(edit tx, tree_id)
       if arborist_id is some(id) { _ = accounts.find(edit tx, id) }
-      check_not_own(officer, edit tx, arborist_id, application_id: none)
+      impartiality.check_may_enter_or_correct(officer, edit tx, arborist_id, application_id: none)
       check_not_future(cut.done_on, today)
       ledger.enter_on_tree(officer, edit tx, tree_id, arborist_id, cut, today, new.reason)
     }
@@ -111,15 +117,6 @@ fn enter_work(officer: Officer, edit tx: Tx, new: NewEntry) -> Created<Reported>
   }
 
   receipt(edit tx, access.work_to_oversee(officer), work_id, today)
-}
-
-// Work is an officer's own if it's in their name, or on an application that they have held.
-pub fn check_not_own(officer: Officer, edit tx: Tx, arborist_id: Int?, application_id: Int?) {
-  has_held =
-    application_id is some(id) and applications.holders(officer, edit tx, id).has(officer.id)
-  if arborist_id == some(officer.id) or has_held {
-    fail error.forbidden("You can't enter or correct your own work.", code: "own_work")
-  }
 }
 
 data Reported is Json { id: Int, evidence_due_on: Date?, violation: Violation? }
