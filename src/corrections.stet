@@ -10,13 +10,12 @@ import ./access { Member, Officer }
 import ./calendar
 import ./cap { Cut, Percent }
 import ./consents { Breach }
-import ./emergencies
-import ./fields { Paging, Prose }
+import ./deadlines
+import ./fields { Paging, Prose, WorkDay }
 import ./figures { PercentOrZero }
 import ./history
 import ./impartiality
 import ./ledger
-import ./work { WorkDay }
 
 pub fn add_routes(edit router: http.Router<access.Bearer>) {
   router.change("POST /work/:id/corrections", correct)
@@ -45,7 +44,7 @@ fn correct(officer: Officer, edit tx: Tx, id: Int, new: NewCorrection) {
   }
 
   if job.evidence_due_on is not none {
-    revision.evidence_due_on = emergencies.deadline(new.done_on)
+    revision.evidence_due_on = deadlines.for_work_on(new.done_on)
   } else if Percent.of(new.percent) is some(percent) {
     cut = Cut { percent, done_on: new.done_on }
     as_of = max(job.reported_on, history.judged_on(edit tx, id))

@@ -1,4 +1,3 @@
-// Officers enter work that nobody reported.
 import keys
 import tasks
 import server/scenarios { day, move_clock }

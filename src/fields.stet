@@ -1,6 +1,7 @@
 // Types that several requests and replies have in common.
 import json { Json }
 import sql { Row }
+import time { Date }
 import server/owned
 
 // Postgres can't keep a NUL in a text.
@@ -11,6 +12,9 @@ pub type Name = Text
 
 pub type Prose = Text
   where is_storable(it) and it.char_count() <= 4000, "must have 1 to 4,000 characters, and no NUL"
+
+// A year such as 0027 is a typing mistake, which would put the cut outside every window.
+pub type WorkDay = Date where it.year >= 1900, "must be in 1900 or later"
 
 // The reply to a request that adds a record.
 pub data Added is Json, Row { id: Int }

@@ -17,6 +17,9 @@ import ./database
 import ./standings
 import ./evidence
 import ./violations
+import ./reports
+import ./emergencies
+import ./entries
 import ./work
 import ./corrections
 import ./figures
@@ -301,6 +304,9 @@ fn add_routes(edit router: http.Router<access.Bearer>) {
   applications.add_routes(edit router)
   decisions.add_routes(edit router)
   handovers.add_routes(edit router)
+  reports.add_routes(edit router)
+  emergencies.add_routes(edit router)
+  entries.add_routes(edit router)
   work.add_routes(edit router)
   corrections.add_routes(edit router)
   violations.add_routes(edit router)

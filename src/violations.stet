@@ -12,7 +12,7 @@ import ./access { Member }
 import ./calendar
 import ./cap { Cut }
 import ./consents { Breach }
-import ./emergencies { File, lacks_timely_evidence }
+import ./deadlines { File, lacks_timely_evidence }
 import ./fields { Paging }
 import ./figures { Job, Latest }
 
@@ -63,7 +63,7 @@ pub fn Case.report(self, today: Date) -> Report {
   claim is_true_report(result, self, today)
 
   is_overdue =
-    @job.evidence_due_on is some(due_on) and emergencies.is_overdue(due_on, @files.value, today)
+    @job.evidence_due_on is some(due_on) and deadlines.is_overdue(due_on, @files.value, today)
   violation: Violation? = match @breach {
     _ if @job.percent == 0 => none
     _ if is_overdue => :no_timely_evidence

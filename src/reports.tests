@@ -2,9 +2,8 @@ import keys
 import tasks
 import server/scenarios { day, move_clock }
 import ./helpers {
-  add_arborist, add_officer, admin, applied, approve, consented, created_id, emergency,
-  violating_work, refuse, register_tree, report, revoke_as, status_of, with_server, with_token,
-  withdraw_as,
+  add_arborist, add_officer, applied, approve, consented, created_id, refuse, register_tree, report,
+  revoke_as, status_of, violating_work, with_server, withdraw_as,
 }
 
 with scenarios
@@ -81,44 +80,6 @@ test "an approval on another tree doesn't make a consent lapse if the clock goes
     _ = (consented(ann, olga, trees[0], 30), consented(ann, olga, trees[2], 30))
     move_clock(-day)
     expect report(ann, id, 30, "2028-02-29").body == `{"id":1}`
-  })
-}
-
-test "emergency work is never refused for the cap, and counts against it" {
-  with_server(() => {
-    (olga, ann) = (add_officer("olga"), add_arborist("ann"))
-    tree = register_tree(olga)
-    _ = created_id(emergency(ann, tree, 25, "2027-02-28"))
-    expect approve(olga, applied(ann, tree, 6)).text_at("code") == "over_cap"
-    _ = consented(ann, olga, tree, 5)
-    _ = created_id(emergency(ann, tree, 100, "2027-03-01"))
-
-    expect emergency(olga, tree, 5, "2027-03-01").status() == 403
-    expect emergency(ann, 99, 5, "2027-03-01").status() == 404
-    expect emergency(ann, tree, 5, "0027-03-01").status() == 400
-  })
-}
-
-// This runs many times, and loses a different reply inside `simulate` each time.
-test "a retry doesn't count an emergency twice, even if a reply is lost" {
-  with_server(() => {
-    tree = register_tree(add_officer("olga"))
-    ann = add_arborist("ann").with_header("idempotency-key", "storm")
-    _ = simulate(only: [:lost_reply], () => emergency(ann, tree, 10, "2027-03-01"))
-    expect emergency(ann, tree, 10, "2027-03-01").status() == 201
-    expect ann.get("/work").int_at("items.size") == 1
-  })
-}
-
-test "a retry doesn't count an emergency twice after its arborist gets a new token" {
-  with_server(() => {
-    tree = register_tree(add_officer("olga"))
-    ann = add_arborist("ann").with_header("idempotency-key", "storm")
-    id = created_id(emergency(ann, tree, 10, "2027-03-01"))
-
-    token = admin().post("/accounts/3/token", "").text_at("token")
-    again = with_token("ann", token).with_header("idempotency-key", "storm")
-    expect created_id(emergency(again, tree, 10, "2027-03-01")) == id
   })
 }
 
