@@ -227,32 +227,32 @@ pub fn consents_to_change(_: Officer) -> sql.Writable<Consents, sql.Everyone> { 
 // ## Work
 // These rows have the first report. figures.stet applies the corrections.
 
-pub type Work {}
-Work is tables.Shared { name = "work" }
+pub type Works {}
+Works is tables.Shared { name = "work" }
 
-pub fn work_to_add(arborist: Arborist) -> sql.Writable<Work, sql.Everyone> {
-  Work.rows().restrict_to("arborist_id = {arborist.id}")
+pub fn work_to_add(arborist: Arborist) -> sql.Writable<Works, sql.Everyone> {
+  Works.rows().restrict_to("arborist_id = {arborist.id}")
 }
 
-pub fn work_to_enter(officer: Officer) -> sql.Writable<Work, sql.Everyone> {
-  Work.rows().restrict_to("entered_by = {officer.id}")
+pub fn work_to_enter(officer: Officer) -> sql.Writable<Works, sql.Everyone> {
+  Works.rows().restrict_to("entered_by = {officer.id}")
 }
 
-pub fn work_to_oversee(_: Officer) -> sql.Rows<Work> { all_work() }
+pub fn work_to_oversee(_: Officer) -> sql.Rows<Works> { all_work() }
 
-pub fn own_work(arborist: Arborist) -> sql.Rows<Work> {
+pub fn own_work(arborist: Arborist) -> sql.Rows<Works> {
   all_work().where("arborist_id = {arborist.id}")
 }
 
-pub fn work_to_evidence(sender: Sender) -> sql.Rows<Work> {
+pub fn work_to_evidence(sender: Sender) -> sql.Rows<Works> {
   if sender.is_officer { all_work() } else { all_work().where("arborist_id = {sender.id}") }
 }
 
-pub fn visible_work(member: Member) -> sql.Rows<Work> {
+pub fn visible_work(member: Member) -> sql.Rows<Works> {
   if member.sees_all() { all_work() } else { all_work().where("arborist_id = {member.id}") }
 }
 
-pub fn all_work() -> sql.Rows<Work> { Work.rows().read_only() }
+pub fn all_work() -> sql.Rows<Works> { Works.rows().read_only() }
 
 // ## Corrections
 // Officers add these. They're seen by whoever may see their work.

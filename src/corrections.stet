@@ -28,10 +28,10 @@ data NewCorrection is Json { percent: PercentOrZero, done_on: WorkDay, reason: P
 pub data Revision { percent: PercentOrZero, done_on: Date, breach: Breach?, evidence_due_on: Date? }
 
 fn correct(officer: Officer, edit tx: Tx, id: Int, new: NewCorrection) {
-  job = figures.find(edit tx, access.work_to_oversee(officer), id)
-  impartiality.check_may_enter_or_correct(officer, edit tx, job.arborist_id, job.application_id)
+  work = figures.find(edit tx, access.work_to_oversee(officer), id)
+  impartiality.check_may_enter_or_correct(officer, edit tx, work.arborist_id, work.application_id)
   error.check(
-    new.done_on <= job.reported_on,
+    new.done_on <= work.reported_on,
     "Work can't have been done after it was reported.",
     code: "after_report",
   )
@@ -43,11 +43,11 @@ fn correct(officer: Officer, edit tx: Tx, id: Int, new: NewCorrection) {
     evidence_due_on: none,
   }
 
-  if job.evidence_due_on is not none {
+  if work.evidence_due_on is not none {
     revision.evidence_due_on = deadlines.for_work_on(new.done_on)
   } else if Percent.of(new.percent) is some(percent) {
     cut = Cut { percent, done_on: new.done_on }
-    as_of = max(job.reported_on, history.judged_on(edit tx, id))
+    as_of = max(work.reported_on, history.judged_on(edit tx, id))
     revision.breach = consents.breach(history.used_consent(edit tx, id), cut, as_of)
   }
 
@@ -65,8 +65,8 @@ data Correction is Json, Row {
 data Numbered is Row { id: Int, correction: Correction }
 
 fn list_corrections(member: Member, edit tx: Tx, id: Int, paging: Paging) -> Page<Correction> {
-  job = figures.find(edit tx, access.visible_work(member), id)
-  rows = access.visible_corrections(member).where("work_id = {job.id}")
+  work = figures.find(edit tx, access.visible_work(member), id)
+  rows = access.visible_corrections(member).where("work_id = {work.id}")
   page = tx.page<Numbered>(rows, "id", paging.page())
   Page { items: page.items.map(row => row.correction), next: page.next }
 }

@@ -162,7 +162,7 @@ test "corrected work is judged as those figures would have been on the day of it
     }))
 
     move_clock(day * reported_after)
-    jobs = pairs.map(
+    work_ids = pairs.map(
       pair => (
         created_id(report(ann, pair[0], percent, done_on)),
         created_id(report(ann, pair[1], 50, "2017-03-01")),
@@ -170,7 +170,7 @@ test "corrected work is judged as those figures would have been on the day of it
     )
 
     move_clock(day * 4000)
-    for (right, wrong) in jobs {
+    for (right, wrong) in work_ids {
       expect correct_as(olga, wrong, percent, done_on).status() == 204
       expect violation_of(wrong) == violation_of(right)
     }

@@ -53,8 +53,8 @@ data Submitted is Json { id: Int, is_timely: Bool }
 // Late evidence is kept too, for whoever follows up the violation.
 fn submit(sender: Sender, edit tx: Tx, id: Int, body: http.Body) -> Created<Submitted> {
   today = calendar.today()
-  job = figures.find(edit tx, access.work_to_evidence(sender), id)
-  due_on = job.evidence_due_on
+  work = figures.find(edit tx, access.work_to_evidence(sender), id)
+  due_on = work.evidence_due_on
     else fail error.conflict("Only emergency work takes evidence.", code: "not_an_emergency")
   kind = kind_of(body.bytes)
     else fail error.new(415, "Evidence has to be a JPEG, PNG or PDF file.", code: "not_evidence")
@@ -72,7 +72,7 @@ fn submit(sender: Sender, edit tx: Tx, id: Int, body: http.Body) -> Created<Subm
     )
   }
 
-  submitted_by: Int? = if job.arborist_id == some(sender.id) { none } else { sender.id }
+  submitted_by: Int? = if work.arborist_id == some(sender.id) { none } else { sender.id }
   evidence_id = ledger.add_evidence(sender, edit tx, id, today, submitted_by, kind, body.bytes)
   Created(Submitted { id: evidence_id, is_timely: today <= due_on })
 }

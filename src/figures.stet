@@ -5,7 +5,7 @@ import json { Json }
 import sql { Row }
 import time { Date }
 import server/db { Tx }
-import ./access { Work }
+import ./access { Works }
 import ./cap { Cut }
 import ./consents { Breach }
 
@@ -14,7 +14,7 @@ pub type PercentOrZero = Int where 0 <= it <= 100
 
 // Emergency work has a `danger` and an `evidence_due_on`. Other work has an `application_id`,
 // unless an officer entered it on a tree, and only then may its arborist be unknown.
-pub data Job {
+pub data Work {
   id: Int,
   tree_id: Int,
   arborist_id: Int?,
@@ -28,23 +28,24 @@ pub data Job {
   entry_reason: Text?,
 }
 
-pub Job is Json
-pub Job is Row
+pub Work is Json
+pub Work is Row
 
-// Only corrected work has a `first_report`, and a `corrected_by` from its latest correction.
-pub data Latest {
-  job: Job,
+// The columns that `latest` gives. Only corrected work has a `first_report`, and a `corrected_by`
+// from its latest correction.
+pub data WorkRow {
+  work: Work,
   breach: Breach?,
   is_corrected: Bool,
   corrected_by: Int?,
   first_report: json.AsText<Cut>?,
 }
 
-pub Latest is Row
+pub WorkRow is Row
 
 // Returns one row for each of `rows`. With this join the database can look up one tree's
 // corrections by index, and can also read the whole town's in one pass.
-pub fn latest(rows: sql.Rows<Work>) -> sql.Rows<Latest> {
+pub fn latest(rows: sql.Rows<Works>) -> sql.Rows<WorkRow> {
   """
     select work.id, work.tree_id, work.arborist_id, work.reported_on, work.application_id,
       work.danger, work.entered_by, work.entry_reason,
@@ -64,9 +65,9 @@ pub fn latest(rows: sql.Rows<Work>) -> sql.Rows<Latest> {
 }
 
 // The same, without the work that has been cancelled.
-pub fn cuts(rows: sql.Rows<Work>) -> sql.Rows<Latest> { latest(rows).where("percent > 0") }
+pub fn cuts(rows: sql.Rows<Works>) -> sql.Rows<WorkRow> { latest(rows).where("percent > 0") }
 
 // Fails with 404 if it isn't among `rows`.
-pub fn find(edit tx: Tx, rows: sql.Rows<Work>, id: Int) -> Job {
-  error.found(tx.find<Job>(latest(rows), id))
+pub fn find(edit tx: Tx, rows: sql.Rows<Works>, id: Int) -> Work {
+  error.found(tx.find<Work>(latest(rows), id))
 }

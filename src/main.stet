@@ -229,25 +229,25 @@ claim before ledger.add_emergency(_, _, _, cut, reported_on, due_on, _) inside d
 claim before ledger.add_correction(
   officer, _, work_id, revision, corrected_on, _,
 ) inside db.change {
-  last figures.find(_, _, asked) returned job
+  last figures.find(_, _, asked) returned found
     and asked == work_id
-    and job.arborist_id != some(officer.id)
-    and (if job.application_id is some(id) { has_never_held(officer.id, id) })
-    and revision.done_on <= job.reported_on
+    and found.arborist_id != some(officer.id)
+    and (if found.application_id is some(id) { has_never_held(officer.id, id) })
+    and revision.done_on <= found.reported_on
     and last calendar.today returned today
     and corrected_on == today
     and match revision.evidence_due_on {
-      some(due_on) =>
-        job.evidence_due_on is not none and due_on.day_number() == revision.done_on.day_number() + 7
-      none => job.evidence_due_on is none
+      some(due_on) => found.evidence_due_on is not none
+        and due_on.day_number() == revision.done_on.day_number() + 7
+      none => found.evidence_due_on is none
     }
 }
 
 // An emergency or cancelled work is no breach. Other work is saved without one exactly when its new
 // figures kept to its consent, as of the day that its first report was judged.
 claim before ledger.add_correction(_, _, work_id, revision, _, _) inside db.change {
-  last figures.find returned job
-    and if job.evidence_due_on is not none or revision.percent == 0 {
+  last figures.find returned found
+    and if found.evidence_due_on is not none or revision.percent == 0 {
       revision.breach is none
     } else {
       last history.used_consent(_, asked) returned consent
@@ -257,7 +257,7 @@ claim before ledger.add_correction(_, _, work_id, revision, _, _) inside db.chan
         and (revision.breach is none) == keeps_to(
           consent,
           Cut { percent: revision.percent, done_on: revision.done_on },
-          max(job.reported_on, judged_on),
+          max(found.reported_on, judged_on),
         )
     }
 }
@@ -269,9 +269,9 @@ claim before ledger.add_evidence(_, _, _, submitted_on, _, _, _) inside db.chang
 
 // It names its sender exactly when that isn't the work's arborist.
 claim before ledger.add_evidence(sender, _, work_id, _, submitted_by, _, _) inside db.change {
-  last figures.find(_, _, asked) returned job and asked == work_id and match submitted_by {
-    some(id) => id == sender.id and job.arborist_id != some(id)
-    none => job.arborist_id == some(sender.id)
+  last figures.find(_, _, asked) returned found and asked == work_id and match submitted_by {
+    some(id) => id == sender.id and found.arborist_id != some(id)
+    none => found.arborist_id == some(sender.id)
   }
 }
 

@@ -4,9 +4,9 @@ import json { Json }
 import sql { Row }
 import time { Date }
 import server/db { Tx }
-import ./access { Work }
+import ./access { Works }
 import ./cap { Policy }
-import ./figures { Latest }
+import ./figures { WorkRow }
 import ./history
 import ./policy
 
@@ -25,7 +25,7 @@ pub data Totals {
 pub Totals is Json
 pub Totals is Row
 
-pub fn in_window(work: sql.Rows<Work>, in_force: Policy, today: Date) -> sql.Rows<Latest> {
+pub fn in_window(work: sql.Rows<Works>, in_force: Policy, today: Date) -> sql.Rows<WorkRow> {
   figures.cuts(work)
     .where("done_on > {today}::date - make_interval(years => {in_force.window_years}::int)")
 }

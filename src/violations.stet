@@ -14,7 +14,7 @@ import ./cap { Cut }
 import ./consents { Breach }
 import ./deadlines { File, lacks_timely_evidence }
 import ./fields { Paging }
-import ./figures { Job, Latest }
+import ./figures { Work, WorkRow }
 
 pub fn add_routes(edit router: http.Router<access.Bearer>) {
   router.query("GET /violations", list_violations)
@@ -24,17 +24,17 @@ pub fn add_routes(edit router: http.Router<access.Bearer>) {
 pub type Violation = no_consent | over_consent | reported_late | no_timely_evidence
 pub Violation is Json
 
-// A job as it's shown, and all that it's judged on.
-pub data Case {
-  job: Job,
+// A piece of work, and all that it's judged on.
+pub data WorkWithFiles {
+  work: Work,
   first_report: json.AsText<Cut>?,
   breach: Breach?,
   files: json.AsText<List<File>>,
 }
 
-pub Case is Row
+pub WorkWithFiles is Row
 
-fn cases(rows: sql.Rows<Latest>) -> sql.Rows<Case> {
+fn with_files(rows: sql.Rows<WorkRow>) -> sql.Rows<WorkWithFiles> {
   """
     select work.*, (
       select coalesce(jsonb_agg(jsonb_build_object(
@@ -47,25 +47,26 @@ fn cases(rows: sql.Rows<Latest>) -> sql.Rows<Case> {
     """
 }
 
-pub fn read_page(edit tx: Tx, rows: sql.Rows<Latest>, paging: Paging) -> Page<Case> {
-  tx.page<Case>(cases(rows), "id", paging.page())
+pub fn read_page(edit tx: Tx, rows: sql.Rows<WorkRow>, paging: Paging) -> Page<WorkWithFiles> {
+  tx.page<WorkWithFiles>(with_files(rows), "id", paging.page())
 }
 
 // Fails with 404 if it isn't among `rows`.
-pub fn read_one(edit tx: Tx, rows: sql.Rows<Latest>, id: Int) -> Case {
-  error.found(tx.find<Case>(cases(rows), id))
+pub fn read_one(edit tx: Tx, rows: sql.Rows<WorkRow>, id: Int) -> WorkWithFiles {
+  error.found(tx.find<WorkWithFiles>(with_files(rows), id))
 }
 
-pub data Report { job: format.Flat<Job>, first_report: Cut?, violation: Violation? }
-pub Report is Json
+// A piece of work as a reply gives it.
+pub data ShownWork { work: format.Flat<Work>, first_report: Cut?, violation: Violation? }
+pub ShownWork is Json
 
-pub fn Case.report(self, today: Date) -> Report {
-  claim is_true_report(result, self, today)
+pub fn WorkWithFiles.show(self, today: Date) -> ShownWork {
+  claim is_truly_shown(result, self, today)
 
   is_overdue =
-    @job.evidence_due_on is some(due_on) and deadlines.is_overdue(due_on, @files.value, today)
+    @work.evidence_due_on is some(due_on) and deadlines.is_overdue(due_on, @files.value, today)
   violation: Violation? = match @breach {
-    _ if @job.percent == 0 => none
+    _ if @work.percent == 0 => none
     _ if is_overdue => :no_timely_evidence
     some(:no_consent) => :no_consent
     some(:over_consent) => :over_consent
@@ -73,16 +74,16 @@ pub fn Case.report(self, today: Date) -> Report {
     none => none
   }
 
-  Report { job: format.Flat(@job), first_report: @first_report?.value, violation }
+  ShownWork { work: format.Flat(@work), first_report: @first_report?.value, violation }
 }
 
-pub fn reports(found: Page<Case>, today: Date) -> Page<Report> {
-  Page { items: found.items.map(case => case.report(today)), next: found.next }
+pub fn show_page(found: Page<WorkWithFiles>, today: Date) -> Page<ShownWork> {
+  Page { items: found.items.map(one => one.show(today)), next: found.next }
 }
 
-// This repeats `Case.report`, so that the database can skip the work that broke no rule. No proof
-// can see into it, so the tests compare the two.
-fn in_violation(rows: sql.Rows<Latest>, today: Date) -> sql.Rows<Latest> {
+// This repeats `WorkWithFiles.show`, so that the database can skip the work that broke no rule. No
+// proof can see into it, so the tests compare the two.
+fn in_violation(rows: sql.Rows<WorkRow>, today: Date) -> sql.Rows<WorkRow> {
   """
     select work.* from {rows} work
     where work.percent > 0 and (work.breach is not null or (work.evidence_due_on < {today} and not exists (
@@ -93,7 +94,7 @@ fn in_violation(rows: sql.Rows<Latest>, today: Date) -> sql.Rows<Latest> {
     """
 }
 
-fn list_violations(member: Member, edit tx: Tx, paging: Paging) -> Page<Report> {
+fn list_violations(member: Member, edit tx: Tx, paging: Paging) -> Page<ShownWork> {
   claim if succeeds {
     last calendar.today returned day
       and last read_page returned found
@@ -102,31 +103,31 @@ fn list_violations(member: Member, edit tx: Tx, paging: Paging) -> Page<Report> 
 
   today = calendar.today()
   rows = in_violation(figures.latest(access.visible_work(member)), today)
-  reports(read_page(edit tx, rows, paging), today)
+  show_page(read_page(edit tx, rows, paging), today)
 }
 
-// ## What the claims mean by a true report
+// ## What the claims mean by showing work truly
 
 // Cancelled work is never marked. Other work is marked for its evidence exactly when that's
 // missing, and otherwise for any breach.
-pub spec fn is_true_report(report: Report, case: Case, today: Date) -> Bool {
-  is_unevidenced = case.job.evidence_due_on is some(due_on)
-    and lacks_timely_evidence(due_on, case.files.value, today)
-  report.job.value == case.job
-    and report.first_report == case.first_report?.value
-    and match report.violation {
-      _ if case.job.percent == 0 => report.violation is none
+pub spec fn is_truly_shown(shown: ShownWork, found: WorkWithFiles, today: Date) -> Bool {
+  is_unevidenced = found.work.evidence_due_on is some(due_on)
+    and lacks_timely_evidence(due_on, found.files.value, today)
+  shown.work.value == found.work
+    and shown.first_report == found.first_report?.value
+    and match shown.violation {
+      _ if found.work.percent == 0 => shown.violation is none
       some(:no_timely_evidence) => is_unevidenced
-      some(:no_consent) => not is_unevidenced and case.breach is some(:no_consent)
-      some(:over_consent) => not is_unevidenced and case.breach is some(:over_consent)
-      some(:reported_late) => not is_unevidenced and case.breach is some(:reported_late)
-      none => not is_unevidenced and case.breach is none
+      some(:no_consent) => not is_unevidenced and found.breach is some(:no_consent)
+      some(:over_consent) => not is_unevidenced and found.breach is some(:over_consent)
+      some(:reported_late) => not is_unevidenced and found.breach is some(:reported_late)
+      none => not is_unevidenced and found.breach is none
     }
 }
 
 // No row that was found is left out, and nor is the way to the next page.
-pub spec fn is_true_page(page: Page<Report>, found: Page<Case>, today: Date) -> Bool {
+pub spec fn is_true_page(page: Page<ShownWork>, found: Page<WorkWithFiles>, today: Date) -> Bool {
   page.next == found.next
     and page.items.size == found.items.size
-    and every i in 0..found.items.size { is_true_report(page.items[i], found.items[i], today) }
+    and every i in 0..found.items.size { is_truly_shown(page.items[i], found.items[i], today) }
 }

@@ -45,9 +45,9 @@ test "work that went beyond its consent is a violation" {
 
 data Upload { day: Int, is_rejected: Bool }
 
-// The list picks its rows in SQL, and a single report is judged by `Case.report`. This tries both
+// The list picks its rows in SQL, and each is then judged by `WorkWithFiles.show`. This tries both
 // on every pair of files from around the deadline, with a day of 99 for a file that's never sent.
-test "the list has exactly the work whose own report shows a violation" {
+test "the list has exactly the work that's shown with a violation" {
   var uploads: List<Upload> = [Upload { day: 99, is_rejected: false }]
   for sent in [0, 7, 8] {
     for is_rejected in [false, true] { uploads.push(Upload { day: sent, is_rejected }) }
@@ -76,9 +76,9 @@ test "the list has exactly the work whose own report shows a violation" {
         }
       }
 
-      all = json.decode<Page<Report>>(olga.get("/work").body).items
-      marked = all.filter(report => report.violation is not none)
-      expect marked.map(report => report.job.value.id) == expected
+      all = json.decode<Page<ShownWork>>(olga.get("/work").body).items
+      marked = all.filter(one => one.violation is not none)
+      expect marked.map(one => one.work.value.id) == expected
       expect olga.get("/violations").json_at("items") == json.encode(marked)
     }
   })
@@ -104,7 +104,7 @@ test "accepting a file never adds or clears a violation" {
   })
 }
 
-test "a report has all that was sent, and its violation" {
+test "work is shown with all that was sent, and its violation" {
   with_server(() => {
     (olga, ann) = (add_officer("olga"), add_arborist("ann"))
     tree = register_tree(olga)

@@ -5,11 +5,11 @@ import time { Date }
 import server/db { Page, Tx }
 import server/http { Created }
 import server/verbs { Verbs }
-import ./access { Member, Work }
+import ./access { Member, Works }
 import ./calendar
 import ./fields { Paging }
 import ./figures
-import ./violations { Report, Violation, is_true_page, is_true_report }
+import ./violations { ShownWork, Violation, is_true_page, is_truly_shown }
 
 pub fn add_routes(edit router: http.Router<access.Bearer>) {
   router.query("GET /work", list_work)
@@ -18,7 +18,7 @@ pub fn add_routes(edit router: http.Router<access.Bearer>) {
 
 data Filter is http.Query { tree_id: Int? = none, corrected: Bool? = none }
 
-fn list_work(member: Member, edit tx: Tx, filter: Filter, paging: Paging) -> Page<Report> {
+fn list_work(member: Member, edit tx: Tx, filter: Filter, paging: Paging) -> Page<ShownWork> {
   claim if succeeds {
     last calendar.today returned today
       and last violations.read_page returned found
@@ -28,27 +28,27 @@ fn list_work(member: Member, edit tx: Tx, filter: Filter, paging: Paging) -> Pag
   var rows = figures.latest(access.visible_work(member))
   if filter.tree_id is some(tree_id) { rows = rows.where("tree_id = {tree_id}") }
   if filter.corrected is some(wanted) { rows = rows.where("is_corrected = {wanted}") }
-  violations.reports(violations.read_page(edit tx, rows, paging), calendar.today())
+  violations.show_page(violations.read_page(edit tx, rows, paging), calendar.today())
 }
 
-fn show_work(member: Member, edit tx: Tx, id: Int) -> Report {
+fn show_work(member: Member, edit tx: Tx, id: Int) -> ShownWork {
   claim if succeeds {
     last calendar.today returned today
-      and last violations.read_one(_, _, asked) returned case
+      and last violations.read_one(_, _, asked) returned found
       and asked == id
-      and is_true_report(result, case, today)
+      and is_truly_shown(result, found, today)
   }
 
   rows = figures.latest(access.visible_work(member))
-  violations.read_one(edit tx, rows, id).report(calendar.today())
+  violations.read_one(edit tx, rows, id).show(calendar.today())
 }
 
 // The reply to a request that records work.
 pub data Receipt { id: Int, evidence_due_on: Date?, violation: Violation? }
 pub Receipt is Json
 
-pub fn receipt(edit tx: Tx, rows: sql.Rows<Work>, work_id: Int, today: Date) -> Created<Receipt> {
-  case = violations.read_one(edit tx, figures.latest(rows), work_id)
-  violation = case.report(today).violation
-  Created(Receipt { id: work_id, evidence_due_on: case.job.evidence_due_on, violation })
+pub fn receipt(edit tx: Tx, rows: sql.Rows<Works>, work_id: Int, today: Date) -> Created<Receipt> {
+  found = violations.read_one(edit tx, figures.latest(rows), work_id)
+  violation = found.show(today).violation
+  Created(Receipt { id: work_id, evidence_due_on: found.work.evidence_due_on, violation })
 }
