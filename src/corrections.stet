@@ -9,10 +9,10 @@ import server/verbs { Verbs }
 import ./access { Member, Officer }
 import ./calendar
 import ./cap { Cut, Percent }
-import ./consents { Breach }
+import ./consents
 import ./deadlines
 import ./fields { Paging, Prose, WorkDay }
-import ./figures { PercentOrZero }
+import ./figures { PercentOrZero, Revision }
 import ./history
 import ./impartiality
 import ./ledger
@@ -23,9 +23,6 @@ pub fn add_routes(edit router: http.Router<access.Bearer>) {
 }
 
 data NewCorrection is Json { percent: PercentOrZero, done_on: WorkDay, reason: Prose }
-
-// The new figures, and what follows from them.
-pub data Revision { percent: PercentOrZero, done_on: Date, breach: Breach?, evidence_due_on: Date? }
 
 fn correct(officer: Officer, edit tx: Tx, id: Int, new: NewCorrection) {
   work = figures.find(edit tx, access.work_to_oversee(officer), id)

@@ -12,6 +12,7 @@ import ./access { Evidence, Member, Officer, Sender }
 import ./calendar
 import ./fields { Paging, Prose }
 import ./figures
+import ./file_kinds { Kind, kind_of }
 import ./impartiality
 import ./ledger
 
@@ -27,25 +28,6 @@ pub fn add_routes(edit router: http.Router<access.Bearer>) {
   router.query("GET /evidence/:id/file", download)
   router.change("POST /evidence/:id/acceptance", accept)
   router.change("POST /evidence/:id/rejection", reject)
-}
-
-pub table Kind | media_type: Str {
-  jpeg         | "image/jpeg"
-  png          | "image/png"
-  pdf          | "application/pdf"
-}
-
-Kind is Json
-pub Kind is Row
-
-// This goes by the first bytes, since a client can claim any content type.
-fn kind_of(file: [u8]) -> Kind? {
-  match file {
-    [0xff, 0xd8, 0xff, ..] => :jpeg
-    [0x89, 'P', 'N', 'G', '\r', '\n', 0x1a, '\n', ..] => :png
-    ['%', 'P', 'D', 'F', '-', ..] => :pdf
-    else => none
-  }
 }
 
 data Submitted is Json { id: Int, is_timely: Bool }

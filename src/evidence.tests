@@ -11,11 +11,6 @@ import ./helpers {
 with scenarios
 with Keys, keys.KeyChecks = helpers.fake_keys()
 
-expect kind_of([0xff, 0xd8, 0xff, 0xe0]) == :jpeg
-expect kind_of([0xff, 0xd8]) is none
-expect kind_of("%PDF-") == :pdf and kind_of("%PDF 1.7") is none
-expect kind_of([0x89, 'P', 'N', 'G', '\r', '\n', 0x1a, 0]) is none
-
 test "evidence on the last day counts, and later evidence doesn't clear the violation" {
   with_server(() => {
     (olga, ann) = (add_officer("olga"), add_arborist("ann"))

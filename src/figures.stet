@@ -31,6 +31,9 @@ pub data Work {
 pub Work is Json
 pub Work is Row
 
+// A correction's figures, and what follows from them.
+pub data Revision { percent: PercentOrZero, done_on: Date, breach: Breach?, evidence_due_on: Date? }
+
 // The columns that `latest` gives. Only corrected work has a `first_report`, and a `corrected_by`
 // from its latest correction.
 pub data WorkRow {

@@ -1,15 +1,16 @@
 // The only statements that write consents, handovers, work, corrections, evidence and its reviews.
 // They save what they're given, and the claims in main.stet say what a route has to read and check
 // before it calls one.
+import sql
 import time { Date }
 import server/db { Tx }
 import server/row
-import ./access { Arborist, Officer, Sender }
+import ./access { Arborist, Officer, Sender, Works }
 import ./applications { Application }
 import ./cap { Consent, Cut }
-import ./consents { Verdict }
-import ./corrections { Revision }
-import ./evidence { Kind }
+import ./consents { Breach, Verdict }
+import ./figures { Revision }
+import ./file_kinds { Kind }
 
 pub fn add_consent(officer: Officer, edit tx: Tx, application: Application, consent: Consent) {
   tx.execute("""
@@ -59,8 +60,34 @@ pub fn add_handover(
     """)
 }
 
-// This and the four below return the new row's id.
-pub fn add_work(
+// Work is recorded in four ways, which each fill in some of these columns and return the new id.
+data NewWork {
+  tree_id: Int,
+  arborist_id: Int?,
+  cut: Cut,
+  reported_on: Date,
+  application_id: Int? = none,
+  breach: Breach? = none,
+  judged_on: Date? = none,
+  danger: Str? = none,
+  evidence_due_on: Date? = none,
+  entered_by: Int? = none,
+  entry_reason: Str? = none,
+}
+
+fn insert_work(edit tx: Tx, rows: sql.Writable<Works, sql.Everyone>, new: NewWork) -> Int {
+  row.required(tx.execute_one<Int>("""
+    insert into {rows}
+      (tree_id, arborist_id, percent, done_on, reported_on, application_id, breach, judged_on,
+        danger, evidence_due_on, entered_by, entry_reason)
+    values ({new.tree_id}, {new.arborist_id}, {new.cut.percent}, {new.cut.done_on},
+      {new.reported_on}, {new.application_id}, {new.breach}, {new.judged_on}, {new.danger},
+      {new.evidence_due_on}, {new.entered_by}, {new.entry_reason})
+    returning id
+    """))
+}
+
+pub fn add_report(
   arborist: Arborist,
   edit tx: Tx,
   application: Application,
@@ -68,13 +95,15 @@ pub fn add_work(
   reported_on: Date,
   verdict: Verdict,
 ) -> Int {
-  row.required(tx.execute_one<Int>("""
-    insert into {access.work_to_add(arborist)}
-      (tree_id, arborist_id, application_id, percent, done_on, reported_on, breach, judged_on)
-    values ({application.tree_id}, {arborist.id}, {application.id}, {cut.percent}, {cut.done_on},
-      {reported_on}, {verdict.breach}, {verdict.judged_on})
-    returning id
-    """))
+  insert_work(edit tx, access.work_to_add(arborist), NewWork {
+    tree_id: application.tree_id,
+    arborist_id: arborist.id,
+    cut,
+    reported_on,
+    application_id: application.id,
+    breach: verdict.breach,
+    judged_on: verdict.judged_on,
+  })
 }
 
 pub fn add_emergency(
@@ -86,12 +115,14 @@ pub fn add_emergency(
   due_on: Date,
   danger: Str,
 ) -> Int {
-  row.required(tx.execute_one<Int>("""
-    insert into {access.work_to_add(arborist)}
-      (tree_id, arborist_id, percent, done_on, reported_on, danger, evidence_due_on)
-    values ({tree_id}, {arborist.id}, {cut.percent}, {cut.done_on}, {reported_on}, {danger}, {due_on})
-    returning id
-    """))
+  insert_work(edit tx, access.work_to_add(arborist), NewWork {
+    tree_id,
+    arborist_id: arborist.id,
+    cut,
+    reported_on,
+    danger,
+    evidence_due_on: due_on,
+  })
 }
 
 pub fn enter_on_application(
@@ -103,14 +134,17 @@ pub fn enter_on_application(
   verdict: Verdict,
   reason: Str,
 ) -> Int {
-  row.required(tx.execute_one<Int>("""
-    insert into {access.work_to_enter(officer)}
-      (tree_id, arborist_id, application_id, percent, done_on, reported_on, breach, judged_on,
-        entered_by, entry_reason)
-    values ({application.tree_id}, {application.applicant_id}, {application.id}, {cut.percent},
-      {cut.done_on}, {reported_on}, {verdict.breach}, {verdict.judged_on}, {officer.id}, {reason})
-    returning id
-    """))
+  insert_work(edit tx, access.work_to_enter(officer), NewWork {
+    tree_id: application.tree_id,
+    arborist_id: application.applicant_id,
+    cut,
+    reported_on,
+    application_id: application.id,
+    breach: verdict.breach,
+    judged_on: verdict.judged_on,
+    entered_by: officer.id,
+    entry_reason: reason,
+  })
 }
 
 pub fn enter_on_tree(
@@ -122,15 +156,18 @@ pub fn enter_on_tree(
   reported_on: Date,
   reason: Str,
 ) -> Int {
-  row.required(tx.execute_one<Int>("""
-    insert into {access.work_to_enter(officer)}
-      (tree_id, arborist_id, percent, done_on, reported_on, breach, entered_by, entry_reason)
-    values ({tree_id}, {arborist_id}, {cut.percent}, {cut.done_on}, {reported_on}, 'no_consent',
-      {officer.id}, {reason})
-    returning id
-    """))
+  insert_work(edit tx, access.work_to_enter(officer), NewWork {
+    tree_id,
+    arborist_id,
+    cut,
+    reported_on,
+    breach: :no_consent,
+    entered_by: officer.id,
+    entry_reason: reason,
+  })
 }
 
+// Returns the file's id.
 pub fn add_evidence(
   sender: Sender,
   edit tx: Tx,

@@ -55,7 +55,7 @@ claim never uses Db.write except [
   ledger.add_consent,
   ledger.revoke_consent,
   ledger.add_handover,
-  ledger.add_work,
+  ledger.add_report,
   ledger.add_emergency,
   ledger.enter_on_application,
   ledger.enter_on_tree,
@@ -70,7 +70,7 @@ claim never uses Db.write except [
 claim never uses access.consents_to_change except [ledger.add_consent, ledger.revoke_consent]
 claim never uses access.applications_to_hand_over except [ledger.add_handover]
 claim never uses access.handovers_to_add except [ledger.add_handover]
-claim never uses access.work_to_add except [ledger.add_work, ledger.add_emergency]
+claim never uses access.work_to_add except [ledger.add_report, ledger.add_emergency]
 claim never uses access.work_to_enter except [ledger.enter_on_application, ledger.enter_on_tree]
 claim never uses access.corrections_to_add except [ledger.add_correction]
 claim never uses access.evidence_to_add except [ledger.add_evidence]
@@ -129,7 +129,7 @@ claim before ledger.add_consent(_, _, _, _) inside decisions.grant_consent {
   history.of_tree called
     and impartiality.corrected_work called
     and not ledger.add_consent called
-    and not ledger.add_work called
+    and not ledger.add_report called
     and not ledger.add_emergency called
     and not ledger.enter_on_application called
     and not ledger.enter_on_tree called
@@ -194,7 +194,7 @@ spec fn is_judged_today(
       == (keeps_to(consent, cut, today) and keeps_to(consent, cut, approved_on else today))
 }
 
-claim before ledger.add_work(_, _, application, cut, reported_on, verdict) inside db.change {
+claim before ledger.add_report(_, _, application, cut, reported_on, verdict) inside db.change {
   is_judged_today(application, cut, reported_on, verdict)
 }
 

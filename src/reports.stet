@@ -27,7 +27,7 @@ fn report_work(arborist: Arborist, edit tx: Tx, id: Int, new: NewReport) -> Crea
   application = applications.find(edit tx, access.own_applications(arborist).read_only(), id, today)
   cut = Cut { percent: new.percent, done_on: new.done_on }
   verdict = judge(edit tx, application, cut, today)
-  work_id = ledger.add_work(arborist, edit tx, application, cut, today, verdict)
+  work_id = ledger.add_report(arborist, edit tx, application, cut, today, verdict)
   work.receipt(edit tx, access.own_work(arborist), work_id, today)
 }
 
