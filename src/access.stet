@@ -1,5 +1,6 @@
 // Who is calling, and which rows they may reach. A statement takes each table from one of these
-// functions, so a handler can only reach what its caller may.
+// functions, so a handler can only reach what its caller may. One that only reads is named for
+// whose rows it gives or who may ask, and not for the first route that needed it.
 
 import error
 import json { Json }
@@ -117,6 +118,8 @@ pub Official is verbs.Caller<Bearer> {
   }
 }
 
+pub fn Officer.as_official(self) -> Official { Official { id: @id } }
+
 // An arborist or an officer, who may send evidence.
 pub check Sender { pub readonly id: Int, is_officer: Bool }
 
@@ -188,11 +191,7 @@ pub fn withdrawn_applications() -> sql.Rows<Applications> {
   Applications.rows().read_only().where("withdrawn_on is not null")
 }
 
-pub fn applications_to_decide(_: Officer) -> sql.Rows<Applications> {
-  Applications.rows().read_only()
-}
-
-pub fn applications_to_oversee(_: Official) -> sql.Rows<Applications> {
+pub fn applications_for_official(_: Official) -> sql.Rows<Applications> {
   Applications.rows().read_only()
 }
 
@@ -206,8 +205,7 @@ pub fn applications_to_hand_over(_: Officer) -> sql.Writable<Applications, sql.E
 pub type Handovers {}
 Handovers is tables.Shared { name = "handover" }
 
-pub fn handovers(_: Official) -> sql.Rows<Handovers> { Handovers.rows().read_only() }
-pub fn handovers_to_check(_: Officer) -> sql.Rows<Handovers> { Handovers.rows().read_only() }
+pub fn handovers_for_official(_: Official) -> sql.Rows<Handovers> { Handovers.rows().read_only() }
 pub fn handovers_to_add(_: Officer) -> sql.Writable<Handovers, sql.Everyone> { Handovers.rows() }
 
 // ## Decisions and consents
@@ -238,13 +236,12 @@ pub fn work_to_enter(officer: Officer) -> sql.Writable<Works, sql.Everyone> {
   Works.rows().restrict_to("entered_by = {officer.id}")
 }
 
-pub fn work_to_oversee(_: Officer) -> sql.Rows<Works> { all_work() }
-
 pub fn own_work(arborist: Arborist) -> sql.Rows<Works> {
   all_work().where("arborist_id = {arborist.id}")
 }
 
-pub fn work_to_evidence(sender: Sender) -> sql.Rows<Works> {
+// The work that they may send evidence for.
+pub fn work_for_evidence_sender(sender: Sender) -> sql.Rows<Works> {
   if sender.is_officer { all_work() } else { all_work().where("arborist_id = {sender.id}") }
 }
 
@@ -252,6 +249,7 @@ pub fn visible_work(member: Member) -> sql.Rows<Works> {
   if member.sees_all() { all_work() } else { all_work().where("arborist_id = {member.id}") }
 }
 
+pub fn work_for_officer(_: Officer) -> sql.Rows<Works> { all_work() }
 pub fn all_work() -> sql.Rows<Works> { Works.rows().read_only() }
 
 // ## Corrections
@@ -285,7 +283,7 @@ Acceptances is tables.Shared { name = "acceptance" }
 
 pub fn evidence_to_add(sender: Sender) -> sql.Writable<Evidence, sql.Everyone> {
   Evidence.rows().restrict_to(
-    "exists (select 1 from {work_to_evidence(sender)} where work.id = evidence.work_id)"
+    "exists (select 1 from {work_for_evidence_sender(sender)} where work.id = evidence.work_id)"
   )
 }
 

@@ -8,7 +8,7 @@ import server/db { Page, Tx }
 import server/http { Created }
 import server/row
 import server/verbs { Verbs }
-import ./access { Applications, Arborist, Member }
+import ./access { Applications, Arborist, Member, Official }
 import ./calendar
 import ./cap { Percent }
 import ./fields { Added, Paging, Prose }
@@ -78,6 +78,11 @@ fn with_status(rows: sql.Rows<Applications>, today: Date) -> sql.Rows<Applicatio
 // Fails with 404 if it isn't among `rows`.
 pub fn find(edit tx: Tx, rows: sql.Rows<Applications>, id: Int, today: Date) -> Application {
   error.found(tx.find<Application>(with_status(rows, today), id))
+}
+
+// The same, whoever's it is.
+pub fn find_any(official: Official, edit tx: Tx, id: Int, today: Date) -> Application {
+  find(edit tx, access.applications_for_official(official), id, today)
 }
 
 // Only an approved application has `tree_over_cap`. It's a warning, and the consent still stands.

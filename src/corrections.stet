@@ -25,7 +25,7 @@ pub fn add_routes(edit router: http.Router<access.Bearer>) {
 data NewCorrection is Json { percent: PercentOrZero, done_on: WorkDay, reason: Prose }
 
 fn correct(officer: Officer, edit tx: Tx, id: Int, new: NewCorrection) {
-  work = figures.find(edit tx, access.work_to_oversee(officer), id)
+  work = figures.find(edit tx, access.work_for_officer(officer), id)
   impartiality.check_may_enter_or_correct(officer, edit tx, work.arborist_id, work.application_id)
   error.check(
     new.done_on <= work.reported_on,

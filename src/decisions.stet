@@ -25,7 +25,7 @@ data NewDecision is Json { outcome: Outcome, reason: Prose }
 // Transactions are serializable, so the history that's read here is still whole at the commit.
 fn decide(officer: Officer, edit tx: Tx, id: Int, new: NewDecision) {
   today = calendar.today()
-  application = applications.find(edit tx, access.applications_to_decide(officer), id, today)
+  application = applications.find_any(officer.as_official(), edit tx, id, today)
   if application.status != :pending {
     fail error.conflict("That application is {application.status}.", code: "not_pending")
   }
@@ -60,7 +60,7 @@ data Revocation is Json { reason: Prose }
 
 fn revoke(officer: Officer, edit tx: Tx, id: Int, revocation: Revocation) {
   today = calendar.today()
-  status = applications.find(edit tx, access.applications_to_decide(officer), id, today).status
+  status = applications.find_any(officer.as_official(), edit tx, id, today).status
   if status != :approved {
     fail error.conflict("That application is {status}.", code: "not_approved")
   }

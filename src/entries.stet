@@ -34,7 +34,7 @@ fn enter_work(officer: Officer, edit tx: Tx, new: NewEntry) -> Created<Receipt> 
   cut = Cut { percent: new.percent, done_on: new.done_on }
   work_id = match (new.application_id, new.tree_id, new.arborist_id) {
     (some(id), none, none) => {
-      application = applications.find(edit tx, access.applications_to_decide(officer), id, today)
+      application = applications.find_any(officer.as_official(), edit tx, id, today)
       impartiality.check_may_enter_or_correct(
         officer,
         edit tx,
@@ -56,5 +56,5 @@ fn enter_work(officer: Officer, edit tx: Tx, new: NewEntry) -> Created<Receipt> 
     )
   }
 
-  work.receipt(edit tx, access.work_to_oversee(officer), work_id, today)
+  work.receipt(edit tx, access.work_for_officer(officer), work_id, today)
 }

@@ -35,7 +35,7 @@ data Submitted is Json { id: Int, is_timely: Bool }
 // Late evidence is kept too, for whoever follows up the violation.
 fn submit(sender: Sender, edit tx: Tx, id: Int, body: http.Body) -> Created<Submitted> {
   today = calendar.today()
-  work = figures.find(edit tx, access.work_to_evidence(sender), id)
+  work = figures.find(edit tx, access.work_for_evidence_sender(sender), id)
   due_on = work.evidence_due_on
     else fail error.conflict("Only emergency work takes evidence.", code: "not_an_emergency")
   kind = kind_of(body.bytes)

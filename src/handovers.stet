@@ -26,7 +26,7 @@ fn hand_over(officer: Officer, edit tx: Tx, id: Int, new: NewHandover) {
   claim never uses Db.write except [ledger.add_handover]
 
   today = calendar.today()
-  application = applications.find(edit tx, access.applications_to_decide(officer), id, today)
+  application = applications.find_any(officer.as_official(), edit tx, id, today)
   recipient = accounts.find(edit tx, new.arborist_id)
   impartiality.check_may_hand_over(officer, edit tx, application, new.arborist_id)
   if application.status is not :pending | :approved {
@@ -56,8 +56,8 @@ data Handover is Json, Row {
 data Numbered is Row { id: Int, handover: Handover }
 
 fn list_handovers(official: Official, edit tx: Tx, id: Int, paging: Paging) -> Page<Handover> {
-  _ = applications.find(edit tx, access.applications_to_oversee(official), id, calendar.today())
-  rows = access.handovers(official).where("application_id = {id}")
+  _ = applications.find_any(official, edit tx, id, calendar.today())
+  rows = access.handovers_for_official(official).where("application_id = {id}")
   page = tx.page<Numbered>(rows, "id", paging.page())
   Page { items: page.items.map(row => row.handover), next: page.next }
 }

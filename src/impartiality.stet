@@ -75,9 +75,11 @@ pub fn check_may_accept(officer: Officer, arborist_id: Int?) {
 // Returns everyone who has held the application, including its applicant. This isn't part of an
 // Application, since an applicant mustn't learn it.
 pub fn holders_of(officer: Officer, edit tx: Tx, application_id: Int) -> List<Int> {
+  official = officer.as_official()
   tx.all<Int>("""
-    select applicant_id from {access.applications_to_decide(officer)} where id = {application_id}
-    union select from_id from {access.handovers_to_check(officer)} where application_id = {application_id}
+    select applicant_id from {access.applications_for_official(official)} where id = {application_id}
+    union
+    select from_id from {access.handovers_for_official(official)} where application_id = {application_id}
     """)
 }
 
@@ -96,7 +98,7 @@ pub Corrected is Row
 fn corrected_work(officer: Officer, edit tx: Tx, tree_id: Int) -> List<Corrected> {
   tx.all<Corrected>("""
     select id as work_id, corrected_by as officer_id
-    from {figures.latest(access.work_to_oversee(officer))} work
+    from {figures.latest(access.work_for_officer(officer))} work
     where tree_id = {tree_id} and corrected_by is not null order by id
     """)
 }
