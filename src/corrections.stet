@@ -11,7 +11,7 @@ import ./calendar
 import ./cap { Cut, Percent }
 import ./consents
 import ./deadlines
-import ./fields { Paging, Prose, WorkDay }
+import ./fields { Numbered, Paging, Prose, WorkDay, without_ids }
 import ./figures { PercentOrZero, Revision }
 import ./history
 import ./impartiality
@@ -59,11 +59,8 @@ data Correction is Json, Row {
   corrected_on: Date,
 }
 
-data Numbered is Row { id: Int, correction: Correction }
-
 fn list_corrections(member: Member, edit tx: Tx, id: Int, paging: Paging) -> Page<Correction> {
   work = figures.find(edit tx, access.visible_work(member), id)
   rows = access.visible_corrections(member).where("work_id = {work.id}")
-  page = tx.page<Numbered>(rows, "id", paging.page())
-  Page { items: page.items.map(row => row.correction), next: page.next }
+  without_ids(tx.page<Numbered<Correction>>(rows, "id", paging.page()))
 }

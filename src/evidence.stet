@@ -125,6 +125,10 @@ pub fn find_review(_: Officer, edit tx: Tx, id: Int) -> Review {
     """))
 }
 
+fn already_rejected() -> error.Error {
+  error.conflict("That evidence has been rejected.", code: "already_rejected")
+}
+
 data Acceptance is Json { reason: Prose }
 
 fn accept(officer: Officer, edit tx: Tx, id: Int, acceptance: Acceptance) {
@@ -134,7 +138,7 @@ fn accept(officer: Officer, edit tx: Tx, id: Int, acceptance: Acceptance) {
   review = find_review(officer, edit tx, id)
   impartiality.check_may_accept(officer, review.arborist_id)
   match review.status {
-    :rejected => fail error.conflict("That evidence has been rejected.", code: "already_rejected")
+    :rejected => fail already_rejected()
     :accepted => fail error.conflict("That evidence has been accepted.", code: "already_accepted")
     :unreviewed => ledger.add_acceptance(officer, edit tx, id, calendar.today(), acceptance.reason)
   }
@@ -142,12 +146,12 @@ fn accept(officer: Officer, edit tx: Tx, id: Int, acceptance: Acceptance) {
 
 data Rejection is Json { reason: Prose }
 
-// A rejection can only add a violation, so an officer gains nothing by judging their own work.
+// A rejection can only add a violation. An officer who's also an arborist could use that against a
+// competitor, so they can't overrule another officer's acceptance. They gain nothing by rejecting
+// their own evidence, so that's always allowed.
 fn reject(officer: Officer, edit tx: Tx, id: Int, rejection: Rejection) {
   review = find_review(officer, edit tx, id)
-  if review.status == :rejected {
-    fail error.conflict("That evidence has been rejected.", code: "already_rejected")
-  }
+  if review.status == :rejected { fail already_rejected() }
 
   is_competitor = officer.is_arborist and review.arborist_id != some(officer.id)
   if is_competitor and review.accepted_by is some(accepter_id) and accepter_id != officer.id {

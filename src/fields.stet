@@ -2,6 +2,7 @@
 import json { Json }
 import sql { Row }
 import time { Date }
+import server/db { Page }
 import server/owned
 
 // Postgres can't keep a NUL in a text.
@@ -21,3 +22,12 @@ pub data Added is Json, Row { id: Int }
 
 // Reads a list's `after` and `limit` from the query string.
 pub type Paging = owned.Wanted<100>
+
+// A list is paged by a column of the rows that it reads, so this adds an id to an item that's shown
+// without one.
+pub data Numbered<T> { id: Int, item: T }
+pub Numbered<T: Row> is Row
+
+pub fn without_ids<T: Copy>(page: Page<Numbered<T>>) -> Page<T> {
+  Page { items: page.items.map(row => row.item), next: page.next }
+}

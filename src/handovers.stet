@@ -10,7 +10,7 @@ import ./access { Officer, Official }
 import ./accounts
 import ./applications
 import ./calendar
-import ./fields { Paging, Prose }
+import ./fields { Numbered, Paging, Prose, without_ids }
 import ./impartiality
 import ./ledger
 
@@ -53,11 +53,8 @@ data Handover is Json, Row {
   handed_on: Date,
 }
 
-data Numbered is Row { id: Int, handover: Handover }
-
 fn list_handovers(official: Official, edit tx: Tx, id: Int, paging: Paging) -> Page<Handover> {
   _ = applications.find_any(official, edit tx, id, calendar.today())
   rows = access.handovers_for_official(official).where("application_id = {id}")
-  page = tx.page<Numbered>(rows, "id", paging.page())
-  Page { items: page.items.map(row => row.handover), next: page.next }
+  without_ids(tx.page<Numbered<Handover>>(rows, "id", paging.page()))
 }
