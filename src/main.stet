@@ -12,32 +12,34 @@ import server/db { Db }
 import server/http
 import ./access
 import ./accounts
+import ./applications { Application }
 import ./calendar
+import ./cap { Consent, Cut, most_in_window, place }
+import ./consents { Verdict, keeps_to }
+import ./corrections
 import ./database
-import ./standings
-import ./evidence
-import ./violations
-import ./reports
+import ./decisions
 import ./emergencies
 import ./entries
-import ./work
-import ./corrections
-import ./figures
-import ./decisions
+import ./evidence
+import ./figures { Revision, Work }
 import ./handovers
-import ./applications { Application }
-import ./policy
-import ./trees
-import ./sites
 import ./history
 import ./impartiality
 import ./ledger
-import ./cap { Cut, most_in_window, place }
-import ./consents { Verdict, keeps_to }
+import ./policy
+import ./reports
+import ./sites
+import ./standings
+import ./trees
+import ./violations
+import ./work
 
-// ## Rules for every route, including any that's added later
-// Each `inside` rule looks back over one transaction. It says which reads a write has to follow,
-// and what has to be true of their answers.
+// The claims in this file hold for every route, including any that's added later. Each of the
+// ledger's writers has one `inside db.change`, which looks back over the transaction. It says which
+// reads the write has to follow, and what has to be true of their answers.
+
+// ## Who may write
 
 // Nothing else writes to the database. Of these, only the ledger can write consents, handovers,
 // work, corrections, evidence or its reviews (package.stet), so add a new writer here only if it
@@ -77,6 +79,8 @@ claim never uses access.evidence_to_add except [ledger.add_evidence]
 claim never uses access.acceptances_to_add except [ledger.add_acceptance]
 claim never uses access.rejections_to_add except [ledger.add_rejection]
 
+// ## An officer's own application
+
 // An application that an officer has held is their own for good.
 spec fn has_never_held(officer_id: Int, application_id: Int) -> Bool {
   last impartiality.holders_of(_, _, asked) returned holders
@@ -84,25 +88,29 @@ spec fn has_never_held(officer_id: Int, application_id: Int) -> Bool {
     and not holders.has(officer_id)
 }
 
-// A consent is for what a pending application asked, and that wasn't the officer's own.
+// ## Consents
+
 claim before ledger.add_consent(officer, _, application, consent) inside db.change {
+  is_what_was_asked(application, consent)
+    and application.applicant_id != officer.id
+    and has_never_held(officer.id, application.id)
+    and fits_cap_from_today(application.tree_id, consent)
+    and rests_on_no_holders_correction(application)
+}
+
+// The application is pending, and the consent is for its percentage.
+spec fn is_what_was_asked(application: Application, consent: Consent) -> Bool {
   last applications.find returned found
     and found == application
     and found.status == :pending
-    and found.applicant_id != officer.id
     and consent.percent == found.percent
-}
-
-// Nor was it ever theirs.
-claim before ledger.add_consent(officer, _, application, _) inside db.change {
-  has_never_held(officer.id, application.id)
 }
 
 // It starts today, and no window from then on can go over the cap, given that tree's history and
 // the policy in force.
-claim before ledger.add_consent(_, _, application, consent) inside db.change {
-  last history.of_tree(_, tree_id) returned so_far
-    and tree_id == application.tree_id
+spec fn fits_cap_from_today(tree_id: Int, consent: Consent) -> Bool {
+  last history.of_tree(_, asked) returned so_far
+    and asked == tree_id
     and last policy.in_force returned in_force
     and last calendar.today returned today
     and consent.first_day == today
@@ -114,8 +122,8 @@ claim before ledger.add_consent(_, _, application, consent) inside db.change {
     }
 }
 
-// No work on that tree was last corrected by someone who has held the application.
-claim before ledger.add_consent(_, _, application, _) inside db.change {
+// No work on the application's tree was last corrected by someone who has held it.
+spec fn rests_on_no_holders_correction(application: Application) -> Bool {
   last impartiality.corrected_work(_, _, tree_id) returned corrected
     and tree_id == application.tree_id
     and last impartiality.holders_of(_, _, asked) returned holders
@@ -123,8 +131,9 @@ claim before ledger.add_consent(_, _, application, _) inside db.change {
     and every one in corrected { not holders.has(one.officer_id) }
 }
 
-// Nothing has been added to that history since it was read, so a route that approves several
-// applications at once can't give the same room to two of them.
+// Nothing has been added to the tree's history since it was read, so a route that approves several
+// applications at once can't give the same room to two of them. This stands apart because it looks
+// back over one approval, and not the whole transaction.
 claim before ledger.add_consent(_, _, _, _) inside decisions.grant_consent {
   history.of_tree called
     and impartiality.corrected_work called
@@ -146,8 +155,21 @@ claim before ledger.revoke_consent(_, _, id, shortened, _, _) inside db.change {
     and shortened.report_by <= stored.report_by
 }
 
-// A handover passes an open application to another arborist, and is dated today.
-claim before ledger.add_handover(_, _, application, to_id, handed_on, _) inside db.change {
+// ## Handovers
+
+// A handover is dated today. The officer who makes it has never held the application, and doesn't
+// get it.
+claim before ledger.add_handover(officer, _, application, to_id, handed_on, _) inside db.change {
+  is_open_to(application, to_id)
+    and was_not_approved_by(application.id, to_id)
+    and has_never_held(officer.id, application.id)
+    and to_id != officer.id
+    and last calendar.today returned today
+    and handed_on == today
+}
+
+// The application is pending or approved, and the account is another arborist's.
+spec fn is_open_to(application: Application, to_id: Int) -> Bool {
   last applications.find returned found
     and found == application
     and found.status is :pending | :approved
@@ -155,21 +177,16 @@ claim before ledger.add_handover(_, _, application, to_id, handed_on, _) inside 
     and last accounts.find(_, asked) returned recipient
     and asked == to_id
     and recipient.roles.has(:arborist)
-    and last calendar.today returned today
-    and handed_on == today
-}
-
-// The officer who hands an application over has never held it, and doesn't get it.
-claim before ledger.add_handover(officer, _, application, to_id, _, _) inside db.change {
-  has_never_held(officer.id, application.id) and to_id != officer.id
 }
 
 // No officer comes to hold a consent that they gave.
-claim before ledger.add_handover(_, _, application, to_id, _, _) inside db.change {
+spec fn was_not_approved_by(application_id: Int, account_id: Int) -> Bool {
   last impartiality.approver(_, asked) returned approver
-    and asked == application.id
-    and approver != some(to_id)
+    and asked == application_id
+    and approver != some(account_id)
 }
+
+// ## Reports, entries and emergencies
 
 // Work on an application is saved without a breach exactly when it kept to the stored consent, both
 // as of today and as of the tree's latest approval, which may have given a lapsed consent's room
@@ -224,8 +241,9 @@ claim before ledger.add_emergency(_, _, _, cut, reported_on, due_on, _) inside d
     and due_on.day_number() == cut.done_on.day_number() + 7
 }
 
-// A correction is of someone else's work, and never dates it after its report. An emergency, and
-// nothing else, gets a deadline, which is 7 days after the corrected day.
+// ## Corrections
+
+// A correction is dated today, is of someone else's work, and never dates that after its report.
 claim before ledger.add_correction(
   officer, _, work_id, revision, corrected_on, _,
 ) inside db.change {
@@ -234,45 +252,53 @@ claim before ledger.add_correction(
     and found.arborist_id != some(officer.id)
     and (if found.application_id is some(id) { has_never_held(officer.id, id) })
     and revision.done_on <= found.reported_on
+    and has_new_deadline(found, revision)
+    and is_judged_as_at_first(work_id, found, revision)
     and last calendar.today returned today
     and corrected_on == today
-    and match revision.evidence_due_on {
-      some(due_on) => found.evidence_due_on is not none
-        and due_on.day_number() == revision.done_on.day_number() + 7
-      none => found.evidence_due_on is none
-    }
+}
+
+// An emergency, and nothing else, gets a deadline, which is 7 days after the corrected day.
+spec fn has_new_deadline(found: Work, revision: Revision) -> Bool {
+  match revision.evidence_due_on {
+    some(due_on) =>
+      found.evidence_due_on is not none and due_on.day_number() == revision.done_on.day_number() + 7
+    none => found.evidence_due_on is none
+  }
 }
 
 // An emergency or cancelled work is no breach. Other work is saved without one exactly when its new
 // figures kept to its consent, as of the day that its first report was judged.
-claim before ledger.add_correction(_, _, work_id, revision, _, _) inside db.change {
-  last figures.find returned found
-    and if found.evidence_due_on is not none or revision.percent == 0 {
-      revision.breach is none
-    } else {
-      last history.used_consent(_, asked) returned consent
-        and asked == work_id
-        and last history.judged_on(_, judged) returned judged_on
-        and judged == work_id
-        and (revision.breach is none) == keeps_to(
-          consent,
-          Cut { percent: revision.percent, done_on: revision.done_on },
-          max(found.reported_on, judged_on),
-        )
-    }
-}
-
-// Evidence is never backdated.
-claim before ledger.add_evidence(_, _, _, submitted_on, _, _, _) inside db.change {
-  last calendar.today returned today and submitted_on == today
-}
-
-// It names its sender exactly when that isn't the work's arborist.
-claim before ledger.add_evidence(sender, _, work_id, _, submitted_by, _, _) inside db.change {
-  last figures.find(_, _, asked) returned found and asked == work_id and match submitted_by {
-    some(id) => id == sender.id and found.arborist_id != some(id)
-    none => found.arborist_id == some(sender.id)
+spec fn is_judged_as_at_first(work_id: Int, found: Work, revision: Revision) -> Bool {
+  if found.evidence_due_on is not none or revision.percent == 0 {
+    revision.breach is none
+  } else {
+    last history.used_consent(_, asked) returned consent
+      and asked == work_id
+      and last history.judged_on(_, judged) returned judged_on
+      and judged == work_id
+      and (revision.breach is none) == keeps_to(
+        consent,
+        Cut { percent: revision.percent, done_on: revision.done_on },
+        max(found.reported_on, judged_on),
+      )
   }
+}
+
+// ## Evidence and its reviews
+
+// A file is never backdated, and names its sender exactly when that isn't the work's arborist.
+claim before ledger.add_evidence(
+  sender, _, work_id, submitted_on, submitted_by, _, _,
+) inside db.change {
+  last calendar.today returned today
+    and submitted_on == today
+    and last figures.find(_, _, asked) returned found
+    and asked == work_id
+    and match submitted_by {
+      some(id) => id == sender.id and found.arborist_id != some(id)
+      none => found.arborist_id == some(sender.id)
+    }
 }
 
 // An acceptance is of a file that nobody had reviewed, and that isn't for the officer's own work.
