@@ -3,8 +3,8 @@ import tasks
 import server/scenarios { anonymous, wait }
 import server/test_db
 import ./helpers {
-  add_arborist, add_officer, admin, applied, approve, created_id, register_tree, status_of,
-  with_server, with_token,
+  add_arborist, add_officer, admin, applied, approve, created_id, id_of, register_tree,
+  set_roles_of, status_of, with_server, with_token,
 }
 
 with scenarios
@@ -44,7 +44,7 @@ test "officers read the accounts, and arborists don't" {
     expect ann.get("/accounts").status() == 403
     expect ann.get("/accounts").text_at("code") == "wrong_role"
 
-    expect admin().put("/accounts/2/roles", `{"roles":[]}`).status() == 204
+    set_roles_of(id_of(olga), [])
     expect olga.get("/accounts").status() == 403
   })
 }
@@ -70,7 +70,7 @@ test "someone who has lost all their roles is refused" {
   with_server(() => {
     ann = add_arborist("ann")
     expect ann.put("/accounts/2/roles", `{"roles":["officer"]}`).status() == 403
-    expect admin().put("/accounts/2/roles", `{"roles":[]}`).status() == 204
+    set_roles_of(id_of(ann), [])
     expect ann.get("/me").status() == 403
   })
 }
@@ -87,7 +87,7 @@ test "a change of roles reaches one account, and never makes another administrat
   with_server(() => {
     people = ["ann", "bo", "cy"].map(name => add_arborist(name))
     expect admin().put("/accounts/3/roles", `{"roles":["administrator"]}`).status() == 400
-    expect admin().put("/accounts/3/roles", `{"roles":["officer"]}`).status() == 204
+    set_roles_of(id_of(people[1]), ["officer"])
     expect people.map(person => person.get("/me").json_at("roles"))
       == [`["arborist"]`, `["officer"]`, `["arborist"]`]
   })

@@ -1,20 +1,17 @@
 import keys
 import server/scenarios { day, move_clock }
 import ./helpers {
-  Town, accept_as, add_arborist, add_officer, add_person, admin, applied, approve, consented,
-  correct_as, created_id, emergency, enter_on_application, enter_on_tree, listed_ids, next_page,
-  refusal, register_tree, reject_as, report, revoke_as, status_of, submit_as, totals_of,
-  violating_work, violation_of, with_server, with_town, withdraw_as,
+  Town, accept_as, add_arborist, add_officer, admin, applied, approve, consented, correct_as,
+  created_id, dee_id, emergency, enter_on_application, enter_on_tree, listed_ids, next_page,
+  refusal, register_tree, reject_as, report, revoke_as, set_roles_of, status_of, submit_as,
+  totals_of, violating_work, violation_of, with_server, with_town, withdraw_as,
 }
 
 with scenarios
 with Keys, keys.KeyChecks = helpers.fake_keys()
 
 test "a slip of 50 for 5 is put right, and a later correction may take the tree over" {
-  with_server(() => {
-    (olga, ann, bo) = (add_officer("olga"), add_arborist("ann"), add_arborist("bo"))
-    dee = add_person("dee", ["arborist", "officer"])
-    tree = register_tree(olga)
+  with_town((Town { olga, ann, bo, dee, tree }) => {
     id = created_id(report(ann, consented(ann, olga, tree, 5), 50, "2027-03-01"))
     expect violation_of(id) == "over_consent" and totals_of(ann, tree) == (50, 0, -20)
 
@@ -178,11 +175,9 @@ test "corrected work is judged as those figures would have been on the day of it
 }
 
 test "only officers correct work, never their own, and with figures and a reason" {
-  with_server(() => {
-    (olga, dee) = (add_officer("olga"), add_person("dee", ["arborist", "officer"]))
-    tree = register_tree(olga)
+  with_town((Town { olga, ann, dee, tree, .. }) => {
     id = created_id(report(dee, consented(dee, olga, tree, 10), 10, "2027-03-01"))
-    for person in [add_arborist("ann"), admin()] {
+    for person in [ann, admin()] {
       expect refusal(correct_as(person, id, 5, "2027-03-01")) == (403, "wrong_role")
     }
 
@@ -196,12 +191,12 @@ test "only officers correct work, never their own, and with figures and a reason
     // Work is hers whoever recorded it, and whatever her roles are now.
     others = [
       created_id(emergency(dee, tree, 1, "2017-03-01")),
-      created_id(enter_on_tree(olga, tree, 1, "2017-03-01", by: 3)),
+      created_id(enter_on_tree(olga, tree, 1, "2017-03-01", by: dee_id)),
       created_id(enter_on_application(olga, applied(dee, tree, 1), 1, "2017-03-01")),
     ]
 
-    for roles in [`{"roles":["arborist","officer"]}`, `{"roles":["officer"]}`] {
-      expect admin().put("/accounts/3/roles", roles).status() == 204
+    for is_arborist in [true, false] {
+      if not is_arborist { set_roles_of(dee_id, ["officer"]) }
       for own in [id] + others[..] {
         expect refusal(correct_as(dee, own, 5, "2027-03-01")) == (403, "own_work")
         expect refusal(correct_as(dee, own, 5, "2027-03-02")) == (403, "own_work")

@@ -2,9 +2,10 @@ import keys
 import tasks
 import server/scenarios { Reply, day, move_clock }
 import ./helpers {
-  Town, add_arborist, add_officer, add_person, admin, applied, approve, consented, correct_as,
-  created_id, dee_id, emergency, hand_over_as, id_of, refuse, register_tree, report, revoke_as,
-  set_cap, status_of, totals_of, violation_of, with_server, with_town, withdraw_as,
+  Town, add_arborist, add_arborist_officer, add_officer, admin, applied, approve, bo_id, consented,
+  correct_as, created_id, dee_id, emergency, enter_on_tree, hand_over_as, id_of, refusal, refuse,
+  register_tree, report, revoke_as, set_cap, set_roles_of, status_of, totals_of, violation_of,
+  with_server, with_town, withdraw_as,
 }
 
 with scenarios
@@ -32,13 +33,12 @@ test "an officer decides an application once" {
 }
 
 test "an officer who is also an arborist can't approve their own application" {
-  with_server(() => {
-    (dee, olga) = (add_person("dee", ["arborist", "officer"]), add_officer("olga"))
-    id = applied(dee, register_tree(olga), 10)
+  with_town((Town { olga, dee, tree, .. }) => {
+    id = applied(dee, tree, 10)
     expect approve(dee, id).status() == 403
 
     // Nor does it help to give up being an arborist.
-    expect admin().put("/accounts/2/roles", `{"roles":["officer"]}`).status() == 204
+    set_roles_of(dee_id, ["officer"])
     expect approve(dee, id).text_at("code") == "own_application"
     expect status_of(id) == "pending"
     expect approve(olga, id).status() == 204
@@ -161,18 +161,15 @@ test "a revoked consent can be withdrawn, and a lapsed one can't" {
 // ## An officer's own corrections
 
 fn expect_own_correction(reply: Reply, work_id: Int) {
-  expect helpers.refusal(reply) == (409, "own_correction")
+  expect refusal(reply) == (409, "own_correction")
   expect reply.text_at("error").words().filter_map(word => word.to_int()) == [work_id]
 }
 
 test "an officer can't make room for their own application by cancelling work" {
-  with_server(() => {
-    (olga, ann) = (add_officer("olga"), add_arborist("ann"))
-    dee = add_person("dee", ["arborist", "officer"])
-    tree = register_tree(olga)
+  with_town((Town { olga, ann, dee, tree, .. }) => {
     work = created_id(report(ann, consented(ann, olga, tree, 30), 30, "2027-03-01"))
     id = applied(dee, tree, 30)
-    expect helpers.refusal(approve(olga, id)) == (409, "over_cap")
+    expect refusal(approve(olga, id)) == (409, "over_cap")
 
     expect correct_as(dee, work, 0, "2027-03-01").status() == 204
     expect_own_correction(approve(olga, id), work)
@@ -184,37 +181,32 @@ test "an officer can't make room for their own application by cancelling work" {
 }
 
 test "an officer's correction holds up just the applications on its tree that they have held" {
-  with_server(() => {
-    (olga, ann, bo) = (add_officer("olga"), add_arborist("ann"), add_arborist("bo"))
-    dee = add_person("dee", ["arborist", "officer"])
-    (tree, other_tree) = (register_tree(olga), register_tree(olga, "T2"))
+  with_town((Town { olga, ann, bo, dee, tree }) => {
+    other_tree = register_tree(olga, "T2")
     work = created_id(emergency(ann, tree, 30, "2027-03-01"))
     expect correct_as(dee, work, 30, "2017-03-01").status() == 204
     id = applied(dee, tree, 10)
     expect_own_correction(approve(olga, id), work)
-    expect hand_over_as(olga, id, id_of(bo)).status() == 204
+    expect hand_over_as(olga, id, bo_id).status() == 204
     expect_own_correction(approve(olga, id), work)
 
     expect approve(olga, applied(bo, tree, 10)).status() == 204
-    expect helpers.refusal(approve(olga, applied(dee, tree, 25))) == (409, "over_cap")
+    expect refusal(approve(olga, applied(dee, tree, 25))) == (409, "over_cap")
     expect approve(olga, applied(dee, other_tree, 25)).status() == 204
   })
 }
 
 test "each of a holder's corrections has to be followed by another officer's, lowest id first" {
-  with_server(() => {
-    (olga, ann) = (add_officer("olga"), add_arborist("ann"))
-    (dee, eve) =
-      (add_person("dee", ["arborist", "officer"]), add_person("eve", ["arborist", "officer"]))
-    tree = register_tree(olga)
-    ids = List.filled_by(3, _ => created_id(helpers.enter_on_tree(olga, tree, 1, "2027-03-01")))
+  with_town((Town { olga, ann, dee, tree, .. }) => {
+    eve = add_arborist_officer("eve")
+    ids = List.filled_by(3, _ => created_id(enter_on_tree(olga, tree, 1, "2027-03-01")))
     for (officer, work) in [(dee, ids[2]), (eve, ids[1]), (olga, ids[0])] {
       expect correct_as(officer, work, 2, "2027-03-01").status() == 204
     }
 
     (id, unwanted) = (applied(ann, tree, 5), applied(dee, tree, 5))
     for to in [dee, eve, ann] { expect hand_over_as(olga, id, id_of(to)).status() == 204 }
-    expect helpers.refusal(approve(dee, id)) == (403, "own_application")
+    expect refusal(approve(dee, id)) == (403, "own_application")
     expect refuse(olga, unwanted).status() == 204
 
     // One holder can't clear another's, and it doesn't wear off.
@@ -235,7 +227,7 @@ test "an officer can already have a consent, or be handed one, where their corre
     _ = consented(dee, olga, tree, 10)
     work = created_id(emergency(ann, tree, 20, "2027-03-01"))
     id = applied(bo, tree, 20)
-    expect helpers.refusal(approve(olga, id)) == (409, "over_cap")
+    expect refusal(approve(olga, id)) == (409, "over_cap")
 
     expect correct_as(dee, work, 0, "2027-03-01").status() == 204
     expect approve(olga, id).status() == 204 and hand_over_as(olga, id, dee_id).status() == 204

@@ -4,8 +4,8 @@ import server/scenarios { day, move_clock }
 import ./helpers {
   Town, add_arborist, add_officer, add_person, admin, applied, approve, consented, correct_as,
   created_id, dee_id, emergency, enter_on_application, enter_on_tree, id_of, listed_ids, refusal,
-  refuse, register_tree, report, revoke_as, status_of, submit_as, totals_of, violating_work,
-  violation_of, with_server, with_town, withdraw_as,
+  refuse, register_tree, report, revoke_as, set_roles_of, status_of, submit_as, totals_of,
+  violating_work, violation_of, with_server, with_town, withdraw_as,
 }
 
 with scenarios
@@ -55,7 +55,7 @@ test "an entry completes the application of someone who has lost their role" {
     (olga, bo) = (add_officer("olga"), add_arborist("bo"))
     tree = register_tree(olga)
     id = consented(bo, olga, tree, 15)
-    expect admin().put("/accounts/3/roles", `{"roles":[]}`).status() == 204
+    set_roles_of(id_of(bo), [])
     expect olga.get("/accounts").json_at("items.2") == `{"id":3,"name":"bo","roles":[]}`
 
     move_clock(day * 9)
@@ -142,21 +142,19 @@ test "an entry needs a report's figures, a reason, and an application or a tree"
 }
 
 test "only officers enter work, and never their own" {
-  with_server(() => {
-    (olga, dee) = (add_officer("olga"), add_person("dee", ["arborist", "officer"]))
-    tree = register_tree(olga)
+  with_town((Town { olga, ann, dee, tree, .. }) => {
     (done, unused) = (consented(dee, olga, tree, 10), consented(dee, olga, tree, 10))
     _ = created_id(report(dee, done, 10, "2027-03-01"))
-    for person in [add_arborist("ann"), admin()] {
+    for person in [ann, admin()] {
       expect refusal(enter_on_tree(person, tree, 5, "2027-03-01")) == (403, "wrong_role")
     }
 
     // It doesn't help to give up being an arborist.
-    for roles in [`{"roles":["arborist","officer"]}`, `{"roles":["officer"]}`] {
-      expect admin().put("/accounts/3/roles", roles).status() == 204
+    for is_arborist in [true, false] {
+      if not is_arborist { set_roles_of(dee_id, ["officer"]) }
       expect refusal(enter_on_application(dee, done, 5, "2027-03-01")) == (403, "own_work")
       expect refusal(enter_on_application(dee, unused, 5, "2027-03-01")) == (403, "own_work")
-      expect refusal(enter_on_tree(dee, tree, 5, "2027-03-01", by: 3)) == (403, "own_work")
+      expect refusal(enter_on_tree(dee, tree, 5, "2027-03-01", by: dee_id)) == (403, "own_work")
     }
 
     expect totals_of(olga, tree) == (10, 10, 10)

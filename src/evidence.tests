@@ -1,11 +1,11 @@
 import keys
 import random
 import tasks
-import server/scenarios { Reply, TestClient, day, move_clock }
+import server/scenarios { TestClient, day, move_clock }
 import ./helpers {
-  Town, accept_as, add_arborist, add_officer, add_person, admin, consented, created_id, emergency,
-  id_of, listed_ids, register_tree, reject_as, report, set_roles_of, submit_as, violating_work,
-  with_server, with_town,
+  Town, accept_as, add_arborist, add_arborist_officer, add_officer, add_person, admin, ann_id,
+  consented, created_id, dee_id, emergency, enter_on_tree, id_of, listed_ids, olga_id, refusal,
+  register_tree, reject_as, report, set_roles_of, submit_as, violating_work, with_server, with_town,
 }
 
 with scenarios
@@ -181,10 +181,8 @@ test "a file is refused exactly when its emergency has 20 that aren't rejected" 
 // ## Acceptance
 
 test "another officer accepts a file once, unless it's been rejected" {
-  with_server(() => {
-    (olga, ann) = (add_officer("olga"), add_arborist("ann"))
-    dee = add_person("dee", ["arborist", "officer"])
-    id = created_id(emergency(dee, register_tree(olga), 10, "2027-03-01"))
+  with_town((Town { olga, ann, dee, tree, .. }) => {
+    id = created_id(emergency(dee, tree, 10, "2027-03-01"))
     (first, second) = (created_id(submit_as(dee, id)), created_id(submit_as(dee, id)))
     expect listed_ids(olga.get("/evidence?status=unreviewed")) == [first, second]
 
@@ -208,14 +206,11 @@ test "another officer accepts a file once, unless it's been rejected" {
   })
 }
 
-fn refusal(reply: Reply) -> (Int, Text) { (reply.status(), reply.text_at("code")) }
-
 test "giving up being an arborist doesn't let an officer accept their own evidence" {
-  with_server(() => {
-    dee = add_person("dee", ["arborist", "officer"])
-    id = created_id(emergency(dee, register_tree(dee), 10, "2027-03-01"))
+  with_town((Town { dee, tree, .. }) => {
+    id = created_id(emergency(dee, tree, 10, "2027-03-01"))
     file = created_id(submit_as(dee, id))
-    expect admin().put("/accounts/2/roles", `{"roles":["officer"]}`).status() == 204
+    set_roles_of(dee_id, ["officer"])
     expect refusal(accept_as(dee, file)) == (403, "own_work")
   })
 }
@@ -267,10 +262,7 @@ test "a file that's accepted twice and rejected at the same time has at most one
 // ## Rejecting what another officer accepted
 
 test "an officer who's an arborist can't undo a competitor's accepted evidence" {
-  with_server(() => {
-    (olga, bo) = (add_officer("olga"), add_arborist("bo"))
-    dee = add_person("dee", ["arborist", "officer"])
-    tree = register_tree(olga)
+  with_town((Town { olga, bo, dee, tree, .. }) => {
     bos = created_id(emergency(bo, tree, 10, "2027-03-01"))
     files = List.filled_by(3, _ => created_id(submit_as(bo, bos)))
     expect accept_as(olga, files[0]).status() == 204 and accept_as(dee, files[1]).status() == 204
@@ -291,11 +283,8 @@ test "an officer who's an arborist can't undo a competitor's accepted evidence" 
 
 test "only a competitor is refused a rejection, by their roles now, and only of another's acceptance" {
   is_arborist = each(false, true)
-  with_server(() => {
-    (olga, bo) = (add_officer("olga"), add_arborist("bo"))
-    (dee, eve) =
-      (add_person("dee", ["arborist", "officer"]), add_person("eve", ["arborist", "officer"]))
-    tree = register_tree(olga)
+  with_town((Town { olga, bo, dee, tree, .. }) => {
+    eve = add_arborist_officer("eve")
 
     // Each has whose work it's for, who accepts it, and whether an arborist may then reject it.
     cases: List<(TestClient, TestClient?, Bool)> = [
@@ -309,10 +298,10 @@ test "only a competitor is refused a rejection, by their roles now, and only of 
     ]
 
     for (arborist, accepter, may_reject) in cases {
-      set_roles_of(id_of(dee), ["arborist", "officer"])
+      set_roles_of(dee_id, ["arborist", "officer"])
       file = created_id(submit_as(arborist, created_id(emergency(arborist, tree, 1, "2027-03-01"))))
       if accepter is some(officer) { expect accept_as(officer, file).status() == 204 }
-      if not is_arborist { set_roles_of(id_of(dee), ["officer"]) }
+      if not is_arborist { set_roles_of(dee_id, ["officer"]) }
 
       if is_arborist and not may_reject {
         expect refusal(reject_as(dee, file)) == (403, "accepted_by_another")
@@ -350,10 +339,7 @@ fn senders_listed_for(person: TestClient) -> List<Int?> {
 }
 
 test "an officer sends the evidence of an arborist who has lost their role" {
-  with_server(() => {
-    (olga, ann, bo) = (add_officer("olga"), add_arborist("ann"), add_arborist("bo"))
-    dee = add_person("dee", ["arborist", "officer"])
-    (tree, ann_id) = (register_tree(olga), id_of(ann))
+  with_town((Town { olga, ann, bo, dee, tree }) => {
     ids = List.filled_by(2, _ => created_id(emergency(ann, tree, 5, "2027-03-01")))
     set_roles_of(ann_id, [])
 
@@ -373,7 +359,7 @@ test "an officer sends the evidence of an arborist who has lost their role" {
 
     set_roles_of(ann_id, ["arborist"])
     _ = created_id(submit_as(ann, ids[0]))
-    expect senders_listed_for(ann) == [some(id_of(olga)), some(id_of(dee)), none]
+    expect senders_listed_for(ann) == [some(olga_id), some(dee_id), none]
     expect not ann.get("/evidence").json_at("items.2").contains("submitted_by")
   })
 }
@@ -382,9 +368,7 @@ test "an officer sends the evidence of an arborist who has lost their role" {
 test "whatever an arborist's roles become, a timely file from them or any officer is evidence" {
   held: List<List<Text>> = [[], ["arborist"], ["officer"], ["arborist", "officer"]]
   (anns_roles, is_timely) = (held[each(0..4)], each(true, false))
-  with_server(() => {
-    (olga, ann) = (add_officer("olga"), add_arborist("ann"))
-    (tree, ann_id) = (register_tree(olga), id_of(ann))
+  with_town((Town { olga, ann, tree, .. }) => {
     var senders = held.map(roles => (add_person("person {roles.join(" ")}", roles), copy roles))
     senders += [(admin(), ["administrator"]), (copy ann, copy anns_roles)]
     ids = senders.map(_ => created_id(emergency(ann, tree, 1, "2027-03-01")))
@@ -416,7 +400,7 @@ test "an officer's file has the same kinds and limit, and can be reviewed like a
     (olga, ann) = (add_officer("olga"), add_arborist("ann"))
     tree = register_tree(olga)
     id = created_id(emergency(ann, tree, 5, "2027-03-01"))
-    nobodys = created_id(helpers.enter_on_tree(olga, tree, 5, "2027-03-01"))
+    nobodys = created_id(enter_on_tree(olga, tree, 5, "2027-03-01"))
     expect submit_as(olga, 99).status() == 404
     expect refusal(submit_as(olga, nobodys)) == (409, "not_an_emergency")
     expect olga.post("/work/{id}/evidence", "It looked dangerous", :text).status() == 415

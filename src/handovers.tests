@@ -1,34 +1,15 @@
-// Officers hand applications to other arborists.
 import json
 import keys
 import server/scenarios { Reply, TestClient, day, move_clock }
 import ./helpers {
-  add_arborist, add_officer, add_person, admin, applied, approve, consented, correct_as, created_id,
-  emergency, enter_on_application, hand_over_as, id_of, listed_ids, next_page, refusal, refuse,
-  register_tree, report, revoke_as, status_of, totals_of, violation_of, with_server, withdraw_as,
+  Town, admin, admin_id, ann_id, applied, approve, bo_id, consented, correct_as, created_id, dee_id,
+  emergency, enter_on_application, hand_over_as, listed_ids, next_page, olga_id, refusal, refuse,
+  register_tree, report, revoke_as, set_roles_of, status_of, totals_of, violation_of, with_town,
+  withdraw_as,
 }
 
 with scenarios
 with Keys, keys.KeyChecks = helpers.fake_keys()
-
-data People { olga: TestClient, ann: TestClient, bo: TestClient, dee: TestClient }
-
-// Their accounts' ids, and the one tree's.
-const olga_id = 2
-const ann_id = 3
-const bo_id = 4
-const dee_id = 5
-const tree = 1
-
-fn with_people(scene: fn(People)) {
-  with_server(() => {
-    (olga, ann, bo) = (add_officer("olga"), add_arborist("ann"), add_arborist("bo"))
-    dee = add_person("dee", ["arborist", "officer"])
-    expect [olga, ann, bo, dee].map(id_of) == [olga_id, ann_id, bo_id, dee_id]
-    expect register_tree(olga) == tree
-    scene(People { olga, ann, bo, dee })
-  })
-}
 
 fn applicant_of(id: Int) -> Int { admin().get("/applications/{id}").int_at("applicant_id") }
 
@@ -42,16 +23,11 @@ fn links(page: Reply) -> List<(Int, Int)> {
 
 fn links_of(id: Int) -> List<(Int, Int)> { links(admin().get("/applications/{id}/handovers")) }
 
-fn remove_roles(account_id: Int) {
-  expect admin().put("/accounts/{account_id}/roles", `{"roles":[]}`).status() == 204
-}
-
 test "a consent passes on as it was, even from someone who has lost their role" {
-  with_people(people => {
-    People { olga, ann, bo, dee: _ } = people
+  with_town((Town { olga, ann, bo, tree, .. }) => {
     id = consented(ann, olga, tree, 30)
     before = ann.get("/applications/{id}").body
-    remove_roles(ann_id)
+    set_roles_of(ann_id, [])
     move_clock(day * 92)  // to 2027-06-01
     expect hand_over_as(olga, id, bo_id).status() == 204
 
@@ -69,8 +45,7 @@ test "a consent passes on as it was, even from someone who has lost their role" 
 }
 
 test "a pending application becomes someone else's to the arborist before" {
-  with_people(people => {
-    People { olga, ann, bo, dee: _ } = people
+  with_town((Town { olga, ann, bo, tree, .. }) => {
     id = applied(ann, tree, 10)
     expect hand_over_as(olga, id, bo_id).status() == 204
     expect status_of(id) == "pending" and totals_of(olga, tree) == (0, 0, 30)
@@ -86,8 +61,7 @@ test "a pending application becomes someone else's to the arborist before" {
 }
 
 test "an application can be handed on again, and back, and each handover is listed" {
-  with_people(people => {
-    People { olga, ann, bo, dee: _ } = people
+  with_town((Town { olga, ann, bo, tree, .. }) => {
     id = consented(ann, olga, tree, 10)
     expect hand_over_as(olga, id, bo_id).status() == 204
     for to_id in [dee_id, ann_id] {
@@ -111,8 +85,7 @@ test "an application can be handed on again, and back, and each handover is list
 }
 
 test "a consent passes on over the cap, and work that's entered on it is the new arborist's" {
-  with_people(people => {
-    People { olga, ann, bo, dee: _ } = people
+  with_town((Town { olga, ann, bo, tree, .. }) => {
     id = consented(ann, olga, tree, 20)
     urgent = created_id(emergency(ann, tree, 15, "2027-03-01"))
     expect totals_of(olga, tree) == (15, 20, -5)
@@ -132,8 +105,7 @@ test "a consent passes on over the cap, and work that's entered on it is the new
 }
 
 test "only a pending or approved application can be handed over" {
-  with_people(people => {
-    People { olga, ann, bo: _, dee: _ } = people
+  with_town((Town { olga, ann, tree, .. }) => {
     ids = List.filled_by(4, _ => applied(ann, tree, 5))
     expect refuse(olga, ids[0]).status() == 204 and withdraw_as(ann, ids[1]).status() == 204
     expect approve(olga, ids[2]).status() == 204 and approve(olga, ids[3]).status() == 204
@@ -143,7 +115,7 @@ test "only a pending or approved application can be handed over" {
     for id in ids[..3] {
       expect hand_over_as(olga, id, 999).status() == 404
       expect refusal(hand_over_as(olga, id, olga_id)) == (403, "own_application")
-      for to_id in [bo_id, id_of(admin()), ann_id] {
+      for to_id in [bo_id, admin_id, ann_id] {
         expect refusal(hand_over_as(olga, id, to_id)) == (409, "not_open")
       }
     }
@@ -161,8 +133,7 @@ test "only a pending or approved application can be handed over" {
 }
 
 test "a handover that's refused changes nothing" {
-  with_people(people => {
-    People { olga, ann, bo, dee: _ } = people
+  with_town((Town { olga, ann, bo, tree, .. }) => {
     id = applied(ann, tree, 10)
     for person in [ann, bo, admin()] {
       expect refusal(hand_over_as(person, id, bo_id)) == (403, "wrong_role")
@@ -175,17 +146,16 @@ test "a handover that's refused changes nothing" {
 
     expect hand_over_as(olga, id, 999).status() == 404
     expect hand_over_as(olga, 999, bo_id).status() == 404
-    expect refusal(hand_over_as(olga, id, id_of(admin()))) == (409, "not_an_arborist")
+    expect refusal(hand_over_as(olga, id, admin_id)) == (409, "not_an_arborist")
     expect refusal(hand_over_as(olga, id, ann_id)) == (409, "same_arborist")
-    remove_roles(ann_id)
+    set_roles_of(ann_id, [])
     expect refusal(hand_over_as(olga, id, ann_id)) == (409, "not_an_arborist")
     expect applicant_of(id) == ann_id and links_of(id).is_empty()
   })
 }
 
 test "the list of handovers is paged, and has only that application's" {
-  with_people(people => {
-    People { olga, ann, bo: _, dee } = people
+  with_town((Town { olga, ann, dee, tree, .. }) => {
     ids = List.filled_by(3, _ => applied(ann, tree, 5))
     for id in ids { expect hand_over_as(olga, id, bo_id).status() == 204 }
     for to_id in [dee_id, ann_id] { expect hand_over_as(olga, ids[1], to_id).status() == 204 }
@@ -203,8 +173,7 @@ test "the list of handovers is paged, and has only that application's" {
 // ## An officer's own application
 
 test "an application can't be handed to the officer who approved it" {
-  with_people(people => {
-    People { olga, ann, bo: _, dee } = people
+  with_town((Town { olga, ann, dee, tree, .. }) => {
     id = consented(ann, dee, tree, 10)
     for holder_id in [bo_id, ann_id] {
       expect refusal(hand_over_as(dee, id, dee_id)) == (403, "own_application")
@@ -215,8 +184,7 @@ test "an application can't be handed to the officer who approved it" {
 }
 
 test "an officer who's handed an application can't approve it or enter its work" {
-  with_people(people => {
-    People { olga, ann, bo: _, dee } = people
+  with_town((Town { olga, ann, dee, tree, .. }) => {
     (pending, approved) = (applied(ann, tree, 10), consented(ann, olga, tree, 10))
     for id in [pending, approved] { expect hand_over_as(olga, id, dee_id).status() == 204 }
     expect refusal(approve(dee, pending)) == (403, "own_application")
@@ -226,8 +194,7 @@ test "an officer who's handed an application can't approve it or enter its work"
 }
 
 test "an officer can't approve what they applied for once it's been handed on" {
-  with_people(people => {
-    People { olga, ann: _, bo: _, dee } = people
+  with_town((Town { olga, dee, tree, .. }) => {
     (id, unwanted) = (applied(dee, tree, 10), applied(dee, tree, 10))
     for to_id in [bo_id, ann_id] {
       expect hand_over_as(olga, id, to_id).status() == 204
@@ -242,8 +209,7 @@ test "an officer can't approve what they applied for once it's been handed on" {
 }
 
 test "an officer can't put their own cut in another's name" {
-  with_people(people => {
-    People { olga, ann: _, bo: _, dee } = people
+  with_town((Town { olga, dee, tree, .. }) => {
     id = consented(dee, olga, tree, 10)
     expect refusal(hand_over_as(dee, id, bo_id)) == (403, "own_application")
     expect links_of(id).is_empty()
@@ -262,8 +228,7 @@ test "an officer can't put their own cut in another's name" {
 }
 
 test "an application stays an officer's own if they only held it between two handovers" {
-  with_people(people => {
-    People { olga, ann, bo, dee } = people
+  with_town((Town { olga, ann, bo, dee, tree }) => {
     id = applied(ann, tree, 10)
     for to_id in [dee_id, bo_id] { expect hand_over_as(olga, id, to_id).status() == 204 }
     expect refusal(approve(dee, id)) == (403, "own_application")
@@ -279,11 +244,10 @@ test "an application stays an officer's own if they only held it between two han
 }
 
 test "an application that an officer has held is their own whatever their roles, and no other is" {
-  with_people(people => {
-    People { olga, ann, bo, dee } = people
+  with_town((Town { olga, ann, bo, dee, tree }) => {
     ids = [ann, dee, ann].map(by => applied(by, tree, 5))
     for id in ids { expect hand_over_as(olga, id, bo_id).status() == 204 }
-    expect admin().put("/accounts/{dee_id}/roles", `{"roles":["officer"]}`).status() == 204
+    set_roles_of(dee_id, ["officer"])
 
     // In a handover, that comes after the 404s and before the 409s.
     held = ids[1]
@@ -306,8 +270,7 @@ test "an application that an officer has held is their own whatever their roles,
 }
 
 test "an officer can't take a competitor's consent, though another officer can hand it to them" {
-  with_people(people => {
-    People { olga, ann, bo: _, dee } = people
+  with_town((Town { olga, ann, dee, tree, .. }) => {
     id = consented(ann, olga, tree, 30)
     for (officer, own_id) in [(dee, dee_id), (olga, olga_id)] {
       expect refusal(hand_over_as(officer, id, own_id)) == (403, "own_application")

@@ -6,10 +6,9 @@ import random { Rng }
 import time { Date }
 import server/scenarios { TestClient, day, move_clock }
 import ./helpers {
-  accept_as, add_arborist, add_officer, add_person, applied, approve, correct_as, created_id,
-  emergency, enter_on_application, enter_on_tree, hand_over_as, id_of, register_tree, listed_ids,
-  refuse, reject_as, report, revoke_as, set_cap, submit_as, violating_work, with_server,
-  withdraw_as,
+  Town, accept_as, applied, approve, correct_as, created_id, emergency, enter_on_application,
+  enter_on_tree, hand_over_as, id_of, listed_ids, refuse, register_tree, reject_as, report,
+  revoke_as, set_cap, submit_as, violating_work, with_town, withdraw_as,
 }
 
 with scenarios
@@ -430,11 +429,10 @@ fn Model.has_reached_both_sides(self) -> Bool {
 test "the server agrees with a plain model" {
   set_time_limit(5m)
   var rng = random.new(each(1, 2, 3, 4))
-  with_server(() => {
-    olga = add_officer("olga")
-    _ = (register_tree(olga, "T1"), register_tree(olga, "T2"))
+  with_town((Town { olga, ann, dee, .. }) => {
+    _ = register_tree(olga, "T2")
     var model = Model {
-      people: [add_arborist("ann"), add_person("dee", ["arborist", "officer"]), olga],
+      people: [ann, dee, olga],
       today: Date { year: 2027, month: 3, day: 1 }.day_number(),
     }
 

@@ -3,9 +3,9 @@ import keys
 import tasks
 import server/scenarios { TestClient, wait }
 import ./helpers {
-  Town, accept_as, add_arborist, add_officer, add_person, admin, applied, correct_as, created_id,
-  dee_id, emergency, enter_on_tree, listed_ids, register_tree, report, set_roles_of, submit_as,
-  with_server, with_town, withdraw_as,
+  Town, accept_as, add_person, admin, applied, correct_as, created_id, dee_id, emergency,
+  enter_on_tree, listed_ids, register_tree, report, set_roles_of, submit_as, with_server, with_town,
+  withdraw_as,
 }
 
 with scenarios
@@ -86,9 +86,8 @@ fn add_records(arborist: TestClient, tree: Int) -> Int {
 }
 
 test "an arborist reaches no earlier or later account's records, and an officer can't close them" {
-  with_server(() => {
-    tree = register_tree(add_officer("olga"))
-    people = [add_arborist("ann"), add_arborist("bo"), add_person("dee", ["arborist", "officer"])]
+  with_town((Town { ann, bo, dee, tree, .. }) => {
+    people = [ann, bo, dee]
     ids = people.map(person => add_records(person, tree))
     for at, person in people {
       seen = if person.name == "dee" { copy ids } else { [ids[at]] }

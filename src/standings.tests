@@ -2,8 +2,8 @@ import keys
 import time { Date }
 import server/scenarios { day, move_clock }
 import ./helpers {
-  Town, add_arborist, add_officer, add_person, admin, applied, approve, consented, created_id,
-  emergency, listed_ids, refusal, register_tree, report, set_cap, with_server, with_town,
+  Town, add_arborist, add_officer, admin, applied, approve, consented, created_id, emergency,
+  listed_ids, refusal, register_tree, report, set_cap, with_server, with_town,
 }
 
 with scenarios
@@ -35,10 +35,8 @@ test "a tree's standing has its totals, and who pruned it in the window" {
 }
 
 test "everyone sees a tree's totals, and an arborist sees no pruner but themselves" {
-  with_server(() => {
-    (olga, ann, bo) = (add_officer("olga"), add_arborist("ann"), add_arborist("bo"))
-    (cy, dee) = (add_arborist("cy"), add_person("dee", ["arborist", "officer"]))
-    tree = register_tree(olga)
+  with_town((Town { olga, ann, bo, dee, tree }) => {
+    cy = add_arborist("cy")
     _ = created_id(emergency(ann, tree, 10, "2027-03-01"))
     _ = created_id(emergency(bo, tree, 16, "2027-03-01"))
 
