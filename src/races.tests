@@ -6,9 +6,10 @@ import server/db
 import server/scenarios { Reply, TestClient, wait }
 import server/test_db
 import ./helpers {
-  accept_as, add_arborist, add_officer, add_person, admin, applied, approve, consented, correct_as,
-  created_id, emergency, enter_on_application, enter_on_tree, hand_over_as, id_of, refusal,
-  register_tree, reject_as, report, status_of, submit_as, totals_of, with_server, withdraw_as,
+  Town, accept_as, add_arborist, add_officer, admin, ann_id, applied, approve, bo_id, consented,
+  correct_as, created_id, dee_id, emergency, enter_on_application, enter_on_tree, hand_over_as,
+  refusal, register_tree, reject_as, report, status_of, submit_as, totals_of, with_server,
+  with_town, withdraw_as,
 }
 
 with scenarios
@@ -123,21 +124,21 @@ test "a retry doesn't repeat an entry, or undo a later correction" {
 
 // ## Handovers
 
-// Ann is account 3, and Dee, who is also an officer, is 4. Ann's application 1 has a consent for
-// 10%, and 2 is pending.
-fn with_applications(scene: fn(TestClient, TestClient, TestClient)) {
-  with_server(() => {
-    (olga, ann) = (add_officer("olga"), add_arborist("ann"))
-    dee = add_person("dee", ["arborist", "officer"])
-    tree = register_tree(olga)
-    _ = (consented(ann, olga, tree, 10), applied(ann, tree, 5))
-    scene(olga, ann, dee)
+// Ann has these two applications. The first has a consent for 10%, and the second asks for 5%.
+const approved_id = 1
+const pending_id = 2
+
+fn with_applications(scene: fn(Town)) {
+  with_town(town => {
+    expect consented(town.ann, town.olga, town.tree, 10) == approved_id
+    expect applied(town.ann, town.tree, 5) == pending_id
+    scene(town)
   })
 }
 
-// Returns application 1's applicant, and whose name its work is in.
+// Returns the approved application's applicant, and whose name its work is in.
 fn names() -> (Int, Int) {
-  shown = admin().get("/applications/1")
+  shown = admin().get("/applications/{approved_id}")
   work = admin().get("/work/{shown.int_at("work_id")}")
   (shown.int_at("applicant_id"), work.int_at("arborist_id"))
 }
@@ -148,55 +149,55 @@ fn count_handovers(id: Int) -> Int {
 
 test "a report that's overtaken by a handover is refused, and an entry goes in the new name" {
   is_entry = each(false, true)
-  with_applications((olga, ann, _) => {
+  with_applications((Town { olga, ann, tree, .. }) => {
     (work, handover) = overtake(
       "lock table work in share mode",
       () => if is_entry {
-        enter_on_application(olga, 1, 10, "2027-03-01")
+        enter_on_application(olga, approved_id, 10, "2027-03-01")
       } else {
-        report(ann, 1, 10, "2027-03-01")
+        report(ann, approved_id, 10, "2027-03-01")
       },
-      () => hand_over_as(olga, 1, 4),
+      () => hand_over_as(olga, approved_id, dee_id),
     )
 
     expect handover.status() == 204
     if is_entry {
-      expect work.status() == 201 and names() == (4, 4)
+      expect work.status() == 201 and names() == (dee_id, dee_id)
     } else {
-      expect work.status() == 404 and totals_of(olga, 1) == (0, 10, 20)
+      expect work.status() == 404 and totals_of(olga, tree) == (0, 10, 20)
     }
   })
 }
 
 test "a handover that's overtaken by a report is refused" {
-  with_applications((olga, ann, _) => {
+  with_applications((Town { olga, ann, .. }) => {
     (handover, work) = overtake(
       "lock table application in share mode",
-      () => hand_over_as(olga, 1, 4),
-      () => report(ann, 1, 10, "2027-03-01"),
+      () => hand_over_as(olga, approved_id, dee_id),
+      () => report(ann, approved_id, 10, "2027-03-01"),
     )
 
     expect work.status() == 201 and refusal(handover) == (409, "not_open")
-    expect names() == (3, 3) and count_handovers(1) == 0
+    expect names() == (ann_id, ann_id) and count_handovers(approved_id) == 0
   })
 }
 
 test "an officer can't both approve an application and be handed it, whichever is overtaken" {
   is_approval_held = each(false, true)
-  with_applications((olga, _, dee) => {
+  with_applications((Town { olga, dee, .. }) => {
     if is_approval_held {
       (approval, handover) = overtake(
         "lock table decision in share mode",
-        () => approve(dee, 2),
-        () => hand_over_as(olga, 2, 4),
+        () => approve(dee, pending_id),
+        () => hand_over_as(olga, pending_id, dee_id),
       )
 
       expect handover.status() == 204 and refusal(approval) == (403, "own_application")
     } else {
       (handover, approval) = overtake(
         "lock table application in share mode",
-        () => hand_over_as(olga, 2, 4),
-        () => approve(dee, 2),
+        () => hand_over_as(olga, pending_id, dee_id),
+        () => approve(dee, pending_id),
       )
 
       expect approval.status() == 204 and refusal(handover) == (409, "own_approval")
@@ -206,61 +207,77 @@ test "an officer can't both approve an application and be handed it, whichever i
 
 test "an officer who's overtaken by handovers to them and back can't go on as if it weren't theirs" {
   is_entry = each(false, true)
-  with_applications((olga, _, dee) => {
+  with_applications((Town { olga, dee, .. }) => {
     (reply, statuses) = overtake(
       "lock table decision, work in share mode",
-      () => if is_entry { enter_on_application(dee, 2, 5, "2027-03-01") } else { approve(dee, 2) },
-      () => [4, 3].map(to_id => hand_over_as(olga, 2, to_id).status()),
+      () => if is_entry {
+        enter_on_application(dee, pending_id, 5, "2027-03-01")
+      } else {
+        approve(dee, pending_id)
+      },
+      () => [dee_id, ann_id].map(to_id => hand_over_as(olga, pending_id, to_id).status()),
     )
 
-    expect statuses == [204, 204] and status_of(2) == "pending" and count_handovers(2) == 2
+    expect statuses == [204, 204]
+      and status_of(pending_id) == "pending"
+      and count_handovers(pending_id) == 2
     expect refusal(reply) == (403, if is_entry { "own_work" } else { "own_application" })
   })
 }
 
 test "an officer can't hand over an application that's handed to them at the same time" {
-  with_applications((olga, _, dee) => {
-    bo_id = id_of(add_arborist("bo"))
+  with_applications((Town { olga, dee, .. }) => {
     (by_dee, to_dee) = simulate(
       only: [],
-      () => tasks.all(() => hand_over_as(dee, 1, bo_id), () => hand_over_as(olga, 1, 4)),
+      () => tasks.all(
+        () => hand_over_as(dee, approved_id, bo_id),
+        () => hand_over_as(olga, approved_id, dee_id),
+      ),
     )
 
     // Hers is only saved if it came first.
-    expect to_dee.status() == 204 and admin().get("/applications/1").int_at("applicant_id") == 4
-    expect (by_dee.status(), count_handovers(1)) is (204, 2) | (403, 1)
+    expect to_dee.status() == 204
+      and admin().get("/applications/{approved_id}").int_at("applicant_id") == dee_id
+    expect (by_dee.status(), count_handovers(approved_id)) is (204, 2) | (403, 1)
   })
 }
 
 test "of a handover and a report or a withdrawal that are sent together, only one is saved" {
   is_report = each(false, true)
-  with_applications((olga, ann, _) => {
+  with_applications((Town { olga, ann, .. }) => {
     (handover, closing) = simulate(
       only: [],
       () => tasks.all(
-        () => hand_over_as(olga, 1, 4),
-        () => if is_report { report(ann, 1, 10, "2027-03-01") } else { withdraw_as(ann, 1) },
+        () => hand_over_as(olga, approved_id, dee_id),
+        () => if is_report {
+          report(ann, approved_id, 10, "2027-03-01")
+        } else {
+          withdraw_as(ann, approved_id)
+        },
       ),
     )
 
     if handover.status() == 204 {
-      expect closing.status() == 404 and status_of(1) == "approved" and count_handovers(1) == 1
+      expect closing.status() == 404
+        and status_of(approved_id) == "approved"
+        and count_handovers(approved_id) == 1
     } else {
-      expect refusal(handover) == (409, "not_open") and count_handovers(1) == 0
-      expect status_of(1) == if is_report { "completed" } else { "withdrawn" }
+      expect refusal(handover) == (409, "not_open") and count_handovers(approved_id) == 0
+      expect status_of(approved_id) == if is_report { "completed" } else { "withdrawn" }
     }
   })
 }
 
 test "a retry doesn't repeat a handover, or undo a later one" {
-  with_applications((olga, ann, _) => {
+  with_applications((Town { olga, ann, .. }) => {
     handing = olga.with_header("idempotency-key", "handover")
-    _ = simulate(only: [:lost_reply], () => hand_over_as(handing, 1, 4))
-    for (officer, to_id) in [(handing, 4), (olga, 3), (handing, 4)] {
-      expect hand_over_as(officer, 1, to_id).status() == 204
+    _ = simulate(only: [:lost_reply], () => hand_over_as(handing, approved_id, dee_id))
+    for (officer, to_id) in [(handing, dee_id), (olga, ann_id), (handing, dee_id)] {
+      expect hand_over_as(officer, approved_id, to_id).status() == 204
     }
 
-    expect ann.get("/applications/1").status() == 200 and count_handovers(1) == 2
+    expect ann.get("/applications/{approved_id}").status() == 200
+      and count_handovers(approved_id) == 2
   })
 }
 
@@ -268,34 +285,34 @@ test "a retry doesn't repeat a handover, or undo a later one" {
 
 test "an approval is refused if it's overtaken by a holder's correction, or a handover to its maker" {
   is_correction_last = each(false, true)
-  with_applications((olga, ann, dee) => {
-    work = created_id(emergency(ann, 1, 5, "2027-03-01"))
+  with_applications((Town { olga, ann, dee, tree, .. }) => {
+    work = created_id(emergency(ann, tree, 5, "2027-03-01"))
     first = if is_correction_last {
-      hand_over_as(olga, 2, 4)
+      hand_over_as(olga, pending_id, dee_id)
     } else {
       correct_as(dee, work, 4, "2027-03-01")
     }
 
     (approval, last) = overtake(
       "lock table decision in share mode",
-      () => approve(olga, 2),
+      () => approve(olga, pending_id),
       () => if is_correction_last {
         correct_as(dee, work, 4, "2027-03-01")
       } else {
-        hand_over_as(olga, 2, 4)
+        hand_over_as(olga, pending_id, dee_id)
       },
     )
 
     expect first.status() == 204 and last.status() == 204
     expect refusal(approval) == (409, "own_correction")
-    expect status_of(2) == "pending" and totals_of(olga, 1) == (4, 10, 16)
+    expect status_of(pending_id) == "pending" and totals_of(olga, tree) == (4, 10, 16)
   })
 }
 
 test "an approval never gets the room that its applicant's correction makes at the same time" {
-  with_applications((olga, ann, dee) => {
-    work = created_id(emergency(ann, 1, 20, "2027-03-01"))
-    id = applied(dee, 1, 20)
+  with_applications((Town { olga, ann, dee, tree, .. }) => {
+    work = created_id(emergency(ann, tree, 20, "2027-03-01"))
+    id = applied(dee, tree, 20)
     (approval, correction) = simulate(
       only: [],
       () => tasks.all(() => approve(olga, id), () => correct_as(dee, work, 0, "2027-03-01")),
@@ -303,7 +320,7 @@ test "an approval never gets the room that its applicant's correction makes at t
 
     expect correction.status() == 204
       and refusal(approval) is (409, "over_cap") | (409, "own_correction")
-    expect totals_of(olga, 1) == (0, 10, 20)
+    expect totals_of(olga, tree) == (0, 10, 20)
   })
 }
 
@@ -311,8 +328,8 @@ test "an approval never gets the room that its applicant's correction makes at t
 
 test "of an acceptance and a competitor's rejection, the one that's overtaken is refused" {
   is_rejection_held = each(false, true)
-  with_applications((olga, ann, dee) => {
-    file = created_id(submit_as(ann, created_id(emergency(ann, 1, 5, "2027-03-01"))))
+  with_applications((Town { olga, ann, dee, tree, .. }) => {
+    file = created_id(submit_as(ann, created_id(emergency(ann, tree, 5, "2027-03-01"))))
     if is_rejection_held {
       (rejection, acceptance) = overtake(
         "lock table rejection in share mode",
