@@ -1,5 +1,4 @@
 import keys
-import tasks
 import server/scenarios { Reply, day, move_clock }
 import ./helpers {
   Town, add_arborist, add_arborist_officer, add_officer, admin, applied, approve, bo_id, consented,
@@ -61,29 +60,6 @@ test "unused consents count against the cap that's in force, until they lapse" {
     expect status_of(first) == "expired" and approve(olga, third).status() == 409
     move_clock(day)
     expect status_of(first) == "lapsed" and approve(olga, third).status() == 204
-  })
-}
-
-test "officers who approve at the same time can't share out more than the cap" {
-  with_server(() => {
-    (officers, ann) = ([add_officer("olga"), add_officer("otto")], add_arborist("ann"))
-    tree = register_tree(officers[0])
-    ids = List.filled_by(4, _ => applied(ann, tree, 12))
-    statuses =
-      simulate(only: [], () => tasks.map_index(4, i => approve(officers[i % 2], ids[i]).status()))
-    expect statuses.sorted() == [204, 204, 409, 409]
-  })
-}
-
-test "an application that's approved and refused at the same time gets one decision" {
-  with_server(() => {
-    (olga, otto, ann) = (add_officer("olga"), add_officer("otto"), add_arborist("ann"))
-    tree = register_tree(olga)
-    id = applied(ann, tree, 20)
-    (approval, refusal) =
-      simulate(only: [], () => tasks.all(() => approve(olga, id), () => refuse(otto, id)))
-    reserved = olga.get("/trees/{tree}/standing").int_at("reserved_percent")
-    expect (approval.status(), refusal.status(), reserved) is (204, 409, 20) | (409, 204, 0)
   })
 }
 

@@ -1,5 +1,4 @@
 import keys
-import tasks
 import server/scenarios { day, move_clock }
 import ./helpers {
   Town, add_arborist, add_officer, add_person, admin, applied, approve, consented, correct_as,
@@ -158,22 +157,6 @@ test "only officers enter work, and never their own" {
     }
 
     expect totals_of(olga, tree) == (10, 10, 10)
-  })
-}
-
-test "work that's reported and entered at the same time counts once" {
-  with_server(() => {
-    (officers, ann) = ([add_officer("olga"), add_officer("otto")], add_arborist("ann"))
-    tree = register_tree(officers[0])
-    id = consented(ann, officers[0], tree, 20)
-    statuses = simulate(only: [], () => tasks.map_index(3, i => match i {
-      2 => report(ann, id, 12, "2027-03-01").status()
-      else => enter_on_application(officers[i], id, 10 + i, "2027-03-01").status()
-    }))
-
-    expect statuses.sorted() == [201, 409, 409]
-    cut = 10 + (statuses.find(201) else panic("one was saved"))
-    expect totals_of(ann, tree) == (cut, 0, 30 - cut)
   })
 }
 

@@ -1,6 +1,5 @@
 import keys
 import random
-import tasks
 import server/scenarios { TestClient, day, move_clock }
 import ./helpers {
   Town, accept_as, add_arborist, add_arborist_officer, add_officer, add_person, admin, ann_id,
@@ -80,31 +79,6 @@ test "each emergency has its own limit of 20 files" {
       for _ in 0..20 { _ = created_id(submit_as(ann, id)) }
       expect submit_as(ann, id).text_at("code") == "too_many_files"
     }
-  })
-}
-
-test "files that are sent at the same time can't go over the limit" {
-  with_server(() => {
-    (olga, ann) = (add_officer("olga"), add_arborist("ann"))
-    id = created_id(emergency(ann, register_tree(olga), 5, "2027-03-01"))
-    for _ in 0..18 { _ = created_id(submit_as(ann, id)) }
-    statuses = simulate(only: [], () => tasks.map_index(3, _ => submit_as(ann, id).status()))
-    expect statuses.sorted() == [201, 201, 409]
-    expect ann.get("/evidence").int_at("items.size") == 20
-  })
-}
-
-test "a rejection makes room for one file, even among uploads at the same time" {
-  with_server(() => {
-    (olga, ann) = (add_officer("olga"), add_arborist("ann"))
-    id = created_id(emergency(ann, register_tree(olga), 5, "2027-03-01"))
-    files = List.filled_by(20, _ => created_id(submit_as(ann, id)))
-    statuses = simulate(only: [], () => tasks.map_index(3, i => {
-      if i == 0 { reject_as(olga, files[0]).status() } else { submit_as(ann, id).status() }
-    }))
-
-    // If both uploads came before the rejection, this one gets the room.
-    expect (statuses + [submit_as(ann, id).status()]).sorted() == [201, 204, 409, 409]
   })
 }
 
@@ -237,28 +211,6 @@ test "an accepted file can still be rejected, and a late one that's accepted cle
   })
 }
 
-test "a file that's accepted twice and rejected at the same time has at most one acceptance" {
-  with_server(() => {
-    (officers, ann) = ([add_officer("olga"), add_officer("otto")], add_arborist("ann"))
-    id = created_id(emergency(ann, register_tree(officers[0]), 10, "2027-03-01"))
-    file = created_id(submit_as(ann, id))
-    statuses = simulate(only: [], () => tasks.map_index(3, i => {
-      if i < 2 {
-        accept_as(officers[i], file).status()
-      } else {
-        reject_as(officers[0], file).status()
-      }
-    }))
-
-    entry = json.parse(ann.get("/evidence").body)
-    accepted_by = entry.at("items").item(0).at("accepted_by").opt_int()
-    expect (statuses[0], statuses[1], accepted_by) is (204, 409, some(2))
-      | (409, 204, some(3))
-      | (409, 409, none)
-    expect statuses[2] == 204 and listed_ids(ann.get("/evidence?status=rejected")) == [file]
-  })
-}
-
 // ## Rejecting what another officer accepted
 
 test "an officer who's an arborist can't undo a competitor's accepted evidence" {
@@ -311,21 +263,6 @@ test "only a competitor is refused a rejection, by their roles now, and only of 
         expect listed_ids(olga.get("/evidence?status=rejected")).has(file)
       }
     }
-  })
-}
-
-test "a file that's rejected twice at the same time is rejected once" {
-  with_server(() => {
-    (officers, ann) = ([add_officer("olga"), add_officer("otto")], add_arborist("ann"))
-    id = created_id(emergency(ann, register_tree(officers[0]), 10, "2027-03-01"))
-    file = created_id(submit_as(ann, id))
-    statuses =
-      simulate(only: [], () => tasks.map_index(2, i => reject_as(officers[i], file).status()))
-    expect (statuses[0], statuses[1], ann.get("/evidence").int_at("items.0.rejected_by")) is (
-      204,
-      409,
-      2,
-    ) | (409, 204, 3)
   })
 }
 
@@ -406,10 +343,8 @@ test "an officer's file has the same kinds and limit, and can be reviewed like a
     expect olga.post("/work/{id}/evidence", "It looked dangerous", :text).status() == 415
 
     senders = [olga, ann]
-    files = List.filled_by(19, i => created_id(submit_as(senders[i % 2], id)))
-    statuses = simulate(only: [], () => tasks.map_index(2, i => submit_as(senders[i], id).status()))
-    expect statuses.sorted() == [201, 409]
-      and refusal(submit_as(olga, id)) == (409, "too_many_files")
+    files = List.filled_by(20, i => created_id(submit_as(senders[i % 2], id)))
+    expect refusal(submit_as(olga, id)) == (409, "too_many_files")
 
     expect ann.get("/evidence/{files[0]}/file").status() == 200
     expect accept_as(olga, files[0]).status() == 204 and reject_as(olga, files[0]).status() == 204

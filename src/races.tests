@@ -1,4 +1,6 @@
-// Entries, corrections, handovers and reviews race approvals, reports and each other.
+// Requests that are sent at the same time, or sent again. A request that races the loss of its
+// caller's token or roles is in accounts.tests or roles.tests.
+import json
 import keys
 import sql
 import tasks
@@ -8,36 +10,12 @@ import server/test_db
 import ./helpers {
   Town, accept_as, add_arborist, add_officer, admin, ann_id, applied, approve, bo_id, consented,
   correct_as, created_id, dee_id, emergency, enter_on_application, enter_on_tree, hand_over_as,
-  refusal, register_tree, reject_as, report, status_of, submit_as, totals_of, with_server,
-  with_town, withdraw_as,
+  listed_ids, refusal, refuse, register_tree, reject_as, report, revoke_as, status_of, submit_as,
+  totals_of, violating_work, with_server, with_token, with_town, withdraw_as,
 }
 
 with scenarios
 with Keys, keys.KeyChecks = helpers.fake_keys()
-
-type Way = on_tree | on_application | larger | redated
-
-// Tree 1 has 5% cut and an old cut of 10%. Ann's applications 1, for 20%, and 2 are pending.
-fn with_tree(scene: fn(TestClient, TestClient)) {
-  with_server(() => {
-    (olga, otto, ann) = (add_officer("olga"), add_officer("otto"), add_arborist("ann"))
-    tree = register_tree(olga)
-    _ = (applied(ann, tree, 20), applied(ann, tree, 10))
-    _ = created_id(emergency(ann, tree, 5, "2027-03-01"))
-    _ = created_id(emergency(ann, tree, 10, "2017-03-01"))
-    scene(olga, otto)
-  })
-}
-
-// Each way adds 10% to that tree, which leaves no room for application 1.
-fn add_ten(officer: TestClient, way: Way) {
-  match way {
-    :on_tree => expect enter_on_tree(officer, 1, 10, "2027-03-01").status() == 201
-    :on_application => expect enter_on_application(officer, 2, 10, "2027-03-01").status() == 201
-    :larger => expect correct_as(officer, 1, 15, "2027-03-01").status() == 204
-    :redated => expect correct_as(officer, 2, 10, "2027-03-01").status() == 204
-  }
-}
 
 // Until this returns, a request can read all that it needs, but can't write to the locked table.
 fn hold_up(lock: sql.Statement, time: Duration) {
@@ -66,6 +44,124 @@ fn overtake<T: Owned>(lock: sql.Statement, held: fn() -> Reply, passing: fn() ->
   )
 
   (reply, passed)
+}
+
+// ## Decisions and reports
+
+test "officers who approve at the same time can't share out more than the cap" {
+  with_server(() => {
+    (officers, ann) = ([add_officer("olga"), add_officer("otto")], add_arborist("ann"))
+    tree = register_tree(officers[0])
+    ids = List.filled_by(4, _ => applied(ann, tree, 12))
+    statuses =
+      simulate(only: [], () => tasks.map_index(4, i => approve(officers[i % 2], ids[i]).status()))
+    expect statuses.sorted() == [204, 204, 409, 409]
+  })
+}
+
+test "an application that's approved and refused at the same time gets one decision" {
+  with_server(() => {
+    (olga, otto, ann) = (add_officer("olga"), add_officer("otto"), add_arborist("ann"))
+    tree = register_tree(olga)
+    id = applied(ann, tree, 20)
+    (approval, refusal) =
+      simulate(only: [], () => tasks.all(() => approve(olga, id), () => refuse(otto, id)))
+    reserved = olga.get("/trees/{tree}/standing").int_at("reserved_percent")
+    expect (approval.status(), refusal.status(), reserved) is (204, 409, 20) | (409, 204, 0)
+  })
+}
+
+test "work that's reported while its application is approved is counted once" {
+  with_server(() => {
+    (olga, ann) = (add_officer("olga"), add_arborist("ann"))
+    tree = register_tree(olga)
+    id = applied(ann, tree, 20)
+    (approval, reported) = simulate(
+      only: [],
+      () => tasks.all(() => approve(olga, id), () => report(ann, id, 20, "2027-03-01")),
+    )
+
+    expect reported.status() == 201
+    expect (approval.status(), violating_work(olga).size) is (204, 0) | (409, 1)
+    expect approve(olga, applied(ann, tree, 11)).body.contains("room for 10% more")
+  })
+}
+
+test "room that's freed and used at the same time isn't given out twice unmarked" {
+  with_server(() => {
+    (olga, ann, bo) = (add_officer("olga"), add_arborist("ann"), add_arborist("bo"))
+    tree = register_tree(olga)
+    (first, second) = (consented(ann, olga, tree, 30), applied(bo, tree, 30))
+    statuses = simulate(only: [], () => tasks.map_index(3, i => match i {
+      0 => withdraw_as(ann, first).status()
+      1 => approve(olga, second).status()
+      else => report(ann, first, 30, "2027-03-01").status()
+    }))
+
+    // Bo only gets the room if Ann withdrew first, and then her work had no consent.
+    expect (statuses[0], statuses[1], violating_work(olga).size) is (409, 409, 0)
+      | (204, 204 | 409, 1)
+    expect statuses[2] == 201
+    expect olga.get("/trees/{tree}/standing").int_at("cut_percent") == 30
+  })
+}
+
+test "work that's reported twice while its consent is revoked counts once, and is no violation" {
+  with_server(() => {
+    (olga, ann) = (add_officer("olga"), add_arborist("ann"))
+    tree = register_tree(olga)
+    id = consented(ann, olga, tree, 20)
+    statuses = simulate(only: [], () => tasks.map_index(3, i => {
+      if i == 0 { revoke_as(olga, id).status() } else { report(ann, id, 20, "2027-03-01").status() }
+    }))
+
+    was_revoked = olga.get("/applications/{id}").contains("revoked_on")
+    expect statuses[0] == if was_revoked { 204 } else { 409 }
+    expect statuses[1..].sorted() == [201, 409] and violating_work(olga).is_empty()
+    expect olga.get("/trees/{tree}/standing").int_at("remaining_percent") == 10
+  })
+}
+
+// ## Entries and corrections
+
+test "work that's reported and entered at the same time counts once" {
+  with_server(() => {
+    (officers, ann) = ([add_officer("olga"), add_officer("otto")], add_arborist("ann"))
+    tree = register_tree(officers[0])
+    id = consented(ann, officers[0], tree, 20)
+    statuses = simulate(only: [], () => tasks.map_index(3, i => match i {
+      2 => report(ann, id, 12, "2027-03-01").status()
+      else => enter_on_application(officers[i], id, 10 + i, "2027-03-01").status()
+    }))
+
+    expect statuses.sorted() == [201, 409, 409]
+    cut = 10 + (statuses.find(201) else panic("one was saved"))
+    expect totals_of(ann, tree) == (cut, 0, 30 - cut)
+  })
+}
+
+type Way = on_tree | on_application | larger | redated
+
+// Tree 1 has 5% cut and an old cut of 10%. Ann's applications 1, for 20%, and 2 are pending.
+fn with_tree(scene: fn(TestClient, TestClient)) {
+  with_server(() => {
+    (olga, otto, ann) = (add_officer("olga"), add_officer("otto"), add_arborist("ann"))
+    tree = register_tree(olga)
+    _ = (applied(ann, tree, 20), applied(ann, tree, 10))
+    _ = created_id(emergency(ann, tree, 5, "2027-03-01"))
+    _ = created_id(emergency(ann, tree, 10, "2017-03-01"))
+    scene(olga, otto)
+  })
+}
+
+// Each way adds 10% to that tree, which leaves no room for application 1.
+fn add_ten(officer: TestClient, way: Way) {
+  match way {
+    :on_tree => expect enter_on_tree(officer, 1, 10, "2027-03-01").status() == 201
+    :on_application => expect enter_on_application(officer, 2, 10, "2027-03-01").status() == 201
+    :larger => expect correct_as(officer, 1, 15, "2027-03-01").status() == 204
+    :redated => expect correct_as(officer, 2, 10, "2027-03-01").status() == 204
+  }
 }
 
 test "an approval that's under way counts an entry or a correction that's saved before it" {
@@ -104,21 +200,6 @@ test "corrections that are sent together are all kept, and the last one listed c
       List.filled_by(Size(listed.int_at("items.size")), i => listed.int_at("items.{i}.percent"))
     expect statuses == [204, 204, 204] and percents.sorted() == [0, 1, 2]
     expect totals_of(olga, 1).0 == percents[2]
-  })
-}
-
-test "a retry doesn't repeat an entry, or undo a later correction" {
-  with_tree((olga, otto) => {
-    entering = olga.with_header("idempotency-key", "entry")
-    _ = simulate(only: [:lost_reply], () => enter_on_tree(entering, 1, 10, "2027-03-01"))
-    expect enter_on_tree(entering, 1, 10, "2027-03-01").status() == 201
-
-    correcting = olga.with_header("idempotency-key", "correction")
-    for (officer, percent) in [(correcting, 6), (otto, 7), (correcting, 6)] {
-      expect correct_as(officer, 1, percent, "2027-03-01").status() == 204
-    }
-
-    expect totals_of(olga, 1) == (17, 0, 13)
   })
 }
 
@@ -268,19 +349,6 @@ test "of a handover and a report or a withdrawal that are sent together, only on
   })
 }
 
-test "a retry doesn't repeat a handover, or undo a later one" {
-  with_applications((Town { olga, ann, .. }) => {
-    handing = olga.with_header("idempotency-key", "handover")
-    _ = simulate(only: [:lost_reply], () => hand_over_as(handing, approved_id, dee_id))
-    for (officer, to_id) in [(handing, dee_id), (olga, ann_id), (handing, dee_id)] {
-      expect hand_over_as(officer, approved_id, to_id).status() == 204
-    }
-
-    expect ann.get("/applications/{approved_id}").status() == 200
-      and count_handovers(approved_id) == 2
-  })
-}
-
 // ## An officer's own corrections
 
 test "an approval is refused if it's overtaken by a holder's correction, or a handover to its maker" {
@@ -326,6 +394,79 @@ test "an approval never gets the room that its applicant's correction makes at t
 
 // ## Evidence
 
+test "files that are sent at the same time can't go over the limit" {
+  with_server(() => {
+    (olga, ann) = (add_officer("olga"), add_arborist("ann"))
+    id = created_id(emergency(ann, register_tree(olga), 5, "2027-03-01"))
+    for _ in 0..18 { _ = created_id(submit_as(ann, id)) }
+    statuses = simulate(only: [], () => tasks.map_index(3, _ => submit_as(ann, id).status()))
+    expect statuses.sorted() == [201, 201, 409]
+    expect ann.get("/evidence").int_at("items.size") == 20
+  })
+}
+
+test "an officer's file and the arborist's can't both take the last place" {
+  with_town((Town { olga, ann, tree, .. }) => {
+    id = created_id(emergency(ann, tree, 5, "2027-03-01"))
+    senders = [olga, ann]
+    for i in 0..19 { _ = created_id(submit_as(senders[i % 2], id)) }
+    statuses = simulate(only: [], () => tasks.map_index(2, i => submit_as(senders[i], id).status()))
+    expect statuses.sorted() == [201, 409]
+    expect refusal(submit_as(olga, id)) == (409, "too_many_files")
+  })
+}
+
+test "a rejection makes room for one file, even among uploads at the same time" {
+  with_server(() => {
+    (olga, ann) = (add_officer("olga"), add_arborist("ann"))
+    id = created_id(emergency(ann, register_tree(olga), 5, "2027-03-01"))
+    files = List.filled_by(20, _ => created_id(submit_as(ann, id)))
+    statuses = simulate(only: [], () => tasks.map_index(3, i => {
+      if i == 0 { reject_as(olga, files[0]).status() } else { submit_as(ann, id).status() }
+    }))
+
+    // If both uploads came before the rejection, this one gets the room.
+    expect (statuses + [submit_as(ann, id).status()]).sorted() == [201, 204, 409, 409]
+  })
+}
+
+test "a file that's accepted twice and rejected at the same time has at most one acceptance" {
+  with_server(() => {
+    (officers, ann) = ([add_officer("olga"), add_officer("otto")], add_arborist("ann"))
+    id = created_id(emergency(ann, register_tree(officers[0]), 10, "2027-03-01"))
+    file = created_id(submit_as(ann, id))
+    statuses = simulate(only: [], () => tasks.map_index(3, i => {
+      if i < 2 {
+        accept_as(officers[i], file).status()
+      } else {
+        reject_as(officers[0], file).status()
+      }
+    }))
+
+    entry = json.parse(ann.get("/evidence").body)
+    accepted_by = entry.at("items").item(0).at("accepted_by").opt_int()
+    expect (statuses[0], statuses[1], accepted_by) is (204, 409, some(2))
+      | (409, 204, some(3))
+      | (409, 409, none)
+    expect statuses[2] == 204 and listed_ids(ann.get("/evidence?status=rejected")) == [file]
+  })
+}
+
+test "a file that's rejected twice at the same time is rejected once" {
+  with_server(() => {
+    (officers, ann) = ([add_officer("olga"), add_officer("otto")], add_arborist("ann"))
+    id = created_id(emergency(ann, register_tree(officers[0]), 10, "2027-03-01"))
+    file = created_id(submit_as(ann, id))
+    statuses =
+      simulate(only: [], () => tasks.map_index(2, i => reject_as(officers[i], file).status()))
+    expect (statuses[0], statuses[1], ann.get("/evidence").int_at("items.0.rejected_by")) is (
+      204,
+      409,
+      2,
+    ) | (409, 204, 3)
+  })
+}
+
 test "of an acceptance and a competitor's rejection, the one that's overtaken is refused" {
   is_rejection_held = each(false, true)
   with_applications((Town { olga, ann, dee, tree, .. }) => {
@@ -347,5 +488,58 @@ test "of an acceptance and a competitor's rejection, the one that's overtaken is
 
       expect rejection.status() == 204 and refusal(acceptance) == (409, "already_rejected")
     }
+  })
+}
+
+// ## Retries
+
+// This runs many times, and loses a different reply inside `simulate` each time.
+test "a retry doesn't count an emergency twice, even if a reply is lost" {
+  with_server(() => {
+    tree = register_tree(add_officer("olga"))
+    ann = add_arborist("ann").with_header("idempotency-key", "storm")
+    _ = simulate(only: [:lost_reply], () => emergency(ann, tree, 10, "2027-03-01"))
+    expect emergency(ann, tree, 10, "2027-03-01").status() == 201
+    expect ann.get("/work").int_at("items.size") == 1
+  })
+}
+
+test "a retry doesn't count an emergency twice after its arborist gets a new token" {
+  with_server(() => {
+    tree = register_tree(add_officer("olga"))
+    ann = add_arborist("ann").with_header("idempotency-key", "storm")
+    id = created_id(emergency(ann, tree, 10, "2027-03-01"))
+
+    token = admin().post("/accounts/3/token", "").text_at("token")
+    again = with_token("ann", token).with_header("idempotency-key", "storm")
+    expect created_id(emergency(again, tree, 10, "2027-03-01")) == id
+  })
+}
+
+test "a retry doesn't repeat an entry, or undo a later correction" {
+  with_tree((olga, otto) => {
+    entering = olga.with_header("idempotency-key", "entry")
+    _ = simulate(only: [:lost_reply], () => enter_on_tree(entering, 1, 10, "2027-03-01"))
+    expect enter_on_tree(entering, 1, 10, "2027-03-01").status() == 201
+
+    correcting = olga.with_header("idempotency-key", "correction")
+    for (officer, percent) in [(correcting, 6), (otto, 7), (correcting, 6)] {
+      expect correct_as(officer, 1, percent, "2027-03-01").status() == 204
+    }
+
+    expect totals_of(olga, 1) == (17, 0, 13)
+  })
+}
+
+test "a retry doesn't repeat a handover, or undo a later one" {
+  with_applications((Town { olga, ann, .. }) => {
+    handing = olga.with_header("idempotency-key", "handover")
+    _ = simulate(only: [:lost_reply], () => hand_over_as(handing, approved_id, dee_id))
+    for (officer, to_id) in [(handing, dee_id), (olga, ann_id), (handing, dee_id)] {
+      expect hand_over_as(officer, approved_id, to_id).status() == 204
+    }
+
+    expect ann.get("/applications/{approved_id}").status() == 200
+      and count_handovers(approved_id) == 2
   })
 }

@@ -1,9 +1,8 @@
 import keys
-import tasks
 import server/scenarios { day, move_clock }
 import ./helpers {
   add_arborist, add_officer, applied, approve, consented, created_id, refuse, register_tree, report,
-  revoke_as, status_of, violating_work, with_server, withdraw_as,
+  status_of, with_server,
 }
 
 with scenarios
@@ -80,56 +79,5 @@ test "an approval on another tree doesn't make a consent lapse if the clock goes
     _ = (consented(ann, olga, trees[0], 30), consented(ann, olga, trees[2], 30))
     move_clock(-day)
     expect report(ann, id, 30, "2028-02-29").body == `{"id":1}`
-  })
-}
-
-test "work that's reported while its application is approved is counted once" {
-  with_server(() => {
-    (olga, ann) = (add_officer("olga"), add_arborist("ann"))
-    tree = register_tree(olga)
-    id = applied(ann, tree, 20)
-    (approval, reported) = simulate(
-      only: [],
-      () => tasks.all(() => approve(olga, id), () => report(ann, id, 20, "2027-03-01")),
-    )
-
-    expect reported.status() == 201
-    expect (approval.status(), violating_work(olga).size) is (204, 0) | (409, 1)
-    expect approve(olga, applied(ann, tree, 11)).body.contains("room for 10% more")
-  })
-}
-
-test "room that's freed and used at the same time isn't given out twice unmarked" {
-  with_server(() => {
-    (olga, ann, bo) = (add_officer("olga"), add_arborist("ann"), add_arborist("bo"))
-    tree = register_tree(olga)
-    (first, second) = (consented(ann, olga, tree, 30), applied(bo, tree, 30))
-    statuses = simulate(only: [], () => tasks.map_index(3, i => match i {
-      0 => withdraw_as(ann, first).status()
-      1 => approve(olga, second).status()
-      else => report(ann, first, 30, "2027-03-01").status()
-    }))
-
-    // Bo only gets the room if Ann withdrew first, and then her work had no consent.
-    expect (statuses[0], statuses[1], violating_work(olga).size) is (409, 409, 0)
-      | (204, 204 | 409, 1)
-    expect statuses[2] == 201
-    expect olga.get("/trees/{tree}/standing").int_at("cut_percent") == 30
-  })
-}
-
-test "work that's reported twice while its consent is revoked counts once, and is no violation" {
-  with_server(() => {
-    (olga, ann) = (add_officer("olga"), add_arborist("ann"))
-    tree = register_tree(olga)
-    id = consented(ann, olga, tree, 20)
-    statuses = simulate(only: [], () => tasks.map_index(3, i => {
-      if i == 0 { revoke_as(olga, id).status() } else { report(ann, id, 20, "2027-03-01").status() }
-    }))
-
-    was_revoked = olga.get("/applications/{id}").contains("revoked_on")
-    expect statuses[0] == if was_revoked { 204 } else { 409 }
-    expect statuses[1..].sorted() == [201, 409] and violating_work(olga).is_empty()
-    expect olga.get("/trees/{tree}/standing").int_at("remaining_percent") == 10
   })
 }
