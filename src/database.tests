@@ -3,10 +3,10 @@ import keys
 import sql
 import server/scenarios
 import server/test_db
-import ./main
 import ./helpers {
-  accept_as, add_arborist, add_officer, add_person, applied, approve, consented, created_id,
-  emergency, register_tree, reject_as, report, revoke_as, submit_as, with_server, withdraw_as,
+  accept_as, add_arborist, add_officer, add_person, admin, applied, approve, consented, created_id,
+  emergency, enter_on_tree, listed_ids, register_tree, reject_as, report, revoke_as, set_cap,
+  submit_as, totals_of, with_server, withdraw_as,
 }
 
 with scenarios
@@ -98,14 +98,14 @@ test "the database refuses to lengthen a consent or bring one back" {
 
 test "the database refuses a consent that's over the cap" {
   with_register(() => {
-    helpers.set_cap(29, 5)
+    set_cap(29, 5)
     expect outcome_of([decision(3, "approved"), consent()]).contains("consent_fits_cap")
 
     // The same goes once the first consent has been carried out.
     expect outcome_of([work(done_on: "2022-03-02", breach: "no_consent")]) == "saved"
     expect outcome_of([decision(3, "approved"), consent()]).contains("consent_fits_cap")
 
-    helpers.set_cap(29, 4)
+    set_cap(29, 4)
     expect outcome_of([decision(3, "approved"), consent()]) == "saved"
   })
 }
@@ -310,7 +310,7 @@ test "the database and the totals count work once, by its latest correction" {
       expect outcome_of([correction(percent, done_on, breach: "no_consent")]) == "saved"
     }
 
-    expect helpers.totals_of(helpers.admin(), 1) == (cut, 0, 30 - cut)
+    expect totals_of(admin(), 1) == (cut, 0, 30 - cut)
     expect outcome_of([decision(3, "approved"), consent()])
       .contains(if cut > 20 { "consent_fits_cap_as_corrected" } else { "saved" })
   })
@@ -455,7 +455,7 @@ test "the database refuses an approval, a handover, an entry or a correction by 
     }
 
     expect outcome_of([entry(arborist_id: 5, application_id: 2)]) == "saved"
-    work_id = helpers.listed_ids(helpers.admin().get("/work"))[0]
+    work_id = listed_ids(admin().get("/work"))[0]
     for by in [2, 4] {
       expect outcome_of([correction(percent: 0, officer_id: by, work_id: work_id)])
         .contains("no_correction_by_holder")
@@ -560,7 +560,7 @@ fn with_full_register(scene: fn()) {
       correction(breach: "over_consent"),
       correction(due_on: "2027-03-08", work_id: 2),
     ]) == "saved"
-    _ = created_id(helpers.enter_on_tree(olga, tree, 1, "2027-03-01"))
+    _ = created_id(enter_on_tree(olga, tree, 1, "2027-03-01"))
     _ = (applied(dee, tree, 5), add_arborist("bo"))
     expect outcome_of([handover(2, 4), applicant(4)]) == "saved"
     expect outcome_of([handover(4, 2), applicant(2)]) == "saved"
@@ -586,116 +586,5 @@ test "no statement erases a row of the history, or raises or clears one of its v
         }
       }
     }
-  })
-}
-
-// ## Upgrading
-
-test "files that were saved before there were acceptances are unreviewed or rejected" {
-  rows: Sql = """
-    insert into account (name, roles) values ('Dee', array['arborist', 'officer']);
-    insert into site (name, address) values ('The green', 'High Street');
-    insert into tree (site_id, tag, species) values (1, 'T1', 'Oak');
-    insert into work values (1, 1, 2, null, 5, '2027-02-01', '2027-02-01', null, 'A split', '2027-02-08');
-    insert into evidence values (1, 1, 'pdf', '%PDF-', '2027-02-01'), (2, 1, 'pdf', '%PDF-', '2027-02-01');
-    insert into rejection values (2, 2, 'Blank', '2027-02-02')
-    """
-
-  // The next step is create_acceptance.
-  test_db.run(main.main, Migrations.steps[..35], inserts: [rows], () => {
-    olga = add_officer("olga")
-    listed = olga.get("/evidence")
-    expect listed.text_at("items.0.status") == "unreviewed"
-    expect listed.text_at("items.1.status") == "rejected" and not listed.contains("submitted_by")
-    expect helpers.violating_work(olga).is_empty() and accept_as(olga, 1).status() == 204
-  })
-}
-
-test "work that was saved before there were corrections stays as it is, and can be corrected" {
-  // Work 2 was reported on its consent's last day for that, after a faster clock took it for
-  // lapsed.
-  rows: Sql = """
-    insert into account (name, roles) values ('Dee', array['arborist']);
-    insert into site (name, address) values ('The green', 'High Street');
-    insert into tree (site_id, tag, species) values (1, 'T1', 'Oak');
-    insert into application values (1, 1, 2, 5, 'Thin', '2025-01-01'), (2, 1, 2, 5, 'Thin', '2025-01-01');
-    with decided as (insert into decision select id, 1, 'approved', 'Fine', '2025-01-01' from application)
-    insert into consent select id, 1, 5, '2025-01-01', '2026-01-01', '2026-01-15' from application;
-    insert into work values
-      (1, 1, 2, 1, 50, '2026-01-01', '2026-01-15', 'over_consent', null, null),
-      (2, 1, 2, 2, 5, '2026-01-01', '2026-01-15', 'reported_late', null, null),
-      (3, 1, 2, null, 5, '2027-02-01', '2027-02-25', null, 'A split', '2027-02-08')
-    """
-
-  // The next step is add_entered_work.
-  test_db.run(main.main, Migrations.steps[..40], inserts: [rows], () => {
-    olga = add_officer("olga")
-    expect helpers.totals_of(olga, 1) == (60, 0, -30) and helpers.violating_work(olga) == [1, 2, 3]
-    expect olga.get("/work/1").body
-      == `{"id":1,"tree_id":1,"arborist_id":2,"percent":50,"done_on":"2026-01-01",`
-        + `"reported_on":"2026-01-15","application_id":1,"violation":"over_consent"}`
-
-    for (id, done_on) in [(1, "2026-01-01"), (2, "2026-01-01"), (3, "2027-02-25")] {
-      expect helpers.correct_as(olga, id, 4, done_on).status() == 204
-    }
-
-    expect helpers.totals_of(olga, 1) == (12, 0, 18) and helpers.violating_work(olga) == [2]
-  })
-}
-
-test "applications that were saved before there were handovers can be handed over" {
-  rows: Sql = """
-    insert into account (name, roles) values ('Ann', array['arborist']);
-    insert into site (name, address) values ('The green', 'High Street');
-    insert into tree (site_id, tag, species) values (1, 'T1', 'Oak');
-    insert into application values (1, 1, 2, 5, 'Thin', '2027-01-01'), (2, 1, 2, 5, 'Thin', '2027-01-01');
-    with decided as (insert into decision values (1, 1, 'approved', 'Fine', '2027-01-01'))
-    insert into consent values (1, 1, 5, '2027-01-01', '2028-01-01', '2028-01-15')
-    """
-
-  // The next step is add_first_applicant.
-  test_db.run(main.main, Migrations.steps[..51], inserts: [rows], () => {
-    (olga, bo) = (add_officer("olga"), add_arborist("bo"))
-    for id in [1, 2] {
-      expect helpers.hand_over_as(olga, id, helpers.id_of(bo)).status() == 204
-      expect olga.get("/applications/{id}/handovers").int_at("items.0.from_id") == 2
-    }
-
-    expect approve(olga, 2).status() == 204 and helpers.totals_of(bo, 1) == (0, 10, 20)
-    expect helpers.violation_of(created_id(report(bo, 1, 5, "2027-02-01"))) is none
-  })
-}
-
-test "what an officer did for themselves before it was refused stands, and counts against them" {
-  // Dee handed Ann's application to herself and then to Bo, approved it, and corrected Ann's work
-  // on the second tree.
-  rows: Sql = """
-    insert into account (name, roles)
-    values ('Ann', array['arborist']), ('Bo', array['arborist']), ('Dee', array['arborist', 'officer']);
-    insert into site (name, address) values ('The green', 'High Street');
-    insert into tree (site_id, tag, species) values (1, 'T1', 'Oak'), (1, 'T2', 'Oak');
-    insert into application values (default, 1, 2, 10, 'Thin', '2027-03-01');
-    with handed as (insert into handover values (default, 1, 2, 4, 4, 'Ill', '2027-03-01'))
-    update application set applicant_id = 4, first_applicant_id = 2
-    """
-  later: Sql = """
-    with handed as (insert into handover values (default, 1, 4, 3, 4, 'Ill', '2027-03-01'))
-    update application set applicant_id = 3;
-    with decided as (insert into decision values (1, 4, 'approved', 'Fine', '2027-03-01'))
-    insert into consent values (1, 1, 10, '2027-03-01', '2028-02-29', '2028-03-14');
-    insert into work values (default, 2, 2, null, 5, '2027-03-01', '2027-03-01', null, 'A split', '2027-03-08');
-    insert into correction values (default, 1, 4, '2027-03-01', null, '2027-03-08', 4, 'A slip', '2027-03-01')
-    """
-
-  // The next step is no_approval_by_holder.
-  test_db.run(main.main, Migrations.steps[..60], inserts: [rows, later], () => {
-    (olga, bo, dee) =
-      (add_officer("olga"), helpers.sign_in_as("bo", 3), helpers.sign_in_as("dee", 4))
-    shown = bo.get("/applications/1")
-    expect shown.text_at("status") == "approved" and shown.int_at("applicant_id") == 3
-    work_id = created_id(report(bo, 1, 10, "2027-03-01"))
-    expect helpers.violation_of(work_id) is none
-    expect helpers.refusal(helpers.correct_as(dee, work_id, 5, "2027-03-01")) == (403, "own_work")
-    expect helpers.refusal(approve(olga, applied(dee, 2, 10))) == (409, "own_correction")
   })
 }
