@@ -12,13 +12,17 @@ import ./helpers {
 with scenarios
 with Keys, keys.KeyChecks = helpers.fake_keys()
 
-// Sends the statements as one transaction. Returns "saved", or else why they were refused.
+// Sends the statements as one transaction. Returns "saved", or else the whole name of the rule or
+// constraint that refused them. Any other failure is a mistake in a statement, and fails the test.
 fn outcome_of(statements: [sql.Statement]) -> Text {
   with db.Pool = db.new_pool(), db.Db = test_db.of_scene() {
     db.transaction(tx => {
       for statement in statements { tx.execute(statement) }
     }) catch e {
-      return e.operator_message()
+      message = e.operator_message()
+      expect message.contains("violates") or message.contains("broke the rule")
+      (_, name) = message.cut_last(' ')
+      return (name else panic("it has several words")).trim_suffix(")")
     }
 
     "saved"
@@ -63,17 +67,17 @@ fn with_register(scene: fn()) {
 
 test "the database refuses a consent that no other officer approved" {
   with_register(() => {
-    expect outcome_of([consent()]).contains("consent_has_decision")
-    expect outcome_of([decision(3, "refused"), consent()]).contains("consent_means_approval")
-    expect outcome_of([decision(2, "approved"), consent()]).contains("no_self_approval")
+    expect outcome_of([consent()]) == "consent_has_decision"
+    expect outcome_of([decision(3, "refused"), consent()]) == "consent_means_approval"
+    expect outcome_of([decision(2, "approved"), consent()]) == "no_self_approval"
     expect outcome_of([decision(3, "approved"), consent()]) == "saved"
   })
 }
 
 test "the database refuses to change or erase a decision" {
   with_register(() => {
-    expect outcome_of(["update decision set reason = 'Other'"]).contains("decision_is_final")
-    expect outcome_of(["delete from consent", "delete from decision"]).contains("decision_is_kept")
+    expect outcome_of(["update decision set reason = 'Other'"]) == "decision_is_final"
+    expect outcome_of(["delete from consent", "delete from decision"]) == "decision_is_kept"
   })
 }
 
@@ -81,29 +85,27 @@ test "the database refuses to change or erase work" {
   with_register(() => {
     expect outcome_of(["insert into work values (1, 1, 2, 1, 20, '2027-03-01', '2027-03-01')"])
       == "saved"
-    expect outcome_of(["update work set percent = 1"]).contains("work_is_final")
-    expect outcome_of(["delete from work"]).contains("work_is_kept")
+    expect outcome_of(["update work set percent = 1"]) == "work_is_final"
+    expect outcome_of(["delete from work"]) == "work_is_kept"
   })
 }
 
 test "the database refuses to lengthen a consent or bring one back" {
   with_register(() => {
-    expect outcome_of(["update consent set report_by = '2030-01-01'"])
-      .contains("consent_only_shrinks")
+    expect outcome_of(["update consent set report_by = '2030-01-01'"]) == "consent_only_shrinks"
     expect outcome_of(["update application set withdrawn_on = '2027-03-01'"]) == "saved"
-    expect outcome_of(["update application set withdrawn_on = null"])
-      .contains("withdrawal_is_final")
+    expect outcome_of(["update application set withdrawn_on = null"]) == "withdrawal_is_final"
   })
 }
 
 test "the database refuses a consent that's over the cap" {
   with_register(() => {
     set_cap(29, 5)
-    expect outcome_of([decision(3, "approved"), consent()]).contains("consent_fits_cap")
+    expect outcome_of([decision(3, "approved"), consent()]) == "consent_fits_cap_as_corrected"
 
     // The same goes once the first consent has been carried out.
     expect outcome_of([work(done_on: "2022-03-02", breach: "no_consent")]) == "saved"
-    expect outcome_of([decision(3, "approved"), consent()]).contains("consent_fits_cap")
+    expect outcome_of([decision(3, "approved"), consent()]) == "consent_fits_cap_as_corrected"
 
     set_cap(29, 4)
     expect outcome_of([decision(3, "approved"), consent()]) == "saved"
@@ -114,7 +116,7 @@ test "the database refuses emergency work that has no deadline" {
   with_register(() => {
     expect outcome_of([
       "insert into work values (1, 1, 2, null, 20, '2027-03-01', '2027-03-01', null, 'A split')",
-    ]).contains("emergency_has_deadline")
+    ]) == "emergency_has_deadline"
   })
 }
 
@@ -129,7 +131,7 @@ fn emergency_due_on(due_on: Str) -> sql.Statement {
 test "the database refuses any deadline but the 7th day after the work" {
   with_register(() => {
     for due_on in ["2027-03-04", "2027-03-06", "2027-03-08", "infinity"] {
-      expect outcome_of([emergency_due_on(due_on)]).contains("evidence_due_in_7_days")
+      expect outcome_of([emergency_due_on(due_on)]) == "evidence_due_in_7_days"
     }
 
     expect outcome_of([emergency_due_on("2027-03-05")]) == "saved"
@@ -143,11 +145,10 @@ test "the database refuses to backdate evidence, or to undo its rejection" {
       "insert into evidence values (1, 1, 'pdf', '%PDF-', '2027-03-09')",
       "insert into rejection values (1, 3, 'Blank', '2027-03-09')",
     ]) == "saved"
-    expect outcome_of(["update evidence set submitted_on = '2027-03-08'"])
-      .contains("evidence_is_final")
-    expect outcome_of(["update rejection set reason = 'Fine'"]).contains("rejection_is_final")
-    expect outcome_of(["delete from rejection"]).contains("rejection_is_kept")
-    expect outcome_of(["delete from rejection", "delete from evidence"]).contains("_is_kept")
+    expect outcome_of(["update evidence set submitted_on = '2027-03-08'"]) == "evidence_is_final"
+    expect outcome_of(["update rejection set reason = 'Fine'"]) == "rejection_is_final"
+    expect outcome_of(["delete from rejection"]) == "rejection_is_kept"
+    expect outcome_of(["delete from rejection", "delete from evidence"]) == "evidence_is_kept"
   })
 }
 
@@ -158,10 +159,10 @@ test "the database refuses an officer's acceptance of their own evidence, and ke
       "insert into evidence values (7, 1, 'pdf', '%PDF-', '2027-03-01')",
     ]) == "saved"
     expect outcome_of(["insert into acceptance values (7, 2, 'Fine', '2027-03-01')"])
-      .contains("no_self_acceptance")
+      == "no_self_acceptance"
     expect outcome_of(["insert into acceptance values (7, 3, 'Fine', '2027-03-01')"]) == "saved"
-    expect outcome_of(["update acceptance set officer_id = 2"]).contains("acceptance_is_final")
-    expect outcome_of(["delete from acceptance"]).contains("acceptance_is_kept")
+    expect outcome_of(["update acceptance set officer_id = 2"]) == "acceptance_is_final"
+    expect outcome_of(["delete from acceptance"]) == "acceptance_is_kept"
   })
 }
 
@@ -177,7 +178,7 @@ test "the database refuses a competitor's rejection of what another officer acce
         """,
     ]) == "saved"
     expect outcome_of(["insert into rejection values (1, 4, 'Blank', '2027-03-09')"])
-      .contains("no_overruling_by_competitor")
+      == "no_overruling_by_competitor"
     for (file, officer_id) in [(1, 2), (2, 3), (3, 4), (4, 4)] {
       expect outcome_of([
         "insert into rejection values ({file}, {officer_id}, 'Blank', '2027-03-09')",
@@ -189,10 +190,10 @@ test "the database refuses a competitor's rejection of what another officer acce
 test "the database refuses work that's put down to another tree or person" {
   with_register(() => {
     other_tree = register_tree(add_officer("otto"), "T2")
-    expect outcome_of([work(tree_id: other_tree)]).contains("work_matches_application")
-    expect outcome_of([work(arborist_id: 3)]).contains("work_matches_application")
+    expect outcome_of([work(tree_id: other_tree)]) == "work_matches_application"
+    expect outcome_of([work(arborist_id: 3)]) == "work_matches_application"
     expect outcome_of([work()]) == "saved"
-    expect outcome_of([work()]).contains("work_application_id_key")
+    expect outcome_of([work()]) == "work_application_id_key"
   })
 }
 
@@ -205,11 +206,11 @@ test "the database refuses to leave a breach unmarked" {
       work(reported_on: "2028-03-15"),
       work(application_id: 2, percent: 10),
     ] {
-      expect outcome_of([statement]).contains("breach_is_marked")
+      expect outcome_of([statement]) == "breach_is_marked"
     }
 
     expect outcome_of(["update application set withdrawn_on = '2027-03-01'", work()])
-      .contains("breach_is_marked")
+      == "breach_is_marked"
     expect outcome_of([work(done_on: "2028-02-29")]) == "saved"
     expect outcome_of([work(application_id: 2, percent: 100, breach: "no_consent")]) == "saved"
   })
@@ -241,7 +242,7 @@ test "the database refuses an entry that's the officer's own, unmarked or unexpl
       (entry(reason: none), "entry_has_reason"),
       (entry(entered_by: none, reason: none), "emergency_has_deadline"),
     ] {
-      expect outcome_of([statement]).contains(rule)
+      expect outcome_of([statement]) == rule
     }
 
     expect outcome_of([entry(), entry(arborist_id: 2, application_id: 1, breach: none)]) == "saved"
@@ -267,10 +268,10 @@ fn correction(
 test "the database refuses an officer's correction of their own work, and keeps any other" {
   with_register(() => {
     expect outcome_of([work(), entry()]) == "saved"
-    expect outcome_of([correction(officer_id: 2)]).contains("no_self_correction")
+    expect outcome_of([correction(officer_id: 2)]) == "no_self_correction"
     expect outcome_of([correction(), correction(percent: 0, work_id: 2)]) == "saved"
-    expect outcome_of(["update correction set percent = 1"]).contains("correction_is_final")
-    expect outcome_of(["delete from correction"]).contains("correction_is_kept")
+    expect outcome_of(["update correction set percent = 1"]) == "correction_is_final"
+    expect outcome_of(["delete from correction"]) == "correction_is_kept"
   })
 }
 
@@ -287,7 +288,7 @@ test "the database refuses a correction that's after its report, or hides a viol
       (correction(done_on: "2028-03-01"), "corrected_breach_is_marked"),
       (correction(work_id: 2), "corrected_breach_is_marked"),
     ] {
-      expect outcome_of([statement]).contains(rule)
+      expect outcome_of([statement]) == rule
     }
 
     expect outcome_of([correction(due_on: "2027-03-08", work_id: 3)]) == "saved"
@@ -312,7 +313,7 @@ test "the database and the totals count work once, by its latest correction" {
 
     expect totals_of(admin(), 1) == (cut, 0, 30 - cut)
     expect outcome_of([decision(3, "approved"), consent()])
-      .contains(if cut > 20 { "consent_fits_cap_as_corrected" } else { "saved" })
+      == if cut > 20 { "consent_fits_cap_as_corrected" } else { "saved" }
   })
 }
 
@@ -321,27 +322,27 @@ test "the database refuses to replace a consent, or to change what it's for" {
     expect outcome_of([
       "delete from consent",
       "insert into consent values (1, 1, 20, '2027-03-01', '2037-03-01', '2037-03-15')",
-    ]).contains("consent_is_kept")
+    ]) == "consent_is_kept"
     expect outcome_of([
       """
         with grown as (update application set percent = 90 where id = 1)
         update consent set percent = 90
         """,
-    ]).contains("application_is_fixed")
+    ]) == "application_is_fixed_but_for_handover"
 
     _ = register_tree(add_officer("otto"), "T2")
     expect outcome_of(["update application set tree_id = 2 where id = 2"])
-      .contains("application_is_fixed")
-    expect outcome_of([applicant(3, application_id: 2)]).contains("application_is_fixed")
+      == "application_is_fixed_but_for_handover"
+    expect outcome_of([applicant(3, application_id: 2)]) == "application_is_fixed_but_for_handover"
     expect outcome_of(["update application set applicant_id = 3 where id = 2"])
-      .contains("first_applicant_is_kept")
+      == "first_applicant_is_kept"
   })
 }
 
 test "the database refuses to undo a revocation" {
   with_register(() => {
     expect revoke_as(add_officer("otto"), 1).status() == 204
-    expect outcome_of(["update consent set revoked_on = null"]).contains("revocation_is_final")
+    expect outcome_of(["update consent set revoked_on = null"]) == "revocation_is_final"
   })
 }
 
@@ -355,7 +356,7 @@ test "the database refuses to undo a withdrawal by replacing the application" {
         insert into application
         select id, tree_id, applicant_id, percent, description, applied_on from gone
         """,
-    ]).contains("application_is_kept")
+    ]) == "application_is_kept"
   })
 }
 
@@ -368,7 +369,7 @@ test "the database refuses to grow a consent by giving its id to a larger applic
           swapped as (update application set id = 1 where id = 3 and exists (select from moved))
         update consent set percent = 90
         """,
-    ]).contains("application_is_as_sent")
+    ]) == "application_is_as_sent"
   })
 }
 
@@ -389,41 +390,39 @@ fn applicant(account_id: Int, first_id: Int? = 2, application_id: Int = 1) -> sq
 test "the database only changes an applicant along with a true record of the handover" {
   with_register(() => {
     _ = (add_arborist("bo"), add_arborist("cy"))  // They're accounts 4 and 5.
-    expect outcome_of([applicant(4)]).contains("application_is_fixed_but_for_handover")
-    expect outcome_of([handover(2, 4)]).contains("handover_links_applicants")
-    expect outcome_of([handover(4, 2)]).contains("handover_links_applicants")
-    expect outcome_of([handover(2, 2)]).contains("handover_is_to_another")
-    expect outcome_of([handover(5, 4), applicant(4)]).contains("handover_links_applicants")
-    expect outcome_of([handover(5, 4), applicant(4, first_id: 5)])
-      .contains("first_applicant_is_kept")
-    expect outcome_of([applicant(2, first_id: 5)]).contains("first_applicant_is_kept")
+    expect outcome_of([applicant(4)]) == "application_is_fixed_but_for_handover"
+    expect outcome_of([handover(2, 4)]) == "handover_links_applicants"
+    expect outcome_of([handover(4, 2)]) == "handover_links_applicants"
+    expect outcome_of([handover(2, 2)]) == "handover_is_to_another"
+    expect outcome_of([handover(5, 4), applicant(4)]) == "handover_links_applicants"
+    expect outcome_of([handover(5, 4), applicant(4, first_id: 5)]) == "first_applicant_is_kept"
+    expect outcome_of([applicant(2, first_id: 5)]) == "first_applicant_is_kept"
     expect outcome_of([handover(2, 4), applicant(4)]) == "saved"
 
-    expect outcome_of([handover(2, 5), applicant(5)]).contains("handover_links_applicants")
-    expect outcome_of([handover(4, 5), applicant(5, first_id: 4)])
-      .contains("first_applicant_is_kept")
+    expect outcome_of([handover(2, 5), applicant(5)]) == "handover_links_applicants"
+    expect outcome_of([handover(4, 5), applicant(5, first_id: 4)]) == "first_applicant_is_kept"
     expect outcome_of([handover(4, 5), applicant(5)]) == "saved"
-    expect outcome_of([applicant(4)]).contains("application_is_fixed_but_for_handover")
-    expect outcome_of(["update handover set reason = 'Other'"]).contains("handover_is_final")
-    expect outcome_of(["delete from handover"]).contains("handover_is_kept")
+    expect outcome_of([applicant(4)]) == "application_is_fixed_but_for_handover"
+    expect outcome_of(["update handover set reason = 'Other'"]) == "handover_is_final"
+    expect outcome_of(["delete from handover"]) == "handover_is_kept"
   })
 }
 
 test "the database refuses a handover to the approver, or one that parts work from its applicant" {
   with_register(() => {
     _ = add_arborist("bo")
-    expect outcome_of([handover(2, 3, by: 4), applicant(3)]).contains("no_self_approval")
+    expect outcome_of([handover(2, 3, by: 4), applicant(3)]) == "no_self_approval"
     expect outcome_of([handover(2, 4), applicant(4)]) == "saved"
-    expect outcome_of([work(arborist_id: 2)]).contains("work_matches_application")
+    expect outcome_of([work(arborist_id: 2)]) == "work_matches_application"
     expect outcome_of([work(arborist_id: 4)]) == "saved"
-    expect outcome_of([handover(4, 2), applicant(2)]).contains("work_matches_application")
+    expect outcome_of([handover(4, 2), applicant(2)]) == "work_matches_application"
   })
 }
 
 test "the database refuses an officer's handover to themselves" {
   with_register(() => {
     _ = add_arborist("bo")
-    expect outcome_of([handover(2, 4, by: 4), applicant(4)]).contains("no_handover_to_self")
+    expect outcome_of([handover(2, 4, by: 4), applicant(4)]) == "no_handover_to_self"
   })
 }
 
@@ -432,7 +431,7 @@ test "the database refuses an approval by the officer who first applied" {
     _ = add_arborist("bo")
     expect outcome_of([handover(2, 4, application_id: 2), applicant(4, application_id: 2)])
       == "saved"
-    expect outcome_of([decision(2, "approved"), consent()]).contains("no_approval_by_holder")
+    expect outcome_of([decision(2, "approved"), consent()]) == "no_approval_by_holder"
     expect outcome_of([decision(3, "approved"), consent()]) == "saved"
   })
 }
@@ -440,25 +439,25 @@ test "the database refuses an approval by the officer who first applied" {
 test "the database refuses an approval, a handover, an entry or a correction by an earlier holder" {
   with_register(() => {
     _ = (add_arborist("bo"), add_arborist("cy"))  // They're accounts 4 and 5.
-    expect outcome_of([handover(2, 4, by: 2), applicant(4)]).contains("no_handover_by_holder")
+    expect outcome_of([handover(2, 4, by: 2), applicant(4)]) == "no_handover_by_holder"
     for (from_id, to_id) in [(2, 4), (4, 5)] {
       expect outcome_of([handover(from_id, to_id, 2), applicant(to_id, application_id: 2)])
         == "saved"
     }
 
-    expect outcome_of([decision(4, "approved"), consent()]).contains("no_approval_by_holder")
+    expect outcome_of([decision(4, "approved"), consent()]) == "no_approval_by_holder"
     for by in [2, 4] {
       expect outcome_of([handover(5, 1, 2, by), applicant(1, application_id: 2)])
-        .contains("no_handover_by_holder")
+        == "no_handover_by_holder"
       expect outcome_of([entry(arborist_id: 5, application_id: 2, entered_by: by)])
-        .contains("no_entry_by_holder")
+        == "no_entry_by_holder"
     }
 
     expect outcome_of([entry(arborist_id: 5, application_id: 2)]) == "saved"
     work_id = listed_ids(admin().get("/work"))[0]
     for by in [2, 4] {
       expect outcome_of([correction(percent: 0, officer_id: by, work_id: work_id)])
-        .contains("no_correction_by_holder")
+        == "no_correction_by_holder"
     }
 
     expect outcome_of([correction(percent: 0, work_id: work_id)]) == "saved"
@@ -470,7 +469,7 @@ test "the database refuses a consent while its tree's work was last corrected by
     _ = (add_arborist("bo"), add_arborist("cy"))  // They're accounts 4 and 5.
     approval = [decision(3, "approved"), consent()]
     expect outcome_of([entry(), correction(percent: 0, officer_id: 2)]) == "saved"
-    expect outcome_of(approval).contains("no_consent_on_own_correction")
+    expect outcome_of(approval) == "no_consent_on_own_correction"
     for (from_id, to_id) in [(2, 4), (4, 5)] {
       expect outcome_of([handover(from_id, to_id, 2), applicant(to_id, application_id: 2)])
         == "saved"
@@ -478,7 +477,7 @@ test "the database refuses a consent while its tree's work was last corrected by
 
     for by in [2, 4, 5] {
       expect outcome_of([correction(percent: 0, officer_id: by)]) == "saved"
-      expect outcome_of(approval).contains("no_consent_on_own_correction")
+      expect outcome_of(approval) == "no_consent_on_own_correction"
     }
 
     expect outcome_of([correction(percent: 0)]) == "saved" and outcome_of(approval) == "saved"
@@ -576,12 +575,7 @@ test "no statement erases a row of the history, or raises or clears one of its v
       expect before.contains("<row>")
       for nth in 0..before.count("<row>") {
         for statement in rewrites(column, nth) {
-          // A refusal has to come from a constraint or a rule, and not from a mistake in the
-          // statement.
-          outcome = outcome_of_text(statement)
-          expect outcome == "saved"
-            or outcome.contains("violates")
-            or outcome.contains("broke the rule")
+          _ = outcome_of_text(statement)
           expect (statement, contents(column.table)) == (statement, before)
         }
       }
