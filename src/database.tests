@@ -4,9 +4,10 @@ import sql
 import server/scenarios
 import server/test_db
 import ./helpers {
-  accept_as, add_arborist, add_officer, add_person, admin, applied, approve, consented, created_id,
-  emergency, enter_on_tree, listed_ids, register_tree, reject_as, report, revoke_as, set_cap,
-  submit_as, totals_of, with_server, withdraw_as,
+  Town, accept_as, add_arborist, add_arborist_officer, add_officer, admin, admin_id, ann_id,
+  applied, bo_id, consented, created_id, dee_id, emergency, enter_on_tree, id_of, listed_ids,
+  olga_id, register_tree, reject_as, report, revoke_as, set_cap, submit_as, totals_of, with_town,
+  withdraw_as,
 }
 
 with scenarios
@@ -30,18 +31,18 @@ fn outcome_of(statements: [sql.Statement]) -> Text {
 }
 
 fn decision(officer_id: Int, outcome: Str) -> sql.Statement {
-  "insert into decision values (2, {officer_id}, {outcome}, 'Why', '2027-03-01')"
+  "insert into decision values ({pending_id}, {officer_id}, {outcome}, 'Why', '2027-03-01')"
 }
 
 fn consent() -> sql.Statement {
-  "insert into consent values (2, 1, 10, '2027-03-01', '2027-04-01', '2027-04-15')"
+  "insert into consent values ({pending_id}, 1, 10, '2027-03-01', '2027-04-01', '2027-04-15')"
 }
 
 // By default, this keeps to Dee's consent, and is reported on the last day that it can be.
 fn work(
   tree_id: Int = 1,
-  arborist_id: Int = 2,
-  application_id: Int = 1,
+  arborist_id: Int = dee_id,
+  application_id: Int = approved_id,
   percent: Int = 20,
   done_on: Str = "2027-03-01",
   reported_on: Str = "2028-03-14",
@@ -54,13 +55,13 @@ fn work(
     """
 }
 
-// Dee is account 2 and Olga is 3. Dee's application 1 has a consent for 20%, and 2 is pending.
+// Dee has these two applications. The first has a consent for 20%, and the second asks for 10%.
+const approved_id = 1
+const pending_id = 2
+
 fn with_register(scene: fn()) {
-  with_server(() => {
-    (dee, olga) = (add_person("dee", ["arborist", "officer"]), add_officer("olga"))
-    tree = register_tree(olga)
-    expect approve(olga, applied(dee, tree, 20)).status() == 204
-    _ = applied(dee, tree, 10)
+  with_town((Town { olga, dee, tree, .. }) => {
+    expect consented(dee, olga, tree, 20) == approved_id and applied(dee, tree, 10) == pending_id
     scene()
   })
 }
@@ -68,9 +69,9 @@ fn with_register(scene: fn()) {
 test "the database refuses a consent that no other officer approved" {
   with_register(() => {
     expect outcome_of([consent()]) == "consent_has_decision"
-    expect outcome_of([decision(3, "refused"), consent()]) == "consent_means_approval"
-    expect outcome_of([decision(2, "approved"), consent()]) == "no_self_approval"
-    expect outcome_of([decision(3, "approved"), consent()]) == "saved"
+    expect outcome_of([decision(olga_id, "refused"), consent()]) == "consent_means_approval"
+    expect outcome_of([decision(dee_id, "approved"), consent()]) == "no_self_approval"
+    expect outcome_of([decision(olga_id, "approved"), consent()]) == "saved"
   })
 }
 
@@ -83,8 +84,9 @@ test "the database refuses to change or erase a decision" {
 
 test "the database refuses to change or erase work" {
   with_register(() => {
-    expect outcome_of(["insert into work values (1, 1, 2, 1, 20, '2027-03-01', '2027-03-01')"])
-      == "saved"
+    expect outcome_of([
+      "insert into work values (1, 1, {dee_id}, {approved_id}, 20, '2027-03-01', '2027-03-01')",
+    ]) == "saved"
     expect outcome_of(["update work set percent = 1"]) == "work_is_final"
     expect outcome_of(["delete from work"]) == "work_is_kept"
   })
@@ -101,21 +103,21 @@ test "the database refuses to lengthen a consent or bring one back" {
 test "the database refuses a consent that's over the cap" {
   with_register(() => {
     set_cap(29, 5)
-    expect outcome_of([decision(3, "approved"), consent()]) == "consent_fits_cap_as_corrected"
+    expect outcome_of([decision(olga_id, "approved"), consent()]) == "consent_fits_cap_as_corrected"
 
     // The same goes once the first consent has been carried out.
     expect outcome_of([work(done_on: "2022-03-02", breach: "no_consent")]) == "saved"
-    expect outcome_of([decision(3, "approved"), consent()]) == "consent_fits_cap_as_corrected"
+    expect outcome_of([decision(olga_id, "approved"), consent()]) == "consent_fits_cap_as_corrected"
 
     set_cap(29, 4)
-    expect outcome_of([decision(3, "approved"), consent()]) == "saved"
+    expect outcome_of([decision(olga_id, "approved"), consent()]) == "saved"
   })
 }
 
 test "the database refuses emergency work that has no deadline" {
   with_register(() => {
     expect outcome_of([
-      "insert into work values (1, 1, 2, null, 20, '2027-03-01', '2027-03-01', null, 'A split')",
+      "insert into work values (1, 1, {dee_id}, null, 20, '2027-03-01', '2027-03-01', null, 'A split')",
     ]) == "emergency_has_deadline"
   })
 }
@@ -124,7 +126,7 @@ test "the database refuses emergency work that has no deadline" {
 fn emergency_due_on(due_on: Str) -> sql.Statement {
   """
     insert into work (tree_id, arborist_id, percent, done_on, reported_on, danger, evidence_due_on)
-    values (1, 2, 5, '2027-02-26', '2027-03-01', 'A split', {due_on}::text::date)
+    values (1, {dee_id}, 5, '2027-02-26', '2027-03-01', 'A split', {due_on}::text::date)
     """
 }
 
@@ -141,9 +143,9 @@ test "the database refuses any deadline but the 7th day after the work" {
 test "the database refuses to backdate evidence, or to undo its rejection" {
   with_register(() => {
     expect outcome_of([
-      "insert into work values (1, 1, 2, null, 5, '2027-03-01', '2027-03-01', null, 'A split', '2027-03-08')",
+      "insert into work values (1, 1, {dee_id}, null, 5, '2027-03-01', '2027-03-01', null, 'A split', '2027-03-08')",
       "insert into evidence values (1, 1, 'pdf', '%PDF-', '2027-03-09')",
-      "insert into rejection values (1, 3, 'Blank', '2027-03-09')",
+      "insert into rejection values (1, {olga_id}, 'Blank', '2027-03-09')",
     ]) == "saved"
     expect outcome_of(["update evidence set submitted_on = '2027-03-08'"]) == "evidence_is_final"
     expect outcome_of(["update rejection set reason = 'Fine'"]) == "rejection_is_final"
@@ -158,28 +160,30 @@ test "the database refuses an officer's acceptance of their own evidence, and ke
       emergency_due_on("2027-03-05"),
       "insert into evidence values (7, 1, 'pdf', '%PDF-', '2027-03-01')",
     ]) == "saved"
-    expect outcome_of(["insert into acceptance values (7, 2, 'Fine', '2027-03-01')"])
+    expect outcome_of(["insert into acceptance values (7, {dee_id}, 'Fine', '2027-03-01')"])
       == "no_self_acceptance"
-    expect outcome_of(["insert into acceptance values (7, 3, 'Fine', '2027-03-01')"]) == "saved"
-    expect outcome_of(["update acceptance set officer_id = 2"]) == "acceptance_is_final"
+    expect outcome_of(["insert into acceptance values (7, {olga_id}, 'Fine', '2027-03-01')"])
+      == "saved"
+    expect outcome_of(["update acceptance set officer_id = {dee_id}"]) == "acceptance_is_final"
     expect outcome_of(["delete from acceptance"]) == "acceptance_is_kept"
   })
 }
 
 test "the database refuses a competitor's rejection of what another officer accepted" {
   with_register(() => {
-    _ = add_person("eve", ["arborist", "officer"])  // She's account 4.
+    eve_id = id_of(add_arborist_officer("eve"))
     expect outcome_of([
       emergency_due_on("2027-03-05"),
       "insert into evidence select id, 1, 'pdf', '%PDF-', '2027-03-01' from generate_series(1, 4) id",
       """
         insert into acceptance
-        values (1, 3, 'Fine', '2027-03-01'), (2, 4, 'Fine', '2027-03-01'), (3, 4, 'Fine', '2027-03-01')
+        values (1, {olga_id}, 'Fine', '2027-03-01'), (2, {eve_id}, 'Fine', '2027-03-01'),
+          (3, {eve_id}, 'Fine', '2027-03-01')
         """,
     ]) == "saved"
-    expect outcome_of(["insert into rejection values (1, 4, 'Blank', '2027-03-09')"])
+    expect outcome_of(["insert into rejection values (1, {eve_id}, 'Blank', '2027-03-09')"])
       == "no_overruling_by_competitor"
-    for (file, officer_id) in [(1, 2), (2, 3), (3, 4), (4, 4)] {
+    for (file, officer_id) in [(1, dee_id), (2, olga_id), (3, eve_id), (4, eve_id)] {
       expect outcome_of([
         "insert into rejection values ({file}, {officer_id}, 'Blank', '2027-03-09')",
       ]) == "saved"
@@ -191,7 +195,7 @@ test "the database refuses work that's put down to another tree or person" {
   with_register(() => {
     other_tree = register_tree(add_officer("otto"), "T2")
     expect outcome_of([work(tree_id: other_tree)]) == "work_matches_application"
-    expect outcome_of([work(arborist_id: 3)]) == "work_matches_application"
+    expect outcome_of([work(arborist_id: olga_id)]) == "work_matches_application"
     expect outcome_of([work()]) == "saved"
     expect outcome_of([work()]) == "work_application_id_key"
   })
@@ -204,7 +208,7 @@ test "the database refuses to leave a breach unmarked" {
       work(done_on: "2027-02-28"),
       work(done_on: "2028-03-01"),
       work(reported_on: "2028-03-15"),
-      work(application_id: 2, percent: 10),
+      work(application_id: pending_id, percent: 10),
     ] {
       expect outcome_of([statement]) == "breach_is_marked"
     }
@@ -212,7 +216,8 @@ test "the database refuses to leave a breach unmarked" {
     expect outcome_of(["update application set withdrawn_on = '2027-03-01'", work()])
       == "breach_is_marked"
     expect outcome_of([work(done_on: "2028-02-29")]) == "saved"
-    expect outcome_of([work(application_id: 2, percent: 100, breach: "no_consent")]) == "saved"
+    expect outcome_of([work(application_id: pending_id, percent: 100, breach: "no_consent")])
+      == "saved"
   })
 }
 
@@ -221,7 +226,7 @@ fn entry(
   arborist_id: Int? = none,
   application_id: Int? = none,
   breach: Str? = "no_consent",
-  entered_by: Int? = 3,
+  entered_by: Int? = olga_id,
   reason: Str? = "Seen",
 ) -> sql.Statement {
   """
@@ -235,9 +240,12 @@ fn entry(
 test "the database refuses an entry that's the officer's own, unmarked or unexplained" {
   with_register(() => {
     for (statement, rule) in [
-      (entry(arborist_id: 3), "no_self_entry"),
-      (entry(arborist_id: 2, application_id: 1, entered_by: 2), "no_self_entry"),
-      (entry(application_id: 1), "only_tree_entry_is_nameless"),
+      (entry(arborist_id: olga_id), "no_self_entry"),
+      (
+        entry(arborist_id: dee_id, application_id: approved_id, entered_by: dee_id),
+        "no_self_entry",
+      ),
+      (entry(application_id: approved_id), "only_tree_entry_is_nameless"),
       (entry(breach: none), "tree_entry_is_marked"),
       (entry(reason: none), "entry_has_reason"),
       (entry(entered_by: none, reason: none), "emergency_has_deadline"),
@@ -245,7 +253,10 @@ test "the database refuses an entry that's the officer's own, unmarked or unexpl
       expect outcome_of([statement]) == rule
     }
 
-    expect outcome_of([entry(), entry(arborist_id: 2, application_id: 1, breach: none)]) == "saved"
+    expect outcome_of([
+      entry(),
+      entry(arborist_id: dee_id, application_id: approved_id, breach: none),
+    ]) == "saved"
   })
 }
 
@@ -254,7 +265,7 @@ fn correction(
   done_on: Str = "2027-03-01",
   breach: Str? = none,
   due_on: Str? = none,
-  officer_id: Int = 3,
+  officer_id: Int = olga_id,
   work_id: Int = 1,
 ) -> sql.Statement {
   """
@@ -268,7 +279,7 @@ fn correction(
 test "the database refuses an officer's correction of their own work, and keeps any other" {
   with_register(() => {
     expect outcome_of([work(), entry()]) == "saved"
-    expect outcome_of([correction(officer_id: 2)]) == "no_self_correction"
+    expect outcome_of([correction(officer_id: dee_id)]) == "no_self_correction"
     expect outcome_of([correction(), correction(percent: 0, work_id: 2)]) == "saved"
     expect outcome_of(["update correction set percent = 1"]) == "correction_is_final"
     expect outcome_of(["delete from correction"]) == "correction_is_kept"
@@ -312,7 +323,7 @@ test "the database and the totals count work once, by its latest correction" {
     }
 
     expect totals_of(admin(), 1) == (cut, 0, 30 - cut)
-    expect outcome_of([decision(3, "approved"), consent()])
+    expect outcome_of([decision(olga_id, "approved"), consent()])
       == if cut > 20 { "consent_fits_cap_as_corrected" } else { "saved" }
   })
 }
@@ -321,38 +332,40 @@ test "the database refuses to replace a consent, or to change what it's for" {
   with_register(() => {
     expect outcome_of([
       "delete from consent",
-      "insert into consent values (1, 1, 20, '2027-03-01', '2037-03-01', '2037-03-15')",
+      "insert into consent values ({approved_id}, 1, 20, '2027-03-01', '2037-03-01', '2037-03-15')",
     ]) == "consent_is_kept"
     expect outcome_of([
       """
-        with grown as (update application set percent = 90 where id = 1)
+        with grown as (update application set percent = 90 where id = {approved_id})
         update consent set percent = 90
         """,
     ]) == "application_is_fixed_but_for_handover"
 
     _ = register_tree(add_officer("otto"), "T2")
-    expect outcome_of(["update application set tree_id = 2 where id = 2"])
+    expect outcome_of(["update application set tree_id = 2 where id = {pending_id}"])
       == "application_is_fixed_but_for_handover"
-    expect outcome_of([applicant(3, application_id: 2)]) == "application_is_fixed_but_for_handover"
-    expect outcome_of(["update application set applicant_id = 3 where id = 2"])
+    expect outcome_of([applicant(olga_id, application_id: pending_id)])
+      == "application_is_fixed_but_for_handover"
+    expect outcome_of(["update application set applicant_id = {olga_id} where id = {pending_id}"])
       == "first_applicant_is_kept"
   })
 }
 
 test "the database refuses to undo a revocation" {
   with_register(() => {
-    expect revoke_as(add_officer("otto"), 1).status() == 204
+    expect revoke_as(add_officer("otto"), approved_id).status() == 204
     expect outcome_of(["update consent set revoked_on = null"]) == "revocation_is_final"
   })
 }
 
 test "the database refuses to undo a withdrawal by replacing the application" {
   with_register(() => {
-    expect outcome_of(["update application set withdrawn_on = '2027-03-01' where id = 1"])
-      == "saved"
+    expect outcome_of([
+      "update application set withdrawn_on = '2027-03-01' where id = {approved_id}",
+    ]) == "saved"
     expect outcome_of([
       """
-        with gone as (delete from application where id = 1 returning *)
+        with gone as (delete from application where id = {approved_id} returning *)
         insert into application
         select id, tree_id, applicant_id, percent, description, applied_on from gone
         """,
@@ -363,24 +376,33 @@ test "the database refuses to undo a withdrawal by replacing the application" {
 test "the database refuses to grow a consent by giving its id to a larger application" {
   with_register(() => {
     expect outcome_of([
-      "insert into application values (3, 1, 2, 90, 'Top it', '2027-03-01')",
+      "insert into application values (3, 1, {dee_id}, 90, 'Top it', '2027-03-01')",
       """
-        with moved as (update application set id = 99 where id = 1 returning id),
-          swapped as (update application set id = 1 where id = 3 and exists (select from moved))
+        with moved as (update application set id = 99 where id = {approved_id} returning id),
+          swapped as (update application set id = {approved_id} where id = 3 and exists (select from moved))
         update consent set percent = 90
         """,
     ]) == "application_is_as_sent"
   })
 }
 
-fn handover(from_id: Int, to_id: Int, application_id: Int = 1, by: Int = 3) -> sql.Statement {
+fn handover(
+  from_id: Int,
+  to_id: Int,
+  application_id: Int = approved_id,
+  by: Int = olga_id,
+) -> sql.Statement {
   """
     insert into handover (application_id, from_id, to_id, officer_id, reason, handed_on)
     values ({application_id}, {from_id}, {to_id}, {by}, 'Ill', '2027-03-01')
     """
 }
 
-fn applicant(account_id: Int, first_id: Int? = 2, application_id: Int = 1) -> sql.Statement {
+fn applicant(
+  account_id: Int,
+  first_id: Int? = dee_id,
+  application_id: Int = approved_id,
+) -> sql.Statement {
   """
     update application set applicant_id = {account_id}, first_applicant_id = {first_id}
     where id = {application_id}
@@ -389,20 +411,21 @@ fn applicant(account_id: Int, first_id: Int? = 2, application_id: Int = 1) -> sq
 
 test "the database only changes an applicant along with a true record of the handover" {
   with_register(() => {
-    _ = (add_arborist("bo"), add_arborist("cy"))  // They're accounts 4 and 5.
-    expect outcome_of([applicant(4)]) == "application_is_fixed_but_for_handover"
-    expect outcome_of([handover(2, 4)]) == "handover_links_applicants"
-    expect outcome_of([handover(4, 2)]) == "handover_links_applicants"
-    expect outcome_of([handover(2, 2)]) == "handover_is_to_another"
-    expect outcome_of([handover(5, 4), applicant(4)]) == "handover_links_applicants"
-    expect outcome_of([handover(5, 4), applicant(4, first_id: 5)]) == "first_applicant_is_kept"
-    expect outcome_of([applicant(2, first_id: 5)]) == "first_applicant_is_kept"
-    expect outcome_of([handover(2, 4), applicant(4)]) == "saved"
+    expect outcome_of([applicant(bo_id)]) == "application_is_fixed_but_for_handover"
+    expect outcome_of([handover(dee_id, bo_id)]) == "handover_links_applicants"
+    expect outcome_of([handover(bo_id, dee_id)]) == "handover_links_applicants"
+    expect outcome_of([handover(dee_id, dee_id)]) == "handover_is_to_another"
+    expect outcome_of([handover(ann_id, bo_id), applicant(bo_id)]) == "handover_links_applicants"
+    expect outcome_of([handover(ann_id, bo_id), applicant(bo_id, first_id: ann_id)])
+      == "first_applicant_is_kept"
+    expect outcome_of([applicant(dee_id, first_id: ann_id)]) == "first_applicant_is_kept"
+    expect outcome_of([handover(dee_id, bo_id), applicant(bo_id)]) == "saved"
 
-    expect outcome_of([handover(2, 5), applicant(5)]) == "handover_links_applicants"
-    expect outcome_of([handover(4, 5), applicant(5, first_id: 4)]) == "first_applicant_is_kept"
-    expect outcome_of([handover(4, 5), applicant(5)]) == "saved"
-    expect outcome_of([applicant(4)]) == "application_is_fixed_but_for_handover"
+    expect outcome_of([handover(dee_id, ann_id), applicant(ann_id)]) == "handover_links_applicants"
+    expect outcome_of([handover(bo_id, ann_id), applicant(ann_id, first_id: bo_id)])
+      == "first_applicant_is_kept"
+    expect outcome_of([handover(bo_id, ann_id), applicant(ann_id)]) == "saved"
+    expect outcome_of([applicant(bo_id)]) == "application_is_fixed_but_for_handover"
     expect outcome_of(["update handover set reason = 'Other'"]) == "handover_is_final"
     expect outcome_of(["delete from handover"]) == "handover_is_kept"
   })
@@ -410,52 +433,57 @@ test "the database only changes an applicant along with a true record of the han
 
 test "the database refuses a handover to the approver, or one that parts work from its applicant" {
   with_register(() => {
-    _ = add_arborist("bo")
-    expect outcome_of([handover(2, 3, by: 4), applicant(3)]) == "no_self_approval"
-    expect outcome_of([handover(2, 4), applicant(4)]) == "saved"
-    expect outcome_of([work(arborist_id: 2)]) == "work_matches_application"
-    expect outcome_of([work(arborist_id: 4)]) == "saved"
-    expect outcome_of([handover(4, 2), applicant(2)]) == "work_matches_application"
+    expect outcome_of([handover(dee_id, olga_id, by: bo_id), applicant(olga_id)])
+      == "no_self_approval"
+    expect outcome_of([handover(dee_id, bo_id), applicant(bo_id)]) == "saved"
+    expect outcome_of([work(arborist_id: dee_id)]) == "work_matches_application"
+    expect outcome_of([work(arborist_id: bo_id)]) == "saved"
+    expect outcome_of([handover(bo_id, dee_id), applicant(dee_id)]) == "work_matches_application"
   })
 }
 
 test "the database refuses an officer's handover to themselves" {
   with_register(() => {
-    _ = add_arborist("bo")
-    expect outcome_of([handover(2, 4, by: 4), applicant(4)]) == "no_handover_to_self"
+    expect outcome_of([handover(dee_id, bo_id, by: bo_id), applicant(bo_id)])
+      == "no_handover_to_self"
   })
 }
 
 test "the database refuses an approval by the officer who first applied" {
   with_register(() => {
-    _ = add_arborist("bo")
-    expect outcome_of([handover(2, 4, application_id: 2), applicant(4, application_id: 2)])
-      == "saved"
-    expect outcome_of([decision(2, "approved"), consent()]) == "no_approval_by_holder"
-    expect outcome_of([decision(3, "approved"), consent()]) == "saved"
+    expect outcome_of([
+      handover(dee_id, bo_id, application_id: pending_id),
+      applicant(bo_id, application_id: pending_id),
+    ]) == "saved"
+    expect outcome_of([decision(dee_id, "approved"), consent()]) == "no_approval_by_holder"
+    expect outcome_of([decision(olga_id, "approved"), consent()]) == "saved"
   })
 }
 
 test "the database refuses an approval, a handover, an entry or a correction by an earlier holder" {
   with_register(() => {
-    _ = (add_arborist("bo"), add_arborist("cy"))  // They're accounts 4 and 5.
-    expect outcome_of([handover(2, 4, by: 2), applicant(4)]) == "no_handover_by_holder"
-    for (from_id, to_id) in [(2, 4), (4, 5)] {
-      expect outcome_of([handover(from_id, to_id, 2), applicant(to_id, application_id: 2)])
-        == "saved"
+    expect outcome_of([handover(dee_id, bo_id, by: dee_id), applicant(bo_id)])
+      == "no_handover_by_holder"
+    for (from_id, to_id) in [(dee_id, bo_id), (bo_id, ann_id)] {
+      expect outcome_of([
+        handover(from_id, to_id, pending_id),
+        applicant(to_id, application_id: pending_id),
+      ]) == "saved"
     }
 
-    expect outcome_of([decision(4, "approved"), consent()]) == "no_approval_by_holder"
-    for by in [2, 4] {
-      expect outcome_of([handover(5, 1, 2, by), applicant(1, application_id: 2)])
-        == "no_handover_by_holder"
-      expect outcome_of([entry(arborist_id: 5, application_id: 2, entered_by: by)])
+    expect outcome_of([decision(bo_id, "approved"), consent()]) == "no_approval_by_holder"
+    for by in [dee_id, bo_id] {
+      expect outcome_of([
+        handover(ann_id, admin_id, pending_id, by),
+        applicant(admin_id, application_id: pending_id),
+      ]) == "no_handover_by_holder"
+      expect outcome_of([entry(arborist_id: ann_id, application_id: pending_id, entered_by: by)])
         == "no_entry_by_holder"
     }
 
-    expect outcome_of([entry(arborist_id: 5, application_id: 2)]) == "saved"
+    expect outcome_of([entry(arborist_id: ann_id, application_id: pending_id)]) == "saved"
     work_id = listed_ids(admin().get("/work"))[0]
-    for by in [2, 4] {
+    for by in [dee_id, bo_id] {
       expect outcome_of([correction(percent: 0, officer_id: by, work_id: work_id)])
         == "no_correction_by_holder"
     }
@@ -466,16 +494,17 @@ test "the database refuses an approval, a handover, an entry or a correction by 
 
 test "the database refuses a consent while its tree's work was last corrected by one of its holders" {
   with_register(() => {
-    _ = (add_arborist("bo"), add_arborist("cy"))  // They're accounts 4 and 5.
-    approval = [decision(3, "approved"), consent()]
-    expect outcome_of([entry(), correction(percent: 0, officer_id: 2)]) == "saved"
+    approval = [decision(olga_id, "approved"), consent()]
+    expect outcome_of([entry(), correction(percent: 0, officer_id: dee_id)]) == "saved"
     expect outcome_of(approval) == "no_consent_on_own_correction"
-    for (from_id, to_id) in [(2, 4), (4, 5)] {
-      expect outcome_of([handover(from_id, to_id, 2), applicant(to_id, application_id: 2)])
-        == "saved"
+    for (from_id, to_id) in [(dee_id, bo_id), (bo_id, ann_id)] {
+      expect outcome_of([
+        handover(from_id, to_id, pending_id),
+        applicant(to_id, application_id: pending_id),
+      ]) == "saved"
     }
 
-    for by in [2, 4, 5] {
+    for by in [dee_id, bo_id, ann_id] {
       expect outcome_of([correction(percent: 0, officer_id: by)]) == "saved"
       expect outcome_of(approval) == "no_consent_on_own_correction"
     }
@@ -544,9 +573,7 @@ fn outcome_of_text(statement: Str) -> Text {
 // are corrected, and a third is by nobody known. Her first application was handed to Bo and back.
 // No row refers to her last one, nor has the next id.
 fn with_full_register(scene: fn()) {
-  with_server(() => {
-    (dee, olga) = (add_arborist("dee"), add_officer("olga"))
-    tree = register_tree(olga)
+  with_town((Town { olga, dee, tree, .. }) => {
     ids = List.filled_by(4, _ => consented(dee, olga, tree, 5))
     expect withdraw_as(dee, ids[1]).status() == 204 and revoke_as(olga, ids[2]).status() == 204
     _ = created_id(report(dee, ids[3], 6, "2027-03-01"))
@@ -560,9 +587,13 @@ fn with_full_register(scene: fn()) {
       correction(due_on: "2027-03-08", work_id: 2),
     ]) == "saved"
     _ = created_id(enter_on_tree(olga, tree, 1, "2027-03-01"))
-    _ = (applied(dee, tree, 5), add_arborist("bo"))
-    expect outcome_of([handover(2, 4), applicant(4)]) == "saved"
-    expect outcome_of([handover(4, 2), applicant(2)]) == "saved"
+    _ = applied(dee, tree, 5)
+
+    // Cy has the id after Dee's, so that it takes a rule, and not a foreign key, to refuse raising
+    // hers.
+    _ = add_arborist("cy")
+    expect outcome_of([handover(dee_id, bo_id), applicant(bo_id)]) == "saved"
+    expect outcome_of([handover(bo_id, dee_id), applicant(dee_id)]) == "saved"
     scene()
   })
 }
