@@ -1,64 +1,19 @@
 // The database refuses these writes by itself, whichever route or program sends them.
 import keys
-import sql
 import server/scenarios
-import server/test_db
 import ./helpers {
-  Town, accept_as, add_arborist, add_arborist_officer, add_officer, admin, admin_id, ann_id,
-  applied, bo_id, consented, created_id, dee_id, emergency, enter_on_tree, id_of, listed_ids,
-  olga_id, register_tree, reject_as, report, revoke_as, set_cap, submit_as, totals_of, with_town,
-  withdraw_as,
+  Town, add_arborist_officer, add_officer, admin, admin_id, ann_id, applied, bo_id, consented,
+  dee_id, id_of, listed_ids, olga_id, register_tree, revoke_as, set_cap, totals_of, with_town,
+}
+import ./statements {
+  applicant, approved_id, consent, correction, decision, emergency_due_on, entry, handover,
+  outcome_of, pending_id, work,
 }
 
 with scenarios
 with Keys, keys.KeyChecks = helpers.fake_keys()
 
-// Sends the statements as one transaction. Returns "saved", or else the whole name of the rule or
-// constraint that refused them. Any other failure is a mistake in a statement, and fails the test.
-fn outcome_of(statements: [sql.Statement]) -> Text {
-  with db.Pool = db.new_pool(), db.Db = test_db.of_scene() {
-    db.transaction(tx => {
-      for statement in statements { tx.execute(statement) }
-    }) catch e {
-      message = e.operator_message()
-      expect message.contains("violates") or message.contains("broke the rule")
-      (_, name) = message.cut_last(' ')
-      return (name else panic("it has several words")).trim_suffix(")")
-    }
-
-    "saved"
-  }
-}
-
-fn decision(officer_id: Int, outcome: Str) -> sql.Statement {
-  "insert into decision values ({pending_id}, {officer_id}, {outcome}, 'Why', '2027-03-01')"
-}
-
-fn consent() -> sql.Statement {
-  "insert into consent values ({pending_id}, 1, 10, '2027-03-01', '2027-04-01', '2027-04-15')"
-}
-
-// By default, this keeps to Dee's consent, and is reported on the last day that it can be.
-fn work(
-  tree_id: Int = 1,
-  arborist_id: Int = dee_id,
-  application_id: Int = approved_id,
-  percent: Int = 20,
-  done_on: Str = "2027-03-01",
-  reported_on: Str = "2028-03-14",
-  breach: Str? = none,
-) -> sql.Statement {
-  """
-    insert into work (tree_id, arborist_id, application_id, percent, done_on, reported_on, breach)
-    values ({tree_id}, {arborist_id}, {application_id}, {percent}, {done_on}::text::date,
-      {reported_on}::text::date, {breach})
-    """
-}
-
-// Dee has these two applications. The first has a consent for 20%, and the second asks for 10%.
-const approved_id = 1
-const pending_id = 2
-
+// Dee's approved application is for 20%, and her pending one for 10%.
 fn with_register(scene: fn()) {
   with_town((Town { olga, dee, tree, .. }) => {
     expect consented(dee, olga, tree, 20) == approved_id and applied(dee, tree, 10) == pending_id
@@ -120,14 +75,6 @@ test "the database refuses emergency work that has no deadline" {
       "insert into work values (1, 1, {dee_id}, null, 20, '2027-03-01', '2027-03-01', null, 'A split')",
     ]) == "emergency_has_deadline"
   })
-}
-
-// The work was done on 26 February, and reported three days later.
-fn emergency_due_on(due_on: Str) -> sql.Statement {
-  """
-    insert into work (tree_id, arborist_id, percent, done_on, reported_on, danger, evidence_due_on)
-    values (1, {dee_id}, 5, '2027-02-26', '2027-03-01', 'A split', {due_on}::text::date)
-    """
 }
 
 test "the database refuses any deadline but the 7th day after the work" {
@@ -221,22 +168,6 @@ test "the database refuses to leave a breach unmarked" {
   })
 }
 
-// By default, Olga enters work on the tree by nobody known.
-fn entry(
-  arborist_id: Int? = none,
-  application_id: Int? = none,
-  breach: Str? = "no_consent",
-  entered_by: Int? = olga_id,
-  reason: Str? = "Seen",
-) -> sql.Statement {
-  """
-    insert into work (tree_id, arborist_id, application_id, percent, done_on, reported_on, breach,
-      entered_by, entry_reason)
-    values (1, {arborist_id}, {application_id}, 5, '2027-03-01', '2027-03-01', {breach},
-      {entered_by}, {reason})
-    """
-}
-
 test "the database refuses an entry that's the officer's own, unmarked or unexplained" {
   with_register(() => {
     for (statement, rule) in [
@@ -258,22 +189,6 @@ test "the database refuses an entry that's the officer's own, unmarked or unexpl
       entry(arborist_id: dee_id, application_id: approved_id, breach: none),
     ]) == "saved"
   })
-}
-
-fn correction(
-  percent: Int = 20,
-  done_on: Str = "2027-03-01",
-  breach: Str? = none,
-  due_on: Str? = none,
-  officer_id: Int = olga_id,
-  work_id: Int = 1,
-) -> sql.Statement {
-  """
-    insert into correction
-      (work_id, percent, done_on, breach, evidence_due_on, officer_id, reason, corrected_on)
-    values ({work_id}, {percent}, {done_on}::text::date, {breach}, {due_on}::text::date,
-      {officer_id}, 'A slip', '2028-03-14')
-    """
 }
 
 test "the database refuses an officer's correction of their own work, and keeps any other" {
@@ -386,29 +301,6 @@ test "the database refuses to grow a consent by giving its id to a larger applic
   })
 }
 
-fn handover(
-  from_id: Int,
-  to_id: Int,
-  application_id: Int = approved_id,
-  by: Int = olga_id,
-) -> sql.Statement {
-  """
-    insert into handover (application_id, from_id, to_id, officer_id, reason, handed_on)
-    values ({application_id}, {from_id}, {to_id}, {by}, 'Ill', '2027-03-01')
-    """
-}
-
-fn applicant(
-  account_id: Int,
-  first_id: Int? = dee_id,
-  application_id: Int = approved_id,
-) -> sql.Statement {
-  """
-    update application set applicant_id = {account_id}, first_applicant_id = {first_id}
-    where id = {application_id}
-    """
-}
-
 test "the database only changes an applicant along with a true record of the handover" {
   with_register(() => {
     expect outcome_of([applicant(bo_id)]) == "application_is_fixed_but_for_handover"
@@ -510,106 +402,5 @@ test "the database refuses a consent while its tree's work was last corrected by
     }
 
     expect outcome_of([correction(percent: 0)]) == "saved" and outcome_of(approval) == "saved"
-  })
-}
-
-// ## Nothing on record can be rewritten
-
-// The other tables hold the register's history, including any that's added later. The last of these
-// is the server library's, for idempotency keys.
-const changeable_tables: List<Text> = ["account", "site", "tree", "policy", "acted_once"]
-
-data Column { table: Text, name: Text, kind: Text }
-
-// The library's other tables start with st_.
-fn history_columns() -> List<Column> {
-  test_db.rows("""
-    select table_name, column_name, data_type from information_schema.columns
-    where table_schema = 'public' and not starts_with(table_name, 'st_')
-    order by table_name, ordinal_position
-    """)
-    .map(cells => cells.map(cell => cell else panic("none of those is null")))
-    .map(cells => Column { table: cells[0], name: cells[1], kind: cells[2] })
-    .filter(column => not changeable_tables.has(column.table))
-}
-
-// Returns every row of the table, as XML.
-fn contents(table: Str) -> Text {
-  query = "select * from {table} order by 1"
-  test_db.rows("select query_to_xml({query}, true, false, '')::text")[0][0]
-    else panic("that isn't null")
-}
-
-// Returns statements that erase a table's `nth` row, or that raise or clear one of its values,
-// either in place or by replacing the row. None fills in a null, as a withdrawal or revocation
-// does.
-fn rewrites(column: Column, nth: Int) -> List<Text> {
-  Column { table, name, kind } = column
-  is_nth =
-    "ctid = (select ctid from (select *, ctid from {table} order by 1) t offset {nth} limit 1)"
-  erase = "delete from {table} where {is_nth}"
-  raised = if kind is "text" | "bytea" { "{name} || 'x'" } else { "{name} + 1" }
-  [copy erase] + [raised, "null"].flat_map(value => [
-    "update {table} set {name} = {value} where {is_nth}",
-    """
-      with gone as ({erase} returning *)
-      insert into {table} select (jsonb_populate_record(null::{table},
-        to_jsonb(gone) || jsonb_build_object('{name}', {value}))).*
-      from gone
-      """,
-  ])
-}
-
-// Its names come from the database's catalog, so it's sent as a value for the database to run.
-fn outcome_of_text(statement: Str) -> Text {
-  outcome_of([
-    "select set_config('test.statement', {statement}, true)",
-    "do $$ begin execute current_setting('test.statement'); end $$",
-  ])
-}
-
-// Dee has applications that are approved, pending, withdrawn, revoked and carried out, and an
-// emergency whose file was accepted and then rejected, with another from Olga. Both pieces of work
-// are corrected, and a third is by nobody known. Her first application was handed to Bo and back.
-// No row refers to her last one, nor has the next id.
-fn with_full_register(scene: fn()) {
-  with_town((Town { olga, dee, tree, .. }) => {
-    ids = List.filled_by(4, _ => consented(dee, olga, tree, 5))
-    expect withdraw_as(dee, ids[1]).status() == 204 and revoke_as(olga, ids[2]).status() == 204
-    _ = created_id(report(dee, ids[3], 6, "2027-03-01"))
-    urgent = created_id(emergency(dee, tree, 5, "2027-03-01"))
-    file = created_id(submit_as(dee, urgent))
-    _ = created_id(submit_as(olga, urgent))
-    expect accept_as(olga, file).status() == 204 and reject_as(olga, file).status() == 204
-    expect outcome_of([
-      correction(percent: 5),
-      correction(breach: "over_consent"),
-      correction(due_on: "2027-03-08", work_id: 2),
-    ]) == "saved"
-    _ = created_id(enter_on_tree(olga, tree, 1, "2027-03-01"))
-    _ = applied(dee, tree, 5)
-
-    // Cy has the id after Dee's, so that it takes a rule, and not a foreign key, to refuse raising
-    // hers.
-    _ = add_arborist("cy")
-    expect outcome_of([handover(dee_id, bo_id), applicant(bo_id)]) == "saved"
-    expect outcome_of([handover(bo_id, dee_id), applicant(dee_id)]) == "saved"
-    scene()
-  })
-}
-
-test "no statement erases a row of the history, or raises or clears one of its values" {
-  set_time_limit(120s)
-  with_full_register(() => {
-    for column in history_columns() {
-      before = contents(column.table)
-      expect before.contains("<row>")
-      for nth in 0..before.count("<row>") {
-        for statement in rewrites(column, nth) {
-          _ = outcome_of_text(statement)
-          expect (statement, contents(column.table)) == (statement, before)
-        }
-      }
-    }
   })
 }

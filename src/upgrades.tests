@@ -89,7 +89,7 @@ test "applications that were saved before there were handovers can be handed ove
 
 test "what an officer did for themselves before it was refused stands, and counts against them" {
   // Dee handed Ann's application to herself and then to Bo, approved it, and corrected Ann's work
-  // on the second tree.
+  // on the second tree. In these rows Ann is account 2, Bo is 3 and Dee is 4.
   rows: Sql = """
     insert into account (name, roles)
     values ('Ann', array['arborist']), ('Bo', array['arborist']), ('Dee', array['arborist', 'officer']);
