@@ -3,7 +3,7 @@ import error
 import json { Json }
 import time { Date }
 import server/db { Tx }
-import server/http { Created }
+import server/http
 import server/verbs { Verbs }
 import ./access { Officer }
 import ./applications { Application, Outcome }

@@ -1,6 +1,6 @@
 import json
 import keys
-import server/scenarios { Reply, TestClient, day, move_clock }
+import server/scenarios { Reply, day, move_clock }
 import ./helpers {
   Town, admin, admin_id, ann_id, applied, approve, bo_id, consented, correct_as, created_id, dee_id,
   emergency, enter_on_application, hand_over_as, listed_ids, next_page, olga_id, refusal, refuse,

@@ -7,7 +7,6 @@ import server/two_worlds
 import ./helpers {
   accept_as, add_arborist, add_officer, applied, consented, correct_as, created_id, emergency,
   hand_over_as, id_of, refuse, register_tree, reject_as, report, submit_as, with_server,
-  withdraw_as,
 }
 
 with scenarios

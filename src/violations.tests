@@ -1,8 +1,8 @@
 import keys
 import server/scenarios { day, move_clock }
 import ./helpers {
-  accept_as, add_arborist, add_officer, applied, approve, consented, created_id, emergency,
-  register_tree, reject_as, report, submit_as, violating_work, with_server,
+  accept_as, add_arborist, add_officer, applied, consented, created_id, emergency, register_tree,
+  reject_as, report, submit_as, violating_work, with_server,
 }
 
 with scenarios
