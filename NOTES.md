@@ -74,7 +74,8 @@
   with a faster clock. Work that was saved before there were corrections only has that on record if
   it was `reported_late`.
 - Cancelled work stays in `GET /work`, but is no violation and isn't in `pruned_by`, until a later
-  correction brings it back. A cancelled emergency keeps a deadline and still takes files.
+  correction brings it back. A cancelled emergency keeps a deadline and still takes files, which
+  count if it comes back.
 
 ### Evidence
 - Only a file's first bytes are checked. An emergency can have 20 files that aren't rejected, of up

@@ -117,8 +117,8 @@ caller's roles, and who held, approved, corrected or accepted something.
 - A consent is for what a pending application asked, and starts today. When it's given, it fits the
   cap in every window that ends that day or later, counting all cuts and open consents. Later work,
   a correction or a change to the cap can still take the tree over.
-- No officer approves or hands over an application that they have held, or enters or corrects its
-  work. Nor do they enter, correct or accept evidence of work in their own name.
+- No officer gives consent for an application that they have held, hands it over, or enters or
+  corrects its work. Nor do they enter, correct or accept evidence of work in their own name.
 - No consent is given if any work on its tree was last corrected by someone who has held the
   application.
 - Only a pending or approved application is handed over. It goes to another arborist, and never to
@@ -134,8 +134,9 @@ caller's roles, and who held, approved, corrected or accepted something.
   unreviewed file is accepted, and none is rejected twice. An officer who's an arborist doesn't
   reject one that another officer accepted, unless it's of their own work.
 
-The compiler checks that those records are only saved through src/ledger.stet, where these rules
-apply. Withdrawals, refusals and changes to the cap have no proved rule.
+The compiler checks that consents, handovers, work, corrections, evidence and its reviews are only
+saved through src/ledger.stet, where these rules apply. Withdrawals, refusals and changes to the cap
+have no proved rule.
 
 **These are proved of the replies and the arithmetic,** for every call that returns.
 - Cancelled work is never shown as a violation. Other emergency work is shown as one exactly when its
@@ -147,9 +148,9 @@ apply. Withdrawals, refusals and changes to the cap have no proved rule.
 - Work that keeps to its consent, as first recorded, takes no more room than the consent was
   reserving. That isn't so of a correction, which can take a tree over its cap with no violation.
 
-**The database checks the main rules again** on each write, whoever sends it. It refuses a consent
-that's over the cap, an officer's acting on their own application or work, a breach that's left
-unmarked, and any rewriting of the history. src/database.stet has its rules.
+**The database checks the main rules again** on each write, whoever sends it. For example, it
+refuses a consent that's over the cap, an officer's approval of their own application, a breach
+that's left unmarked, and any rewriting of the history. The top of src/database.stet lists them all.
 
 **Everything else is only tested,** and these matter most.
 - The tests check that `GET /violations` finds every violation, that accepting a file never adds or
